@@ -1,0 +1,19 @@
+# Notes
+
+## Open questions
+- The spec doesn't say how small "a small rounding tolerance" is. It's taken as 0.001 mm, the last
+  digit of the G-code, measured straight into the cutter's surface.
+- The spec gives no largest size, but rounding grows with size. To keep that tolerance, a model or
+  an option that reaches more than 10 m from the origin is refused.
+- The spec speaks only of finishing passes, so the blank is taken to be roughed out already.
+  Nothing limits how much wood one pass takes.
+
+## Rules that must always hold
+1. At a planned position, the cutter is never more than 0.001 mm into my model, nor below the floor.
+2. At a planned position, the cutter rests on my model or at the floor. It doesn't hover.
+3. The heights are those of a plain version that lowers the cutter at one position at a time.
+4. The passes cover my whole model, no further apart than the spacing that the output states.
+5. The cutter never cuts the corner of a steep drop: it rises before it crosses, and crosses before
+   it descends.
+6. The machine only travels sideways at full speed above the whole model.
+7. A damaged model is refused. I never get a plan for part of it.
