@@ -1,0 +1,18 @@
+import vectors { vec3 }
+
+fn with_corner(corner: Point) -> Triangle {
+  Triangle { a: vec3(0.0, 0.0, 0.0), b: vec3(1.0, 2.0, 3.0), c: corner }
+}
+
+test "the bounds hold every triangle" {
+  model = Model([with_corner(vec3(-4.0, 1.0, 1.0)), with_corner(vec3(0.0, 10_000.0, -6.0))])
+  expect model.bounds == Bounds { low: vec3(-4.0, 0.0, -6.0), high: vec3(1.0, 10_000.0, 3.0) }
+}
+
+test "a coordinate that's too large or isn't a number is refused" {
+  bad = each(10_000.001, -10_000.001, F64.nan(), F64.infinity())
+  corner = each(vec3(bad, 0.0, 0.0), vec3(0.0, bad, 0.0), vec3(0.0, 0.0, bad))
+  expect Model([with_corner(vec3(1.0, 1.0, 1.0)), with_corner(corner)]) fails :out_of_range(2)
+}
+
+expect Model([]) fails :empty

@@ -1,0 +1,125 @@
+// Reads STL files, binary or text. A triangle that went missing would let the cutter fall through
+// the model, so anything that's cut short or out of place is refused. The normals in a file are
+// ignored.
+import vectors { vec3 }
+import ./model { Point, Triangle }
+
+// A binary file has an 80-byte comment and a count of triangles. Each triangle then has a normal
+// and three corners, as three 32-bit floats each, and two spare bytes.
+const comment_size = 80
+const header_size = 84
+const point_size = 12
+const record_size = 50
+
+pub type StlError = not_stl | ends_early | unexpected(line_number: Int, wanted: Literal)
+
+StlError is Shown {
+  fn text(self) -> LogLine {
+    match self {
+      :not_stl => "this isn't an STL file, or its size doesn't match its count of triangles"
+      :ends_early => "the file ends before its endsolid line"
+      :unexpected(line_number, wanted) => "line {line_number}: expected {wanted}"
+    }
+  }
+}
+
+pub fn decode(file: [u8]) -> List<Triangle> {
+  // A binary file's comment may begin with "solid" too, so its size is tested first.
+  if file.le32(comment_size) is some(count)
+      and file.size == header_size + record_size * Int(count) {
+    return file[header_size..].chunks(record_size).map(decode_record)
+  }
+
+  if file.has(0) or not file.trim_start().starts_with_no_case_ascii("solid") {
+    fail StlError.not_stl
+  }
+
+  decode_text(file)
+}
+
+fn decode_record(record: [u8]) -> Triangle {
+  Triangle { a: point_in(record, 1), b: point_in(record, 2), c: point_in(record, 3) }
+}
+
+fn point_in(record: [u8], index: Size) -> Point {
+  point = record[index * point_size..]
+  vec3(float_at(point, 0), float_at(point, 4), float_at(point, 8))
+}
+
+fn float_at(bytes: [u8], at: Size) -> F64 { F64(F32.from_bits(bytes.load_le32(at))) }
+
+fn decode_text(file: [u8]) -> List<Triangle> {
+  var words = Words { rest: file }, triangles = List<Triangle>()
+  while not words.is_finished() {  // A file may hold several solids.
+    words.read_keyword("solid")
+    words.skip_name()
+    while not words.skip_keyword("endsolid") { triangles.push(words.read_facet()) }
+    words.skip_name()
+  }
+
+  triangles
+}
+
+const spaces = ascii_set(" \t\r\n")
+const line_ends = ascii_set("\r\n")
+
+// The part of a text file that's still to be read.
+type Words { rest: [u8], line_number: Int = 1 }
+
+fn Words.read_facet(edit self) -> Triangle {
+  @read_keyword("facet")
+  @read_keyword("normal")
+  for _ in 0..3 { _ = @read_word() }  // Some programs write "nan" here.
+  @read_keyword("outer")
+  @read_keyword("loop")
+  triangle = Triangle { a: @read_vertex(), b: @read_vertex(), c: @read_vertex() }
+  @read_keyword("endloop")
+  @read_keyword("endfacet")
+  triangle
+}
+
+fn Words.read_vertex(edit self) -> Point {
+  @read_keyword("vertex")
+  vec3(@read_number(), @read_number(), @read_number())
+}
+
+fn Words.read_number(edit self) -> F64 {
+  @read_word().to_float() else fail StlError.unexpected(@line_number, "a number")
+}
+
+fn Words.read_keyword(edit self, keyword: Literal) {
+  if not @read_word().equals_no_case_ascii(keyword) {
+    fail StlError.unexpected(@line_number, keyword)
+  }
+}
+
+// Reads the next word only if it's this one.
+fn Words.skip_keyword(edit self, keyword: Literal) -> Bool {
+  var ahead = self
+  if not ahead.read_word().equals_no_case_ascii(keyword) { return false }
+  self = ahead
+  true
+}
+
+fn Words.read_word(edit self) -> [u8] {
+  if @is_finished() { fail StlError.ends_early }
+  start = @rest.skip(0, spaces)
+  @line_number += @rest[..start].count(byte => byte == '\n')
+  end = start + @rest[start..].find_in_or_end(spaces)
+  word = @rest[start..end]
+  @rest = @rest[end..]
+  word
+}
+
+// A solid's name is the rest of its line. One with a facet in it is a line break that was lost, and
+// skipping it would lose that facet.
+fn Words.skip_name(edit self) {
+  end = @rest.find_in_or_end(line_ends)
+  if @rest[..end].lower_ascii().contains("endfacet") {
+    fail StlError.unexpected(@line_number, "a line break after the solid's name")
+  }
+
+  @rest = @rest[end..]
+}
+
+fn Words.is_finished(self) -> Bool { @rest.trim_start().is_empty() }

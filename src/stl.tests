@@ -1,0 +1,60 @@
+const facet = """
+  facet normal 0 0 1
+    outer loop
+      vertex 0 0 0
+      vertex 1.5e1 0 -2
+      vertex 0 +10 0.25
+    endloop
+  endfacet
+  """
+
+const triangle = Triangle {
+  a: vec3(0.0, 0.0, 0.0),
+  b: vec3(15.0, 0.0, -2.0),
+  c: vec3(0.0, 10.0, 0.25),
+}
+
+fn text_file() -> Text { "solid two facets\n{facet}\n{facet}\nendsolid two facets\n" }
+
+fn binary_file() -> List<u8> {
+  var file = copy "solid, as some programs write".pad_end(80).bytes
+  file.put_le32(2)
+  for _ in 0..2 {
+    for number in [F32(0), 0, 1, 0, 0, 0, 15, 0, -2, 0, 10, 0.25] { file.put_le32(number.bits()) }
+    file.put_le16(0)
+  }
+
+  file
+}
+
+test "both formats are read" {
+  expect decode(text_file()) == [triangle, triangle]
+  expect decode(binary_file()) == [triangle, triangle]
+}
+
+test "text may have capitals, any line ends, unknown normals and several solids" {
+  expect decode(text_file().upper_ascii()) == [triangle, triangle]
+  expect decode(text_file().replace("\n", each("\r\n", "\r"))) == [triangle, triangle]
+  expect decode(text_file().replace("normal 0", "normal nan")) == [triangle, triangle]
+  expect decode(text_file().repeat(2)).size == 4
+}
+
+test "a binary file of the wrong size is refused" {
+  file = binary_file()
+  for size in 0..82 { expect decode(file[..size]) fails _ }  // Up to here, it could be text.
+  for size in 82..file.size { expect decode(file[..size]) fails :not_stl }
+  expect decode(concat([file, file[84..134]])) fails :not_stl
+}
+
+test "a text file that's cut short is refused" {
+  file = text_file()
+  for size in 0..file.size - " two facets\n".size { expect decode(file.bytes[..size]) fails _ }
+}
+
+test "a mistake in text is reported with its line" {
+  expect decode(text_file().replace("+10", "1,5")) fails :unexpected(6, "a number")
+  expect decode(text_file().replace("endloop", "vertex 1 1 1")) fails :unexpected(7, "endloop")
+  expect decode("{text_file()}{facet}") fails :unexpected(17, "solid")
+  expect decode("solid {facet.replace("\n", " ")}\n{facet}\nendsolid") fails :unexpected(1, _)
+  expect decode("v 0 0 0\n") fails :not_stl
+}
