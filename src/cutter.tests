@@ -1,0 +1,51 @@
+import random
+import vectors { Vec3, vec2, vec3 }
+import /test/support/gauge
+import /test/support/plain
+import /test/support/shapes { Shape }
+import ./model { Triangle }
+
+const floor = -6.0
+
+fn check_heights(triangles: [Triangle], diameter: F64, positions: [Vec2<F64>]) {
+  heights = Cutter(Model(copy triangles), diameter, floor).tip_heights(positions)
+  expect heights.size == positions.size
+  for index, at in positions {
+    z = heights[index]
+    gap = gauge.gap(triangles, diameter, Vec3.of(at, z))
+    expect gap >= -1e-5
+    expect gap <= 1e-5 or z.is_near(floor, 1e-9)
+    expect (z - plain.tip_height(triangles, diameter, floor, at)).abs() <= 1e-5
+  }
+}
+
+test "the cutter rests on a triangle where the plain version does" (seed: u64) {
+  var rng = random.new(seed)
+  triangle = shapes.any_triangle(edit rng, each(Shape.all))
+  diameter = shapes.any_diameter(edit rng)
+  positions = List.filled_by(rng.below(50), _ => shapes.any_position(edit rng))
+  check_heights([triangle], diameter, positions)
+}
+
+test "the cutter keeps the highest of many contacts" (seed: u64, more: List<Shape>) {
+  var rng = random.new(seed)
+  triangles = shapes.any_triangles(edit rng, [Shape.loose] + more)
+  diameter = shapes.any_diameter(edit rng)
+  check_heights(triangles, diameter, List.filled_by(40, _ => shapes.any_position(edit rng)))
+}
+
+test "a triangle that's only a point or a line still holds the cutter up" {
+  (top, bottom, aside) = (vec3(0.0, 0.0, 2.0), vec3(0.0, 0.0, -3.0), vec3(-4.0, 0.0, 2.0))
+  triangle = Triangle { a: each(top, bottom, aside), b: top, c: each(top, bottom, aside) }
+  heights = Cutter(Model([triangle]), 10.0, floor).tip_heights([vec2(0.0, 0.0), vec2(3.0, 0.0)])
+  expect heights.map(z => z.round_to(4)) == [2.0, 1.0]
+}
+
+test "a cutter fits a slot of its own width, and no narrower one" {
+  walls = [-3.0, 3.0].map(x => {
+    Triangle { a: vec3(x, -9.0, 0.0), b: vec3(x, 9.0, 0.0), c: vec3(x, 0.0, -9.0) }
+  })
+
+  expect Cutter(Model(walls), 6.0, floor).tip_heights([vec2(0.0, 0.0)])[0].is_near(floor, 1e-9)
+  expect Cutter(Model(walls), 6.001, floor).tip_heights([vec2(0.0, 0.0)])[0] > -3.0
+}
