@@ -7,6 +7,7 @@ pub const max_millimeters = 10_000.0
 
 // The range has room for the highest model with the largest clearance above it.
 pub type Microns = Int where -20_000_000 <= it <= 20_000_000
+pub type Distance = Int where 1 <= it <= 10_000_000
 
 // Rounds to the nearest micron.
 pub fn to_microns(millimeters: F64) -> Microns {

@@ -1,0 +1,160 @@
+// Lays out the positions: passes along x, back and forth, with a link along y from each to the
+// next. A link has positions as close together as a pass's, since it crosses the model too.
+//
+// A position is worked out from its index, so any part of a plan can be made without the rest.
+import ./units { Distance, Microns }
+
+pub data Position { x: Microns, y: Microns }
+pub data Span { low: Microns, high: Microns } where low <= high
+
+// `step` is the distance between positions, and `stepover` the distance between passes.
+pub data Raster { x: Span, y: Span, step: Distance, stepover: Distance }
+
+pub fn Raster.pass_count(self) -> Int { @y.gaps(@stepover) + 1 }
+
+pub fn Raster.position_count(self) -> Int { @last_pass_start() + @x.gaps(@step) + 1 }
+
+pub fn Raster.position(self, index: Int) -> Position {
+  require 0 <= index < @position_count()
+
+  // The cutter's center stays over the model's rectangle.
+  claim @x.low <= result.x <= @x.high and @y.low <= result.y <= @y.high
+
+  // The last link may be shorter than the others, so the last pass is counted from its own start.
+  if index >= @last_pass_start() {
+    return @along_pass(@pass_count() - 1, index - @last_pass_start())
+  }
+
+  @along_pass(index / @moves_per_pass(), index % @moves_per_pass())
+}
+
+// Returns where the cutter is after so many moves from the start of a pass. They may go on into the
+// link that follows it.
+fn Raster.along_pass(self, pass: Size, moves: Size) -> Position {
+  gaps = @x.gaps(@step)
+  across = min(moves, gaps)
+  column = if pass % 2 == 0 { across } else { gaps - across }
+  Position { x: @x.ahead(column * @step), y: @y.ahead(pass * @stepover + (moves - across) * @step) }
+}
+
+// This includes the link to the next pass.
+fn Raster.moves_per_pass(self) -> Int { @x.gaps(@step) + Int(@stepover).ceil_div(@step) }
+
+fn Raster.last_pass_start(self) -> Int {
+  if @pass_count() == 1 { return 0 }
+  before_last = @pass_count() - 2
+  last_link = @y.high - @y.low - before_last * @stepover
+  before_last * @moves_per_pass() + @x.gaps(@step) + last_link.ceil_div(@step)
+}
+
+// The last gap is shorter if the spacing doesn't divide the span.
+fn Span.gaps(self, spacing: Distance) -> Size { (@high - @low).ceil_div(spacing) }
+
+fn Span.ahead(self, distance: Size) -> Microns { min(@low + distance, @high) }
+
+// Every point of the grid that the spacing describes is planned, and so are the far edges.
+pub proof fn covers_the_grid(raster: Raster, column: Size, row: Size) {
+  spec x = raster.x.low + column * raster.step
+  spec y = raster.y.low + row * raster.stepover
+
+  require x < raster.x.high + raster.step, y < raster.y.high + raster.stepover
+
+  claim any index in 0..raster.position_count() {
+    raster.position(index).x == min(x, raster.x.high)
+      and raster.position(index).y == min(y, raster.y.high)
+  }
+
+  prove column <= raster.x.gaps(raster.step) and row < raster.pass_count()
+  moves = if row % 2 == 0 { column } else { raster.x.gaps(raster.step) - column }
+  is_last = row == raster.pass_count() - 1
+  found = moves + if is_last { raster.last_pass_start() } else { row * raster.moves_per_pass() }
+  if not is_last { position_after(raster, row, moves) }
+  prove raster.position(found) == raster.along_pass(row, moves)
+}
+
+// Each move is along one axis, and is no longer than the step that the output states.
+pub proof fn moves_are_short(raster: Raster, index: Int) {
+  require 0 <= index < raster.position_count() - 1
+
+  claim is_one_step(raster.position(index), raster.position(index + 1), raster.step)
+
+  last_start = raster.last_pass_start()
+  if index >= last_start {
+    moves_within_pass(raster, raster.pass_count() - 1, index - last_start)
+  } else {
+    (pass, moves) = (index / raster.moves_per_pass(), index % raster.moves_per_pass())
+    prove 0 <= pass <= raster.pass_count() - 2
+    prove index == pass * raster.moves_per_pass() + moves
+    link_moves = link_length(raster, pass).ceil_div(raster.step)
+    prove moves < raster.x.gaps(raster.step) + link_moves
+    prove raster.position(index) == raster.along_pass(pass, moves)
+    position_after(raster, pass, moves + 1)
+    if moves < raster.x.gaps(raster.step) {
+      moves_within_pass(raster, pass, moves)
+    } else {
+      moves_within_link(raster, pass, moves)
+    }
+  }
+}
+
+spec fn is_one_step(from: Position, to: Position, step: Int) -> Bool {
+  (from.y == to.y and 0 < (to.x - from.x).abs() <= step)
+    or (from.x == to.x and 0 < to.y - from.y <= step)
+}
+
+spec fn link_length(raster: Raster, pass: Int) -> Int {
+  min(raster.stepover, raster.y.high - raster.y.low - pass * raster.stepover)
+}
+
+proof fn moves_within_pass(raster: Raster, pass: Size, moves: Size) {
+  require pass < raster.pass_count(), moves < raster.x.gaps(raster.step)
+
+  claim is_one_step(raster.along_pass(pass, moves), raster.along_pass(pass, moves + 1), raster.step)
+}
+
+proof fn moves_within_link(raster: Raster, pass: Size, moves: Size) {
+  require pass < raster.pass_count() - 1
+  require 0 <= moves - raster.x.gaps(raster.step) < link_length(raster, pass).ceil_div(raster.step)
+
+  claim is_one_step(
+    raster.along_pass(pass, moves),
+    next_in_pass(raster, pass, moves + 1),
+    raster.step,
+  )
+}
+
+// The end of a link is the start of the next pass.
+spec fn next_in_pass(raster: Raster, pass: Size, moves: Size) -> Position {
+  if moves == raster.x.gaps(raster.step) + link_length(raster, pass).ceil_div(raster.step) {
+    raster.along_pass(pass + 1, 0)
+  } else {
+    raster.along_pass(pass, moves)
+  }
+}
+
+proof fn position_after(raster: Raster, pass: Size, moves: Size) {
+  require pass < raster.pass_count() - 1
+  require moves <= raster.x.gaps(raster.step) + link_length(raster, pass).ceil_div(raster.step)
+
+  claim pass * raster.moves_per_pass() + moves < raster.position_count()
+  claim raster.position(pass * raster.moves_per_pass() + moves) == next_in_pass(raster, pass, moves)
+
+  (period, gaps) = (raster.moves_per_pass(), raster.x.gaps(raster.step))
+  index = pass * period + moves
+  link_end = gaps + link_length(raster, pass).ceil_div(raster.step)
+  if pass < raster.pass_count() - 2 {
+    prove link_length(raster, pass) == raster.stepover
+    prove link_end == period
+    prove (pass + 1) * period <= (raster.pass_count() - 2) * period
+    prove index < raster.last_pass_start()
+  } else {
+    prove link_end <= period
+    prove raster.last_pass_start() == pass * period + link_end
+  }
+
+  if moves < link_end {
+    prove index / period == pass and index % period == moves
+  } else if pass < raster.pass_count() - 2 {
+    prove index / period == pass + 1 and index % period == 0
+  }
+}
