@@ -1,0 +1,29 @@
+import vectors { vec3 }
+import ./model { Triangle }
+
+// It rises by 3 in every 4 along x.
+fn ramp() -> Model {
+  Model([Triangle { a: vec3(0.0, -4.0, -1.0), b: vec3(0.0, 4.0, -1.0), c: vec3(8.0, 0.0, 5.0) }])
+}
+
+test "the defaults follow the cutter and the model" {
+  plan = Plan(ramp(), Choices { diameter: 3.0 })
+  (x, y) = (Span { low: 0, high: 8000 }, Span { low: -4000, high: 4000 })
+  expect plan.raster == Raster { x, y, step: 150, stepover: 300 }
+  expect (plan.floor, plan.travel_height) == (-1000, 10_000)
+  expect Plan(ramp(), Choices { diameter: 0.001 }).raster.step == 1
+}
+
+test "the cutter travels above a floor that's higher than the model" {
+  plan = Plan(ramp(), Choices { diameter: 3.0, floor: 10_000.0, clearance: 10_000.0 })
+  expect plan.travel_height == 20_000_000
+  expect plan.stops(0, 100).all(stop => stop.z == 10_000_000)
+}
+
+test "stops rest on the model or at the floor, whichever job they're in" {
+  plan = Plan(ramp(), Choices { diameter: 2.0, step: 0.01, stepover: 4.0, floor: -2.0 })
+  stops = plan.stops(0, plan.raster.position_count())
+  expect stops.has(Stop { x: 4000, y: 0, z: 2250 })
+    and stops.has(Stop { x: 8000, y: 4000, z: -2000 })
+  expect plan.stops(7, 2500) == stops[7..2500]
+}
