@@ -1,18 +1,60 @@
 // The carve command. Only this module reads or writes anything.
 import cli
 import io
+import ./gcode { Speed, Speeds }
 import ./model { Model, Point }
+import ./plan { Choices, Height, Length, Plan }
 import ./stl
 import ./units
 
 // Plans finishing passes for a ball-ended cutter. Lengths are in millimeters.
 type Subcommand =
-  | info(model: cli.FileOrDash)  // print an STL model's size
+  | plan(model: cli.FileOrDash, PlanOptions)  // write G-code that carves an STL model
+  | info(model: cli.FileOrDash)               // print an STL model's size
+
+data PlanOptions {
+  diameter: Length,          // the cutter's diameter
+  step: Length?,             // the distance between positions (default: diameter / 20)
+  stepover: Length?,         // the distance between passes (default: diameter / 10)
+  floor: Height?,            // the lowest that the tip may go (default: the model's bottom)
+  clearance: Length?,        // how far above the model to travel (default: 5)
+  feed: Speed = 600,         // the cutting speed, in mm a minute
+  plunge_feed: Speed = 200,  // the speed straight down, in mm a minute
+  rpm: Speed = 10_000,       // the spindle's speed
+  out: cli.File?,            // where to write (default: standard output)
+}
 
 Subcommand is cli.Cli
 
+PlanOptions is cli.Cli {
+  diameter as "-d --diameter MM",
+  step as "--step MM",
+  stepover as "--stepover MM",
+  floor as "--floor Z",
+  clearance as "--clearance MM",
+  out as "-o --out FILE"
+}
+
+type OutputIsModel {}
+
+OutputIsModel is Shown {
+  fn text(self) -> LogLine { "the G-code would overwrite the model" }
+}
+
 fn read_model(file: cli.FileOrDash) -> Model {
   Model(stl.decode(io.reader_or_stdin(file.path()).read_all()))
+}
+
+fn write_plan(file: cli.FileOrDash, options: PlanOptions) {
+  model = read_model(file)
+  out = options.out?.path()
+  if file.path() is some(source) and out is some(target) and io.is_same_file(source, target) {
+    fail OutputIsModel {}
+  }
+
+  PlanOptions { diameter, step, stepover, floor, clearance, feed, plunge_feed, rpm, .. } = options
+  plan = Plan(model, Choices { diameter, step, stepover, floor, clearance })
+  io.save_or_print(out, add => gcode.write(plan, Speeds { feed, plunge_feed, rpm }, add))
 }
 
 fn print_info(model: Model) {
@@ -29,6 +71,7 @@ fn length_text(millimeters: F64) -> Text { units.text(units.to_microns(millimete
 
 fn run(subcommand: Subcommand) {
   match subcommand {
+    :plan(file, options) => write_plan(file, options)
     :info(file) => print_info(read_model(file))
   }
 }

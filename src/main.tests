@@ -1,5 +1,5 @@
 // These tests run the real main on a simulated machine.
-import server/scenarios { CommandResult, run_command }
+import server/scenarios { CommandResult, check_all_or_nothing, read_file, run_command }
 
 // A ramp that rises by 1 mm over 2 mm.
 const ramp = """
@@ -34,4 +34,68 @@ test "a model that's missing or damaged is refused" with scenarios {
     expect run_command("info -", input: ramp.replace("0 1 0", "0 1e9 0"))
       == refusal("triangle 2 has a coordinate that isn't a number from -10000 to 10000")
   })
+}
+
+// On this slope the tip is 0.236 mm above the ramp, until it reaches the top edge.
+const ramp_gcode = """
+  (Finishing passes. Lengths are in mm, and Z is the cutter's tip.)
+  (Cutter: ball end, diameter 4)
+  (Spacing: 1.000 between positions, 1.000 between passes)
+  (Moves can clip fine detail by up to 0.343)
+  (Positions: 6, passes: 2, floor: 0.000)
+  G21 G90 G94
+  G0 Z6.000
+  M3 S10000
+  G0 X0.000 Y0.000
+  G1 Z0.236 F200
+  G1 F600
+  G1 X1.000 Z0.736
+  G1 X2.000 Z1.000
+  G1 Y1.000
+  G1 X1.000 Z0.736
+  G1 X0.000 Z0.236
+  G0 Z6.000
+  M5
+  M2
+
+  """
+
+const plan_ramp = "plan ramp.stl -d 4 --step 1 --stepover 1"
+
+test "plan prints or saves G-code" with scenarios {
+  with_tool(() => {
+    expect run_command(plan_ramp) == CommandResult { stdout: ramp_gcode }
+    expect run_command("{plan_ramp} -o ramp.nc") == CommandResult {}
+    expect read_file("ramp.nc") == ramp_gcode
+  })
+}
+
+test "each option reaches the G-code" with scenarios {
+  with_tool(() => {
+    heights = "--step 0.5 --stepover 0.7 --floor 0.5 --clearance 2"
+    gcode = run_command("plan ramp.stl -d 4 {heights} --feed 7 --plunge-feed 8 --rpm 9").stdout
+    expect gcode.contains("(Spacing: 0.500 between positions, 0.700 between passes)")
+    expect gcode.contains("G0 Z3.000\nM3 S9\nG0 X0.000 Y0.000\nG1 Z0.500 F8\nG1 F7\n")
+  })
+}
+
+test "an option that's out of range is refused" with scenarios {
+  with_tool(() => {
+    options = each("", "-d 0", "-d nan", "-d 1 --step 0.0001", "-d 1 --floor -1e5", "-d 1 --feed 0")
+    result = run_command("plan ramp.stl {options}")
+    expect (result.exit_code, result.stdout) == (2, "")
+  })
+}
+
+test "a refused plan leaves every file as it was" with scenarios {
+  with_tool(() => {
+    expect run_command("{plan_ramp} -o ./ramp.stl")
+      == refusal("the G-code would overwrite the model")
+    expect run_command("plan - -d 1 -o ramp.stl", input: "solid").exit_code == 1
+    expect read_file("ramp.stl") == ramp
+  })
+}
+
+test "whatever fails, no part of a plan is saved without the rest" with scenarios {
+  with_tool(() => check_all_or_nothing("{plan_ramp} -o ramp.nc"))
 }
