@@ -4,6 +4,7 @@ import io
 import ./gcode { Speed, Speeds }
 import ./model { Model, Point }
 import ./plan { Choices, Height, Length, Plan }
+import ./relief { Cells }
 import ./stl
 import ./units
 
@@ -11,6 +12,7 @@ import ./units
 type Subcommand =
   | plan(model: cli.FileOrDash, PlanOptions)  // write G-code that carves an STL model
   | info(model: cli.FileOrDash)               // print an STL model's size
+  | relief(ReliefOptions)                     // write a sample STL model
 
 data PlanOptions {
   diameter: Length,          // the cutter's diameter
@@ -24,7 +26,13 @@ data PlanOptions {
   out: cli.File?,            // where to write (default: standard output)
 }
 
+data ReliefOptions {
+  cells: Cells = 100,  // the squares along each side, at two triangles a square
+  out: cli.File,       // where to write
+}
+
 Subcommand is cli.Cli
+ReliefOptions is cli.Cli { out as "-o --out FILE" }
 
 PlanOptions is cli.Cli {
   diameter as "-d --diameter MM",
@@ -69,10 +77,18 @@ fn point_text(point: Point) -> Text {
 
 fn length_text(millimeters: F64) -> Text { units.text(units.to_microns(millimeters)) }
 
+fn write_relief(options: ReliefOptions) {
+  io.save_or_print(options.out.path(), add => {
+    add(stl.encode_header(relief.triangle_count(options.cells)))
+    for y in 0..options.cells { add(stl.encode_records(relief.row(options.cells, y))) }
+  })
+}
+
 fn run(subcommand: Subcommand) {
   match subcommand {
     :plan(file, options) => write_plan(file, options)
     :info(file) => print_info(read_model(file))
+    :relief(options) => write_relief(options)
   }
 }
 

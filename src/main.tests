@@ -99,3 +99,11 @@ test "a refused plan leaves every file as it was" with scenarios {
 test "whatever fails, no part of a plan is saved without the rest" with scenarios {
   with_tool(() => check_all_or_nothing("{plan_ramp} -o ramp.nc"))
 }
+
+test "the sample relief can be read and planned" with scenarios {
+  with_tool(() => {
+    expect run_command("relief --cells 4 -o relief.stl") == CommandResult {}
+    expect run_command("info relief.stl").stdout.starts_with("triangles: 32\n")
+    expect run_command("plan relief.stl -d 50 --step 10").stdout.ends_with("M2\n")
+  })
+}

@@ -1,6 +1,6 @@
-// Reads STL files, binary or text. A triangle that went missing would let the cutter fall through
-// the model, so anything that's cut short or out of place is refused. The normals in a file are
-// ignored.
+// Reads STL files, binary or text, and writes binary ones. A triangle that went missing would let
+// the cutter fall through the model, so anything that's cut short or out of place is refused. The
+// normals in a file are ignored.
 import vectors { vec3 }
 import ./model { Point, Triangle }
 
@@ -47,6 +47,25 @@ fn point_in(record: [u8], index: Size) -> Point {
 }
 
 fn float_at(bytes: [u8], at: Size) -> F64 { F64(F32.from_bits(bytes.load_le32(at))) }
+
+// A binary file is this, followed by the records of that many triangles.
+pub fn encode_header(triangle_count: u32) -> List<u8> {
+  concat(["Binary STL, in millimeters".pad_end(comment_size), triangle_count.le_bytes()])
+}
+
+pub fn encode_records(triangles: [Triangle]) -> List<u8> {
+  var out = List<u8>()
+  for triangle in triangles {
+    Triangle { a, b, c } = triangle
+    for point in [(b - a).cross(c - a).normalize_or_zero(), a, b, c] {
+      for number in [point.x, point.y, point.z] { out.put_le32(F32(number).bits()) }
+    }
+
+    out.put_le16(0)
+  }
+
+  out
+}
 
 fn decode_text(file: [u8]) -> List<Triangle> {
   var words = Words { rest: file }, triangles = List<Triangle>()

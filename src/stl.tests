@@ -58,3 +58,9 @@ test "a mistake in text is reported with its line" {
   expect decode("solid {facet.replace("\n", " ")}\n{facet}\nendsolid") fails :unexpected(1, _)
   expect decode("v 0 0 0\n") fails :not_stl
 }
+
+test "what's written is read back" (corners: List<(i16, i16, i16)>) {
+  points = corners.map(((x, y, z)) => vec3(F64(x), F64(y), F64(z)) / 8.0)
+  triangles = points.map(b => Triangle { a: -b, b, c: points[0] })
+  expect decode(encode_header(u32(triangles.size)) + encode_records(triangles)) == triangles
+}
