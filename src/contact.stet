@@ -3,9 +3,10 @@
 //
 // The floats have 64 bits, since 32 would leave no digits to spare at a micron in a meter.
 import vectors { Vec2, vec2 }
-import ./model { Point, Triangle }
+import ./model { Bounds, Point, Triangle }
 
 pub const lane_count = 16
+type Lane = Int where 0 <= it < lane_count
 pub type Lanes = [F64; lane_count]
 
 // Each height starts at the floor, and is raised by every contact that's found above it.
@@ -45,7 +46,7 @@ pub fn Facet.new(triangle: Triangle, radius: F64) -> Facet {
   var edges = [Edge(a, b), Edge(b, c), Edge(c, a)]
 
   normal = (b - a).cross(c - a)
-  longest = max(edges[0].length, max(edges[1].length, edges[2].length))
+  longest = max(max(edges[0].length, edges[1].length), max(edges[2].length, shortest_edge))
   if normal.z <= thinnest_face * longest * max(longest, 1.0) {
     return Facet { edges, plane: Plane { height: F64.infinity(), gradient: vec2(0.0, 0.0) } }
   }
@@ -93,11 +94,44 @@ pub inline fn Batch.rest_on(edit self, facet: Facet, radius: F64) {
   }
 }
 
+// A contact that would raise the ball by less than this is skipped. Without it, every triangle of a
+// flat area would be tried, since they all tie.
+const negligible_rise = 1e-9
+
+// Says whether anything in the box could raise any of the positions.
+pub inline fn Batch.reaches_box(self, box: Bounds, radius: F64) -> Bool {
+  var reached: u64 = 0
+  for lane in 0..lane_count {
+    reached |= if @is_in_box(lane, box, radius) { 1 } else { 0 }
+  }
+
+  reached != 0
+}
+
+// The same for a facet in that box. The ball can't rest higher on it than on its whole plane.
+pub inline fn Batch.reaches_facet(self, facet: Facet, box: Bounds, radius: F64) -> Bool {
+  var reached: u64 = 0
+  for lane in 0..lane_count {
+    is_under = facet.on_plane(@x[lane], @y[lane]) > @height[lane] + negligible_rise
+    reached |= if is_under & @is_in_box(lane, box, radius) { 1 } else { 0 }
+  }
+
+  reached != 0
+}
+
+// The shaft counts too, so the box is taken to go down forever.
+inline fn Batch.is_in_box(self, lane: Lane, box: Bounds, radius: F64) -> Bool {
+  dx = higher(higher(box.low.x - @x[lane], @x[lane] - box.high.x), 0.0)
+  dy = higher(higher(box.low.y - @y[lane], @y[lane] - box.high.y), 0.0)
+  dz = higher(@height[lane] - (box.high.z - negligible_rise), 0.0)
+  dx * dx + dy * dy + dz * dz < radius * radius
+}
+
 // Where the ball misses, a contact test gives this or the NaN from a negative square root.
 const miss = -F64.infinity()
 
 // Ignores a NaN in `touch`, which `max` wouldn't.
-inline fn higher(touch: F64, height: F64) -> F64 {
+pub inline fn higher(touch: F64, height: F64) -> F64 {
   if touch > height { touch } else { height }
 }
 

@@ -4,6 +4,7 @@ import /test/support/gauge
 import /test/support/plain
 import /test/support/shapes { Shape }
 import ./model { Triangle }
+import ./relief
 
 const floor = -6.0
 
@@ -48,4 +49,13 @@ test "a cutter fits a slot of its own width, and no narrower one" {
 
   expect Cutter(Model(walls), 6.0, floor).tip_heights([vec2(0.0, 0.0)])[0].is_near(floor, 1e-9)
   expect Cutter(Model(walls), 6.001, floor).tip_heights([vec2(0.0, 0.0)])[0] > -3.0
+}
+
+// Positions that are close together, as in a real pass, let the most boxes be skipped.
+test "no contact is skipped along a pass over the relief" (seed: u64) {
+  var rng = random.new(seed)
+  triangles = List.filled_by(12, y => relief.row(12, y)).join([])
+  start = vec2(rng.float(), rng.float()) * 100.0
+  positions = List.filled_by(lane_count, i => start + vec2(0.2 * F64(i), 0.0))
+  check_heights(triangles, shapes.any_diameter(edit rng), positions)
 }
