@@ -5,3 +5,9 @@ limits src/main.stet
   may read args
   may edit $--out
   only src/main may use files
+
+// This script runs the built program, and reads what it wrote.
+limits test/full_size.stet
+  may run $PROGRAM *
+  may read relief.stl, relief.nc
+  only test/full_size may use files

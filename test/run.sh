@@ -14,3 +14,13 @@ code=0
 head -n 2 ramp.stl | "$PROGRAM" info - 2> error || code=$?
 test "$code" = 1
 grep -q 'ends before' error
+
+# A pipe gets the same G-code as a file.
+"$PROGRAM" plan ramp.stl -d 3 -o ramp.nc
+cat ramp.stl | "$PROGRAM" plan - -d 3 | cmp - ramp.nc
+
+# The largest plan is far too big to hold, so this shows that it's written as it's made.
+sed 's/vertex 0 0 0/vertex -1e4 -1e4 -1e4/; s/vertex 2 1 1/vertex 1e4 1e4 1e4/' ramp.stl > huge.stl
+"$PROGRAM" plan huge.stl -d 10000 --step 0.001 --stepover 0.001 | head -n 200000 > start
+grep -q 'Positions: 400000040000001,' start
+test "$(wc -l < start)" -eq 200000

@@ -1,0 +1,62 @@
+// Plans half a million positions over the 20,000-triangle relief with the built program, and checks
+// every one of them against the plain version and the gauge.
+import error
+import exec
+import io
+import parallel
+import /src/model { Model, Point, Triangle }
+import /src/stl
+import ./support/gauge
+import ./support/machine
+import ./support/plain
+
+const diameter = 3.175
+
+fn main() {
+  program = Env.get("PROGRAM") else panic("PROGRAM isn't set")
+  _ = exec.output("{program} relief -o relief.stl", timeout: 1m)
+  _ = exec.output(
+    "{program} plan relief.stl -d 3.175 --step 0.1 --stepover 0.2 -o relief.nc",
+    timeout: 1m,
+  )
+
+  model = Model(stl.decode(io.read("relief.stl")))
+  positions = machine.positions(machine.run(io.read_text("relief.nc"), top: model.bounds.high.z))
+  if model.triangles.size != 20_000 or positions.size != 502_001 {
+    panic("the job is the wrong size")
+  }
+
+  stretches = positions.chunks(250).list()
+  wrong = parallel.map(stretches, stretch => wrong_positions(model, stretch)).join([])
+  if wrong.first() is some(tip) {
+    fail error.other("{wrong.size} positions are wrong, such as X{tip.x} Y{tip.y} Z{tip.z}")
+  }
+}
+
+fn wrong_positions(model: Model, stretch: [Point]) -> List<Point> {
+  floor = model.bounds.low.z
+  around_stretch = triangles_near(model.triangles, stretch)
+  stretch.filter(tip => {
+    near = triangles_near(around_stretch, [tip])
+    gap = gauge.gap(near, diameter, tip)
+    is_resting = gap.abs() <= 0.001 or (gap > 0.0 and tip.z == floor)
+
+    // The G-code's heights are rounded to the nearest 0.001.
+    not (is_resting
+      and (tip.z - plain.tip_height(near, diameter, floor, tip.xy())).abs() <= 0.00051)
+  })
+}
+
+// Leaves out only triangles that are well beyond the cutter's radius along x or y.
+fn triangles_near(triangles: [Triangle], tips: [Point]) -> List<Triangle> {
+  var low = tips[0], high = tips[0]
+  for tip in tips { (low, high) = (low.min(tip), high.max(tip)) }
+  reach = diameter / 2.0 + 0.1
+  triangles.filter(triangle => {
+    box = triangle.bounds()
+    box.low.x <= high.x + reach
+      and box.high.x >= low.x - reach
+      and box.low.y <= high.y + reach
+      and box.high.y >= low.y - reach
+  })
+}

@@ -1,0 +1,59 @@
+// Runs G-code as a milling machine would, and panics at anything that one mustn't be told.
+import vectors { vec3 }
+import /src/model { Point }
+
+pub data Cut { from: Point, to: Point }
+
+// Returns the cutting moves. `top` is the height of the model's highest point.
+pub fn run(gcode: Str, top: F64) -> List<Cut> {
+  var cuts = List<Cut>(), is_spinning = false, has_feed = false
+  var tip = vec3(F64.nan(), F64.nan(), F64.nan())  // Nobody knows where it starts.
+  for line in gcode.lines() {
+    if line.starts_with("(") and line.ends_with(")") { continue }
+    from = tip
+    for word in line.words() {
+      number = word[1..].to_float() else panic("a word with no number")
+      match word[0] {
+        'X' => tip.x = number
+        'Y' => tip.y = number
+        'Z' => tip.z = number
+        'F' => has_feed = number > 0.0
+        'M' => is_spinning = word == "M3"
+        'G' | 'S' => {}
+        else => panic("an unknown word")
+      }
+    }
+
+    if line.starts_with("G0 ") {
+      goes_sideways = line.has('X') or line.has('Y')
+      is_clear = tip.z > top and (from.z > top or not goes_sideways)
+      if not is_clear { panic("a rapid move that's too low") }
+    } else if line.starts_with("G1 ") and tip != from {
+      if not (is_spinning and has_feed and from.is_finite()) { panic("a cut before it's set up") }
+      cuts.push(Cut { from, to: tip })
+    }
+  }
+
+  if is_spinning or not tip.z > top { panic("the cutter wasn't lifted and stopped") }
+  cuts
+}
+
+// Returns the lowest point at each place where the cutter stopped, in order.
+pub fn positions(cuts: [Cut]) -> List<Point> {
+  var found = List<Point>()
+  for cut in cuts {
+    if found.last() is some(last) and last.xy() == cut.to.xy() {
+      found[found.size - 1] = last.min(cut.to)
+    } else {
+      found.push(cut.to)
+    }
+  }
+
+  found
+}
+
+// Returns the number that follows some words in the header.
+pub fn stated(gcode: Str, label: Str) -> F64 {
+  (_, some(rest)) = gcode.cut_text(label) else panic("the header doesn't state it")
+  rest[..rest.skip(0, ascii_set("-.0123456789"))].to_float() else panic("it isn't a number")
+}
