@@ -78,22 +78,15 @@ pub proof fn moves_are_short(raster: Raster, index: Int) {
 
   claim is_one_step(raster.position(index), raster.position(index + 1), raster.step)
 
-  last_start = raster.last_pass_start()
-  if index >= last_start {
-    moves_within_pass(raster, raster.pass_count() - 1, index - last_start)
-  } else {
+  // The last pass has no link, and needs no steps.
+  if index < raster.last_pass_start() {
     (pass, moves) = (index / raster.moves_per_pass(), index % raster.moves_per_pass())
     prove 0 <= pass <= raster.pass_count() - 2
     prove index == pass * raster.moves_per_pass() + moves
     link_moves = link_length(raster, pass).ceil_div(raster.step)
     prove moves < raster.x.gaps(raster.step) + link_moves
-    prove raster.position(index) == raster.along_pass(pass, moves)
     position_after(raster, pass, moves + 1)
-    if moves < raster.x.gaps(raster.step) {
-      moves_within_pass(raster, pass, moves)
-    } else {
-      moves_within_link(raster, pass, moves)
-    }
+    if moves >= raster.x.gaps(raster.step) { moves_within_link(raster, pass, moves) }
   }
 }
 
@@ -104,12 +97,6 @@ spec fn is_one_step(from: Position, to: Position, step: Int) -> Bool {
 
 spec fn link_length(raster: Raster, pass: Int) -> Int {
   min(raster.stepover, raster.y.high - raster.y.low - pass * raster.stepover)
-}
-
-proof fn moves_within_pass(raster: Raster, pass: Size, moves: Size) {
-  require pass < raster.pass_count(), moves < raster.x.gaps(raster.step)
-
-  claim is_one_step(raster.along_pass(pass, moves), raster.along_pass(pass, moves + 1), raster.step)
 }
 
 proof fn moves_within_link(raster: Raster, pass: Size, moves: Size) {
@@ -132,6 +119,7 @@ spec fn next_in_pass(raster: Raster, pass: Size, moves: Size) -> Position {
   }
 }
 
+// Ties an index to the pass that it's in, up to and including the end of that pass's link.
 proof fn position_after(raster: Raster, pass: Size, moves: Size) {
   require pass < raster.pass_count() - 1
   require moves <= raster.x.gaps(raster.step) + link_length(raster, pass).ceil_div(raster.step)
@@ -143,18 +131,14 @@ proof fn position_after(raster: Raster, pass: Size, moves: Size) {
   index = pass * period + moves
   link_end = gaps + link_length(raster, pass).ceil_div(raster.step)
   if pass < raster.pass_count() - 2 {
-    prove link_length(raster, pass) == raster.stepover
     prove link_end == period
     prove (pass + 1) * period <= (raster.pass_count() - 2) * period
-    prove index < raster.last_pass_start()
   } else {
     prove link_end <= period
     prove raster.last_pass_start() == pass * period + link_end
   }
 
-  if moves < link_end {
-    prove index / period == pass and index % period == moves
-  } else if pass < raster.pass_count() - 2 {
+  if moves == link_end and pass < raster.pass_count() - 2 {
     prove index / period == pass + 1 and index % period == 0
   }
 }
