@@ -49,17 +49,25 @@ OutputIsModel is Shown {
   fn text(self) -> LogLine { "the G-code would overwrite the model" }
 }
 
-fn read_model(file: cli.FileOrDash) -> Model {
-  Model(stl.decode(io.reader_or_stdin(file.path()).read_all()))
+fn decode_model(file: [u8]) -> Model { Model(stl.decode(file)) }
+
+// Refuses a file that's also the output, even if it's redirected to standard input.
+fn read_input(file: cli.FileOrDash, out: Path?) -> List<u8> {
+  if out is some(target) and io.stat(target) is some(existing) {
+    if file.path() is some(source) {
+      if io.is_same_file(source, target) { fail OutputIsModel {} }
+    } else if io.open_stdin() is some(redirected) {
+      if redirected.stat().is_same_file(existing) { fail OutputIsModel {} }
+      return redirected.read_all()
+    }
+  }
+
+  io.reader_or_stdin(file.path()).read_all()
 }
 
 fn write_plan(file: cli.FileOrDash, options: PlanOptions) {
-  model = read_model(file)
   out = options.out?.path()
-  if file.path() is some(source) and out is some(target) and io.is_same_file(source, target) {
-    fail OutputIsModel {}
-  }
-
+  model = decode_model(read_input(file, out))
   PlanOptions { diameter, step, stepover, floor, clearance, feed, plunge_feed, rpm, .. } = options
   plan = Plan(model, Choices { diameter, step, stepover, floor, clearance })
   io.save_or_print(out, add => gcode.write(plan, Speeds { feed, plunge_feed, rpm }, add))
@@ -87,7 +95,7 @@ fn write_relief(options: ReliefOptions) {
 fn run(subcommand: Subcommand) {
   match subcommand {
     :plan(file, options) => write_plan(file, options)
-    :info(file) => print_info(read_model(file))
+    :info(file) => print_info(decode_model(read_input(file, out: none)))
     :relief(options) => write_relief(options)
   }
 }

@@ -19,6 +19,15 @@ grep -q 'ends before' error
 "$PROGRAM" plan ramp.stl -d 3 -o ramp.nc
 cat ramp.stl | "$PROGRAM" plan - -d 3 | cmp - ramp.nc
 
+# A model that's redirected may replace old G-code, but not itself.
+"$PROGRAM" plan - -d 2 -o ramp.nc < ramp.stl
+grep -q 'diameter 2)' ramp.nc
+code=0
+"$PROGRAM" plan - -d 2 -o ramp.stl < ramp.stl 2> error || code=$?
+test "$code" = 1
+grep -q 'would overwrite the model' error
+grep -q endsolid ramp.stl
+
 # The largest plan is far too big to hold, so this shows that it's written as it's made.
 sed 's/vertex 0 0 0/vertex -1e4 -1e4 -1e4/; s/vertex 2 1 1/vertex 1e4 1e4 1e4/' ramp.stl > huge.stl
 "$PROGRAM" plan huge.stl -d 10000 --step 0.001 --stepover 0.001 | head -n 200000 > start
