@@ -16,4 +16,18 @@
 5. The cutter never cuts the corner of a steep drop: it rises before it crosses, and crosses before
    it descends.
 6. The machine only travels sideways at full speed above the whole model.
-7. A damaged model is refused. I never get a plan for part of it.
+7. A model file that's cut short or malformed is refused. I never get a plan for part of it.
+
+## Other rules
+- The cutter's center covers the model's bounding rectangle and no more, starting from its lowest X
+  and Y. Passes run along X. The last gap on each axis is shorter if the spacing doesn't divide it.
+- The link from one pass to the next is lowered onto the model too, at the same step.
+- The rectangle, the spacing, the floor, the clearance and each height are rounded to the nearest
+  0.001 mm. The diameter isn't rounded.
+- A cutter that only brushes a wall, by 0.000001 mm or less, slides down it. So it enters a slot of
+  exactly its own width.
+- Every triangle holds the cutter up, whichever way it faces, even if it's only a line or a point.
+  The cutter never goes under an overhang.
+- A move straight down uses the plunge feed, and every other cut uses the cutting feed.
+- A step that's too long to limit clipping is allowed, and the header says so.
+- `plan --out` saves the whole plan or nothing, and refuses to overwrite the model.
