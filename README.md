@@ -36,8 +36,9 @@ that can't be read or written, and 2 for a bad option.
 - **Steep drops** (src/moves.stet). Where a move would be steeper than 2 in 1, the cutter rises
   before it crosses, or crosses before it descends.
 
-On four cores of a 2 GHz Xeon, the plan above takes 45 ms and 16 MB. With 500,000 triangles it takes
-0.25 s and 250 MB. Long, thin triangles are the slow case: a cone made of 20,000 takes 2 s.
+On four cores of a 2 GHz Xeon, the plan above takes 45 ms and 16 MB, plus the time to save it. With
+500,000 triangles it takes 0.25 s and 250 MB. Long, thin triangles are the slow case: a cone made of
+20,000 takes 2 s.
 
 ## What's proved, and what's tested
 Proved, for the functions that choose positions and detours:
