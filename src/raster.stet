@@ -81,6 +81,11 @@ pub proof fn moves_are_short(raster: Raster, index: Int) {
   // The last pass has no link, and needs no steps.
   if index < raster.last_pass_start() {
     (pass, moves) = (index / raster.moves_per_pass(), index % raster.moves_per_pass())
+
+    // Without these two bounds, the next step takes a long search.
+    prove link_length(raster, raster.pass_count() - 2).ceil_div(raster.step)
+      <= Int(raster.stepover).ceil_div(raster.step)
+    prove index < (raster.pass_count() - 1) * raster.moves_per_pass()
     prove 0 <= pass <= raster.pass_count() - 2
     prove index == pass * raster.moves_per_pass() + moves
     link_moves = link_length(raster, pass).ceil_div(raster.step)
