@@ -2,6 +2,7 @@ import random
 import vectors { Vec3, vec2, vec3 }
 import /test/support/gauge
 import /test/support/plain
+import /test/support/plaque
 import /test/support/shapes { Shape }
 import ./model { Triangle }
 import ./relief
@@ -58,4 +59,11 @@ test "no contact is skipped along a pass over the relief" (seed: u64) {
   start = vec2(rng.float(), rng.float()) * 100.0
   positions = List.filled_by(lane_count, i => start + vec2(0.2 * F64(i), 0.0))
   check_heights(triangles, shapes.any_diameter(edit rng), positions)
+}
+
+test "no contact is skipped among the plaque's long, thin triangles" (seed: u64) {
+  var rng = random.new(seed)
+  start = vec2(rng.float(), rng.float()) * 200.0 - 100.0
+  positions = List.filled_by(lane_count, i => start + vec2(0.7 * F64(i), 0.0))
+  check_heights(plaque.triangles(24), shapes.any_diameter(edit rng), positions)
 }
