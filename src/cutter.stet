@@ -18,8 +18,9 @@ pub fn Cutter.new(model: Model, diameter: F64, floor: F64) -> Cutter {
   Cutter { radius, floor, nodes, facets: triangles.map(triangle => Facet(triangle, radius)) }
 }
 
-// Returns the height of the tip at each position.
-pub fn Cutter.tip_heights(self, positions: [Vec2<F64>]) -> List<F64> {
+// Returns the height of the tip at each position of a grid, with a row for each of `ys`.
+pub fn Cutter.tip_heights(self, xs: [F64], ys: [F64]) -> List<F64> {
+  positions = ys.flat_map(y => xs.map(x => vec2(x, y)))
   var heights = List<F64>()
   for group in positions.chunks(lane_count) {
     var batch = @batch_at_floor(group)

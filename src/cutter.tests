@@ -9,8 +9,9 @@ import ./relief
 
 const floor = -6.0
 
-fn check_heights(triangles: [Triangle], diameter: F64, positions: [Vec2<F64>]) {
-  heights = Cutter(Model(copy triangles), diameter, floor).tip_heights(positions)
+fn check_heights(triangles: [Triangle], diameter: F64, xs: [F64], ys: [F64]) {
+  heights = Cutter(Model(copy triangles), diameter, floor).tip_heights(xs, ys)
+  positions = ys.flat_map(y => xs.map(x => vec2(x, y)))
   expect heights.size == positions.size
   for index, at in positions {
     z = heights[index]
@@ -21,25 +22,34 @@ fn check_heights(triangles: [Triangle], diameter: F64, positions: [Vec2<F64>]) {
   }
 }
 
+// Returns a grid's columns or rows, which needn't be evenly spaced.
+fn any_axis(edit rng: random.Rng, size: Size) -> List<F64> {
+  List.filled_by(size, _ => shapes.any_position(edit rng).x).sorted_by(at => at)
+}
+
+fn even_axis(start: F64, spacing: F64, size: Size) -> List<F64> {
+  List.filled_by(size, i => start + spacing * F64(i))
+}
+
 test "the cutter rests on a triangle where the plain version does" (seed: u64) {
   var rng = random.new(seed)
   triangle = shapes.any_triangle(edit rng, each(Shape.all))
   diameter = shapes.any_diameter(edit rng)
-  positions = List.filled_by(rng.below(50), _ => shapes.any_position(edit rng))
-  check_heights([triangle], diameter, positions)
+  (columns, rows) = (rng.below(20), rng.below(12))
+  check_heights([triangle], diameter, any_axis(edit rng, columns), any_axis(edit rng, rows))
 }
 
 test "the cutter keeps the highest of many contacts" (seed: u64, more: List<Shape>) {
   var rng = random.new(seed)
   triangles = shapes.any_triangles(edit rng, [Shape.loose] + more)
   diameter = shapes.any_diameter(edit rng)
-  check_heights(triangles, diameter, List.filled_by(40, _ => shapes.any_position(edit rng)))
+  check_heights(triangles, diameter, any_axis(edit rng, 10), any_axis(edit rng, 4))
 }
 
 test "a triangle that's only a point or a line still holds the cutter up" {
   (top, bottom, aside) = (vec3(0.0, 0.0, 2.0), vec3(0.0, 0.0, -3.0), vec3(-4.0, 0.0, 2.0))
   triangle = Triangle { a: each(top, bottom, aside), b: top, c: each(top, bottom, aside) }
-  heights = Cutter(Model([triangle]), 10.0, floor).tip_heights([vec2(0.0, 0.0), vec2(3.0, 0.0)])
+  heights = Cutter(Model([triangle]), 10.0, floor).tip_heights([0.0, 3.0], [0.0])
   expect heights.map(z => z.round_to(4)) == [2.0, 1.0]
 }
 
@@ -48,8 +58,8 @@ test "a cutter fits a slot of its own width, and no narrower one" {
     Triangle { a: vec3(x, -9.0, 0.0), b: vec3(x, 9.0, 0.0), c: vec3(x, 0.0, -9.0) }
   })
 
-  expect Cutter(Model(walls), 6.0, floor).tip_heights([vec2(0.0, 0.0)])[0].is_near(floor, 1e-9)
-  expect Cutter(Model(walls), 6.001, floor).tip_heights([vec2(0.0, 0.0)])[0] > -3.0
+  expect Cutter(Model(walls), 6.0, floor).tip_heights([0.0], [0.0])[0].is_near(floor, 1e-9)
+  expect Cutter(Model(walls), 6.001, floor).tip_heights([0.0], [0.0])[0] > -3.0
 }
 
 // Positions that are close together, as in a real pass, let the most boxes be skipped.
@@ -57,13 +67,13 @@ test "no contact is skipped along a pass over the relief" (seed: u64) {
   var rng = random.new(seed)
   triangles = List.filled_by(12, y => relief.row(12, y)).join([])
   start = vec2(rng.float(), rng.float()) * 100.0
-  positions = List.filled_by(lane_count, i => start + vec2(0.2 * F64(i), 0.0))
-  check_heights(triangles, shapes.any_diameter(edit rng), positions)
+  check_heights(triangles, shapes.any_diameter(edit rng), even_axis(start.x, 0.2, 16), [start.y])
 }
 
 test "no contact is skipped among the plaque's long, thin triangles" (seed: u64) {
   var rng = random.new(seed)
   start = vec2(rng.float(), rng.float()) * 200.0 - 100.0
-  positions = List.filled_by(lane_count, i => start + vec2(0.7 * F64(i), 0.0))
-  check_heights(plaque.triangles(24), shapes.any_diameter(edit rng), positions)
+  check_heights(plaque.triangles(24), shapes.any_diameter(edit rng), even_axis(start.x, 0.7, 16), [
+    start.y,
+  ])
 }

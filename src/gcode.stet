@@ -1,40 +1,46 @@
 // Writes a plan as G-code, using only the commands that GRBL and LinuxCNC share.
 import parallel
+import ./listing { Column, Listing }
 import ./moves { Stop }
 import ./plan { Plan }
-import ./units { Microns }
+import ./units
 
 pub type Speed = Int where it > 0, "must be more than 0"
 
 // The feeds are in millimeters a minute.
 pub data Speeds { feed: Speed, plunge_feed: Speed, rpm: Speed }
 
-// A plan is made and written a round at a time, so a long one takes no more memory than a short
+// A plan is made and written a stretch at a time, so a long one takes no more memory than a short
 // one.
-const positions_per_round = 1 << 16
-const moves_per_job = 2048
+const passes_per_stretch = 16
+const fewest_positions_per_stretch = 1 << 13
+const most_positions_per_stretch = 1 << 16
+const stretches_per_round = 8
 
 // Passes the G-code to `add`, in pieces.
 pub fn write<E>(plan: Plan, speeds: Speeds, add: fn([u8]) fails E) {
-  write_in_rounds(plan, speeds, positions_per_round, add)
+  write_in_stretches(plan, speeds, stretch_size(plan.raster.moves_per_pass()), add)
 }
 
-fn write_in_rounds<E>(plan: Plan, speeds: Speeds, round_size: Size, add: fn([u8]) fails E) {
-  var last = plan.stops(0, 1)[0]
+// A stretch is made of whole passes if they fit, so that it fills its grid.
+fn stretch_size(moves_per_pass: Size) -> Size {
+  if moves_per_pass > most_positions_per_stretch { return most_positions_per_stretch }
+  passes = max(passes_per_stretch, fewest_positions_per_stretch / moves_per_pass)
+  min(passes, most_positions_per_stretch / moves_per_pass) * moves_per_pass
+}
+
+fn write_in_stretches<E>(plan: Plan, speeds: Speeds, size: Size, add: fn([u8]) fails E) {
   add(header(plan))
-  add(approach(plan, speeds, last))
+  add(approach(plan, speeds, plan.stop(0)))
 
   count = plan.raster.position_count()
-  for first in 1..count by round_size {
-    stops = plan.stops(first, min(first + round_size, count))
-    pieces = parallel.filled_by(stops.size.ceil_div(moves_per_job), job => {
-      start = job * moves_per_job
-      from = if start == 0 { last } else { stops[start - 1] }
-      cutting_moves(from, stops[start..].first_items(moves_per_job), speeds)
+  for start in 0..count by size * stretches_per_round {
+    listings = parallel.filled_by(min((count - start).ceil_div(size), stretches_per_round), job => {
+      first = start + job * size
+      cutting_moves(plan, speeds, first, min(first + size, count))
     })
 
-    for piece in pieces { add(piece) }
-    last = stops[stops.size - 1]
+    for listing in listings { add(listing.bytes()) }
   }
 
   add("G0 Z{units.text(plan.travel_height)}\nM5\nM2\n")
@@ -64,39 +70,23 @@ fn approach(plan: Plan, speeds: Speeds, first: Stop) -> Text {
     G0 Z{units.text(plan.travel_height)}
     M3 S{speeds.rpm}
     G0 X{units.text(first.x)} Y{units.text(first.y)}
-    {plunge(first.z, speeds)}
+    G1 Z{units.text(first.z)} F{speeds.plunge_feed}
+    G1 F{speeds.feed}
+
     """
 }
 
-fn plunge(z: Microns, speeds: Speeds) -> Text {
-  "G1 Z{units.text(z)} F{speeds.plunge_feed}\nG1 F{speeds.feed}\n"
-}
+// Lists the moves to the positions whose indexes are in `first..end`.
+fn cutting_moves(plan: Plan, speeds: Speeds, first: Size, end: Size) -> Listing {
+  stretch = plan.stretch(first, end)
+  columns = stretch.xs.map(Column.new)
+  var listing = Listing(plan.stop(max(first - 1, 0)), speeds.feed, speeds.plunge_feed)
+  listing.reserve(end - first)
+  stretch.visit(
+    edit listing,
+    (edit out, row) => out.add_row(row, columns),
+    (edit out, stop) => out.add_stop(stop),
+  )
 
-fn cutting_moves(start: Stop, stops: [Stop], speeds: Speeds) -> Text {
-  var out = "", from = start
-  for to in stops {
-    if moves.detour(from, to) is some(corner) {
-      add_move(edit out, from, corner, speeds)
-      from = corner
-    }
-
-    add_move(edit out, from, to, speeds)
-    from = to
-  }
-
-  out
-}
-
-// Names only the axes that move.
-fn add_move(edit out: Text, from: Stop, to: Stop, speeds: Speeds) {
-  if to.x == from.x and to.y == from.y and to.z < from.z {
-    out.add(plunge(to.z, speeds))
-    return
-  }
-
-  out.add("G1")
-  if to.x != from.x { out.add(" X{units.text(to.x)}") }
-  if to.y != from.y { out.add(" Y{units.text(to.y)}") }
-  if to.z != from.z { out.add(" Z{units.text(to.z)}") }
-  out.push('\n')
+  listing
 }

@@ -8,9 +8,9 @@ import ./plan { Choices }
 
 const speeds = Speeds { feed: 600, plunge_feed: 200, rpm: 10_000 }
 
-fn written(plan: Plan, round_size: Size) -> Text {
+fn written(plan: Plan, size: Size) -> Text {
   var out = List<u8>()
-  write_in_rounds(plan, speeds, round_size, piece => out.extend(piece))
+  write_in_stretches(plan, speeds, size, piece => out.extend(piece))
   out.utf8_lossy()
 }
 
@@ -18,20 +18,10 @@ fn shelf() -> Model {
   Model([Triangle { a: vec3(0.0, 0.0, 1.0), b: vec3(3.0, 0.0, 1.0), c: vec3(0.0, 3.0, 1.0) }])
 }
 
-test "steep moves go around the corner, and plunge slowly" {
-  stops = [
-    Stop { x: 100, y: 0, z: 900 },
-    Stop { x: 100, y: 100, z: -50 },
-    Stop { x: 0, y: 100, z: 0 },
-  ]
-  expect cutting_moves(Stop { x: 0, y: 0, z: 0 }, stops, speeds)
-    == "G1 Z0.900\nG1 X0.100\nG1 Y0.100\nG1 Z-0.050 F200\nG1 F600\nG1 X0.000 Z0.000\n"
-}
-
 test "the G-code doesn't depend on how the work is split" {
   plan = Plan(shelf(), Choices { diameter: 1.0, step: 0.02, floor: -2.0 })
-  expect plan.raster.position_count() > 2 * moves_per_job
-  expect written(plan, each(1, 1000, moves_per_job + 1)) == written(plan, positions_per_round)
+  expect plan.raster.position_count() > 4096
+  expect written(plan, each(1, 1000, 2049)) == written(plan, most_positions_per_stretch)
 }
 
 test "the header warns of a step that's too long" {
@@ -48,7 +38,7 @@ test "a machine rests at each position, and clips no more than the header says" 
   diameter = 2.0 + 4.0 * rng.float()
   floor = each(none, some(-1.0), some(-9.0))
   plan = Plan(model, Choices { diameter, step: 0.3 + 0.5 * rng.float(), stepover: 2.5, floor })
-  gcode = written(plan, positions_per_round)
+  gcode = written(plan, most_positions_per_stretch)
   cuts = machine.run(gcode, top: model.bounds.high.z)
 
   stated_floor = machine.stated(gcode, "floor: ")

@@ -1,9 +1,8 @@
 // Puts a model, a cutter and the user's choices together, and finds the height at each position.
-import vectors { vec2 }
 import ./cutter { Cutter }
 import ./model { Model }
 import ./moves { Stop }
-import ./raster { Raster, Span }
+import ./raster { Direction, Leg, Raster, Span }
 import ./units { Distance, Microns, to_microns, to_millimeters }
 
 pub type Length = F64 where 0.001 <= it <= units.max_millimeters, "must be from 0.001 to 10000"
@@ -52,25 +51,82 @@ fn spacing(chosen: Length?, fallback: F64) -> Distance {
   to_microns(chosen else max(fallback, 0.001))
 }
 
-// One core works on this many positions at a time.
-const positions_per_job = 1024
-
-// Returns the stops whose indexes are in `first..end`.
-pub fn Plan.stops(self, first: Size, end: Size) -> List<Stop> {
-  require first <= end <= @raster.position_count()
-
-  var stops = List.filled(end - first, Stop { x: 0, y: 0, z: 0 })
-  stops.parallel_chunks(positions_per_job, (offset, edit job) => @fill(first + offset, edit job))
-  stops
+// Some positions that follow each other, with their heights. The passes among them share one grid.
+pub type Stretch {
+  legs: List<Leg>,
+  first_column: Size,
+  pub readonly xs: List<Microns>,  // the grid's columns
+  heights: List<F64>,              // a row for each leg that has a part of a pass
+  links: List<Stop>,
 }
 
-fn Plan.fill(self, first: Size, edit stops: [Stop]) {
-  for index, edit stop in stops {
-    position = @raster.position(first + index)
-    (stop.x, stop.y) = (position.x, position.y)
+// The heights along a part of one pass, at the columns `xs[first_column..]`. They're in that order
+// even if the cutter goes the other way.
+pub data Row { y: Microns, first_column: Size, direction: Direction, heights: [F64] }
+
+// Finds the heights at the positions whose indexes are in `first..end`.
+pub fn Plan.stretch(self, first: Size, end: Size) -> Stretch {
+  require first <= end <= @raster.position_count()
+
+  var legs = List<Leg>(), links = List<Stop>(), at = first
+  while at < end {
+    leg = @raster.leg(at, end)
+    at += leg.column_count + leg.link_count
+    for index in at - leg.link_count..at {
+      position = @raster.position(index)
+      links.push(Stop { x: position.x, y: position.y, z: @floor })
+    }
+
+    legs.push(leg)
   }
 
-  heights =
-    @cutter.tip_heights(stops.map(stop => vec2(to_millimeters(stop.x), to_millimeters(stop.y))))
-  for index, edit stop in stops { stop.z = to_microns(heights[index]) }
+  @lower_links(@raster.x.low, edit links)
+  if @raster.x.high != @raster.x.low { @lower_links(@raster.x.high, edit links) }
+
+  passes = legs.filter(leg => leg.column_count > 0)
+  ends = passes.flat_map(leg => {
+    [leg.first_column, leg.first_column + (leg.column_count - 1) * leg.direction]
+  })
+
+  (first_column, last_column) = (ends.min() else 0, ends.max() else -1)
+  xs = List.filled_by(last_column + 1 - first_column, i => @raster.column_x(first_column + i))
+  Stretch { legs, first_column, heights: @tip_heights(xs, passes.map(leg => leg.y)), xs, links }
+}
+
+// The links on one side of the model make a grid with one column.
+fn Plan.lower_links(self, x: Microns, edit links: [Stop]) {
+  heights = @tip_heights([x], links.filter(stop => stop.x == x).map(stop => stop.y))
+  var row = 0
+  for edit stop in links {
+    if stop.x == x {
+      stop.z = to_microns(heights[row])
+      row += 1
+    }
+  }
+}
+
+pub fn Plan.stop(self, index: Size) -> Stop {
+  position = @raster.position(index)
+  Stop { x: position.x, y: position.y, z: to_microns(@tip_heights([position.x], [position.y])[0]) }
+}
+
+fn Plan.tip_heights(self, xs: [Microns], ys: [Microns]) -> List<F64> {
+  @cutter.tip_heights(xs.map(to_millimeters), ys.map(to_millimeters))
+}
+
+// Visits the passes and the stops along the links, in the order that they're cut.
+pub inline fn Stretch.visit<S>(self, edit state: S, row: fn(edit S, Row), link: fn(edit S, Stop)) {
+  var rows_seen = 0, links_seen = 0
+  for leg in @legs {
+    if leg.column_count > 0 {
+      lowest = min(leg.first_column, leg.first_column + (leg.column_count - 1) * leg.direction)
+      first_column = lowest - @first_column
+      heights = @heights.chunk(rows_seen, @xs.size)[first_column..][..leg.column_count]
+      row(edit state, Row { y: leg.y, first_column, direction: leg.direction, heights })
+      rows_seen += 1
+    }
+
+    for stop in @links[links_seen..][..leg.link_count] { link(edit state, stop) }
+    links_seen += leg.link_count
+  }
 }

@@ -6,6 +6,24 @@ fn ramp() -> Model {
   Model([Triangle { a: vec3(0.0, -4.0, -1.0), b: vec3(0.0, 4.0, -1.0), c: vec3(8.0, 0.0, 5.0) }])
 }
 
+fn Plan.stops(self, first: Size, end: Size) -> List<Stop> {
+  stretch = @stretch(first, end)
+  var stops = List<Stop>()
+  stretch.visit(
+    edit stops,
+    (edit found, row) => {
+      along = List.filled_by(row.heights.size, i => {
+        Stop { x: stretch.xs[row.first_column + i], y: row.y, z: to_microns(row.heights[i]) }
+      })
+
+      found.extend(if row.direction == 1 { along } else { along.reversed() })
+    },
+    (edit found, stop) => found.push(stop),
+  )
+
+  stops
+}
+
 test "the defaults follow the cutter and the model" {
   plan = Plan(ramp(), Choices { diameter: 3.0 })
   (x, y) = (Span { low: 0, high: 8000 }, Span { low: -4000, high: 4000 })
@@ -20,10 +38,15 @@ test "the cutter travels above a floor that's higher than the model" {
   expect plan.stops(0, 100).all(stop => stop.z == 10_000_000)
 }
 
-test "stops rest on the model or at the floor, whichever job they're in" {
+test "stops rest on the model or at the floor, whichever stretch they're in" {
   plan = Plan(ramp(), Choices { diameter: 2.0, step: 0.01, stepover: 4.0, floor: -2.0 })
   stops = plan.stops(0, plan.raster.position_count())
   expect stops.has(Stop { x: 4000, y: 0, z: 2250 })
     and stops.has(Stop { x: 8000, y: 4000, z: -2000 })
   expect plan.stops(7, 2500) == stops[7..2500]
+}
+
+test "a stretch has the stops that are found one at a time" (first: u8, size: u8) {
+  plan = Plan(ramp(), Choices { diameter: 2.0, step: 0.3, stepover: each(0.2, 0.45), floor: -2.0 })
+  expect plan.stops(first, Int(first) + size) == List.filled_by(size, i => plan.stop(first + i))
 }

@@ -28,17 +28,51 @@ pub fn Raster.position(self, index: Int) -> Position {
   @along_pass(index / @moves_per_pass(), index % @moves_per_pass())
 }
 
+// Positions that follow each other along one pass, and then along the link after it. Either part
+// may be empty.
+pub data Leg {
+  y: Microns,
+  first_column: Int,
+  direction: Direction,
+  column_count: Size,
+  link_count: Size,
+}
+
+// Which way the columns are visited.
+pub type Direction = Int where it == 1 or it == -1
+
+// Returns the leg that starts at the position `first`. It stops before the next pass, or `end`.
+pub fn Raster.leg(self, first: Size, end: Size) -> Leg {
+  require first < end <= @position_count()
+
+  is_last = first >= @last_pass_start()
+  pass = if is_last { @pass_count() - 1 } else { first / @moves_per_pass() }
+  start = if is_last { @last_pass_start() } else { pass * @moves_per_pass() }
+  next_start = if is_last { end } else { min(start + @moves_per_pass(), @last_pass_start()) }
+  (gaps, moves, count) = (@x.gaps(@step), first - start, min(end, next_start) - first)
+  column_count = (gaps + 1 - moves).clamp(0, count)
+  Leg {
+    y: @y.ahead(pass * @stepover),
+    first_column: if pass % 2 == 0 { moves } else { gaps - moves },
+    direction: if pass % 2 == 0 { 1 } else { -1 },
+    column_count,
+    link_count: count - column_count,
+  }
+}
+
+pub fn Raster.column_x(self, column: Size) -> Microns { @x.ahead(column * @step) }
+
 // Returns where the cutter is after so many moves from the start of a pass. They may go on into the
 // link that follows it.
 fn Raster.along_pass(self, pass: Size, moves: Size) -> Position {
   gaps = @x.gaps(@step)
   across = min(moves, gaps)
   column = if pass % 2 == 0 { across } else { gaps - across }
-  Position { x: @x.ahead(column * @step), y: @y.ahead(pass * @stepover + (moves - across) * @step) }
+  Position { x: @column_x(column), y: @y.ahead(pass * @stepover + (moves - across) * @step) }
 }
 
 // This includes the link to the next pass.
-fn Raster.moves_per_pass(self) -> Int { @x.gaps(@step) + Int(@stepover).ceil_div(@step) }
+pub fn Raster.moves_per_pass(self) -> Int { @x.gaps(@step) + Int(@stepover).ceil_div(@step) }
 
 fn Raster.last_pass_start(self) -> Int {
   if @pass_count() == 1 { return 0 }

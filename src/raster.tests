@@ -5,6 +5,24 @@ fn all_positions(raster: Raster) -> List<(Int, Int)> {
   })
 }
 
+// The same, found a leg at a time, in stretches of `size` positions.
+fn positions_by_legs(raster: Raster, size: Size) -> List<(Int, Int)> {
+  var path = List<(Int, Int)>()
+  while path.size < raster.position_count() {
+    leg = raster.leg(path.size, min((path.size / size + 1) * size, raster.position_count()))
+    for i in 0..leg.column_count {
+      path.push((raster.column_x(leg.first_column + i * leg.direction), leg.y))
+    }
+
+    for _ in 0..leg.link_count {
+      position = raster.position(path.size)
+      path.push((position.x, position.y))
+    }
+  }
+
+  path
+}
+
 fn stops(low: Int, high: Int, spacing: Int) -> List<Int> {
   var found = List<Int>()
   for at in low..high by spacing { found.push(at) }
@@ -41,6 +59,7 @@ test "every small raster matches a plain walk" {
           (x, y) = (Span { low: -3, high: width - 3 }, Span { low: 2, high: depth + 2 })
           raster = Raster { x, y, step, stepover }
           expect all_positions(raster) == walked(raster)
+          for size in [1, 3, 1000] { expect positions_by_legs(raster, size) == walked(raster) }
         }
       }
     }

@@ -15,6 +15,20 @@ pub fn to_microns(millimeters: F64) -> Microns {
     else panic("lengths are checked where they're read")
 }
 
+// The same for many lengths at once.
+pub simd fn round_to_microns(millimeters: [F64], edit microns: [i32]) {
+  require microns.size == millimeters.size
+
+  var out_of_range: u32 = 0
+  for i, length in millimeters {
+    rounded = (length * 1000.0).round_half_even()
+    out_of_range |= if rounded.abs() <= 20_000_000.0 { 0 } else { 1 }
+    microns[i] = i32(rounded.to_int_clamped(-20_000_000, 20_000_000))
+  }
+
+  if out_of_range != 0 { panic("lengths are checked where they're read") }
+}
+
 pub fn to_millimeters(microns: Microns) -> F64 { F64(microns) / 1000.0 }
 
 // Writes a length in millimeters, with three decimals.
