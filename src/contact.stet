@@ -3,7 +3,7 @@
 //
 // The floats have 64 bits, since 32 would leave no digits to spare at a micron in a meter.
 import vectors { Vec2, vec2 }
-import ./model { Bounds, Point, Triangle }
+import ./geometry { Bounds, Point, Triangle, higher }
 
 pub const lane_count = 16
 type Lane = Int where 0 <= it < lane_count
@@ -129,11 +129,6 @@ inline fn Batch.is_in_box(self, lane: Lane, box: Bounds, radius: F64) -> Bool {
 
 // Where the ball misses, a contact test gives this or the NaN from a negative square root.
 const miss = -F64.infinity()
-
-// Ignores a NaN in `touch`, which `max` wouldn't.
-pub inline fn higher(touch: F64, height: F64) -> F64 {
-  if touch > height { touch } else { height }
-}
 
 inline fn Edge.on_corner(self, x: F64, y: F64, radius: F64) -> F64 {
   (dx, dy) = (x - @start.x, y - @start.y)

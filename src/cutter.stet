@@ -1,7 +1,8 @@
 // Lowers a ball-ended cutter onto a model.
 import vectors { Vec2, vec2 }
-import ./contact { Batch, Facet, higher, lane_count }
-import ./model { Bounds, Model }
+import ./contact { Batch, Facet, lane_count }
+import ./geometry { Bounds, higher }
+import ./model { Model }
 import ./tree { Node, Tree }
 
 // The ball is treated as this much smaller than it is. Round numbers often put a wall exactly a

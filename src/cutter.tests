@@ -4,13 +4,13 @@ import /test/support/gauge
 import /test/support/plain
 import /test/support/plaque
 import /test/support/shapes { Shape }
-import ./model { Triangle }
+import ./geometry { Triangle }
 import ./relief
 
 const floor = -6.0
 
 fn check_heights(triangles: [Triangle], diameter: F64, xs: [F64], ys: [F64]) {
-  heights = Cutter(Model(copy triangles), diameter, floor).tip_heights(xs, ys)
+  heights = Cutter(Model(triangles), diameter, floor).tip_heights(xs, ys)
   positions = ys.flat_map(y => xs.map(x => vec2(x, y)))
   expect heights.size == positions.size
   for index, at in positions {

@@ -3,7 +3,8 @@ import vectors { vec3 }
 import /test/support/gauge
 import /test/support/machine
 import /test/support/shapes { Shape }
-import ./model { Model, Triangle }
+import ./geometry { Triangle }
+import ./model { Model }
 import ./plan { Choices }
 
 const speeds = Speeds { feed: 600, plunge_feed: 200, rpm: 10_000 }

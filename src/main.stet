@@ -2,7 +2,8 @@
 import cli
 import io
 import ./gcode { Speed, Speeds }
-import ./model { Model, Point }
+import ./geometry { Point }
+import ./model { Model }
 import ./plan { Choices, Height, Length, Plan }
 import ./relief { Cells }
 import ./stl
@@ -49,7 +50,7 @@ OutputIsModel is Shown {
   fn text(self) -> LogLine { "the G-code would overwrite the model" }
 }
 
-fn decode_model(file: [u8]) -> Model { Model(stl.decode(file)) }
+fn decode_model(file: [u8]) -> Model { Model.of_meshes(stl.decode(file)) }
 
 // Refuses a file that's also the output, even if it's redirected to standard input.
 fn read_input(file: cli.FileOrDash, out: Path?) -> List<u8> {
@@ -74,7 +75,7 @@ fn write_plan(file: cli.FileOrDash, options: PlanOptions) {
 }
 
 fn print_info(model: Model) {
-  Console.print("triangles: {model.triangles.size}")
+  Console.print("triangles: {model.triangle_count()}")
   Console.print("from: {point_text(model.bounds.low)}")
   Console.print("to: {point_text(model.bounds.high)}")
 }

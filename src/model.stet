@@ -1,14 +1,10 @@
-// A model is a set of triangles, in millimeters, with z up. They needn't join up or face outward.
-import vectors { Vec3 }
-import ./units
+// A model is a set of triangles. They needn't join up or face outward.
+import parallel
+import ./geometry { Bounds, Triangle, is_in_range }
+import ./mesh { Mesh }
 
-pub type Point = Vec3<F64>
-pub data Triangle { a: Point, b: Point, c: Point }
-
-// The smallest box around some points, with its sides along the axes.
-pub data Bounds { low: Point, high: Point }
-
-pub type Model { pub readonly triangles: List<Triangle>, pub readonly bounds: Bounds }
+// The triangles are split into meshes, so that each core can work on its own.
+pub type Model { pub readonly meshes: List<Mesh>, pub readonly bounds: Bounds }
 
 pub type ModelError = empty | out_of_range(triangle_number: Int)
 
@@ -21,28 +17,36 @@ ModelError is Shown {
   }
 }
 
-pub fn Model.new(take triangles: List<Triangle>) -> Model {
-  first = triangles.first() else fail ModelError.empty
-  var bounds = first.bounds()
-  for index, triangle in triangles {
-    if not triangle.corners().all(is_in_range) { fail ModelError.out_of_range(index + 1) }
-    bounds = bounds.union(triangle.bounds())
+pub fn Model.new(triangles: [Triangle]) -> Model { Model.of_meshes(split(triangles)) }
+
+pub fn split(triangles: [Triangle]) -> List<Mesh> {
+  parallel.map(triangles.chunks(mesh_size(triangles.size)).list(), Mesh.new)
+}
+
+// Returns how many triangles to put in each mesh. The seams between meshes cost time later, so
+// there are only as many as keep four cores busy.
+pub fn mesh_size(triangle_count: Size) -> Size {
+  mesh_count = max(triangle_count.ceil_div(mesh.max_triangles).round_up(4), 4)
+  max(triangle_count.ceil_div(mesh_count), 1024)
+}
+
+// The meshes have the file's triangles in order, and none is empty.
+pub fn Model.of_meshes(take meshes: List<Mesh>) -> Model {
+  var bounds: Bounds? = none, triangles_before = 0
+  for part in meshes {
+    box = part.bounds else fail ModelError.out_of_range(triangles_before + first_bad(part) + 1)
+    bounds = (bounds else box).union(box)
+    triangles_before += part.triangles.size
   }
 
-  Model { triangles, bounds }
+  Model { meshes, bounds: bounds else fail ModelError.empty }
 }
 
-// This is false for a NaN too.
-fn is_in_range(point: Point) -> Bool {
-  [point.x, point.y, point.z].all(coordinate => coordinate.abs() <= units.max_millimeters)
+fn first_bad(part: Mesh) -> Size {
+  part.triangles.find_where(corners => corners.any(corner => not is_in_range(part.point(corner))))
+    else panic("a mesh with no bounds has a bad corner")
 }
 
-pub fn Triangle.corners(self) -> [Point; 3] { [@a, @b, @c] }
+pub fn Model.triangle_count(self) -> Size { @meshes.sum(part => part.triangles.size) }
 
-pub fn Triangle.bounds(self) -> Bounds {
-  Bounds { low: @a.min(@b).min(@c), high: @a.max(@b).max(@c) }
-}
-
-pub fn Bounds.union(self, other: Bounds) -> Bounds {
-  Bounds { low: @low.min(other.low), high: @high.max(other.high) }
-}
+pub fn Model.triangles(self) -> List<Triangle> { @meshes.flat_map(Mesh.unwelded) }

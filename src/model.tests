@@ -1,4 +1,5 @@
 import vectors { vec3 }
+import ./geometry { Point }
 
 fn with_corner(corner: Point) -> Triangle {
   Triangle { a: vec3(0.0, 0.0, 0.0), b: vec3(1.0, 2.0, 3.0), c: corner }
@@ -14,5 +15,14 @@ test "a coordinate that's too large or isn't a number is refused" {
   corner = each(vec3(bad, 0.0, 0.0), vec3(0.0, bad, 0.0), vec3(0.0, 0.0, bad))
   expect Model([with_corner(vec3(1.0, 1.0, 1.0)), with_corner(corner)]) fails :out_of_range(2)
 }
+
+test "the first bad triangle is named, whichever mesh it's in" {
+  var triangles = List.filled(5000, with_corner(vec3(1.0, 1.0, 1.0)))
+  expect Model(triangles).triangles() == triangles
+  for index in [2600, 2700, 4999] { triangles[index].c.y = F64.nan() }
+  expect Model(triangles) fails :out_of_range(2601)
+}
+
+test "no mesh is too large" (count: u32) { expect 0 < mesh_size(count) <= mesh.max_triangles }
 
 expect Model([]) fails :empty

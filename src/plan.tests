@@ -1,5 +1,5 @@
 import vectors { vec3 }
-import ./model { Triangle }
+import ./geometry { Triangle }
 
 // It rises by 3 in every 4 along x.
 fn ramp() -> Model {

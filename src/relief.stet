@@ -2,7 +2,7 @@
 // steep inner wall.
 import math { pi }
 import vectors { Vec2, Vec3, vec2 }
-import ./model { Point, Triangle }
+import ./geometry { Point, Triangle }
 
 // The number of squares along a side. With more, a binary STL file couldn't count the triangles.
 pub type Cells = Int where 1 <= it <= 46_340, "must be from 1 to 46340"

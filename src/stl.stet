@@ -1,8 +1,11 @@
 // Reads STL files, binary or text, and writes binary ones. A triangle that went missing would let
 // the cutter fall through the model, so anything that's cut short or out of place is refused. The
 // normals in a file are ignored.
-import vectors { vec3 }
-import ./model { Point, Triangle }
+import parallel
+import vectors { Vec3, vec3 }
+import ./geometry { Point, Triangle }
+import ./mesh { Mesh, Welder }
+import ./model
 
 // A binary file has an 80-byte comment and a count of triangles. Each triangle then has a normal
 // and three corners, as three 32-bit floats each, and two spare bytes.
@@ -23,30 +26,43 @@ StlError is Shown {
   }
 }
 
-pub fn decode(file: [u8]) -> List<Triangle> {
+pub fn decode(file: [u8]) -> List<Mesh> {
   // A binary file's comment may begin with "solid" too, so its size is tested first.
-  if file.le32(comment_size) is some(count)
-      and file.size == header_size + record_size * Int(count) {
-    return file[header_size..].chunks(record_size).map(decode_record)
+  if binary_count(file, file.size) is some(count) {
+    parts = file[header_size..].chunks(model.mesh_size(count) * record_size).list()
+    return parallel.map(parts, records => {
+      var welder = Welder<F32>.new(records.size / record_size)
+      add_records(edit welder, records)
+      Mesh.of_welder(welder)
+    })
   }
 
   if file.has(0) or not file.trim_start().starts_with_no_case_ascii("solid") {
     fail StlError.not_stl
   }
 
-  decode_text(file)
+  model.split(decode_text(file))
 }
 
-fn decode_record(record: [u8]) -> Triangle {
-  Triangle { a: point_in(record, 1), b: point_in(record, 2), c: point_in(record, 3) }
+// Returns the number of triangles, if a file with this header and size is a binary one.
+fn binary_count(header: [u8], file_size: Int) -> u32? {
+  count = try header.le32(comment_size)
+  if file_size == header_size + record_size * Int(count) { count } else { none }
 }
 
-fn point_in(record: [u8], index: Size) -> Point {
+fn add_records(edit welder: Welder<F32>, records: [u8]) {
+  for index in 0..records.size / record_size {
+    record = records.chunk(index, record_size)
+    welder.add(point_in(record, 1), point_in(record, 2), point_in(record, 3))
+  }
+}
+
+inline fn point_in(record: [u8], index: Size) -> Vec3<F32> {
   point = record[index * point_size..]
   vec3(float_at(point, 0), float_at(point, 4), float_at(point, 8))
 }
 
-fn float_at(bytes: [u8], at: Size) -> F64 { F64(F32.from_bits(bytes.load_le32(at))) }
+inline fn float_at(bytes: [u8], at: Size) -> F32 { F32.from_bits(bytes.load_le32(at)) }
 
 // A binary file is this, followed by the records of that many triangles.
 pub fn encode_header(triangle_count: u32) -> List<u8> {

@@ -14,6 +14,8 @@ const triangle = Triangle {
   c: vec3(0.0, 10.0, 0.25),
 }
 
+fn triangles_in(file: [u8]) -> List<Triangle> { decode(file).flat_map(Mesh.unwelded) }
+
 fn text_file() -> Text { "solid two facets\n{facet}\n{facet}\nendsolid two facets\n" }
 
 fn binary_file() -> List<u8> {
@@ -28,15 +30,15 @@ fn binary_file() -> List<u8> {
 }
 
 test "both formats are read" {
-  expect decode(text_file()) == [triangle, triangle]
-  expect decode(binary_file()) == [triangle, triangle]
+  expect triangles_in(text_file()) == [triangle, triangle]
+  expect triangles_in(binary_file()) == [triangle, triangle]
 }
 
 test "text may have capitals, any line ends, unknown normals and several solids" {
-  expect decode(text_file().upper_ascii()) == [triangle, triangle]
-  expect decode(text_file().replace("\n", each("\r\n", "\r"))) == [triangle, triangle]
-  expect decode(text_file().replace("normal 0", "normal nan")) == [triangle, triangle]
-  expect decode(text_file().repeat(2)).size == 4
+  expect triangles_in(text_file().upper_ascii()) == [triangle, triangle]
+  expect triangles_in(text_file().replace("\n", each("\r\n", "\r"))) == [triangle, triangle]
+  expect triangles_in(text_file().replace("normal 0", "normal nan")) == [triangle, triangle]
+  expect triangles_in(text_file().repeat(2)).size == 4
 }
 
 test "a binary file of the wrong size is refused" {
@@ -62,5 +64,10 @@ test "a mistake in text is reported with its line" {
 test "what's written is read back" (corners: List<(i16, i16, i16)>) {
   points = corners.map(((x, y, z)) => vec3(F64(x), F64(y), F64(z)) / 8.0)
   triangles = points.map(b => Triangle { a: -b, b, c: points[0] })
-  expect decode(encode_header(u32(triangles.size)) + encode_records(triangles)) == triangles
+  expect triangles_in(encode_header(u32(triangles.size)) + encode_records(triangles)) == triangles
+}
+
+test "a binary file that fills several meshes is read in order" {
+  triangles = List.filled_by(5000, i => Triangle { ..triangle, a: vec3(F64(i), 0.0, 0.0) })
+  expect triangles_in(encode_header(5000) + encode_records(triangles)) == triangles
 }

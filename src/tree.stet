@@ -1,5 +1,6 @@
 // A tree of boxes around a model's triangles, for finding the ones near a batch of positions.
-import ./model { Bounds, Model, Triangle }
+import ./geometry { Bounds, Triangle }
+import ./model { Model }
 
 // A leaf's triangle is an index into the tree's own list. A branch's first child is the next node.
 pub type Content = leaf(triangle: u32) | branch(second_child: u32)
@@ -14,13 +15,14 @@ pub const max_depth = 64
 type Entry { cell: u32, triangle: u32 }
 
 pub fn Tree.new(model: Model) -> Tree {
-  var entries = List.filled_by(model.triangles.size, index => {
-    Entry { cell: cell_of(model.triangles[index], model.bounds), triangle: u32(index) }
+  all = model.triangles()
+  var entries = List.filled_by(all.size, index => {
+    Entry { cell: cell_of(all[index], model.bounds), triangle: u32(index) }
   })
 
   entries.sort_by_int(entry => entry.cell)
 
-  var tree = Tree { nodes: [], triangles: entries.map(entry => model.triangles[entry.triangle]) }
+  var tree = Tree { nodes: [], triangles: entries.map(entry => all[entry.triangle]) }
   _ = tree.add_subtree(entries, 0, entries.size)
   tree
 }

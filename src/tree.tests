@@ -17,7 +17,7 @@ fn checked_triangles(tree: Tree, index: Int, depth: Int) -> List<Triangle> {
 }
 
 fn check_tree(triangles: [Triangle]) {
-  found = checked_triangles(Tree(Model(copy triangles)), 0, 0)
+  found = checked_triangles(Tree(Model(triangles)), 0, 0)
   expect found.size == triangles.size
   for triangle in triangles {
     expect found.count(other => other == triangle) == triangles.count(other => other == triangle)

@@ -4,7 +4,8 @@ import error
 import exec
 import io
 import parallel
-import /src/model { Model, Point, Triangle }
+import /src/geometry { Point, Triangle }
+import /src/model { Model }
 import /src/stl
 import ./support/gauge
 import ./support/machine
@@ -20,22 +21,24 @@ fn main() {
     timeout: 1m,
   )
 
-  model = Model(stl.decode(io.read("relief.stl")))
+  model = Model.of_meshes(stl.decode(io.read("relief.stl")))
+  triangles = model.triangles()
   positions = machine.positions(machine.run(io.read_text("relief.nc"), top: model.bounds.high.z))
-  if model.triangles.size != 20_000 or positions.size != 502_001 {
+  if model.triangle_count() != 20_000 or positions.size != 502_001 {
     panic("the job is the wrong size")
   }
 
   stretches = positions.chunks(250).list()
-  wrong = parallel.map(stretches, stretch => wrong_positions(model, stretch)).join([])
+  wrong = parallel
+    .map(stretches, stretch => wrong_positions(triangles, model.bounds.low.z, stretch))
+    .join([])
   if wrong.first() is some(tip) {
     fail error.other("{wrong.size} positions are wrong, such as X{tip.x} Y{tip.y} Z{tip.z}")
   }
 }
 
-fn wrong_positions(model: Model, stretch: [Point]) -> List<Point> {
-  floor = model.bounds.low.z
-  around_stretch = triangles_near(model.triangles, stretch)
+fn wrong_positions(triangles: [Triangle], floor: F64, stretch: [Point]) -> List<Point> {
+  around_stretch = triangles_near(triangles, stretch)
   stretch.filter(tip => {
     near = triangles_near(around_stretch, [tip])
     gap = gauge.gap(near, diameter, tip)

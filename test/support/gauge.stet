@@ -1,7 +1,7 @@
 // Measures the gap between the cutter and a model. It works from distances and never lowers the
 // cutter, so it can catch a mistake that the plain and the fast versions both make.
 import vectors { Vec2, Vec3, vec3 }
-import /src/model { Point, Triangle }
+import /src/geometry { Point, Triangle }
 
 // The gap is negative if the ball, or the shaft above it, is in the model.
 pub fn gap(triangles: [Triangle], diameter: F64, tip: Point) -> F64 {

@@ -1,6 +1,6 @@
 // Runs G-code as a milling machine would, and panics at anything that one mustn't be told.
 import vectors { vec3 }
-import /src/model { Point }
+import /src/geometry { Point }
 
 pub data Cut { from: Point, to: Point }
 

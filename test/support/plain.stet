@@ -1,7 +1,7 @@
 // The plain version: lowers the cutter at one position, onto every triangle in turn. It's the
 // tests' reference, so it must share no geometry with src/.
 import vectors { Vec2 }
-import /src/model { Point, Triangle }
+import /src/geometry { Point, Triangle }
 
 const no_contact = -F64.infinity()
 

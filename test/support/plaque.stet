@@ -1,7 +1,7 @@
 // A round plaque, 200 mm across, as a CAD program exports one: mostly long, thin triangles.
 import math { pi, tau }
 import vectors { Vec2, Vec3, vec2 }
-import /src/model { Point, Triangle }
+import /src/geometry { Point, Triangle }
 
 // The plaque has about ten triangles for each of its `slices`.
 pub fn triangles(slices: Size) -> List<Triangle> {

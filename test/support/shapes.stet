@@ -1,7 +1,7 @@
 // Generates awkward models and positions for tests.
 import random { Rng }
 import vectors { Vec2, vec2, vec3 }
-import /src/model { Point, Triangle }
+import /src/geometry { Point, Triangle }
 
 pub table Shape {
   loose    // anywhere

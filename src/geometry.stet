@@ -1,0 +1,34 @@
+// Lengths are in millimeters, with z up.
+import vectors { Vec3 }
+import ./units
+
+pub type Point = Vec3<F64>
+pub data Triangle { a: Point, b: Point, c: Point }
+
+// The smallest box around some points, with its sides along the axes.
+pub data Bounds { low: Point, high: Point }
+
+// This is false for a NaN too.
+pub inline fn is_in_range(point: Point) -> Bool {
+  limit = units.max_millimeters
+  (point.x.abs() <= limit) & (point.y.abs() <= limit) & (point.z.abs() <= limit)
+}
+
+pub fn Triangle.corners(self) -> [Point; 3] { [@a, @b, @c] }
+
+pub fn Triangle.bounds(self) -> Bounds {
+  Bounds { low: @a.min(@b).min(@c), high: @a.max(@b).max(@c) }
+}
+
+pub fn Bounds.union(self, other: Bounds) -> Bounds {
+  Bounds { low: @low.min(other.low), high: @high.max(other.high) }
+}
+
+// These two ignore a NaN in `a`, and take one instruction. Neither is true of `max` and `min`.
+pub inline fn higher(a: F64, b: F64) -> F64 {
+  if a > b { a } else { b }
+}
+
+pub inline fn lower(a: F64, b: F64) -> F64 {
+  if a < b { a } else { b }
+}
