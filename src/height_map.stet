@@ -1,0 +1,152 @@
+// The height of the ball's center at each position of a grid. Each starts at the floor, and is
+// raised by every contact that's found above it.
+import masks
+import ./geometry { higher, lower }
+
+pub const lane_count = 8
+pub type Lane = Int where 0 <= it < lane_count
+pub type Lanes = [F64; lane_count]
+pub const zeros: Lanes = [0.0; lane_count]
+
+// For each of a batch of shapes, the area outside which it can't be what the ball rests on. That's
+// where a rectangle meets a slanted strip, in which `x - shear * y` is between `from` and `to`.
+pub data Footprints {
+  left: Lanes = zeros,
+  right: Lanes = zeros,
+  near: Lanes = zeros,
+  far: Lanes = zeros,
+  shear: Lanes = zeros,
+  from: Lanes = [-F64.infinity(); lane_count],
+  to: Lanes = [F64.infinity(); lane_count],
+}
+
+// This is far more than a plan has, and the most that vectors can convert from floats.
+const max_axis_size = 1 << 30
+
+// A grid's columns or rows, in rising order. An index is worked out by taking them to be evenly
+// spaced, and `least_lag` and `most_lag` allow for how far they aren't. The last is left out of
+// that, since a plan's last gap is usually short.
+//
+// `coordinates` ends with a vector of NaNs, at which nothing makes contact.
+type Axis {
+  coordinates: List<F64>,
+  count: Size,
+  last: F64,
+  scale: F64,
+  least_lag: F64,
+  most_lag: F64,
+}
+
+fn Axis.new(coordinates: [F64]) -> Axis {
+  require 0 < coordinates.size <= max_axis_size
+
+  count = coordinates.size
+  even = coordinates[..max(count - 1, 1)]
+  scale = F64(max(even.size - 1, 1)) / max(even[even.size - 1] - even[0], 0.001)
+  var least_lag = F64.infinity(), most_lag = -F64.infinity()
+  for index, coordinate in even {
+    lag = coordinate * scale - F64(index)
+    (least_lag, most_lag) = (lower(lag, least_lag), higher(lag, most_lag))
+  }
+
+  var padded = List.filled(count + lane_count, F64.nan())
+  padded[..count].copy_from(coordinates)
+  Axis { coordinates: padded, count, last: coordinates[count - 1], scale, least_lag, most_lag }
+}
+
+// The indexes from `first_index(a)` up to `end_index(b)` include every coordinate between a and b.
+inline fn Axis.first_index(self, from: F64) -> F64 {
+  estimate = higher(from.mul_add(@scale, -@most_lag).ceil(), 0.0)
+  if from > @last { F64(@count) } else { lower(estimate, F64(@count - 1)) }
+}
+
+inline fn Axis.end_index(self, to: F64) -> F64 {
+  estimate = higher(to.mul_add(@scale, 1.0 - @least_lag).floor(), 0.0)
+  if to >= @last { F64(@count) } else { lower(estimate, F64(@count - 1)) }
+}
+
+// For each lane, a range of indexes. `occupied` has a bit for each that isn't empty.
+type Ranges { first: [u32; lane_count], end: [u32; lane_count], occupied: u64 }
+
+inline fn Axis.ranges(self, from: Lanes, to: Lanes) -> Ranges {
+  var first = [u32(0); lane_count], end = [u32(0); lane_count], occupied: u64 = 0
+  for lane in 0..lane_count {
+    (first_index, end_index) = (@first_index(from[lane]), @end_index(to[lane]))
+    (first[lane], end[lane]) = (whole_number(first_index), whole_number(end_index))
+    occupied |= if first_index < end_index { u64(1) << lane } else { 0 }
+  }
+
+  Ranges { first, end, occupied }
+}
+
+inline fn whole_number(index: F64) -> u32 { u32(index.to_int_clamped(0, max_axis_size)) }
+
+// `heights` has a row for each y, and then one spare vector.
+pub type HeightMap { columns: Axis, rows: Axis, heights: List<F64> }
+
+pub fn HeightMap.new(xs: [F64], ys: [F64], floor: F64) -> HeightMap {
+  heights = List.filled(xs.size * ys.size + lane_count, floor)
+  HeightMap { columns: Axis(xs), rows: Axis(ys), heights }
+}
+
+pub fn HeightMap.into_heights(take self) -> List<F64> {
+  var heights = take @heights
+  heights.truncate(heights.size - lane_count)
+  heights
+}
+
+// Tries each shape against the positions in its footprint, a vector of them at a time. `contact`
+// takes the shape's lane and a position, and returns a NaN or minus infinity for a miss. It's also
+// asked about some positions nearby.
+pub inline fn HeightMap.raise(
+  edit self,
+  footprints: Footprints,
+  contact: fn(Lane, F64, F64) -> F64,
+) {
+  rows = @rows.ranges(footprints.near, footprints.far)
+  var shapes = rows.occupied & @columns.ranges(footprints.left, footprints.right).occupied
+  while shapes != 0 {
+    shape: Lane = masks.first_set_bit(shapes)
+    shapes = masks.clear_first_set_bit(shapes)
+    for first_row in Int(rows.first[shape])..rows.end[shape] by lane_count {
+      ys = @rows.coordinates[first_row..][..lane_count]
+      spans = @columns.spans(footprints, shape, ys)
+      var pending = spans.occupied & ((1 << min(rows.end[shape] - first_row, lane_count)) - 1)
+      while pending != 0 {
+        row: Lane = masks.first_set_bit(pending)
+        pending = masks.clear_first_set_bit(pending)
+        (y, row_start) = (ys[row], (first_row + row) * @columns.count)
+        for column in Int(spans.first[row])..spans.end[row] by lane_count {
+          xs = @columns.coordinates[column..][..lane_count]
+          raise_vector(
+            edit @heights[row_start + column..][..lane_count],
+            xs,
+            x => contact(shape, x, y),
+          )
+        }
+      }
+    }
+  }
+}
+
+// Finds the columns that one footprint covers, in each of several rows.
+inline fn Axis.spans(self, footprints: Footprints, shape: Lane, ys: [F64]) -> Ranges {
+  require ys.size == lane_count
+
+  var from = zeros, to = zeros
+  shear = footprints.shear[shape]
+  for row in 0..lane_count {
+    from[row] = higher(ys[row].mul_add(shear, footprints.from[shape]), footprints.left[shape])
+    to[row] = lower(ys[row].mul_add(shear, footprints.to[shape]), footprints.right[shape])
+  }
+
+  @ranges(from, to)
+}
+
+inline fn raise_vector(edit heights: [F64], xs: [F64], contact: fn(F64) -> F64) {
+  require heights.size == lane_count, xs.size == lane_count
+
+  var raised = zeros
+  for lane in 0..lane_count { raised[lane] = higher(contact(xs[lane]), heights[lane]) }
+  for lane in 0..lane_count { heights[lane] = raised[lane] }
+}
