@@ -32,3 +32,20 @@ pub inline fn higher(a: F64, b: F64) -> F64 {
 pub inline fn lower(a: F64, b: F64) -> F64 {
   if a < b { a } else { b }
 }
+
+// An area as seen from above. It's between `left` and `right` in x, and `near` and `far` in y.
+pub data Rectangle { left: F64, right: F64, near: F64, far: F64 }
+
+pub fn Rectangle.empty() -> Rectangle {
+  infinity = F64.infinity()
+  Rectangle { left: infinity, right: -infinity, near: infinity, far: -infinity }
+}
+
+pub inline fn Rectangle.union(self, other: Rectangle) -> Rectangle {
+  Rectangle {
+    left: lower(other.left, @left),
+    right: higher(other.right, @right),
+    near: lower(other.near, @near),
+    far: higher(other.far, @far),
+  }
+}
