@@ -1,5 +1,5 @@
 // Lengths are in millimeters, with z up.
-import vectors { Vec3 }
+import vectors { Vec3, vec3 }
 import ./units
 
 pub type Point = Vec3<F64>
@@ -31,6 +31,14 @@ pub inline fn higher(a: F64, b: F64) -> F64 {
 
 pub inline fn lower(a: F64, b: F64) -> F64 {
   if a < b { a } else { b }
+}
+
+pub inline fn highest(a: Point, b: Point) -> Point {
+  vec3(higher(a.x, b.x), higher(a.y, b.y), higher(a.z, b.z))
+}
+
+pub inline fn lowest(a: Point, b: Point) -> Point {
+  vec3(lower(a.x, b.x), lower(a.y, b.y), lower(a.z, b.z))
 }
 
 // An area as seen from above. It's between `left` and `right` in x, and `near` and `far` in y.

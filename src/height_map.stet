@@ -2,11 +2,7 @@
 // raised by every contact that's found above it.
 import masks
 import ./geometry { higher, lower }
-
-pub const lane_count = 8
-pub type Lane = Int where 0 <= it < lane_count
-pub type Lanes = [F64; lane_count]
-pub const zeros: Lanes = [0.0; lane_count]
+import ./lanes { Lane, Lanes, lane_count, zeros }
 
 // For each of a batch of shapes, the area outside which it can't be what the ball rests on. That's
 // where a rectangle meets a slanted strip, in which `x - shear * y` is between `from` and `to`.

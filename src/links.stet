@@ -1,5 +1,6 @@
 // Finds which of a mesh's corners and triangles are next to each other. A link that's missed costs
 // time later, but changes no height, so the searches here are all cut short.
+import ./lanes { lane_count }
 import ./mesh { Mesh }
 
 // `wings` are the far corners of two triangles that have this edge, or of the only one, twice.
@@ -7,7 +8,7 @@ import ./mesh { Mesh }
 pub data Edge { a: u16, b: u16, wings: [u16; 2], previous: u16 }
 
 // Some of the points that edges join a point to. Its own number fills the spare places.
-pub const max_neighbors = 8
+const max_neighbors = lane_count
 pub type Neighbors = [u16; max_neighbors]
 
 pub data Links { edges: List<Edge>, neighbors: List<Neighbors> }

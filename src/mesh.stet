@@ -1,18 +1,19 @@
 // Some of a model's triangles, with each corner that they share stored once. That takes a sixth of
 // the memory, and shows which triangles are neighbors.
-import vectors { Vec3, vec3 }
-import ./geometry { Bounds, Point, Triangle, higher, is_in_range, lower }
+import vectors { Vec3 }
+import ./geometry { Bounds, Point, Triangle, highest, is_in_range, lowest }
+import ./lanes { Lane, Points, lane_count }
 
 // Even if they share nothing, a u16 can number this many triangles' corners and edges, with one
 // number to spare.
 pub const max_triangles = 21_845
 
 // A binary file's numbers have 32 bits, and a text file's may need 64.
-type Points = single(List<Vec3<F32>>) | double(List<Point>)
+type Storage = single(List<Vec3<F32>>) | double(List<Point>)
 
 // `bounds` is none if a coordinate is out of range.
 pub type Mesh {
-  points: Points,
+  points: Storage,
   pub readonly triangles: List<[u16; 3]>,
   pub readonly bounds: Bounds?,
 }
@@ -47,6 +48,19 @@ pub inline fn Mesh.point(self, number: u16) -> Point {
     :single(points) => points[number].to_f64()
     :double(points) => points[number]
   }
+}
+
+// Returns the point that `number` picks for each lane.
+pub inline fn Mesh.gather(self, number: fn(Lane) -> u16) -> Points {
+  var gathered = Points {}
+  match @points {
+    :single(points) => for lane in 0..lane_count {
+      gathered.put(lane, points[number(lane)].to_f64())
+    }
+    :double(points) => for lane in 0..lane_count { gathered.put(lane, points[number(lane)]) }
+  }
+
+  gathered
 }
 
 pub fn Mesh.triangle(self, index: Size) -> Triangle {
@@ -109,8 +123,7 @@ fn Welder.bounds<T: Float>(self) -> Bounds? {
   for stored in @points {
     point = stored.to_f64()
     if not is_in_range(point) { return none }
-    low = vec3(lower(point.x, low.x), lower(point.y, low.y), lower(point.z, low.z))
-    high = vec3(higher(point.x, high.x), higher(point.y, high.y), higher(point.z, high.z))
+    (low, high) = (lowest(point, low), highest(point, high))
   }
 
   Bounds { low, high }

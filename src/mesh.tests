@@ -1,4 +1,5 @@
 import random
+import vectors { vec3 }
 import /test/support/shapes { Shape }
 import ./relief
 

@@ -1,0 +1,29 @@
+// Vectors. In a `simd fn`, a loop over the lanes of these arrays becomes vector instructions.
+//
+// The floats have 64 bits, since 32 would leave no digits to spare at a micron in a meter.
+import vectors { vec3 }
+import ./geometry { Point }
+
+pub const lane_count = 8
+pub type Lane = Int where 0 <= it < lane_count
+pub type Lanes = [F64; lane_count]
+pub const zeros: Lanes = [0.0; lane_count]
+
+// A point in each lane.
+pub data Points { x: Lanes = zeros, y: Lanes = zeros, z: Lanes = zeros }
+
+pub inline fn Points.at(self, lane: Lane) -> Point { vec3(@x[lane], @y[lane], @z[lane]) }
+
+pub inline fn Points.put(edit self, lane: Lane, point: Point) {
+  (@x[lane], @y[lane], @z[lane]) = (point.x, point.y, point.z)
+}
+
+// Returns a bit for each lane that passes a test.
+pub inline fn lanes_where(test: fn(Lane) -> Bool) -> u64 {
+  var passed: u64 = 0
+  for lane in 0..lane_count {
+    passed |= if test(lane) { u64(1) << lane } else { 0 }
+  }
+
+  passed
+}
