@@ -1,162 +1,200 @@
-// The contact tests: one triangle against a batch of positions, with a position in each lane of a
-// vector. Every height here is that of the ball's center.
+// The contact tests. A triangle's face, each of its edges and each of its corners is tried against
+// a vector of positions at once, and an edge or a corner that triangles share is only tried once.
+// Every height here is that of the ball's center.
 //
-// The floats have 64 bits, since 32 would leave no digits to spare at a micron in a meter.
-import vectors { Vec2, vec2 }
-import ./geometry { Bounds, Point, Triangle, higher }
-
-pub const lane_count = 16
-type Lane = Int where 0 <= it < lane_count
-pub type Lanes = [F64; lane_count]
-
-// Each height starts at the floor, and is raised by every contact that's found above it.
-pub data Batch { x: Lanes, y: Lanes, height: Lanes }
-
-// A triangle, with all that can be worked out before the positions are known. Its edges run
-// counterclockwise, as seen from above.
-pub type Facet { edges: [Edge; 3], plane: Plane }
-
-// A ball that rests on the triangle's plane is at `height` over the first corner, and follows
-// `gradient` from there.
-type Plane { height: F64, gradient: Vec2<F64> }
-
-// `direction` and `length` are as seen from above, and `slope`, `sine` and `cosine` describe the
-// edge's climb. The ball only rests on the face if its center is `face_margin` or more to the left
-// of each edge.
-type Edge {
-  start: Point,
-  direction: Vec2<F64>,
-  length: F64,
-  slope: F64,
-  sine: F64,
-  cosine: F64,
-  face_margin: F64,
-}
-
-// A face or an edge that's almost vertical has no direction that rounding can be trusted with, so
-// it's left out. Its higher edges or corner hold the cutter up instead, and are at most its width
-// away. For a face, that's this share of its length or of 1 mm, so at most 0.0003 mm.
-const thinnest_face = 1e-8
-const shortest_edge = 1e-9
-
-pub fn Facet.new(triangle: Triangle, radius: F64) -> Facet {
-  a = triangle.a
-  is_clockwise = (triangle.b - a).xy().cross((triangle.c - a).xy()) < 0.0
-  (b, c) = if is_clockwise { (triangle.c, triangle.b) } else { (triangle.b, triangle.c) }
-  var edges = [Edge(a, b), Edge(b, c), Edge(c, a)]
-
-  normal = (b - a).cross(c - a)
-  longest = max(max(edges[0].length, edges[1].length), max(edges[2].length, shortest_edge))
-  if normal.z <= thinnest_face * longest * max(longest, 1.0) {
-    return Facet { edges, plane: Plane { height: F64.infinity(), gradient: vec2(0.0, 0.0) } }
-  }
-
-  up = normal / normal.length()
-  for edit edge in edges { edge.face_margin = radius * edge.direction.cross(up.xy()) }
-  Facet { edges, plane: Plane { height: a.z + radius / up.z, gradient: -up.xy() / up.z } }
-}
-
-fn Edge.new(start: Point, end: Point) -> Edge {
-  span = end - start
-  length = span.xy().length()
-  face_margin = F64.infinity()
-  if length < shortest_edge {
-    // No contact falls within a negative length.
-    direction = vec2(1.0, 0.0)
-    return Edge { start, direction, length: -1.0, slope: 0.0, sine: 0.0, cosine: 0.0, face_margin }
-  }
-
-  Edge {
-    start,
-    direction: span.xy() / length,
-    length,
-    slope: span.z / length,
-    sine: span.z / span.length(),
-    cosine: length / span.length(),
-    face_margin,
-  }
-}
-
-// Raises each position that touches the facet's corners, edges or face. `radius` is the one that
-// the facet was made for.
-pub inline fn Batch.rest_on(edit self, facet: Facet, radius: F64) {
-  for side in 0..3 {
-    edge = facet.edges[side]
-    for lane in 0..lane_count {
-      (x, y) = (@x[lane], @y[lane])
-      touch = higher(edge.on_corner(x, y, radius), @height[lane])
-      @height[lane] = higher(edge.on_edge(x, y, radius), touch)
-    }
-  }
-
-  for lane in 0..lane_count {
-    @height[lane] = higher(facet.on_face(@x[lane], @y[lane]), @height[lane])
-  }
-}
-
-// A contact that would raise the ball by less than this is skipped. Without it, every triangle of a
-// flat area would be tried, since they all tie.
-const negligible_rise = 1e-9
-
-// Says whether anything in the box could raise any of the positions.
-pub inline fn Batch.reaches_box(self, box: Bounds, radius: F64) -> Bool {
-  var reached: u64 = 0
-  for lane in 0..lane_count {
-    reached |= if @is_in_box(lane, box, radius) { 1 } else { 0 }
-  }
-
-  reached != 0
-}
-
-// The same for a facet in that box. The ball can't rest higher on it than on its whole plane.
-pub inline fn Batch.reaches_facet(self, facet: Facet, box: Bounds, radius: F64) -> Bool {
-  var reached: u64 = 0
-  for lane in 0..lane_count {
-    is_under = facet.on_plane(@x[lane], @y[lane]) > @height[lane] + negligible_rise
-    reached |= if is_under & @is_in_box(lane, box, radius) { 1 } else { 0 }
-  }
-
-  reached != 0
-}
-
-// The shaft counts too, so the box is taken to go down forever.
-inline fn Batch.is_in_box(self, lane: Lane, box: Bounds, radius: F64) -> Bool {
-  dx = higher(higher(box.low.x - @x[lane], @x[lane] - box.high.x), 0.0)
-  dy = higher(higher(box.low.y - @y[lane], @y[lane] - box.high.y), 0.0)
-  dz = higher(@height[lane] - (box.high.z - negligible_rise), 0.0)
-  dx * dx + dy * dy + dz * dz < radius * radius
-}
+// They're set up in batches, with a face, an edge or a corner in each lane.
+import vectors { Vec2, Vec3, vec2, vec3 }
+import ./exposure { Lean, Peak, Ridge, full_lean, margin }
+import ./geometry { higher, highest, lower, lowest }
+import ./height_map { Footprints }
+import ./lanes { Lane, Lanes, Points, lane_count, zeros }
+import ./mesh { Mesh }
 
 // Where the ball misses, a contact test gives this or the NaN from a negative square root.
 const miss = -F64.infinity()
 
-inline fn Edge.on_corner(self, x: F64, y: F64, radius: F64) -> F64 {
-  (dx, dy) = (x - @start.x, y - @start.y)
-  @start.z + (radius * radius - dx * dx - dy * dy).sqrt()
+// A ball that rests on a face's first corner is at `origin`. How far it has gone from there toward
+// the second corner is a share `x * second.x + y * second.y`, and it rises by `second.z` on the
+// way.
+pub type Faces {
+  pub readonly footprints: Footprints,
+  origin: Points,
+  second: Points,
+  third: Points,
 }
 
-// The edge's vertical plane cuts a circle out of the ball, and that circle rests on the edge.
-inline fn Edge.on_edge(self, x: F64, y: F64, radius: F64) -> F64 {
-  left = @distance_left(x, y)
-  circle = (radius * radius - left * left).sqrt()
-  along = (x - @start.x) * @direction.x + (y - @start.y) * @direction.y + circle * @sine
-  height = @start.z + along * @slope + circle * @cosine
-  if (along >= 0.0) & (along <= @length) { height } else { miss }
+// A face that's almost vertical has no direction that rounding can be trusted with, so it's left
+// out. Its higher edges hold the cutter up instead, and are at most its width away. That's this
+// share of its length or of 1 mm, so at most 0.0003 mm.
+const thinnest_face = 1e-8
+
+// In this and the other batches, any spare lanes have empty footprints.
+pub inline fn Faces.new(mesh: Mesh, triangles: [[u16; 3]], radius: F64, floor: F64) -> Faces {
+  last = triangles.size - 1
+  a = mesh.gather(lane => triangles[min(lane, last)][0])
+  b = mesh.gather(lane => triangles[min(lane, last)][1])
+  c = mesh.gather(lane => triangles[min(lane, last)][2])
+  var faces = Faces {
+    footprints: Footprints {},
+    origin: Points {},
+    second: Points {},
+    third: Points {},
+  }
+
+  for lane in 0..lane_count {
+    start = a.at(lane)
+    (u, v) = (b.at(lane) - start, c.at(lane) - start)
+    area = u.x * v.y - u.y * v.x
+    per_area = 1.0 / area
+    (second, third) = (vec2(v.y, -v.x) * per_area, vec2(-u.y, u.x) * per_area)
+    gradient = second * u.z + third * v.z
+    rise = radius / (1.0 + gradient.length_squared()).sqrt()
+    origin = start.xy() - gradient * rise
+    faces.origin.put(lane, Vec3.of(origin, start.z + rise))
+    faces.second.put(lane, Vec3.of(second, u.z))
+    faces.third.put(lane, Vec3.of(third, v.z))
+
+    longest = longer(longer(u.xy(), v.xy()), (v - u).xy())
+    length = higher(longest.length_squared().sqrt(), 1e-9)
+    (low, high) = (lowest(lowest(u, v), Vec3.zero()), highest(highest(u, v), Vec3.zero()))
+    is_wide = area.abs() > thinnest_face * length * higher(length, 1.0)
+    is_tried = (lane <= last) & is_wide & (higher(higher(start.z, b.z[lane]), c.z[lane]) > floor)
+    faces.footprints.put_box(
+      lane,
+      is_tried,
+      origin + low.xy() - margin,
+      origin + high.xy() + margin,
+    )
+
+    across = vec2(-longest.y, longest.x)
+    (to_second, to_third) = (across.dot(u.xy()), across.dot(v.xy()))
+    from = lower(lower(to_second, to_third), 0.0) - margin * length
+    to = higher(higher(to_second, to_third), 0.0) + margin * length
+    faces.footprints.put_strip(lane, origin, across, from, to)
+  }
+
+  faces
 }
 
-inline fn Facet.on_face(self, x: F64, y: F64) -> F64 {
-  is_inside = @edges[0].admits(x, y) & @edges[1].admits(x, y) & @edges[2].admits(x, y)
-  height = @on_plane(x, y)
+inline fn longer(a: Vec2<F64>, b: Vec2<F64>) -> Vec2<F64> {
+  is_longer = a.length_squared() > b.length_squared()
+  vec2(if is_longer { a.x } else { b.x }, if is_longer { a.y } else { b.y })
+}
+
+pub inline fn Faces.contact(self, face: Lane, x: F64, y: F64) -> F64 {
+  (origin, second, third) = (@origin.at(face), @second.at(face), @third.at(face))
+  (dx, dy) = (x - origin.x, y - origin.y)
+  (to_second, to_third) = (dx.mul_add(second.x, dy * second.y), dx.mul_add(third.x, dy * third.y))
+  height = to_second.mul_add(second.z, to_third.mul_add(third.z, origin.z))
+  is_inside = (to_second >= 0.0) & (to_third >= 0.0) & (to_second + to_third <= 1.0)
   if is_inside { height } else { miss }
 }
 
-inline fn Facet.on_plane(self, x: F64, y: F64) -> F64 {
-  corner = @edges[0].start
-  @plane.height + (x - corner.x) * @plane.gradient.x + (y - corner.y) * @plane.gradient.y
+// `direction` and `length` are as seen from above, and `direction.z`, `sine` and `cosine` describe
+// the edge's climb.
+pub type Edges {
+  pub readonly footprints: Footprints = Footprints {},
+  radius: F64,
+  start: Points = Points {},
+  direction: Points = Points {},
+  length: Lanes = zeros,
+  sine: Lanes = zeros,
+  cosine: Lanes = zeros,
 }
 
-inline fn Edge.admits(self, x: F64, y: F64) -> Bool { @distance_left(x, y) >= @face_margin }
+pub inline fn Edges.new(mesh: Mesh, ridges: [Ridge], radius: F64) -> Edges {
+  last = ridges.size - 1
+  var edges = Edges { radius, start: mesh.gather(lane => ridges[min(lane, last)].a) }
+  end = mesh.gather(lane => ridges[min(lane, last)].b)
+  least = leans(radius, lane => ridges[min(lane, last)].least)
+  most = leans(radius, lane => ridges[min(lane, last)].most)
+  for lane in 0..lane_count {
+    start = edges.start.at(lane)
+    span = end.at(lane) - start
+    length = span.xy().length_squared().sqrt()
+    direction = span * (1.0 / length)
+    cosine = 1.0 / (1.0 + direction.z * direction.z).sqrt()
+    sine = direction.z * cosine
+    edges.direction.put(lane, direction)
+    (edges.length[lane], edges.sine[lane], edges.cosine[lane]) = (length, sine, cosine)
 
-inline fn Edge.distance_left(self, x: F64, y: F64) -> F64 {
-  (y - @start.y) * @direction.x - (x - @start.x) * @direction.y
+    // The footprint is a rectangle that's lined up with the edge. The ball's center is downhill of
+    // the point that it touches, and most of all when it doesn't lean.
+    (from, to) = (least[lane] - margin, most[lane] + margin)
+    largest_shift = -sine * circle(radius, higher(from, lower(to, 0.0)))
+    smallest_shift = -sine * circle(radius, higher(-from, to))
+    behind = lower(largest_shift, smallest_shift) - margin
+    ahead = higher(largest_shift, smallest_shift) + margin + length
+    (along, left) = (direction, vec3(-direction.y, direction.x, 0.0))
+    low = start + lowest(along * behind, along * ahead) + lowest(left * from, left * to)
+    high = start + highest(along * behind, along * ahead) + highest(left * from, left * to)
+    edges.footprints.put_box(lane, lane <= last, low.xy(), high.xy())
+
+    is_long = ahead - behind > to - from
+    across = vec2(if is_long { left.x } else { along.x }, if is_long { left.y } else { along.y })
+    edges.footprints.put_strip(
+      lane,
+      start.xy(),
+      across,
+      if is_long { from } else { behind },
+      if is_long { to } else { ahead },
+    )
+  }
+
+  edges
+}
+
+// Returns the leans in millimeters.
+inline fn leans(radius: F64, lean: fn(Lane) -> Lean) -> Lanes {
+  var stored = [i32(0); lane_count], lengths = zeros
+  for lane in 0..lane_count { stored[lane] = lean(lane) }
+  for lane in 0..lane_count {
+    lengths[lane] = F64(stored[lane]) * (radius / F64(full_lean))
+  }
+
+  lengths
+}
+
+// The radius of the circle that a plane cuts out of the ball, at some distance from its center.
+inline fn circle(radius: F64, distance: F64) -> F64 {
+  higher(radius * radius - distance * distance, 0.0).sqrt()
+}
+
+// The edge's vertical plane cuts a circle out of the ball, and that circle rests on the edge.
+pub inline fn Edges.contact(self, edge: Lane, x: F64, y: F64) -> F64 {
+  (start, direction) = (@start.at(edge), @direction.at(edge))
+  (dx, dy) = (x - start.x, y - start.y)
+  left = dx.mul_add(-direction.y, dy * direction.x)
+  cut = left.mul_add(-left, @radius * @radius).sqrt()
+  along = cut.mul_add(@sine[edge], dx.mul_add(direction.x, dy * direction.y))
+  height = cut.mul_add(@cosine[edge], along.mul_add(direction.z, start.z))
+  if (along >= 0.0) & (along <= @length[edge]) { height } else { miss }
+}
+
+pub type Corners {
+  pub readonly footprints: Footprints = Footprints {},
+  radius: F64,
+  points: Points,
+}
+
+pub inline fn Corners.new(mesh: Mesh, peaks: [Peak], radius: F64) -> Corners {
+  last = peaks.size - 1
+  var corners = Corners { radius, points: mesh.gather(lane => peaks[min(lane, last)].point) }
+  left = leans(radius, lane => peaks[min(lane, last)].left)
+  right = leans(radius, lane => peaks[min(lane, last)].right)
+  near = leans(radius, lane => peaks[min(lane, last)].near)
+  far = leans(radius, lane => peaks[min(lane, last)].far)
+  for lane in 0..lane_count {
+    at = corners.points.at(lane).xy()
+    (low, high) = (at + vec2(left[lane], near[lane]), at + vec2(right[lane], far[lane]))
+    corners.footprints.put_box(lane, lane <= last, low - margin, high + margin)
+  }
+
+  corners
+}
+
+pub inline fn Corners.contact(self, corner: Lane, x: F64, y: F64) -> F64 {
+  point = @points.at(corner)
+  (dx, dy) = (x - point.x, y - point.y)
+  point.z + dx.mul_add(-dx, dy.mul_add(-dy, @radius * @radius)).sqrt()
 }

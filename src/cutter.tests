@@ -3,7 +3,7 @@ import vectors { Vec3, vec2, vec3 }
 import /test/support/gauge
 import /test/support/plain
 import /test/support/plaque
-import /test/support/shapes { Shape }
+import /test/support/shapes { Shape, Sheet }
 import ./geometry { Triangle }
 import ./relief
 
@@ -44,6 +44,16 @@ test "the cutter keeps the highest of many contacts" (seed: u64, more: List<Shap
   triangles = shapes.any_triangles(edit rng, [Shape.loose] + more)
   diameter = shapes.any_diameter(edit rng)
   check_heights(triangles, diameter, any_axis(edit rng, 10), any_axis(edit rng, 4))
+}
+
+// Round positions fall exactly on the lines where one contact hands over to the next.
+test "no contact is skipped where triangles join" (seed: u64, is_round: Bool) {
+  var rng = random.new(seed)
+  triangles = shapes.any_sheet(edit rng, each(Sheet.all))
+  start = if is_round { vec2(-5.0, -3.0) } else { shapes.any_position(edit rng) - 2.0 }
+  spacing = if is_round { 1.0 } else { 0.4 * rng.float() }
+  (xs, ys) = (even_axis(start.x, spacing, 11), even_axis(start.y, spacing, 9))
+  check_heights(triangles, shapes.any_diameter(edit rng), xs, ys)
 }
 
 test "a triangle that's only a point or a line still holds the cutter up" {

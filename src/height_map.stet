@@ -1,7 +1,8 @@
 // The height of the ball's center at each position of a grid. Each starts at the floor, and is
 // raised by every contact that's found above it.
 import masks
-import ./geometry { higher, lower }
+import vectors { Vec2 }
+import ./geometry { Rectangle, higher, lower }
 import ./lanes { Lane, Lanes, lane_count, zeros }
 
 // For each of a batch of shapes, the area outside which it can't be what the ball rests on. That's
@@ -14,6 +15,54 @@ pub data Footprints {
   shear: Lanes = zeros,
   from: Lanes = [-F64.infinity(); lane_count],
   to: Lanes = [F64.infinity(); lane_count],
+}
+
+// A shape that isn't tried gets an empty rectangle.
+pub inline fn Footprints.put_box(
+  edit self,
+  lane: Lane,
+  is_tried: Bool,
+  low: Vec2<F64>,
+  high: Vec2<F64>,
+) {
+  empty = Rectangle.empty()
+  @left[lane] = if is_tried { low.x } else { empty.left }
+  @right[lane] = if is_tried { high.x } else { empty.right }
+  @near[lane] = if is_tried { low.y } else { empty.near }
+  @far[lane] = if is_tried { high.y } else { empty.far }
+}
+
+// Keeps the positions for which `across.dot(position - origin)` is between `from` and `to`. A strip
+// that runs almost along x is left to the rectangle.
+pub inline fn Footprints.put_strip(
+  edit self,
+  lane: Lane,
+  origin: Vec2<F64>,
+  across: Vec2<F64>,
+  from: F64,
+  to: F64,
+) {
+  is_slanted = across.x.abs() > 1e-5 * across.y.abs()
+  scale = 1.0 / across.x
+  shear = -across.y * scale
+  offset = origin.x - shear * origin.y
+  @shear[lane] = if is_slanted { shear } else { 0.0 }
+  @from[lane] = if is_slanted { offset + lower(from * scale, to * scale) } else { -F64.infinity() }
+  @to[lane] = if is_slanted { offset + higher(from * scale, to * scale) } else { F64.infinity() }
+}
+
+pub inline fn Footprints.union(self) -> Rectangle {
+  var all = Rectangle.empty()
+  for lane in 0..lane_count {
+    all = all.union(Rectangle {
+      left: @left[lane],
+      right: @right[lane],
+      near: @near[lane],
+      far: @far[lane],
+    })
+  }
+
+  all
 }
 
 // This is far more than a plan has, and the most that vectors can convert from floats.

@@ -25,7 +25,7 @@ pub type Plan {
   cutter: Cutter,
 }
 
-pub fn Plan.new(model: Model, choices: Choices) -> Plan {
+pub fn Plan.new(take model: Model, choices: Choices) -> Plan {
   (low, high) = (model.bounds.low, model.bounds.high)
   diameter = choices.diameter
   raster = Raster {

@@ -49,3 +49,46 @@ pub fn any_diameter(edit rng: Rng) -> F64 {
 fn any_point(edit rng: Rng) -> Point { vec3(rng.float(), rng.float(), rng.float()) * 10.0 - 5.0 }
 
 fn aligned(point: Point) -> Point { point.map(length => (length / 3.0).round() * 3.0) }
+
+// Surfaces whose triangles share their edges and corners.
+pub table Sheet {
+  rolling   // nearly flat, so that the ball has little choice of lean
+  jagged    // with sharp peaks, valleys and saddles
+  terraced  // on whole millimeters, with flats, walls and ties
+  crumpled  // folded over itself
+  torn      // with holes, and triangles that are repeated or turned over
+  fanned    // with many triangles around one corner
+}
+
+// Each is within about 5 mm of the origin.
+pub fn any_sheet(edit rng: Rng, sheet: Sheet) -> List<Triangle> {
+  points = List.filled_by(25, i => sheet_point(edit rng, sheet, F64(i % 5), F64(i / 5)))
+  var triangles = List<Triangle>()
+  for cell in 0..16 {
+    at = cell / 4 * 5 + cell % 4
+    quad = [points[at], points[at + 1], points[at + 6], points[at + 5]]
+    turn = rng.below(2)
+    for half in [turn, turn + 2] {
+      (a, b, c) = (quad[half], quad[(half + 1) % 4], quad[(half + 2) % 4])
+      copies = if sheet is :torn { rng.below(3) } else { 1 }
+      if copies > 0 { triangles.push(Triangle { a, b, c }) }
+      if copies > 1 { triangles.push(Triangle { a: c, b, c: a }) }
+    }
+
+    if sheet is :fanned {
+      triangles.push(Triangle { a: points[12], b: quad[0], c: quad[1] })
+    }
+  }
+
+  triangles
+}
+
+fn sheet_point(edit rng: Rng, sheet: Sheet, column: F64, row: F64) -> Point {
+  (even, noise) = (vec3(column * 2.0 - 4.0, row * 2.0 - 4.0, 0.0), any_point(edit rng))
+  match sheet {
+    :rolling => even + vec3(noise.x / 9.0, noise.y / 9.0, noise.z * 0.1.powi(rng.between(2, 9)))
+    :jagged | :torn | :fanned => even + vec3(0.0, 0.0, noise.z)
+    :terraced => vec3(aligned(even).x, aligned(even).y, aligned(noise).z / 3.0)
+    :crumpled => even / 2.0 + noise / 2.0
+  }
+}
