@@ -16,7 +16,7 @@ import ./model { Model }
 const brushing_distance = 1e-6
 
 // A cutter of one size, set up over one model. There's a surface for each of the model's meshes.
-pub type Cutter { radius: F64, floor: F64, model: Model, surfaces: List<Surface> }
+pub type Cutter { pub readonly radius: F64, floor: F64, model: Model, surfaces: List<Surface> }
 
 // What the ball can rest on. Each of the boxes holds the footprints of one batch.
 type Surface {
@@ -54,9 +54,9 @@ simd fn Surface.new(mesh: Mesh, radius: F64, floor: F64) -> Surface {
 
 inline fn batch<T>(items: [T], index: Size) -> [T] { items.chunk_up_to(index, lane_count) }
 
-// Returns the height of the tip at each position of a grid, with a row for each of `ys`. Both lists
-// are in rising order.
-pub fn Cutter.tip_heights(self, xs: [F64], ys: [F64]) -> List<F64> {
+// Returns the height of the ball's center at each position of a grid, with a row for each of `ys`.
+// Both lists are in rising order.
+pub fn Cutter.center_heights(self, xs: [F64], ys: [F64]) -> List<F64> {
   if xs.is_empty() or ys.is_empty() { return [] }
 
   area = Rectangle { left: xs[0], right: xs[xs.size - 1], near: ys[0], far: ys[ys.size - 1] }
@@ -67,13 +67,7 @@ pub fn Cutter.tip_heights(self, xs: [F64], ys: [F64]) -> List<F64> {
     @rest_on_corners(mesh, @surfaces[index], area, edit map)
   }
 
-  var heights = map.into_heights()
-  lower_by(@radius, edit heights)
-  heights
-}
-
-simd fn lower_by(distance: F64, edit heights: [F64]) {
-  for edit height in heights { height -= distance }
+  map.into_heights()
 }
 
 simd fn Cutter.rest_on_faces(

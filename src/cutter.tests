@@ -9,6 +9,10 @@ import ./relief
 
 const floor = -6.0
 
+fn Cutter.tip_heights(self, xs: [F64], ys: [F64]) -> List<F64> {
+  @center_heights(xs, ys).map(center => center - @radius)
+}
+
 fn check_heights(triangles: [Triangle], diameter: F64, xs: [F64], ys: [F64]) {
   heights = Cutter(Model(triangles), diameter, floor).tip_heights(xs, ys)
   positions = ys.flat_map(y => xs.map(x => vec2(x, y)))

@@ -1,6 +1,6 @@
 // Writes a plan as G-code, using only the commands that GRBL and LinuxCNC share.
 import parallel
-import ./listing { Column, Listing }
+import ./listing { Columns, Listing }
 import ./moves { Stop }
 import ./plan { Plan }
 import ./units
@@ -79,7 +79,7 @@ fn approach(plan: Plan, speeds: Speeds, first: Stop) -> Text {
 // Lists the moves to the positions whose indexes are in `first..end`.
 fn cutting_moves(plan: Plan, speeds: Speeds, first: Size, end: Size) -> Listing {
   stretch = plan.stretch(first, end)
-  columns = stretch.xs.map(Column.new)
+  columns = Columns(stretch.xs)
   var listing = Listing(plan.stop(max(first - 1, 0)), speeds.feed, speeds.plunge_feed)
   listing.reserve(end - first)
   stretch.visit(

@@ -1,9 +1,11 @@
 // The text of the cutting moves, which is nearly all of the G-code. It's put together from tables,
 // several characters at a time. A store may write past the end of its word, since the next one
 // overwrites that.
+import hint
 import ./moves { Stop }
 import ./plan { Row }
-import ./units { Microns, to_microns }
+import ./raster { Direction }
+import ./units { Microns, Packed }
 
 // `at` is where the moves so far have left the cutter. `buffer` has spare room after `size`.
 pub type Listing { buffer: List<u8>, size: Size, at: Stop, plunge_ending: Text }
@@ -44,85 +46,137 @@ fn Listing.add_move(edit self, to: Stop) {
 }
 
 // Every pass names the same columns, so the start of each line is made once, as in "G1 X12.300".
-pub type Column { text: [u8; 16], size: u8, x: i32 }
+pub type Columns { xs: List<Packed>, labels: List<Label> }
+type Label { text: [u8; 16], size: LabelSize }
+type LabelSize = u8 where it <= 16
 
-pub fn Column.new(x: Microns) -> Column {
-  var line = [u8(0); line_room], text = [u8(0); 16]
+pub fn Columns.new(xs: [Microns]) -> Columns {
+  var line = [u8(0); line_room]
   line[..2].copy_from("G1")
-  size = put_word(edit line, 2, 'X', x)
-  text.copy_from(line[..16])
-  Column { text, size: u8(size), x: i32(x) }
+  labels = xs.map(x => {
+    var label = Label { text: [0; 16], size: u8(put_word(edit line, 2, 'X', x)) }
+    label.text.copy_from(line[..16])
+    label
+  })
+
+  Columns { xs: xs.map(x => i32(x)), labels }
 }
 
-const block_size = 256
+const block_size = 128
 
 // Adds the same as `add_stop` would for each of the row's stops. No two columns have the same x.
-pub fn Listing.add_row(edit self, row: Row, columns: [Column]) {
-  count = row.heights.size
-  var heights = [i32(0); block_size]
-  for done in 0..count by block_size {
+pub fn Listing.add_row(edit self, row: Row, columns: Columns) {
+  (count, direction, zs) = (row.heights.size, row.direction, row.heights)
+  xs = columns.xs[row.first_column..][..count]
+  labels = columns.labels[row.first_column..][..count]
+  start = if direction == 1 { 0 } else { count - 1 }
+  @add_stop(Stop { x: xs[start], y: row.y, z: zs[start] })
+
+  var endings = Endings {}
+  for done in 1..count by block_size {
     size = min(block_size, count - done)
-    first = if row.direction == 1 { done } else { count - done - size }
-    units.round_to_microns(row.heights[first..][..size], edit heights[..size])
-    @add_block(row, columns[row.first_column + first..][..size], heights[..size])
+    first = if direction == 1 { done } else { count - done - size }
+    before = first - direction
+    endings.fill(
+      xs[before..][..size],
+      zs[before..][..size],
+      xs[first..][..size],
+      zs[first..][..size],
+    )
+
+    var next = if direction == 1 { 0 } else { size - 1 }
+    while 0 <= next < size {
+      next = @add_straight_moves(labels[first..][..size], endings, next, direction)
+      @at = Stop { x: xs[before + next], y: row.y, z: zs[before + next] }
+      if 0 <= next < size {
+        @add_stop(Stop { x: xs[first + next], y: row.y, z: zs[first + next] })
+        next += direction
+      }
+    }
   }
 }
 
-fn Listing.add_block(edit self, row: Row, columns: [Column], heights: [i32]) {
-  var next = if row.direction == 1 { 0 } else { columns.size - 1 }
-  while 0 <= next < columns.size {
-    @add_stop(Stop { x: columns[next].x, y: row.y, z: heights[next] })
-    next = @add_straight_moves(columns, heights, next, row.direction)
+// What follows the label in each of a block of lines, as indexes into `heads` and `tails`.
+type Endings {
+  heads: [u32; block_size] = [0; block_size],
+  tails: [u32; block_size] = [0; block_size],
+}
+
+simd fn Endings.fill(edit self, from_xs: [Packed], from_zs: [Packed], xs: [Packed], zs: [Packed]) {
+  require from_xs.size == zs.size, from_zs.size == zs.size, xs.size == zs.size
+  require zs.size <= block_size
+
+  for i in 0..zs.size {
+    is_level = zs[i] == from_zs[i]
+    tail = if is_level { line_break } else { tail_of(zs[i]) }
+    @heads[i] = if is_level { no_head } else { head_of(zs[i]) }
+    @tails[i] = if moves.is_steep(from_xs[i], from_zs[i], xs[i], zs[i]) { no_tail } else { tail }
   }
 }
 
-// Goes on from the column `start`, and returns the first one that it can't reach without a detour.
+// Goes on from `start`, and returns the first line that's steep or is outside the block.
 fn Listing.add_straight_moves(
   edit self,
-  columns: [Column],
-  heights: [i32],
+  labels: [Label],
+  endings: Endings,
   start: Size,
-  direction: Int,
+  direction: Direction,
 ) -> Int {
-  require heights.size == columns.size
+  require labels.size <= block_size
 
-  @buffer.grow_to(@size + columns.size * line_room, 0)
+  hint.no_inline()
+  @buffer.grow_to(@size + labels.size * line_room, 0)
   edit out = @buffer[..]
-  var end = @size, x = @at.x, z = @at.z, next = start + direction
-  while 0 <= next < columns.size {
-    (column, to_z) = (columns[next], heights[next])
-    if to_z != z
-        and moves.detour(Stop { x, y: 0, z }, Stop { x: column.x, y: 0, z: to_z }) is not none {
-      break
-    }
-
+  var end = @size, next: Int = start
+  while 0 <= next < labels.size and endings.tails[next] != no_tail {
+    (label, head, tail) = (labels[next], heads[endings.heads[next]], tails[endings.tails[next]])
     edit line = out[end..][..line_room]
-    line[..16].copy_from(column.text)
-    size = if to_z == z { column.size } else { put_word(edit line, column.size, 'Z', to_z) }
-    line[size] = '\n'
-    (end, x, z, next) = (end + size + 1, column.x, to_z, next + direction)
+    line[..16].copy_from(label.text)
+    end += put_chunk(edit line, put_chunk(edit line, label.size, head), tail)
+    next += direction
   }
 
-  (@size, @at) = (end, Stop { x, y: @at.y, z })
+  @size = end
   next
 }
 
 // Stores a word such as " Z-1.250" at `start`, and returns where it ends.
 inline fn put_word(edit out: [u8], start: Size, axis: u8, length: Microns) -> Size {
-  out.store_le32(start, u32(' ') | (u32(axis) << 8) | (u32('-') << 16))
-  at = start + 2 + Int(length < 0)
-  magnitude = u32(length.abs())
-  whole = whole_digits[magnitude / 1000]
-  out.store_le64(at, whole)
-  point = at + Int(whole >> 61)
-  out.store_le32(point, fraction_digits[magnitude % 1000])
-  point + 4
+  middle = put_chunk(edit out, start, heads[head_of(i32(length))])
+  out[start + 1] = axis
+  put_chunk(edit out, middle, tails[tail_of(i32(length))]) - 1
 }
 
-// Each number's digits, from the lowest byte up, with their count in the top three bits.
-const whole_digits: List<u64> = List.filled_by(20_001, n => {
-  digits = "{n}"
-  digits.bytes.load_le64_padded() | (u64(digits.size) << 61)
-})
+// Up to seven characters, from the lowest byte up, with their count in the top three bits.
+type Chunk = u64
 
-const fraction_digits: List<u32> = List.filled_by(1000, n => ".{n.zero_pad(3)}".bytes.load_le32(0))
+inline fn put_chunk(edit out: [u8], at: Size, chunk: Chunk) -> Size {
+  out.store_le64(at, chunk)
+  at + Int(chunk >> 61)
+}
+
+fn chunk_of(text: Str) -> Chunk { text.bytes.load_le64_padded() | (u64(text.size) << 61) }
+
+// A word is split at its whole centimeters, into a head such as " Z-1" and a tail such as
+// "2.345\n".
+inline fn head_of(length: Packed) -> u32 {
+  u32(length.abs()) / 10_000 * 2 + if length < 0 { 1 } else { 0 }
+}
+
+inline fn tail_of(length: Packed) -> u32 { u32(length.abs()) % 10_000 }
+
+// A level move has no head, and only a line break for its tail. A steep one has no tail, since it's
+// left to `add_stop`.
+const no_head = 2 * 2001
+const line_break = 10_000
+const no_tail = 10_001
+
+const heads: List<Chunk> = List.filled_by(no_head, index => {
+  sign = if index % 2 == 1 { "-" } else { "" }
+  chunk_of(if index < 2 { " Z{sign}" } else { " Z{sign}{index / 2}" })
+}) + [chunk_of("")]
+
+const tails: List<Chunk> = List.filled_by(
+  line_break,
+  n => chunk_of("{n / 1000}.{(n % 1000).zero_pad(3)}\n"),
+) + [chunk_of("\n"), chunk_of("")]

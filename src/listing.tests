@@ -1,5 +1,4 @@
 import random
-import ./raster { Direction }
 
 // The plain version, which spells out one move at a time.
 fn plain_moves(start: Stop, stops: [Stop]) -> Text {
@@ -54,10 +53,10 @@ test "a row is listed as the plain version lists its stops" (seed: u64) {
   (left, level) = (each(-10_000_000, -900), each(-9_990_000, -3, 99_990))
   xs: List<Microns> = List.filled_by(2 + rng.below(3 * block_size), i => left + 3 * i + i % 2)
   stops = xs[1..].map(x => Stop { x, y: 7, z: level + rng.below(3) * rng.below(6) })
-  heights = stops.map(stop => units.to_millimeters(stop.z))
+  heights: List<Packed> = stops.map(stop => i32(stop.z))
 
   var listing = Listing(origin, feed: 600, plunge_feed: 200)
-  listing.add_row(Row { y: 7, first_column: 1, direction, heights }, xs.map(Column.new))
+  listing.add_row(Row { y: 7, first_column: 1, direction, heights }, Columns(xs))
   expect listing.bytes().utf8_lossy()
     == plain_moves(origin, if direction == 1 { stops } else { stops.reversed() })
 }

@@ -1,5 +1,5 @@
 // Decides how the cutter gets from one planned position to the next.
-import ./units { Distance, Microns }
+import ./units { Distance, Microns, Packed }
 
 // Where the cutter's tip is.
 pub data Stop { x: Microns, y: Microns, z: Microns }
@@ -21,6 +21,13 @@ pub fn detour(from: Stop, to: Stop) -> Stop? {
   if to.z - from.z > steepest_slope * run { return Stop { ..from, z: to.z } }
   if from.z - to.z > steepest_slope * run { return Stop { ..to, z: from.z } }
   none
+}
+
+// Says whether a move along x has a detour, in a way that suits vectors.
+pub inline fn is_steep(from_x: Packed, from_z: Packed, to_x: Packed, to_z: Packed) -> Bool {
+  claim result != is_gentle(Stop { x: from_x, y: 0, z: from_z }, Stop { x: to_x, y: 0, z: to_z })
+
+  (to_z - from_z).abs() > steepest_slope * (to_x - from_x).abs()
 }
 
 spec fn is_above(high: Stop, low: Stop) -> Bool {

@@ -3,7 +3,7 @@ import ./cutter { Cutter }
 import ./model { Model }
 import ./moves { Stop }
 import ./raster { Direction, Leg, Raster, Span }
-import ./units { Distance, Microns, to_microns, to_millimeters }
+import ./units { Distance, Microns, Packed, to_microns, to_millimeters }
 
 pub type Length = F64 where 0.001 <= it <= units.max_millimeters, "must be from 0.001 to 10000"
 pub type Height = F64 where it.abs() <= units.max_millimeters, "must be from -10000 to 10000"
@@ -56,13 +56,14 @@ pub type Stretch {
   legs: List<Leg>,
   first_column: Size,
   pub readonly xs: List<Microns>,  // the grid's columns
-  heights: List<F64>,              // a row for each leg that has a part of a pass
+  centers: List<F64>,              // a row for each leg that has a part of a pass
+  radius: F64,
   links: List<Stop>,
 }
 
-// The heights along a part of one pass, at the columns `xs[first_column..]`. They're in that order
-// even if the cutter goes the other way.
-pub data Row { y: Microns, first_column: Size, direction: Direction, heights: [F64] }
+// The tip's heights in microns along a part of one pass, at the columns `xs[first_column..]`.
+// They're in that order even if the cutter goes the other way.
+pub data Row { y: Microns, first_column: Size, direction: Direction, heights: [Packed] }
 
 // Finds the heights at the positions whose indexes are in `first..end`.
 pub fn Plan.stretch(self, first: Size, end: Size) -> Stretch {
@@ -90,7 +91,14 @@ pub fn Plan.stretch(self, first: Size, end: Size) -> Stretch {
 
   (first_column, last_column) = (ends.min() else 0, ends.max() else -1)
   xs = List.filled_by(last_column + 1 - first_column, i => @raster.column_x(first_column + i))
-  Stretch { legs, first_column, heights: @tip_heights(xs, passes.map(leg => leg.y)), xs, links }
+  Stretch {
+    legs,
+    first_column,
+    centers: @center_heights(xs, passes.map(leg => leg.y)),
+    radius: @cutter.radius,
+    xs,
+    links,
+  }
 }
 
 // The links on one side of the model make a grid with one column.
@@ -99,7 +107,7 @@ fn Plan.lower_links(self, x: Microns, edit links: [Stop]) {
   var row = 0
   for edit stop in links {
     if stop.x == x {
-      stop.z = to_microns(heights[row])
+      stop.z = heights[row]
       row += 1
     }
   }
@@ -107,21 +115,27 @@ fn Plan.lower_links(self, x: Microns, edit links: [Stop]) {
 
 pub fn Plan.stop(self, index: Size) -> Stop {
   position = @raster.position(index)
-  Stop { x: position.x, y: position.y, z: to_microns(@tip_heights([position.x], [position.y])[0]) }
+  Stop { x: position.x, y: position.y, z: @tip_heights([position.x], [position.y])[0] }
 }
 
-fn Plan.tip_heights(self, xs: [Microns], ys: [Microns]) -> List<F64> {
-  @cutter.tip_heights(xs.map(to_millimeters), ys.map(to_millimeters))
+fn Plan.tip_heights(self, xs: [Microns], ys: [Microns]) -> List<Microns> {
+  @center_heights(xs, ys).map(center => to_microns(center - @cutter.radius))
+}
+
+fn Plan.center_heights(self, xs: [Microns], ys: [Microns]) -> List<F64> {
+  @cutter.center_heights(xs.map(to_millimeters), ys.map(to_millimeters))
 }
 
 // Visits the passes and the stops along the links, in the order that they're cut.
 pub inline fn Stretch.visit<S>(self, edit state: S, row: fn(edit S, Row), link: fn(edit S, Stop)) {
-  var rows_seen = 0, links_seen = 0
+  var rows_seen = 0, links_seen = 0, tips = List<Packed>.filled(@xs.size, 0)
   for leg in @legs {
     if leg.column_count > 0 {
       lowest = min(leg.first_column, leg.first_column + (leg.column_count - 1) * leg.direction)
       first_column = lowest - @first_column
-      heights = @heights.chunk(rows_seen, @xs.size)[first_column..][..leg.column_count]
+      centers = @centers.chunk(rows_seen, @xs.size)[first_column..][..leg.column_count]
+      units.round_to_microns(centers, less: @radius, edit tips[..centers.size])
+      heights = tips[..centers.size]
       row(edit state, Row { y: leg.y, first_column, direction: leg.direction, heights })
       rows_seen += 1
     }

@@ -13,7 +13,7 @@ fn Plan.stops(self, first: Size, end: Size) -> List<Stop> {
     edit stops,
     (edit found, row) => {
       along = List.filled_by(row.heights.size, i => {
-        Stop { x: stretch.xs[row.first_column + i], y: row.y, z: to_microns(row.heights[i]) }
+        Stop { x: stretch.xs[row.first_column + i], y: row.y, z: row.heights[i] }
       })
 
       found.extend(if row.direction == 1 { along } else { along.reversed() })

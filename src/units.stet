@@ -1,5 +1,6 @@
 // Geometry is worked out in millimeters, as floats. What the machine is told is in whole microns,
 // so a position in the G-code is exactly the one whose height was found.
+import cpu/simd512
 
 // How far anything may be from the origin. Rounding errors grow with size, and up to here they stay
 // well under a micron.
@@ -7,6 +8,7 @@ pub const max_millimeters = 10_000.0
 
 // The range has room for the highest model with the largest clearance above it.
 pub type Microns = Int where -20_000_000 <= it <= 20_000_000
+pub type Packed = i32 where -20_000_000 <= it <= 20_000_000  // the same, for vectors
 pub type Distance = Int where 1 <= it <= 10_000_000
 
 // Rounds to the nearest micron.
@@ -15,13 +17,14 @@ pub fn to_microns(millimeters: F64) -> Microns {
     else panic("lengths are checked where they're read")
 }
 
-// The same for many lengths at once.
-pub simd fn round_to_microns(millimeters: [F64], edit microns: [i32]) {
+// The same for many lengths at once, after taking `less` from each.
+pub simd fn round_to_microns(millimeters: [F64], less: F64, edit microns: [Packed]) {
   require microns.size == millimeters.size
 
+  simd512.enable()
   var out_of_range: u32 = 0
   for i, length in millimeters {
-    rounded = (length * 1000.0).round_half_even()
+    rounded = ((length - less) * 1000.0).round_half_even()
     out_of_range |= if rounded.abs() <= 20_000_000.0 { 0 } else { 1 }
     microns[i] = i32(rounded.to_int_clamped(-20_000_000, 20_000_000))
   }
