@@ -17,7 +17,7 @@ const miss = -F64.infinity()
 // the second corner is a share `x * second.x + y * second.y`, and it rises by `second.z` on the
 // way.
 pub type Faces {
-  pub readonly footprints: Footprints,
+  pub readonly footprints: Footprints = Footprints {},
   origin: Points,
   second: Points,
   third: Points,
@@ -28,19 +28,18 @@ pub type Faces {
 // share of its length or of 1 mm, so at most 0.0003 mm.
 const thinnest_face = 1e-8
 
-// In this and the other batches, any spare lanes have empty footprints.
-pub inline fn Faces.new(mesh: Mesh, triangles: [[u16; 3]], radius: F64, floor: F64) -> Faces {
-  last = triangles.size - 1
-  a = mesh.gather(lane => triangles[min(lane, last)][0])
-  b = mesh.gather(lane => triangles[min(lane, last)][1])
-  c = mesh.gather(lane => triangles[min(lane, last)][2])
-  var faces = Faces {
-    footprints: Footprints {},
-    origin: Points {},
-    second: Points {},
-    third: Points {},
-  }
+pub inline fn Faces.new(
+  mesh: Mesh,
+  triangles: [[u16; 3]; lane_count],
+  radius: F64,
+  floor: F64,
+) -> Faces {
+  a = mesh.gather(lane => triangles[lane][0])
+  b = mesh.gather(lane => triangles[lane][1])
+  c = mesh.gather(lane => triangles[lane][2])
 
+  // These are all overwritten, but if they start as zeros the loop isn't vectorized.
+  var faces = Faces { origin: a, second: b, third: c }
   for lane in 0..lane_count {
     start = a.at(lane)
     (u, v) = (b.at(lane) - start, c.at(lane) - start)
@@ -56,9 +55,10 @@ pub inline fn Faces.new(mesh: Mesh, triangles: [[u16; 3]], radius: F64, floor: F
 
     longest = longer(longer(u.xy(), v.xy()), (v - u).xy())
     length = higher(longest.length_squared().sqrt(), 1e-9)
-    (low, high) = (lowest(lowest(u, v), Vec3.zero()), highest(highest(u, v), Vec3.zero()))
+    (low, high) =
+      (lowest(lowest(u, v), vec3(0.0, 0.0, 0.0)), highest(highest(u, v), vec3(0.0, 0.0, 0.0)))
     is_wide = area.abs() > thinnest_face * length * higher(length, 1.0)
-    is_tried = (lane <= last) & is_wide & (higher(higher(start.z, b.z[lane]), c.z[lane]) > floor)
+    is_tried = is_wide & (higher(higher(start.z, b.z[lane]), c.z[lane]) > floor)
     faces.footprints.put_box(
       lane,
       is_tried,
@@ -102,12 +102,11 @@ pub type Edges {
   cosine: Lanes = zeros,
 }
 
-pub inline fn Edges.new(mesh: Mesh, ridges: [Ridge], radius: F64) -> Edges {
-  last = ridges.size - 1
-  var edges = Edges { radius, start: mesh.gather(lane => ridges[min(lane, last)].a) }
-  end = mesh.gather(lane => ridges[min(lane, last)].b)
-  least = leans(radius, lane => ridges[min(lane, last)].least)
-  most = leans(radius, lane => ridges[min(lane, last)].most)
+pub inline fn Edges.new(mesh: Mesh, ridges: [Ridge; lane_count], radius: F64) -> Edges {
+  var edges = Edges { radius, start: mesh.gather(lane => ridges[lane].a) }
+  end = mesh.gather(lane => ridges[lane].b)
+  least = leans(radius, lane => ridges[lane].least)
+  most = leans(radius, lane => ridges[lane].most)
   for lane in 0..lane_count {
     start = edges.start.at(lane)
     span = end.at(lane) - start
@@ -128,7 +127,7 @@ pub inline fn Edges.new(mesh: Mesh, ridges: [Ridge], radius: F64) -> Edges {
     (along, left) = (direction, vec3(-direction.y, direction.x, 0.0))
     low = start + lowest(along * behind, along * ahead) + lowest(left * from, left * to)
     high = start + highest(along * behind, along * ahead) + highest(left * from, left * to)
-    edges.footprints.put_box(lane, lane <= last, low.xy(), high.xy())
+    edges.footprints.put_box(lane, is_tried: true, low.xy(), high.xy())
 
     is_long = ahead - behind > to - from
     across = vec2(if is_long { left.x } else { along.x }, if is_long { left.y } else { along.y })
@@ -177,17 +176,16 @@ pub type Corners {
   points: Points,
 }
 
-pub inline fn Corners.new(mesh: Mesh, peaks: [Peak], radius: F64) -> Corners {
-  last = peaks.size - 1
-  var corners = Corners { radius, points: mesh.gather(lane => peaks[min(lane, last)].point) }
-  left = leans(radius, lane => peaks[min(lane, last)].left)
-  right = leans(radius, lane => peaks[min(lane, last)].right)
-  near = leans(radius, lane => peaks[min(lane, last)].near)
-  far = leans(radius, lane => peaks[min(lane, last)].far)
+pub inline fn Corners.new(mesh: Mesh, peaks: [Peak; lane_count], radius: F64) -> Corners {
+  var corners = Corners { radius, points: mesh.gather(lane => peaks[lane].point) }
+  left = leans(radius, lane => peaks[lane].left)
+  right = leans(radius, lane => peaks[lane].right)
+  near = leans(radius, lane => peaks[lane].near)
+  far = leans(radius, lane => peaks[lane].far)
   for lane in 0..lane_count {
     at = corners.points.at(lane).xy()
     (low, high) = (at + vec2(left[lane], near[lane]), at + vec2(right[lane], far[lane]))
-    corners.footprints.put_box(lane, lane <= last, low - margin, high + margin)
+    corners.footprints.put_box(lane, is_tried: true, low - margin, high + margin)
   }
 
   corners

@@ -1,11 +1,12 @@
 // Lowers a ball-ended cutter onto a model.
 import parallel
+import cpu/simd512
 import ./boxes { Boxes }
 import ./contact { Corners, Edges, Faces }
 import ./exposure { Peak, Ridge }
 import ./geometry { Rectangle }
 import ./height_map { HeightMap }
-import ./lanes { lane_count }
+import ./lanes { batch, lane_count }
 import ./links { Links }
 import ./mesh { Mesh }
 import ./model { Model }
@@ -34,6 +35,7 @@ pub fn Cutter.new(take model: Model, diameter: F64, floor: F64) -> Cutter {
 }
 
 simd fn Surface.new(mesh: Mesh, radius: F64, floor: F64) -> Surface {
+  simd512.enable()
   Links { edges, neighbors } = Links(mesh, floor)
   ridges = exposure.ridges(mesh, edges, radius, floor)
   peaks = exposure.peaks(mesh, neighbors, floor)
@@ -51,8 +53,6 @@ simd fn Surface.new(mesh: Mesh, radius: F64, floor: F64) -> Surface {
 
   Surface { ridges, peaks, face_boxes, edge_boxes, corner_boxes }
 }
-
-inline fn batch<T>(items: [T], index: Size) -> [T] { items.chunk_up_to(index, lane_count) }
 
 // Returns the height of the ball's center at each position of a grid, with a row for each of `ys`.
 // Both lists are in rising order.

@@ -6,8 +6,9 @@
 // the choice, so a mesh with holes, seams or no neighbors at all still gets the right heights.
 import masks
 import vectors { Vec3, vec3 }
+import cpu/simd512
 import ./geometry { Point, higher, highest, lower, lowest }
-import ./lanes { Lane, Points, lane_count, lanes_where, zeros }
+import ./lanes { Lane, Lanes, Points, batch, lane_count, lanes_where, zeros }
 import ./links { Edge, Neighbors }
 import ./mesh { Mesh }
 
@@ -33,13 +34,15 @@ const shortest_edge = 1e-9
 
 // Returns the edges that the ball could rest on, above the floor.
 pub simd fn ridges(mesh: Mesh, edges: [Edge], radius: F64, floor: F64) -> List<Ridge> {
+  simd512.enable()
   var found = List.filled(edges.size + lane_count, Ridge { a: 0, b: 0, least: 0, most: 0 })
   var count = 0
-  for group in edges.chunks(lane_count) {
-    a = mesh.gather(lane => group[min(lane, group.size - 1)].a)
-    b = mesh.gather(lane => group[min(lane, group.size - 1)].b)
-    first = mesh.gather(lane => group[min(lane, group.size - 1)].wings[0])
-    second = mesh.gather(lane => group[min(lane, group.size - 1)].wings[1])
+  for index in 0..edges.size.ceil_div(lane_count) {
+    group = batch(edges, index)
+    a = mesh.gather(lane => group[lane].a)
+    b = mesh.gather(lane => group[lane].b)
+    first = mesh.gather(lane => group[lane].wings[0])
+    second = mesh.gather(lane => group[lane].wings[1])
 
     var least = [i32(0); lane_count], most = [i32(0); lane_count], is_kept = [0; lane_count]
     for lane in 0..lane_count {
@@ -55,7 +58,7 @@ pub simd fn ridges(mesh: Mesh, edges: [Edge], radius: F64, floor: F64) -> List<R
       is_kept[lane] = if is_exposed & is_above & is_long_enough(span) { 1 } else { 0 }
     }
 
-    for lane, edge in group {
+    for lane, edge in edges.chunk_up_to(index, lane_count) {
       found[count] = Ridge { a: edge.a, b: edge.b, least: i16(least[lane]), most: i16(most[lane]) }
       count += is_kept[lane]
     }
@@ -105,82 +108,127 @@ inline fn rounded_up(share: F64) -> i32 {
 
 // Returns the corners that the ball could rest on, above the floor.
 pub simd fn peaks(mesh: Mesh, neighbors: [Neighbors], floor: F64) -> List<Peak> {
-  var found = List<Peak>()
-  for index, around in neighbors {
-    point = u16(index)
-    if mesh.point(point).z > floor and peak_at(mesh, point, around) is some(peak) {
-      found.push(peak)
+  simd512.enable()
+  var above = List<u16>(), found = List<Peak>()
+  for point in 0..neighbors.size {
+    if mesh.point(u16(point)).z > floor { above.push(u16(point)) }
+  }
+
+  var spokes = [Points {}; lane_count]
+  for index in 0..above.size.ceil_div(lane_count) {
+    points = batch(above, index)
+    count = find_spokes(mesh, points, neighbors, edit spokes)
+    cones = Cones(spokes[..count])
+    var open = cones.open & ((1 << min(above.size - index * lane_count, lane_count)) - 1)
+    while open != 0 {
+      lane: Lane = masks.first_set_bit(open)
+      open = masks.clear_first_set_bit(open)
+      (left, right) = (i16(cones.left[lane]), i16(cones.right[lane]))
+      found.push(Peak {
+        point: points[lane],
+        left,
+        right,
+        near: i16(cones.near[lane]),
+        far: i16(cones.far[lane]),
+      })
     }
   }
 
   found
 }
 
+// Finds the edges that lead from the point in each lane, and returns the most that any has. The
+// others have spokes of no length.
+inline fn find_spokes(
+  mesh: Mesh,
+  points: [u16; lane_count],
+  neighbors: [Neighbors],
+  edit spokes: [Points; lane_count],
+) -> Size {
+  origins = mesh.gather(lane => points[lane])
+  for place in 0..lane_count {
+    var ends = [u16(0); lane_count]
+    for lane in 0..lane_count { ends[lane] = neighbors[points[lane]][place] }
+    if ends == points { return place }
+    far = mesh.gather(lane => ends[lane])
+    for lane in 0..lane_count { spokes[place].put(lane, far.at(lane) - origins.at(lane)) }
+  }
+
+  lane_count
+}
+
+// The directions that a corner allows make a convex cone. These are the leans at the limits of the
+// cone in each lane, and `open` has a bit for each that isn't empty.
+type Cones { left: Leans, right: Leans, near: Leans, far: Leans, open: u64 }
+type Leans = [i32; lane_count]
+
 // A ball that leans into an edge by this share is still counted, so that rounding breaks no ties.
 const tie = 1e-6
+
+// Finds the box around each cone's corners, which are the ends of its sides.
+inline fn Cones.new(spokes: [Points]) -> Cones {
+  var least = Points.all(1.0), most = Points.all(-1.0), narrowed: u64 = 0, covered: u64 = 0
+  for index, spoke in spokes {
+    narrowed |= lanes_where(lane => is_long_enough(spoke.at(lane)))
+    covered |= lanes_where(
+      lane => (spoke.x[lane] == 0.0) & (spoke.y[lane] == 0.0) & (spoke.z[lane] > 0.0)
+    )
+    (low, high) = side_limits(spokes, index)
+    if lanes_where(lane => low[lane] <= high[lane]) == 0 { continue }
+    for lane in 0..lane_count {
+      side = Side(spoke.at(lane))
+      (from, to) = (side.direction(low[lane]), side.direction(high[lane]))
+
+      // A side that's been narrowed to nothing is moved out of the way.
+      away = everywhere(if low[lane] <= high[lane] { 0.0 } else { F64.infinity() })
+      least.put(lane, lowest(lowest(from, to) + away, least.at(lane)))
+      most.put(lane, highest(highest(from, to) - away, most.at(lane)))
+    }
+  }
+
+  // A corner that's straight below another is under an overhang.
+  open = (lanes_where(lane => least.z[lane] <= most.z[lane]) | ~narrowed) & ~covered
+  Cones.around(least, most, open)
+}
 
 // A lean that's this many times further sideways than up is taken to be level.
 const level = 1e7
 
-// The directions that a corner allows make a convex cone, each of whose sides is at right angles to
-// one edge. Each lane takes one edge, whose side is the directions `up + t * left`, and narrows `t`
-// by all the other edges.
-inline fn peak_at(mesh: Mesh, point: u16, around: Neighbors) -> Peak? {
-  (origin, ends) = (mesh.point(point), mesh.gather(lane => around[lane]))
-  var x = zeros, y = zeros, z = zeros, size = zeros, usable: u64 = 0, covered: u64 = 0
+// Each side of a cone is at right angles to one spoke, in the directions `up + t * left`. Returns
+// the range of `t` that the other spokes allow.
+inline fn side_limits(spokes: [Points], index: Size) -> (Lanes, Lanes) {
+  spoke = spokes[index]
+  var low = zeros, high = [level; lane_count]
   for lane in 0..lane_count {
-    span = ends.at(lane) - origin
-    is_usable = is_long_enough(span)
-    usable |= if is_usable { u64(1) << lane } else { 0 }
-    covered |= if (span.x == 0.0) & (span.y == 0.0) & (span.z > 0.0) { u64(1) << lane } else { 0 }
-    (x[lane], y[lane], z[lane]) = (span.x, span.y, span.z)
-    size[lane] = span.x.abs() + span.y.abs() + span.z.abs()
+    low[lane] = if is_long_enough(spoke.at(lane)) { -level } else { F64.infinity() }
   }
 
-  if covered != 0 { return none }  // The cutter never goes under an overhang.
-  if usable == 0 { return any_lean(point) }
-
-  var low = [-level; lane_count], high = [level; lane_count], others = usable
-  while others != 0 {
-    other: Lane = masks.first_set_bit(others)
-    others = masks.clear_first_set_bit(others)
-    edge = vec3(x[other], y[other], z[other])
+  for other_index, other in spokes {
+    if other_index == index { continue }
     for lane in 0..lane_count {
-      side = Side(vec3(x[lane], y[lane], z[lane]), size[lane])
+      (side, edge) = (Side(spoke.at(lane)), other.at(lane))
 
       // Adding zero turns -0.0 into 0.0, so that the quotient's sign goes with the tests below.
       across = side.left.x.mul_add(edge.x, side.left.y * edge.y) + 0.0
-      limit = (side.size * (tie * size[other]) - side.up.dot(edge)) / across
-      low[lane] = if across < 0.0 { higher(limit, low[lane]) } else { low[lane] }
-      high[lane] = if across >= 0.0 { lower(limit, high[lane]) } else { high[lane] }
+      limit = (side.size * tie * size_of(edge) - side.up.dot(edge)) / across
+      counts = is_long_enough(edge)
+      low[lane] = if counts & (across < 0.0) { higher(limit, low[lane]) } else { low[lane] }
+      high[lane] = if counts & (across >= 0.0) { lower(limit, high[lane]) } else { high[lane] }
     }
   }
 
-  var sides = usable & lanes_where(lane => low[lane] <= high[lane])
-  if sides == 0 { return none }
-
-  var lows = Points {}, highs = Points {}
-  for lane in 0..lane_count {
-    side = Side(vec3(x[lane], y[lane], z[lane]), size[lane])
-    (from, to) = (side.direction(low[lane]), side.direction(high[lane]))
-    lows.put(lane, lowest(from, to))
-    highs.put(lane, highest(from, to))
-  }
-
-  var least = vec3(1.0, 1.0, 1.0), most = -least
-  while sides != 0 {
-    lane: Lane = masks.first_set_bit(sides)
-    sides = masks.clear_first_set_bit(sides)
-    (least, most) = (lowest(lows.at(lane), least), highest(highs.at(lane), most))
-  }
-
-  peak_between(point, least, most)
+  (low, high)
 }
+
+inline fn everywhere(length: F64) -> Point { vec3(length, length, length) }
+
+inline fn size_of(span: Point) -> F64 { span.x.abs() + span.y.abs() + span.z.abs() }
 
 // `up` and `left` are at right angles to an edge, and are both about `size` long.
 type Side { up: Point, left: Point, size: F64 }
 
-inline fn Side.new(span: Point, span_size: F64) -> Side {
+inline fn Side.new(span: Point) -> Side {
+  span_size = size_of(span)
   Side {
     up: vec3(-span.z * span.x, -span.z * span.y, span.x * span.x + span.y * span.y),
     left: vec3(-span.y * span_size, span.x * span_size, 0.0),
@@ -193,22 +241,27 @@ inline fn Side.direction(self, t: F64) -> Point {
   toward * (1.0 / toward.length_squared().sqrt())
 }
 
-// Takes the box around a cone's corners. Each other direction in the cone is a mix of those, made
-// longer. If they're all within d of some point, no mix is shorter than sqrt(1 - d * d).
-inline fn peak_between(point: u16, least: Point, most: Point) -> Peak {
-  shortest_squared = 1.0 - (most - least).length_squared() / 4.0
-  if shortest_squared < 0.01 { return any_lean(point) }
-  stretch = 1.0 / shortest_squared.sqrt()
-  (low, high) = (lowest(least * stretch, least), highest(most * stretch, most))
-  Peak {
-    point,
-    left: i16(rounded_down(low.x - tie)),
-    right: i16(rounded_up(high.x + tie)),
-    near: i16(rounded_down(low.y - tie)),
-    far: i16(rounded_up(high.y + tie)),
+// Each other direction in a cone is a mix of its corners, made longer. If they're all within d of
+// some point, no mix is shorter than sqrt(1 - d * d). A cone that's too wide for that to help, or
+// that has no corners, allows any lean.
+inline fn Cones.around(least: Points, most: Points, open: u64) -> Cones {
+  var cones = Cones {
+    left: [0; lane_count],
+    right: [0; lane_count],
+    near: [0; lane_count],
+    far: [0; lane_count],
+    open,
   }
-}
 
-fn any_lean(point: u16) -> Peak {
-  Peak { point, left: -full_lean, right: full_lean, near: -full_lean, far: full_lean }
+  for lane in 0..lane_count {
+    (low, high) = (least.at(lane), most.at(lane))
+    shortest_squared = 1.0 - (high - low).length_squared() / 4.0
+    stretch = 1.0 / higher(shortest_squared, 0.01).sqrt()
+    slack = everywhere(if shortest_squared > 0.01 { tie } else { F64.infinity() })
+    (from, to) = (lowest(low * stretch, low) - slack, highest(high * stretch, high) + slack)
+    (cones.left[lane], cones.right[lane]) = (rounded_down(from.x), rounded_up(to.x))
+    (cones.near[lane], cones.far[lane]) = (rounded_down(from.y), rounded_up(to.y))
+  }
+
+  cones
 }

@@ -12,10 +12,27 @@ pub const zeros: Lanes = [0.0; lane_count]
 // A point in each lane.
 pub data Points { x: Lanes = zeros, y: Lanes = zeros, z: Lanes = zeros }
 
+pub inline fn Points.all(value: F64) -> Points {
+  Points { x: [value; lane_count], y: [value; lane_count], z: [value; lane_count] }
+}
+
 pub inline fn Points.at(self, lane: Lane) -> Point { vec3(@x[lane], @y[lane], @z[lane]) }
 
 pub inline fn Points.put(edit self, lane: Lane, point: Point) {
   (@x[lane], @y[lane], @z[lane]) = (point.x, point.y, point.z)
+}
+
+// Returns an item for each lane. If the items run out, the spare lanes repeat the last.
+pub inline fn batch<T: Plain>(items: [T], index: Size) -> [T; lane_count] {
+  rest = items[index * lane_count..]
+  var chosen = [rest[rest.size - 1]; lane_count]
+  if rest.size >= lane_count {
+    chosen.copy_from(rest[..lane_count])
+  } else {
+    chosen[..rest.size].copy_from(rest)
+  }
+
+  chosen
 }
 
 // Returns a bit for each lane that passes a test.
