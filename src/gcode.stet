@@ -1,8 +1,7 @@
 // Writes a plan as G-code, using only the commands that GRBL and LinuxCNC share.
-import parallel
 import ./listing { Columns, Listing }
 import ./moves { Stop }
-import ./plan { Plan }
+import ./plan { Plan, Stretch }
 import ./units
 
 pub type Speed = Int where it > 0, "must be more than 0"
@@ -15,11 +14,36 @@ pub data Speeds { feed: Speed, plunge_feed: Speed, rpm: Speed }
 const passes_per_stretch = 16
 const fewest_positions_per_stretch = 1 << 13
 const most_positions_per_stretch = 1 << 16
-const stretches_per_round = 8
 
-// Passes the G-code to `add`, in pieces.
-pub fn write<E>(plan: Plan, speeds: Speeds, add: fn([u8]) fails E) {
-  write_in_stretches(plan, speeds, stretch_size(plan.raster.moves_per_pass()), add)
+// A plan's G-code, as pieces that can be made in any order.
+pub type Program { plan: Plan, speeds: Speeds, stretch_size: Size }
+
+pub fn Program.new(take plan: Plan, speeds: Speeds) -> Program {
+  Program { stretch_size: stretch_size(plan.raster.moves_per_pass()), plan, speeds }
+}
+
+pub fn Program.piece_count(self) -> Size { @plan.raster.position_count().ceil_div(@stretch_size) }
+
+// Overwrites the start of `buffer` with a piece, growing it if it has to, and returns the piece's
+// size. A buffer that's used again needs no new memory.
+pub fn Program.make_piece(self, index: Size, edit buffer: List<u8>) -> Size {
+  (plan, first) = (@plan, index * @stretch_size)
+  end = min(first + @stretch_size, plan.raster.position_count())
+  start = plan.stop(max(first - 1, 0))
+  var listing = Listing(buffer.take(), start, @speeds.feed, @speeds.plunge_feed)
+  listing.reserve(end - first)
+  if first == 0 {
+    listing.add_text(header(plan) + approach(plan, @speeds, start))
+  }
+
+  add_cutting_moves(edit listing, plan.stretch(first, end))
+  if end == plan.raster.position_count() {
+    listing.add_text("G0 Z{units.text(plan.travel_height)}\nM5\nM2\n")
+  }
+
+  size = listing.size
+  buffer = listing.into_buffer()
+  size
 }
 
 // A stretch is made of whole passes if they fit, so that it fills its grid.
@@ -27,23 +51,6 @@ fn stretch_size(moves_per_pass: Size) -> Size {
   if moves_per_pass > most_positions_per_stretch { return most_positions_per_stretch }
   passes = max(passes_per_stretch, fewest_positions_per_stretch / moves_per_pass)
   min(passes, most_positions_per_stretch / moves_per_pass) * moves_per_pass
-}
-
-fn write_in_stretches<E>(plan: Plan, speeds: Speeds, size: Size, add: fn([u8]) fails E) {
-  add(header(plan))
-  add(approach(plan, speeds, plan.stop(0)))
-
-  count = plan.raster.position_count()
-  for start in 0..count by size * stretches_per_round {
-    listings = parallel.filled_by(min((count - start).ceil_div(size), stretches_per_round), job => {
-      first = start + job * size
-      cutting_moves(plan, speeds, first, min(first + size, count))
-    })
-
-    for listing in listings { add(listing.bytes()) }
-  }
-
-  add("G0 Z{units.text(plan.travel_height)}\nM5\nM2\n")
 }
 
 fn header(plan: Plan) -> Text {
@@ -76,17 +83,11 @@ fn approach(plan: Plan, speeds: Speeds, first: Stop) -> Text {
     """
 }
 
-// Lists the moves to the positions whose indexes are in `first..end`.
-fn cutting_moves(plan: Plan, speeds: Speeds, first: Size, end: Size) -> Listing {
-  stretch = plan.stretch(first, end)
+fn add_cutting_moves(edit listing: Listing, stretch: Stretch) {
   columns = Columns(stretch.xs)
-  var listing = Listing(plan.stop(max(first - 1, 0)), speeds.feed, speeds.plunge_feed)
-  listing.reserve(end - first)
   stretch.visit(
     edit listing,
     (edit out, row) => out.add_row(row, columns),
     (edit out, stop) => out.add_stop(stop),
   )
-
-  listing
 }

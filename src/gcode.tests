@@ -9,9 +9,14 @@ import ./plan { Choices }
 
 const speeds = Speeds { feed: 600, plunge_feed: 200, rpm: 10_000 }
 
-fn written(plan: Plan, size: Size) -> Text {
-  var out = List<u8>()
-  write_in_stretches(plan, speeds, size, piece => out.extend(piece))
+fn written(plan: Plan, stretch_size: Size) -> Text {
+  program = Program { plan, speeds, stretch_size }
+  var out = List<u8>(), buffer = List<u8>()
+  for index in 0..program.piece_count() {
+    size = program.make_piece(index, edit buffer)
+    out.extend(buffer[..size])
+  }
+
   out.utf8_lossy()
 }
 

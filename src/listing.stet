@@ -8,18 +8,27 @@ import ./raster { Direction }
 import ./units { Microns, Packed }
 
 // `at` is where the moves so far have left the cutter. `buffer` has spare room after `size`.
-pub type Listing { buffer: List<u8>, size: Size, at: Stop, plunge_ending: Text }
+pub type Listing { buffer: List<u8>, pub readonly size: Size, at: Stop, plunge_ending: Text }
 
-pub fn Listing.new(start: Stop, feed: Int, plunge_feed: Int) -> Listing {
-  Listing { buffer: [], size: 0, at: start, plunge_ending: " F{plunge_feed}\nG1 F{feed}" }
+pub fn Listing.new(take buffer: List<u8>, start: Stop, feed: Int, plunge_feed: Int) -> Listing {
+  Listing { buffer, size: 0, at: start, plunge_ending: " F{plunge_feed}\nG1 F{feed}" }
 }
 
-pub fn Listing.bytes(self) -> [u8] { @buffer[..@size] }
+pub fn Listing.into_buffer(take self) -> List<u8> { take @buffer }
 
 // A line such as "G1 X-10000.000 Z-10000.000" fits in this, with what its last store spills.
 const line_room = 48
 
-pub fn Listing.reserve(edit self, stop_count: Size) { @buffer.reserve(stop_count * 24 + 16_384) }
+pub fn Listing.reserve(edit self, stop_count: Size) {
+  @buffer.reserve_exact(max(stop_count * 24 + 16_384 - @buffer.size, 0))
+}
+
+// Adds lines that leave the cutter where it's taken to be.
+pub fn Listing.add_text(edit self, text: Str) {
+  @buffer.grow_to(@size + text.size, 0)
+  @buffer[@size..][..text.size].copy_from(text)
+  @size += text.size
+}
 
 // Moves to a stop, by way of its detour if it has one. It adds nothing if the cutter is there.
 pub fn Listing.add_stop(edit self, to: Stop) {

@@ -23,9 +23,9 @@ fn plain_moves(start: Stop, stops: [Stop]) -> Text {
 const origin = Stop { x: 0, y: 0, z: 0 }
 
 fn listed(stops: [Stop]) -> Text {
-  var listing = Listing(origin, feed: 600, plunge_feed: 200)
+  var listing = Listing([], origin, feed: 600, plunge_feed: 200)
   for stop in stops { listing.add_stop(stop) }
-  listing.bytes().utf8_lossy()
+  listing.buffer[..listing.size].utf8_lossy()
 }
 
 test "steep moves go around the corner, and plunge slowly" {
@@ -55,8 +55,8 @@ test "a row is listed as the plain version lists its stops" (seed: u64) {
   stops = xs[1..].map(x => Stop { x, y: 7, z: level + rng.below(3) * rng.below(6) })
   heights: List<Packed> = stops.map(stop => i32(stop.z))
 
-  var listing = Listing(origin, feed: 600, plunge_feed: 200)
+  var listing = Listing([], origin, feed: 600, plunge_feed: 200)
   listing.add_row(Row { y: 7, first_column: 1, direction, heights }, Columns(xs))
-  expect listing.bytes().utf8_lossy()
+  expect listing.buffer[..listing.size].utf8_lossy()
     == plain_moves(origin, if direction == 1 { stops } else { stops.reversed() })
 }

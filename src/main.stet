@@ -1,11 +1,15 @@
 // The carve command. Only this module reads or writes anything.
 import cli
+import cores
+import file_changes
+import file_details
 import io
-import ./gcode { Speed, Speeds }
+import ./gcode { Program, Speed, Speeds }
 import ./geometry { Point }
 import ./model { Model }
 import ./plan { Choices, Height, Length, Plan }
 import ./relief { Cells }
+import ./rounds
 import ./stl
 import ./units
 
@@ -71,7 +75,40 @@ fn write_plan(file: cli.FileOrDash, options: PlanOptions) {
   model = decode_model(read_input(file, out))
   PlanOptions { diameter, step, stepover, floor, clearance, feed, plunge_feed, rpm, .. } = options
   plan = Plan(model, Choices { diameter, step, stepover, floor, clearance })
-  io.save_or_print(out, add => gcode.write(plan, Speeds { feed, plunge_feed, rpm }, add))
+  write_gcode(Program(plan, Speeds { feed, plunge_feed, rpm }), out)
+}
+
+// Does what `io.save_or_print` does. That can't write while other cores work, so it's only used for
+// what's neither standard output nor an ordinary file.
+fn write_gcode(program: Program, out: Path?) {
+  size = rounds.pieces_per_round(cores.count())
+  match out {
+    none => io.with_stdout(_ => {
+      rounds.write_overlapped(
+        program,
+        size,
+        piece => Stdout.write(piece),
+        stop_if_output_was_lost,
+      ) catch OutputLost(_) {}
+    })
+    some(path) if is_ordinary_or_missing(path) => file_changes.save_by_writer(path, f: writer => {
+      rounds.write_overlapped(program, size, piece => writer.add(piece), () => {})
+    })
+    some(_) => io.save_or_print(out, add => rounds.write_in_turns(program, size + 1, add))
+  }
+}
+
+type OutputLost {}
+
+// This only stops the work, and leaves `io.with_stdout` to report why.
+fn stop_if_output_was_lost() {
+  if Stdout.flush() is :failed(reason) and reason is not :busy { fail OutputLost {} }
+}
+
+// A path that can't be looked at may still be written, as /dev/fd/3 may. If not, that will say why.
+fn is_ordinary_or_missing(path: Path) -> Bool {
+  found = file_details.metadata(path, follow: false) catch _ { return false }
+  (found?.kind else :file) is :file
 }
 
 fn print_info(model: Model) {

@@ -19,6 +19,16 @@ grep -q 'ends before' error
 "$PROGRAM" plan ramp.stl -d 3 -o ramp.nc
 cat ramp.stl | "$PROGRAM" plan - -d 3 | cmp - ramp.nc
 
+# So do a link, which stays a link, and a named pipe.
+ln -s linked.nc link.nc
+"$PROGRAM" plan ramp.stl -d 3 -o link.nc
+test -L link.nc
+cmp linked.nc ramp.nc
+mkfifo fifo
+"$PROGRAM" plan ramp.stl -d 3 -o fifo &
+cmp fifo ramp.nc
+wait $!
+
 # A model that's redirected may replace old G-code, but not itself.
 "$PROGRAM" plan - -d 2 -o ramp.nc < ramp.stl
 grep -q 'diameter 2)' ramp.nc
@@ -33,3 +43,10 @@ sed 's/vertex 0 0 0/vertex -1e4 -1e4 -1e4/; s/vertex 2 1 1/vertex 1e4 1e4 1e4/' 
 "$PROGRAM" plan huge.stl -d 10000 --step 0.001 --stepover 0.001 | head -n 200000 > start
 grep -q 'Positions: 400000040000001,' start
 test "$(wc -l < start)" -eq 200000
+
+# It stops as soon as its output is lost.
+if [ -c /dev/full ]; then
+  code=0
+  "$PROGRAM" plan huge.stl -d 10000 --step 0.001 --stepover 0.001 > /dev/full 2> error || code=$?
+  test "$code" = 1
+fi
