@@ -6,6 +6,7 @@ import file_details
 import io
 import ./gcode { Program, Speed, Speeds }
 import ./geometry { Point }
+import ./mesh { Mesh }
 import ./model { Model }
 import ./plan { Choices, Height, Length, Plan }
 import ./relief { Cells }
@@ -54,25 +55,52 @@ OutputIsModel is Shown {
   fn text(self) -> LogLine { "the G-code would overwrite the model" }
 }
 
-fn decode_model(file: [u8]) -> Model { Model.of_meshes(stl.decode(file)) }
-
 // Refuses a file that's also the output, even if it's redirected to standard input.
-fn read_input(file: cli.FileOrDash, out: Path?) -> List<u8> {
-  if out is some(target) and io.stat(target) is some(existing) {
-    if file.path() is some(source) {
-      if io.is_same_file(source, target) { fail OutputIsModel {} }
-    } else if io.open_stdin() is some(redirected) {
-      if redirected.stat().is_same_file(existing) { fail OutputIsModel {} }
-      return redirected.read_all()
+fn read_model(file: cli.FileOrDash, out: Path?) -> Model {
+  existing = if out is some(target) { io.stat(target) } else { none }
+  meshes = if file.path() is some(source) {
+    if out is some(target) and existing is not none and io.is_same_file(source, target) {
+      fail OutputIsModel {}
     }
+
+    read_meshes(io.open(source))
+  } else if io.open_stdin() is some(redirected) {
+    if existing is some(stat) and redirected.stat().is_same_file(stat) { fail OutputIsModel {} }
+    read_meshes(redirected)
+  } else {
+    stl.decode(io.read_stdin())
   }
 
-  io.reader_or_stdin(file.path()).read_all()
+  Model.of_meshes(meshes)
+}
+
+// A file that changes while it's being read in parts is read again, whole.
+fn read_meshes(file: io.File) -> List<Mesh> {
+  if file.stat().kind is :file {
+    meshes = file.fail_if_changed(
+      () => read_in_parts(file)
+    ) catch io.Error { reason: :changed, .. } {
+      none
+    }
+
+    if take meshes is some(whole) { return whole }
+  }
+
+  stl.decode(file.read_all())
+}
+
+// Each core reads its own part of a binary file, so the file is never all in memory. Returns none
+// for any other kind of file.
+fn read_in_parts(file: io.File) -> List<Mesh>? {
+  parts = try stl.binary_parts(try file.read_exact(0, stl.header_size), file.size())
+  cores.map(parts, part => stl.decode_part(part, (at, edit block) => {
+    if file.read_at(at, edit block) < block.size { fail file.error(:changed) }
+  }))
 }
 
 fn write_plan(file: cli.FileOrDash, options: PlanOptions) {
   out = options.out?.path()
-  model = decode_model(read_input(file, out))
+  model = read_model(file, out)
   PlanOptions { diameter, step, stepover, floor, clearance, feed, plunge_feed, rpm, .. } = options
   plan = Plan(model, Choices { diameter, step, stepover, floor, clearance })
   write_gcode(Program(plan, Speeds { feed, plunge_feed, rpm }), out)
@@ -133,7 +161,7 @@ fn write_relief(options: ReliefOptions) {
 fn run(subcommand: Subcommand) {
   match subcommand {
     :plan(file, options) => write_plan(file, options)
-    :info(file) => print_info(decode_model(read_input(file, out: none)))
+    :info(file) => print_info(read_model(file, out: none))
     :relief(options) => write_relief(options)
   }
 }

@@ -10,7 +10,7 @@ import ./model
 // A binary file has an 80-byte comment and a count of triangles. Each triangle then has a normal
 // and three corners, as three 32-bit floats each, and two spare bytes.
 const comment_size = 80
-const header_size = 84
+pub const header_size = 84
 const point_size = 12
 const record_size = 50
 
@@ -28,12 +28,9 @@ StlError is Shown {
 
 pub fn decode(file: [u8]) -> List<Mesh> {
   // A binary file's comment may begin with "solid" too, so its size is tested first.
-  if binary_count(file, file.size) is some(count) {
-    parts = file[header_size..].chunks(model.mesh_size(count) * record_size).list()
-    return parallel.map(parts, records => {
-      var welder = Welder<F32>.new(records.size / record_size)
-      add_records(edit welder, records)
-      Mesh.of_welder(welder)
+  if binary_parts(file, file.size) is some(parts) {
+    return parallel.map(parts, part => {
+      decode_part(part, (at, edit block) => block.copy_from(file[at..][..block.size]))
     })
   }
 
@@ -44,10 +41,33 @@ pub fn decode(file: [u8]) -> List<Mesh> {
   model.split(decode_text(file))
 }
 
-// Returns the number of triangles, if a file with this header and size is a binary one.
-fn binary_count(header: [u8], file_size: Int) -> u32? {
-  count = try header.le32(comment_size)
-  if file_size == header_size + record_size * Int(count) { count } else { none }
+// The bytes of a binary file that make one mesh.
+pub data Part { start: Size, end: Size }
+
+// Returns none unless a file with this header and size is a binary one.
+pub fn binary_parts(header: [u8], file_size: Size) -> List<Part>? {
+  count = Int(try header.le32(comment_size))
+  if file_size != header_size + record_size * count { return none }
+  part_size = model.mesh_size(count) * record_size
+  List.filled_by((file_size - header_size).ceil_div(part_size), index => {
+    start = header_size + index * part_size
+    Part { start, end: min(start + part_size, file_size) }
+  })
+}
+
+const block_size = 640 * record_size
+
+// `read` has to fill a block with the file's bytes, from an offset.
+pub fn decode_part<E>(part: Part, read: fn(Size, edit [u8]) fails E) -> Mesh {
+  var welder = Welder<F32>.new((part.end - part.start) / record_size)
+  var buffer = List.filled(min(block_size, part.end - part.start), u8(0))
+  for at in part.start..part.end by block_size {
+    edit block = buffer.first_items(part.end - at)
+    read(at, edit block)
+    add_records(edit welder, block)
+  }
+
+  Mesh.of_welder(welder)
 }
 
 fn add_records(edit welder: Welder<F32>, records: [u8]) {
