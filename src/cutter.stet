@@ -30,8 +30,9 @@ type Surface {
 
 pub fn Cutter.new(take model: Model, diameter: F64, floor: F64) -> Cutter {
   radius = diameter / 2.0 - brushing_distance
-  surfaces = parallel.map(model.meshes, mesh => Surface(mesh, radius, floor))
-  Cutter { radius, floor, model, surfaces }
+  grouped = model.with_neighbors_together()
+  surfaces = parallel.map(grouped.meshes, mesh => Surface(mesh, radius, floor))
+  Cutter { radius, floor, model: grouped, surfaces }
 }
 
 simd fn Surface.new(mesh: Mesh, radius: F64, floor: F64) -> Surface {

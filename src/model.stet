@@ -50,3 +50,48 @@ fn first_bad(part: Mesh) -> Size {
 pub fn Model.triangle_count(self) -> Size { @meshes.sum(part => part.triangles.size) }
 
 pub fn Model.triangles(self) -> List<Triangle> { @meshes.flat_map(Mesh.unwelded) }
+
+// A mesh usually has about one point for every two triangles. If it has more points than triangles,
+// the file's order has parted them from their neighbors, so they're sorted into patches.
+pub fn Model.with_neighbors_together(take self) -> Model {
+  point_count = @meshes.sum(part => part.point_count())
+  if @meshes.size == 1 or point_count * 10 <= @triangle_count() * 11 { return self }
+
+  var places = List<Place>()
+  for number, part in @meshes {
+    for index in 0..part.triangles.size {
+      places.push(Place {
+        cell: cell_of(part.triangle(index), @bounds),
+        mesh: u32(number),
+        index: u16(index),
+      })
+    }
+  }
+
+  places.sort_by_int(place => place.cell)
+  meshes = parallel.map(places.chunks(mesh_size(places.size)).list(), patch => {
+    Mesh(patch.map(place => @meshes[place.mesh].triangle(place.index)))
+  })
+
+  Model { meshes, bounds: @bounds }
+}
+
+type Place { cell: u32, mesh: u32, index: u16 }
+
+// Finds the triangle's middle on a square grid over the model. The cells are numbered in Morton
+// order, with the bits of x and y taking turns, so that sorting by them keeps neighbors together.
+fn cell_of(triangle: Triangle, model: Bounds) -> u32 {
+  side = (model.high - model.low).xy().max_abs_component()
+  if side == 0.0 { return 0 }
+  share = ((triangle.a + triangle.b + triangle.c) / 3.0 - model.low).xy() / side
+  spread_bits(share.x) | (spread_bits(share.y) << 1)
+}
+
+// Returns the first 16 bits of a fraction, with a zero before each.
+fn spread_bits(fraction: F64) -> u32 {
+  var bits = u32((fraction * 65_536.0).to_int_clamped(0, 65_535))
+  bits = (bits | (bits << 8)) & 0x00ff_00ff
+  bits = (bits | (bits << 4)) & 0x0f0f_0f0f
+  bits = (bits | (bits << 2)) & 0x3333_3333
+  (bits | (bits << 1)) & 0x5555_5555
+}

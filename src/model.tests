@@ -1,5 +1,7 @@
+import random
 import vectors { vec3 }
 import ./geometry { Point }
+import ./relief
 
 fn with_corner(corner: Point) -> Triangle {
   Triangle { a: vec3(0.0, 0.0, 0.0), b: vec3(1.0, 2.0, 3.0), c: corner }
@@ -24,5 +26,18 @@ test "the first bad triangle is named, whichever mesh it's in" {
 }
 
 test "no mesh is too large" (count: u32) { expect 0 < mesh_size(count) <= mesh.max_triangles }
+
+test "shuffled triangles are put back with their neighbors" {
+  var triangles = List.filled_by(50, y => relief.row(50, y)).join([]), rng = random.new(1)
+  rng.shuffle(edit triangles)
+  model = Model(triangles).with_neighbors_together()
+  expect model.meshes.sum(part => part.point_count()) < triangles.size * 6 / 10
+  expect model.triangles().sorted_by(middle) == triangles.sorted_by(middle)
+}
+
+fn middle(triangle: Triangle) -> (F64, F64) {
+  sum = triangle.a + triangle.b + triangle.c
+  (sum.x, sum.y)
+}
 
 expect Model([]) fails :empty
