@@ -5,9 +5,9 @@
 // They're set up in batches, with a face, an edge or a corner in each lane.
 import vectors { Vec2, Vec3, vec2, vec3 }
 import ./exposure { Lean, Peak, Ridge, full_lean, margin }
-import ./geometry { higher, highest, lower, lowest }
+import ./geometry { Bounds, higher, highest, lower, lowest }
 import ./height_map { Footprints }
-import ./lanes { Lane, Lanes, Points, lane_count, zeros }
+import ./lanes { Lane, Lanes, Points, lane_count, lanes_where, zeros }
 import ./mesh { Mesh }
 
 // Where the ball misses, a contact test gives this or the NaN from a negative square root.
@@ -143,6 +143,15 @@ pub inline fn Edges.new(mesh: Mesh, ridges: [Ridge; lane_count], radius: F64) ->
   edges
 }
 
+// A long edge's box would be mostly empty, and says little about where the edge can reach.
+pub inline fn Edges.short_lanes(self) -> u64 { lanes_where(lane => @length[lane] < @radius) }
+
+pub inline fn Edges.bounds(self, edge: Lane) -> Bounds {
+  start = @start.at(edge)
+  end = start + @direction.at(edge) * @length[edge]
+  Bounds { low: lowest(start, end), high: highest(start, end) }
+}
+
 // Returns the leans in millimeters.
 inline fn leans(radius: F64, lean: fn(Lane) -> Lean) -> Lanes {
   var stored = [i32(0); lane_count], lengths = zeros
@@ -189,6 +198,10 @@ pub inline fn Corners.new(mesh: Mesh, peaks: [Peak; lane_count], radius: F64) ->
   }
 
   corners
+}
+
+pub inline fn Corners.bounds(self, corner: Lane) -> Bounds {
+  Bounds { low: @points.at(corner), high: @points.at(corner) }
 }
 
 pub inline fn Corners.contact(self, corner: Lane, x: F64, y: F64) -> F64 {

@@ -62,12 +62,11 @@ pub fn Cutter.center_heights(self, xs: [F64], ys: [F64]) -> List<F64> {
 
   area = Rectangle { left: xs[0], right: xs[xs.size - 1], near: ys[0], far: ys[ys.size - 1] }
   var map = HeightMap(xs, ys, @floor + @radius)
-  for index, mesh in @model.meshes {
-    @rest_on_faces(mesh, @surfaces[index], area, edit map)
-    @rest_on_edges(mesh, @surfaces[index], area, edit map)
-    @rest_on_corners(mesh, @surfaces[index], area, edit map)
-  }
 
+  // Faces are the quickest to try, and the higher the ball is, the more of the rest is ruled out.
+  for index, mesh in @model.meshes { @rest_on_faces(mesh, @surfaces[index], area, edit map) }
+  for index, mesh in @model.meshes { @rest_on_corners(mesh, @surfaces[index], area, edit map) }
+  for index, mesh in @model.meshes { @rest_on_edges(mesh, @surfaces[index], area, edit map) }
   map.into_heights()
 }
 
@@ -93,7 +92,13 @@ simd fn Cutter.rest_on_edges(
 ) {
   surface.edge_boxes.search(area, index => {
     edges = Edges(mesh, batch(surface.ridges, index), @radius)
-    map.raise(edges.footprints, (edge, x, y) => edges.contact(edge, x, y))
+    var footprints = copy edges.footprints
+    wide = map.wide_lanes(footprints) & edges.short_lanes()
+    if wide != 0 {
+      map.trim(edit footprints, wide, @radius, edge => edges.bounds(edge))
+    }
+
+    map.raise(footprints, (edge, x, y) => edges.contact(edge, x, y))
   })
 }
 
@@ -106,6 +111,12 @@ simd fn Cutter.rest_on_corners(
 ) {
   surface.corner_boxes.search(area, index => {
     corners = Corners(mesh, batch(surface.peaks, index), @radius)
-    map.raise(corners.footprints, (corner, x, y) => corners.contact(corner, x, y))
+    var footprints = copy corners.footprints
+    wide = map.wide_lanes(footprints)
+    if wide != 0 {
+      map.trim(edit footprints, wide, @radius, corner => corners.bounds(corner))
+    }
+
+    map.raise(footprints, (corner, x, y) => corners.contact(corner, x, y))
   })
 }

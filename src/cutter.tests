@@ -60,6 +60,20 @@ test "no contact is skipped where triangles join" (seed: u64, is_round: Bool) {
   check_heights(triangles, shapes.any_diameter(edit rng), xs, ys)
 }
 
+// The footprints here are wide, and cover the grid many times over, so most of them get trimmed.
+test "no contact is skipped on a rough surface under a large cutter" (seed: u64) {
+  var rng = random.new(seed)
+  triangles = shapes.any_sheet(edit rng, each(Sheet.jagged, Sheet.torn))
+    + shapes.any_triangles(edit rng, [Shape.tiny, Shape.spike, Shape.aligned].repeat(8))
+  (xs, ys) = (even_axis(-6.0, 0.17, 70), even_axis(rng.float(), 0.3, 9))
+  heights = Cutter(Model(triangles), 16.0, floor).tip_heights(xs, ys)
+  for _ in 0..100 {
+    (column, row) = (rng.below(xs.size), rng.below(ys.size))
+    expected = plain.tip_height(triangles, 16.0, floor, vec2(xs[column], ys[row]))
+    expect heights[row * xs.size + column].is_near(expected, 1e-5)
+  }
+}
+
 test "a triangle that's only a point or a line still holds the cutter up" {
   (top, bottom, aside) = (vec3(0.0, 0.0, 2.0), vec3(0.0, 0.0, -3.0), vec3(-4.0, 0.0, 2.0))
   triangle = Triangle { a: each(top, bottom, aside), b: top, c: each(top, bottom, aside) }

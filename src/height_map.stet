@@ -2,8 +2,9 @@
 // raised by every contact that's found above it.
 import masks
 import vectors { Vec2 }
-import ./geometry { Rectangle, higher, lower }
-import ./lanes { Lane, Lanes, lane_count, zeros }
+import ./geometry { Bounds, Rectangle, higher, lower }
+import ./lanes { Lane, Lanes, lane_count, lanes_where, zeros }
+import ./tiles { Indexes, Tiles }
 
 // For each of a batch of shapes, the area outside which it can't be what the ball rests on. That's
 // where a rectangle meets a slanted strip, in which `x - shear * y` is between `from` and `to`.
@@ -49,6 +50,15 @@ pub inline fn Footprints.put_strip(
   @shear[lane] = if is_slanted { shear } else { 0.0 }
   @from[lane] = if is_slanted { offset + lower(from * scale, to * scale) } else { -F64.infinity() }
   @to[lane] = if is_slanted { offset + higher(from * scale, to * scale) } else { F64.infinity() }
+}
+
+// The margin keeps the positions that are right on the rectangle's sides.
+inline fn Footprints.shrink(edit self, lane: Lane, to: Rectangle) {
+  margin = 1e-6
+  (@left[lane], @right[lane]) =
+    (higher(to.left - margin, @left[lane]), lower(to.right + margin, @right[lane]))
+  (@near[lane], @far[lane]) =
+    (higher(to.near - margin, @near[lane]), lower(to.far + margin, @far[lane]))
 }
 
 pub inline fn Footprints.union(self) -> Rectangle {
@@ -113,6 +123,10 @@ inline fn Axis.end_index(self, to: F64) -> F64 {
 // For each lane, a range of indexes. `occupied` has a bit for each that isn't empty.
 type Ranges { first: [u32; lane_count], end: [u32; lane_count], occupied: u64 }
 
+inline fn Ranges.at(self, lane: Lane) -> Indexes {
+  Indexes { first: @first[lane], end: @end[lane] }
+}
+
 inline fn Axis.ranges(self, from: Lanes, to: Lanes) -> Ranges {
   var first = [u32(0); lane_count], end = [u32(0); lane_count], occupied: u64 = 0
   for lane in 0..lane_count {
@@ -126,8 +140,15 @@ inline fn Axis.ranges(self, from: Lanes, to: Lanes) -> Ranges {
 
 inline fn whole_number(index: F64) -> u32 { u32(index.to_int_clamped(0, max_axis_size)) }
 
-// `heights` has a row for each y, and then one spare vector.
-pub type HeightMap { columns: Axis, rows: Axis, heights: List<F64> }
+// `heights` has a row for each y, and then one spare vector. `tiles` may be out of date, which only
+// makes it rule out less. `wide_work` counts the positions in wide footprints since it was made.
+pub type HeightMap {
+  columns: Axis,
+  rows: Axis,
+  heights: List<F64>,
+  tiles: Tiles? = none,
+  wide_work: F64 = 0.0,
+}
 
 pub fn HeightMap.new(xs: [F64], ys: [F64], floor: F64) -> HeightMap {
   heights = List.filled(xs.size * ys.size + lane_count, floor)
@@ -138,6 +159,46 @@ pub fn HeightMap.into_heights(take self) -> List<F64> {
   var heights = take @heights
   heights.truncate(heights.size - lane_count)
   heights
+}
+
+// Returns a bit for each footprint that has room for a few tiles.
+pub inline fn HeightMap.wide_lanes(self, footprints: Footprints) -> u64 {
+  lanes_where(lane => {
+    width = higher(footprints.right[lane] - footprints.left[lane], 0.0) * @columns.scale
+    width * (footprints.far[lane] - footprints.near[lane]) * @rows.scale > 256.0
+  })
+}
+
+// Shrinks some footprints to where their shapes, each in its box, could still raise the ball. Under
+// a large cutter, a rough or broken surface has wide footprints that nearly all lose to others.
+pub inline fn HeightMap.trim(
+  edit self,
+  edit footprints: Footprints,
+  lanes: u64,
+  radius: F64,
+  box: fn(Lane) -> Bounds,
+) {
+  columns = @columns.ranges(footprints.left, footprints.right)
+  rows = @rows.ranges(footprints.near, footprints.far)
+  var shapes = lanes & columns.occupied & rows.occupied
+  while shapes != 0 {
+    shape: Lane = masks.first_set_bit(shapes)
+    shapes = masks.clear_first_set_bit(shapes)
+    (across, along) = (columns.at(shape), rows.at(shape))
+    if @tiles is some(tiles) {
+      reached = tiles.within_reach(box(shape), radius, across, along)
+      footprints.shrink(shape, reached)
+      if reached.left > reached.right { continue }
+    }
+
+    @wide_work += F64(across.end - across.first) * F64(along.end - along.first)
+  }
+
+  // Making the tiles costs much less than the work that's been counted.
+  if @wide_work > 2.0 * F64(@heights.size) {
+    (xs, ys) = (@columns.coordinates[..@columns.count], @rows.coordinates[..@rows.count])
+    (@tiles, @wide_work) = (Tiles(xs, ys, @heights), 0.0)
+  }
 }
 
 // Tries each shape against the positions in its footprint, a vector of them at a time. `contact`
