@@ -209,6 +209,8 @@ pub inline fn HeightMap.raise(
   footprints: Footprints,
   contact: fn(Lane, F64, F64) -> F64,
 ) {
+  (xs, width) = (@columns.coordinates[..], @columns.count)
+  edit heights = @heights[..]
   rows = @rows.ranges(footprints.near, footprints.far)
   var shapes = rows.occupied & @columns.ranges(footprints.left, footprints.right).occupied
   while shapes != 0 {
@@ -221,14 +223,19 @@ pub inline fn HeightMap.raise(
       while pending != 0 {
         row: Lane = masks.first_set_bit(pending)
         pending = masks.clear_first_set_bit(pending)
-        (y, row_start) = (ys[row], (first_row + row) * @columns.count)
-        for column in Int(spans.first[row])..spans.end[row] by lane_count {
-          xs = @columns.coordinates[column..][..lane_count]
+        y = ys[row]
+        edit line = heights[(first_row + row) * width..][..xs.size]
+
+        // Most spans take one vector, and this is quicker to start than a `for` is.
+        var column = Int(spans.first[row])
+        loop {
           raise_vector(
-            edit @heights[row_start + column..][..lane_count],
-            xs,
+            edit line[column..column + lane_count],
+            xs[column..column + lane_count],
             x => contact(shape, x, y),
           )
+          column += lane_count
+          if column >= spans.end[row] { break }
         }
       }
     }

@@ -139,6 +139,7 @@ fn Listing.add_straight_moves(
   var end = @size, next: Int = start
   while 0 <= next < labels.size and endings.tails[next] != no_tail {
     (label, head, tail) = (labels[next], heads[endings.heads[next]], tails[endings.tails[next]])
+    out.prefetch(end + 1024)  // Another core read it last, to write it out.
     edit line = out[end..][..line_room]
     line[..16].copy_from(label.text)
     end += put_chunk(edit line, put_chunk(edit line, label.size, head), tail)
