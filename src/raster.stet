@@ -45,6 +45,8 @@ pub type Direction = Int where it == 1 or it == -1
 pub fn Raster.leg(self, first: Size, end: Size) -> Leg {
   require first < end <= @position_count()
 
+  claim 0 < result.column_count + result.link_count <= end - first
+
   is_last = first >= @last_pass_start()
   pass = if is_last { @pass_count() - 1 } else { first / @moves_per_pass() }
   start = if is_last { @last_pass_start() } else { pass * @moves_per_pass() }
@@ -104,6 +106,24 @@ pub proof fn covers_the_grid(raster: Raster, column: Size, row: Size) {
   found = moves + if is_last { raster.last_pass_start() } else { row * raster.moves_per_pass() }
   if not is_last { position_after(raster, row, moves) }
   prove raster.position(found) == raster.along_pass(row, moves)
+}
+
+// A plan is made from legs, so they have to name the positions that the other proofs are about.
+pub proof fn legs_match_positions(raster: Raster, first: Size, end: Size, offset: Size) {
+  spec leg = raster.leg(first, end)
+
+  require first < end <= raster.position_count(), offset < leg.column_count
+
+  claim raster.position(first + offset)
+    == Position { x: raster.column_x(leg.first_column + offset * leg.direction), y: leg.y }
+
+  if first < raster.last_pass_start() {
+    (pass, moves) = (first / raster.moves_per_pass(), first % raster.moves_per_pass())
+    prove first + offset == pass * raster.moves_per_pass() + moves + offset
+    prove moves + offset < raster.moves_per_pass()
+    prove (first + offset) / raster.moves_per_pass() == pass
+    prove (first + offset) % raster.moves_per_pass() == moves + offset
+  }
 }
 
 // Each move is along one axis, and is no longer than the step that the output states.
