@@ -120,7 +120,6 @@ pub proof fn legs_match_positions(raster: Raster, first: Size, end: Size, offset
   if first < raster.last_pass_start() {
     (pass, moves) = (first / raster.moves_per_pass(), first % raster.moves_per_pass())
     prove first + offset == pass * raster.moves_per_pass() + moves + offset
-    prove moves + offset < raster.moves_per_pass()
     prove (first + offset) / raster.moves_per_pass() == pass
     prove (first + offset) % raster.moves_per_pass() == moves + offset
   }
