@@ -1,7 +1,6 @@
 // The text of the cutting moves, which is nearly all of the G-code. It's put together from tables,
 // several characters at a time. A store may write past the end of its word, since the next one
 // overwrites that.
-import hint
 import ./moves { Stop }
 import ./plan { Row }
 import ./raster { Direction }
@@ -133,7 +132,6 @@ fn Listing.add_straight_moves(
 ) -> Int {
   require labels.size <= block_size
 
-  hint.no_inline()
   @buffer.grow_to(@size + labels.size * line_room, 0)
   edit out = @buffer[..]
   var end = @size, next: Int = start
