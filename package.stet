@@ -6,8 +6,9 @@ limits src/main.stet
   may edit $--out
   only src/main may use files
 
-// This script runs the built program, and reads what it wrote.
+// This script writes a model, runs the built program, and reads what that wrote.
 limits test/full_size.stet
   may run $PROGRAM *
-  may read relief.stl, relief.nc
+  may read plan.nc
+  may edit model.stl
   only test/full_size may use files

@@ -60,6 +60,18 @@ test "no contact is skipped where triangles join" (seed: u64, is_round: Bool) {
   check_heights(triangles, shapes.any_diameter(edit rng), xs, ys)
 }
 
+test "the heights don't depend on where the meshes' seams are" (seed: u64) {
+  var rng = random.new(seed)
+  triangles = shapes.any_sheet(edit rng, each(Sheet.all))
+  diameter = shapes.any_diameter(edit rng)
+  pieces = Model.of_meshes(triangles.chunks(1 + rng.below(20)).map(Mesh.new))
+  (xs, ys) = (even_axis(-6.0, 0.43, 29), even_axis(-6.0, 0.71, 18))
+  whole = Cutter(Model(triangles), diameter, floor).tip_heights(xs, ys)
+  for index, height in Cutter(pieces, diameter, floor).tip_heights(xs, ys) {
+    expect height.is_near(whole[index], 1e-7)
+  }
+}
+
 // The footprints here are wide, and cover the grid many times over, so most of them get trimmed.
 test "no contact is skipped on a rough surface under a large cutter" (seed: u64) {
   var rng = random.new(seed)

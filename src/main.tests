@@ -1,5 +1,7 @@
 // These tests run the real main on a simulated machine.
-import server/scenarios { CommandResult, check_all_or_nothing, read_file, run_command }
+import server/scenarios {
+  CommandResult, check_all_or_nothing, read_file, read_file_bytes, run_command, write_file,
+}
 
 // A ramp that rises by 1 mm over 2 mm.
 const ramp = """
@@ -98,6 +100,17 @@ test "a refused plan leaves every file as it was" with scenarios {
 
 test "whatever fails, no part of a plan is saved without the rest" with scenarios {
   with_tool(() => check_all_or_nothing("{plan_ramp} -o ramp.nc"))
+}
+
+test "a binary file that's read in parts is read whole, or refused" with scenarios {
+  with_tool(() => {
+    expect run_command("relief --cells 25 -o relief.stl") == CommandResult {}
+    expect run_command("info relief.stl").stdout.starts_with("triangles: 1250\n")
+    bytes = read_file_bytes("relief.stl") else panic("the relief wasn't saved")
+    write_file("relief.stl", bytes[..bytes.size - 50])
+    expect run_command("info relief.stl")
+      == refusal("this isn't an STL file, or its size doesn't match its count of triangles")
+  })
 }
 
 test "the sample relief can be read and planned" with scenarios {

@@ -1,5 +1,6 @@
-// Plans half a million positions over the 20,000-triangle relief with the built program, and checks
-// every one of them against the plain version and the gauge.
+// Plans over two models of 20,000 triangles with the built program, and checks the positions
+// against the plain version and the gauge: all half a million on the relief, and a sample on the
+// plaque.
 import error
 import exec
 import io
@@ -10,27 +11,40 @@ import /src/stl
 import ./support/gauge
 import ./support/machine
 import ./support/plain
+import ./support/plaque
 
 const diameter = 3.175
 
 fn main() {
   program = Env.get("PROGRAM") else panic("PROGRAM isn't set")
-  _ = exec.output("{program} relief -o relief.stl", timeout: 1m)
+  _ = exec.output("{program} relief -o model.stl", timeout: 1m)
+  check_plan(program, triangle_count: 20_000, position_count: 502_001, every_nth: 1)
+
+  solid = plaque.triangles(2000)
+  io.save("model.stl", stl.encode_header(u32(solid.size)) + stl.encode_records(solid))
+  check_plan(program, triangle_count: 20_120, position_count: 2_004_001, every_nth: 199)
+}
+
+// Plans over model.stl.
+fn check_plan(program: Setting, triangle_count: Size, position_count: Size, every_nth: Size) {
   _ = exec.output(
-    "{program} plan relief.stl -d 3.175 --step 0.1 --stepover 0.2 -o relief.nc",
+    "{program} plan model.stl -d 3.175 --step 0.1 --stepover 0.2 -o plan.nc",
     timeout: 1m,
   )
 
-  model = Model.of_meshes(stl.decode(io.read("relief.stl")))
+  model = Model.of_meshes(stl.decode(io.read("model.stl")))
   triangles = model.triangles()
-  positions = machine.positions(machine.run(io.read_text("relief.nc"), top: model.bounds.high.z))
-  if model.triangle_count() != 20_000 or positions.size != 502_001 {
+  positions = machine.positions(machine.run(io.read_text("plan.nc"), top: model.bounds.high.z))
+  if triangles.size != triangle_count or positions.size != position_count {
     panic("the job is the wrong size")
   }
 
-  stretches = positions.chunks(250).list()
+  sample = List.filled_by(position_count.ceil_div(every_nth), index => positions[index * every_nth])
   wrong = parallel
-    .map(stretches, stretch => wrong_positions(triangles, model.bounds.low.z, stretch))
+    .map(
+      sample.chunks(250).list(),
+      stretch => wrong_positions(triangles, model.bounds.low.z, stretch),
+    )
     .join([])
   if wrong.first() is some(tip) {
     fail error.other("{wrong.size} positions are wrong, such as X{tip.x} Y{tip.y} Z{tip.z}")

@@ -38,6 +38,12 @@ test "$code" = 1
 grep -q 'would overwrite the model' error
 grep -q endsolid ramp.stl
 
+# Eight million positions over half a million triangles. The checksum is from before the planner was
+# tuned, when it searched a tree of all the triangles for every position.
+"$PROGRAM" relief --cells 500 -o large.stl
+sum=$("$PROGRAM" plan large.stl -d 3.175 --step 0.025 --stepover 0.05 | cksum)
+test "$sum" = "689447543 123812698"
+
 # The largest plan is far too big to hold, so this shows that it's written as it's made.
 sed 's/vertex 0 0 0/vertex -1e4 -1e4 -1e4/; s/vertex 2 1 1/vertex 1e4 1e4 1e4/' ramp.stl > huge.stl
 "$PROGRAM" plan huge.stl -d 10000 --step 0.001 --stepover 0.001 | head -n 200000 > start
