@@ -7,6 +7,8 @@
   an option that reaches more than 10 m from the origin is refused.
 - The spec speaks only of finishing passes, so the blank is taken to be roughed out already.
   Nothing limits how much wood one pass takes.
+- The spec asks for "one triangle against many positions at once". That's taken to allow trying its
+  face, its edges and its corners separately, each against many positions, and a shared one once.
 
 ## Rules that must always hold
 1. At a planned position, the cutter is never more than 0.001 mm into my model, nor below the floor.
