@@ -3,9 +3,9 @@
 // Every height here is that of the ball's center.
 //
 // They're set up in batches, with a face, an edge or a corner in each lane.
-import vectors { Vec2, Vec3, vec2, vec3 }
+import vectors { Vec3, vec2, vec3 }
 import ./exposure { Lean, Peak, Ridge, full_lean, margin }
-import ./geometry { Bounds, higher, highest, lower, lowest }
+import ./geometry { Bounds, Point, higher, highest, lower, lowest }
 import ./height_map { Footprints }
 import ./lanes { Lane, Lanes, Points, lane_count, lanes_where, zeros }
 import ./mesh { Mesh }
@@ -14,19 +14,22 @@ import ./mesh { Mesh }
 const miss = -F64.infinity()
 
 // A ball that rests on a face's first corner is at `origin`. How far it has gone from there toward
-// the second corner is a share `x * second.x + y * second.y`, and it rises by `second.z` on the
-// way.
+// the third corner is a share `x * third.x + y * third.y`, and it rises by `third.z` on the way.
+//
+// `second` measures along the side to the second corner, and the third corner is a share `skew` of
+// the way along that. On a thin face, the share toward the third corner is mostly rounding. Working
+// the other share out from it keeps that error across the face, where it's harmless.
 pub type Faces {
   pub readonly footprints: Footprints = Footprints {},
   origin: Points,
   second: Points,
   third: Points,
+  skew: Lanes,
 }
 
-// A face that's almost vertical has no direction that rounding can be trusted with, so it's left
-// out. Its higher edges hold the cutter up instead, and are at most its width away. That's this
-// share of its length or of 1 mm, so at most 0.0003 mm.
-const thinnest_face = 1e-8
+// A face that's thinner than this, as seen from above, is left out. Its higher edges hold the
+// cutter up instead, and are at most its width away.
+const thinnest_face = 1e-9
 
 pub inline fn Faces.new(
   mesh: Mesh,
@@ -39,25 +42,26 @@ pub inline fn Faces.new(
   c = mesh.gather(lane => triangles[lane][2])
 
   // These are all overwritten, but if they start as zeros the loop isn't vectorized.
-  var faces = Faces { origin: a, second: b, third: c }
+  var faces = Faces { origin: a, second: b, third: c, skew: a.x }
   for lane in 0..lane_count {
     start = a.at(lane)
-    (u, v) = (b.at(lane) - start, c.at(lane) - start)
+    (u, v) = longer_first(b.at(lane) - start, c.at(lane) - start)
     area = u.x * v.y - u.y * v.x
-    per_area = 1.0 / area
-    (second, third) = (vec2(v.y, -v.x) * per_area, vec2(-u.y, u.x) * per_area)
-    gradient = second * u.z + third * v.z
+    (second, third) = (u.xy() * (1.0 / u.xy().length_squared()), vec2(-u.y, u.x) * (1.0 / area))
+    skew = second.dot(v.xy())
+    gradient = second * u.z + third * (v.z - skew * u.z)
     rise = radius / (1.0 + gradient.length_squared()).sqrt()
     origin = start.xy() - gradient * rise
     faces.origin.put(lane, Vec3.of(origin, start.z + rise))
     faces.second.put(lane, Vec3.of(second, u.z))
     faces.third.put(lane, Vec3.of(third, v.z))
+    faces.skew[lane] = skew
 
-    longest = longer(longer(u.xy(), v.xy()), (v - u).xy())
+    longest = longer_first(u, v - u).0.xy()
     length = higher(longest.length_squared().sqrt(), 1e-9)
     (low, high) =
       (lowest(lowest(u, v), vec3(0.0, 0.0, 0.0)), highest(highest(u, v), vec3(0.0, 0.0, 0.0)))
-    is_wide = area.abs() > thinnest_face * length * higher(length, 1.0)
+    is_wide = area.abs() > thinnest_face * length
     is_tried = is_wide & (higher(higher(start.z, b.z[lane]), c.z[lane]) > floor)
     faces.footprints.put_box(
       lane,
@@ -76,15 +80,21 @@ pub inline fn Faces.new(
   faces
 }
 
-inline fn longer(a: Vec2<F64>, b: Vec2<F64>) -> Vec2<F64> {
-  is_longer = a.length_squared() > b.length_squared()
-  vec2(if is_longer { a.x } else { b.x }, if is_longer { a.y } else { b.y })
+// Compares them as seen from above.
+inline fn longer_first(a: Point, b: Point) -> (Point, Point) {
+  is_longer = a.xy().length_squared() > b.xy().length_squared()
+  (choose(is_longer, a, b), choose(is_longer, b, a))
+}
+
+inline fn choose(is_a: Bool, a: Point, b: Point) -> Point {
+  vec3(if is_a { a.x } else { b.x }, if is_a { a.y } else { b.y }, if is_a { a.z } else { b.z })
 }
 
 pub inline fn Faces.contact(self, face: Lane, x: F64, y: F64) -> F64 {
   (origin, second, third) = (@origin.at(face), @second.at(face), @third.at(face))
   (dx, dy) = (x - origin.x, y - origin.y)
-  (to_second, to_third) = (dx.mul_add(second.x, dy * second.y), dx.mul_add(third.x, dy * third.y))
+  to_third = dx.mul_add(third.x, dy * third.y)
+  to_second = to_third.mul_add(-@skew[face], dx.mul_add(second.x, dy * second.y))
   height = to_second.mul_add(second.z, to_third.mul_add(third.z, origin.z))
   is_inside = (to_second >= 0.0) & (to_third >= 0.0) & (to_second + to_third <= 1.0)
   if is_inside { height } else { miss }

@@ -102,6 +102,29 @@ test "a cutter fits a slot of its own width, and no narrower one" {
   expect Cutter(Model(walls), 6.001, floor).tip_heights([0.0], [0.0])[0] > -3.0
 }
 
+// The wall's top is just out of the cutter's reach, and its foot is just within it.
+test "a long wall that leans very slightly holds the cutter up" {
+  wall = Triangle {
+    a: vec3(2.999_995, -500.0, -2.0),
+    b: vec3(2.999_995, 500.0, -2.0),
+    c: vec3(3.000_003, 0.0, 38.0),
+  }
+
+  expect Cutter(Model([wall]), 6.0, floor).tip_heights([0.0], [0.0])[0].is_near(15.0, 1e-5)
+}
+
+// The height was worked out to 60 digits, since the gauge rounds too much on a face this thin.
+test "the finest cutter doesn't hover over a long sliver" {
+  sliver = Triangle {
+    a: vec3(7376.89306640625, 149.7222900390625, -3952.995361328125),
+    b: vec3(-6253.671875, -7340.61865234375, 886.806884765625),
+    c: vec3(-2015.1182861328125, -5011.42626953125, -618.1755981445312),
+  }
+
+  heights = Cutter(Model([sliver]), 0.001, floor).tip_heights([-5233.974], [-6780.269])
+  expect heights[0].is_near(524.742_968_811_396, 1e-9)
+}
+
 // Positions that are close together, as in a real pass, let the most boxes be skipped.
 test "no contact is skipped along a pass over the relief" (seed: u64) {
   var rng = random.new(seed)
