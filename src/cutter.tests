@@ -1,8 +1,10 @@
 import random
 import vectors { Vec3, vec2, vec3 }
 import /test/support/gauge
+import /test/support/judge
 import /test/support/plain
 import /test/support/plaque
+import /test/support/scenes
 import /test/support/shapes { Shape, Sheet }
 import ./geometry { Triangle }
 import ./relief
@@ -58,6 +60,12 @@ test "no contact is skipped where triangles join" (seed: u64, is_round: Bool) {
   spacing = if is_round { 1.0 } else { 0.4 * rng.float() }
   (xs, ys) = (even_axis(start.x, spacing, 11), even_axis(start.y, spacing, 9))
   check_heights(triangles, shapes.any_diameter(edit rng), xs, ys)
+}
+
+test "the heights are right for models and cutters of every size, anywhere" (seed: u64) {
+  var rng = random.new(seed)
+  scene = scenes.any_scene(edit rng, most_cells: 3, columns: 9, rows: 5)
+  expect judge.first_fault(scene, mesh_size: 1 + rng.below(40)) == none
 }
 
 test "the heights don't depend on where the meshes' seams are" (seed: u64) {

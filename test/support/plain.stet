@@ -33,7 +33,7 @@ fn on_edge(from: Point, to: Point, radius: F64, at: Vec2<F64>) -> F64 {
   offset = at - from.xy()
   flatness = direction.xy().length_squared()
   ahead = offset.dot(direction.xy())
-  discriminant = ahead * ahead - flatness * (offset.length_squared() - radius * radius)
+  discriminant = flatness * radius * radius - offset.cross(direction.xy()).powi(2)
   if flatness == 0.0 or discriminant < 0.0 { return no_contact }
 
   rise = (ahead * direction.z + discriminant.sqrt()) / flatness

@@ -60,13 +60,17 @@ pub table Sheet {
   fanned    // with many triangles around one corner
 }
 
-// Each is within about 5 mm of the origin.
-pub fn any_sheet(edit rng: Rng, sheet: Sheet) -> List<Triangle> {
-  points = List.filled_by(25, i => sheet_point(edit rng, sheet, F64(i % 5), F64(i / 5)))
+// Each is within about 5 mm of the origin, and has `cells` squares along a side.
+pub fn any_sheet(edit rng: Rng, sheet: Sheet, cells: Size = 4) -> List<Triangle> {
+  (side, spacing) = (cells + 1, 4.0 / F64(cells))
+  points = List.filled_by(side * side, i => {
+    sheet_point(edit rng, sheet, F64(i % side) * spacing, F64(i / side) * spacing)
+  })
+
   var triangles = List<Triangle>()
-  for cell in 0..16 {
-    at = cell / 4 * 5 + cell % 4
-    quad = [points[at], points[at + 1], points[at + 6], points[at + 5]]
+  for cell in 0..cells * cells {
+    at = cell / cells * side + cell % cells
+    quad = [points[at], points[at + 1], points[at + side + 1], points[at + side]]
     turn = rng.below(2)
     for half in [turn, turn + 2] {
       (a, b, c) = (quad[half], quad[(half + 1) % 4], quad[(half + 2) % 4])
@@ -76,11 +80,12 @@ pub fn any_sheet(edit rng: Rng, sheet: Sheet) -> List<Triangle> {
     }
 
     if sheet is :fanned {
-      triangles.push(Triangle { a: points[12], b: quad[0], c: quad[1] })
+      triangles.push(Triangle { a: points[points.size / 2], b: quad[0], c: quad[1] })
     }
   }
 
-  triangles
+  // A small sheet can be torn away completely.
+  if triangles.is_empty() { any_sheet(edit rng, sheet, cells) } else { triangles }
 }
 
 fn sheet_point(edit rng: Rng, sheet: Sheet, column: F64, row: F64) -> Point {
