@@ -25,7 +25,7 @@
   and Y. Passes run along X. The last gap on each axis is shorter if the spacing doesn't divide it.
 - The link from one pass to the next is lowered onto the model too, at the same step.
 - The rectangle, the spacing, the floor, the clearance and each height are rounded to the nearest
-  0.001 mm. The diameter isn't rounded.
+  0.001 mm, with halves going away from zero. The diameter isn't rounded.
 - A cutter that only brushes a wall, by 0.000001 mm or less, slides down it. So it enters a slot of
   exactly its own width.
 - Every triangle holds the cutter up, whichever way it faces, even if it's only a line or a point.

@@ -8,6 +8,12 @@ pub data Triangle { a: Point, b: Point, c: Point }
 // The smallest box around some points, with its sides along the axes.
 pub data Bounds { low: Point, high: Point }
 
+pub spec fn Bounds.holds(self, point: Point) -> Bool {
+  @low.x <= point.x <= @high.x and @low.y <= point.y <= @high.y and @low.z <= point.z <= @high.z
+}
+
+pub spec fn Bounds.is_within_limits(self) -> Bool { is_in_range(@low) and is_in_range(@high) }
+
 // This is false for a NaN too.
 pub inline fn is_in_range(point: Point) -> Bool {
   limit = units.max_millimeters

@@ -17,6 +17,29 @@ pub type Mesh {
   pub readonly triangles: List<[u16; 3]>,
   pub readonly bounds: Bounds?,
 }
+  claim if @bounds is some(box) {
+    box.is_within_limits() and every number in 0..@points.count() { box.holds(@points.at(number)) }
+  }
+
+spec fn Storage.count(self) -> Int {
+  match self {
+    :single(points) => points.size
+    :double(points) => points.size
+  }
+}
+
+spec fn Storage.at(self, number: Int) -> Point {
+  require 0 <= number < @count()
+
+  match self {
+    :single(points) => points[number].to_f64()
+    :double(points) => points[number]
+  }
+}
+
+pub spec fn Mesh.is_inside(self, box: Bounds) -> Bool {
+  every number in 0..@points.count() { box.holds(@points.at(number)) }
+}
 
 pub fn Mesh.new(triangles: [Triangle]) -> Mesh {
   var welder = Welder<F64>.new(triangles.size)
@@ -118,9 +141,17 @@ inline fn hash(point: Point) -> Int {
 }
 
 fn Welder.bounds<T: Float>(self) -> Bounds? {
+  claim if result is some(box) {
+    box.is_within_limits() and every stored in @points { box.holds(stored.to_f64()) }
+  }
+
   start = (try @points.first()).to_f64()
   var low = start, high = start
-  for stored in @points {
+  for done, stored in @points {
+    invariant done == 0 or Bounds { low, high }.is_within_limits()
+    invariant done > 0 or (identical(low, start) and identical(high, start))
+    invariant every i in 0..done { Bounds { low, high }.holds(@points[i].to_f64()) }
+
     point = stored.to_f64()
     if not is_in_range(point) { return none }
     (low, high) = (lowest(point, low), highest(point, high))

@@ -5,6 +5,9 @@ import ./mesh { Mesh }
 
 // The triangles are split into meshes, so that each core can work on its own.
 pub type Model { pub readonly meshes: List<Mesh>, pub readonly bounds: Bounds }
+  // Every corner is inside the bounds, and they're within 10 m of the origin.
+  claim every part in @meshes { part.is_inside(@bounds) }
+  claim @bounds.is_within_limits()
 
 pub type ModelError = empty | out_of_range(triangle_number: Int)
 
@@ -33,7 +36,13 @@ pub fn mesh_size(triangle_count: Size) -> Size {
 // The meshes have the file's triangles in order, and none is empty.
 pub fn Model.of_meshes(take meshes: List<Mesh>) -> Model {
   var bounds: Bounds? = none, triangles_before = 0
-  for part in meshes {
+  for done, part in meshes {
+    invariant if bounds is some(so_far) {
+      so_far.is_within_limits() and every i in 0..done { meshes[i].is_inside(so_far) }
+    } else {
+      done == 0
+    }
+
     box = part.bounds else fail ModelError.out_of_range(triangles_before + first_bad(part) + 1)
     bounds = (bounds else box).union(box)
     triangles_before += part.triangles.size
@@ -73,7 +82,7 @@ pub fn Model.with_neighbors_together(take self) -> Model {
     Mesh(patch.map(place => @meshes[place.mesh].triangle(place.index)))
   })
 
-  Model { meshes, bounds: @bounds }
+  Model.of_meshes(meshes) catch _ { panic("the same triangles make a valid model") }
 }
 
 type Place { cell: u32, mesh: u32, index: u16 }

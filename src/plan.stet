@@ -3,7 +3,7 @@ import ./cutter { Cutter }
 import ./model { Model }
 import ./moves { Stop }
 import ./raster { Direction, Leg, Raster, Span }
-import ./units { Distance, Microns, Packed, to_microns, to_millimeters }
+import ./units { Distance, Microns, Packed, is_rounded, to_microns, to_millimeters }
 
 pub type Length = F64 where 0.001 <= it <= units.max_millimeters, "must be from 0.001 to 10000"
 pub type Height = F64 where it.abs() <= units.max_millimeters, "must be from -10000 to 10000"
@@ -26,6 +26,14 @@ pub type Plan {
 }
 
 pub fn Plan.new(take model: Model, choices: Choices) -> Plan {
+  // The cutter travels above the whole model, and above the floor.
+  claim to_millimeters(result.travel_height) > model.bounds.high.z
+  claim result.travel_height > result.floor
+
+  // The passes reach each side of the model, to the nearest micron.
+  claim spans(result.raster.x, model.bounds.low.x, model.bounds.high.x)
+  claim spans(result.raster.y, model.bounds.low.y, model.bounds.high.y)
+
   (low, high) = (model.bounds.low, model.bounds.high)
   diameter = choices.diameter
   raster = Raster {
@@ -36,7 +44,7 @@ pub fn Plan.new(take model: Model, choices: Choices) -> Plan {
   }
 
   floor = to_microns(choices.floor else low.z)
-  travel_height = max(to_microns(high.z), floor) + to_microns(choices.clearance else 5.0)
+  travel_height = travel_height_over(high.z, floor, choices.clearance else 5.0)
   Plan {
     diameter,
     raster,
@@ -44,6 +52,17 @@ pub fn Plan.new(take model: Model, choices: Choices) -> Plan {
     travel_height,
     cutter: Cutter(model, diameter, to_millimeters(floor)),
   }
+}
+
+spec fn spans(span: Span, low: F64, high: F64) -> Bool {
+  is_rounded(low, span.low) and is_rounded(high, span.high)
+}
+
+// Even the least clearance is more than rounding can take off the model's top.
+fn travel_height_over(top: F64, floor: Microns, clearance: Length) -> Microns {
+  claim to_millimeters(result) > top and result > floor
+
+  max(to_microns(top), floor) + Distance(to_microns(clearance))
 }
 
 // The default for a tiny cutter can't be finer than the G-code's last digit.

@@ -11,9 +11,12 @@ pub type Microns = Int where -20_000_000 <= it <= 20_000_000
 pub type Packed = i32 where -20_000_000 <= it <= 20_000_000  // the same, for vectors
 pub type Distance = Int where 1 <= it <= 10_000_000
 
-// Rounds to the nearest micron.
+// Rounds to the nearest micron. A half goes away from zero, since the prover can't follow
+// `round_half_even`.
 pub fn to_microns(millimeters: F64) -> Microns {
-  (millimeters * 1000.0).round_half_even().to_int(-20_000_000, 20_000_000)
+  claim is_rounded(millimeters, result) by { rounds_to_nearest(millimeters, result) }
+
+  (millimeters * 1000.0).round().to_int(-20_000_000, 20_000_000)
     else panic("lengths are checked where they're read")
 }
 
@@ -21,15 +24,34 @@ pub fn to_microns(millimeters: F64) -> Microns {
 pub simd fn round_to_microns(millimeters: [F64], less: F64, edit microns: [Packed]) {
   require microns.size == millimeters.size
 
+  claim every i in 0..microns.size { is_rounded(millimeters[i] - less, microns[i]) }
+
   simd512.enable()
   var out_of_range: u32 = 0
   for i, length in millimeters {
-    rounded = ((length - less) * 1000.0).round_half_even()
+    invariant out_of_range != 0 or every j in 0..i { is_rounded(millimeters[j] - less, microns[j]) }
+
+    rounded = ((length - less) * 1000.0).round()
     out_of_range |= if rounded.abs() <= 20_000_000.0 { 0 } else { 1 }
     microns[i] = i32(rounded.to_int_clamped(-20_000_000, 20_000_000))
+    proof rounds_to_nearest(length - less, microns[i])
   }
 
   if out_of_range != 0 { panic("lengths are checked where they're read") }
+}
+
+pub spec fn is_rounded(millimeters: F64, microns: Microns) -> Bool {
+  millimeters.abs() <= 20_001.0 and (F64(microns) - millimeters * 1000.0).abs() <= 0.500_001
+}
+
+proof fn rounds_to_nearest(millimeters: F64, microns: Microns) {
+  claim if F64(microns) == (millimeters * 1000.0).round() { is_rounded(millimeters, microns) }
+
+  if F64(microns) == (millimeters * 1000.0).round() {
+    prove if millimeters >= 20_001.0 { (millimeters * 1000.0).round() >= 20_000_999.0 }
+    prove if millimeters <= -20_001.0 { (millimeters * 1000.0).round() <= -20_000_999.0 }
+    prove millimeters.abs() <= 20_001.0
+  }
 }
 
 pub fn to_millimeters(microns: Microns) -> F64 { F64(microns) / 1000.0 }
@@ -41,6 +63,7 @@ test to_microns {
   1.2344   => 1234
   1.2346   => 1235
   -1.2346  => -1235
+  -0.0625  => -63
   10_000.0 => 10_000_000
 }
 
