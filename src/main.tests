@@ -113,6 +113,18 @@ test "a binary file that's read in parts is read whole, or refused" with scenari
   })
 }
 
+test "a model that's damaged in its last part gets no G-code" with scenarios {
+  with_tool(() => {
+    expect run_command("relief --cells 25 -o relief.stl") == CommandResult {}
+    var bytes = read_file_bytes("relief.stl") else panic("the relief wasn't saved")
+    bytes.store_le32(bytes.size - 6, F32.nan().bits())
+    write_file("relief.stl", bytes)
+    expect run_command("plan relief.stl -d 50 {each("", "-o relief.nc")}")
+      == refusal("triangle 1250 has a coordinate that isn't a number from -10000 to 10000")
+    expect read_file("relief.nc") is none
+  })
+}
+
 test "the sample relief can be read and planned" with scenarios {
   with_tool(() => {
     expect run_command("relief --cells 4 -o relief.stl") == CommandResult {}

@@ -52,6 +52,8 @@ pub fn Mesh.new(triangles: [Triangle]) -> Mesh {
 }
 
 pub fn Mesh.of_welder(take welder: Welder<F32>) -> Mesh {
+  claim result.triangles == welder.triangles
+
   Mesh {
     bounds: welder.bounds(),
     points: :single(take welder.points),
@@ -94,7 +96,11 @@ pub fn Mesh.triangle(self, index: Size) -> Triangle {
 pub fn Mesh.unwelded(self) -> List<Triangle> { List.filled_by(@triangles.size, i => @triangle(i)) }
 
 // Builds a mesh. `slots` is a hash table of the points' numbers, each plus one.
-pub type Welder<T: Float> { points: List<Vec3<T>>, triangles: List<[u16; 3]>, slots: List<u16> }
+pub type Welder<T: Float> {
+  points: List<Vec3<T>>,
+  pub readonly triangles: List<[u16; 3]>,
+  slots: List<u16>,
+}
 
 pub fn Welder.new<T: Float>(triangle_count: Size) -> Welder<T> {
   require triangle_count <= max_triangles
@@ -111,14 +117,30 @@ pub fn Welder.new<T: Float>(triangle_count: Size) -> Welder<T> {
 }
 
 pub inline fn Welder.add<T: Float>(edit self, a: Vec3<T>, b: Vec3<T>, c: Vec3<T>) {
+  // The triangle is added with its own corners, and no earlier one changes.
+  claim @triangles.size == old @triangles.size + 1 and (old @triangles).is_prefix_of(@triangles)
+  claim @points.size >= old @points.size and identical(@points[..old @points.size], old @points)
+  claim @triangles.last() is some(added)
+    and @has_at(added[0], a)
+    and @has_at(added[1], b)
+    and @has_at(added[2], c)
+
   corners = [@number_of(a), @number_of(b), @number_of(c)]
   @triangles.push(corners)
+}
+
+// A NaN isn't equal to itself, and has to be kept so that the model is refused.
+spec fn Welder.has_at<T: Float>(self, number: u16, point: Vec3<T>) -> Bool {
+  number < @points.size and (@points[number] == point or identical(@points[number], point))
 }
 
 // A point that's stored twice changes no height, so a crowded table just stops being searched.
 const max_probes = 8
 
 inline fn Welder.number_of<T: Float>(edit self, point: Vec3<T>) -> u16 {
+  claim @has_at(result, point)
+  claim @points.size >= old @points.size and identical(@points[..old @points.size], old @points)
+
   first_slot = hash(point.to_f64())
   for probe in 0..max_probes {
     edit slot = @slots[(first_slot + probe) & (@slots.size - 1)]

@@ -41,16 +41,49 @@ spec fn is_gentle(from: Stop, to: Stop) -> Bool {
 // How far the cutter may be into the model at a planned position, in millimeters.
 const rounding_tolerance = 0.001
 
+// How many steps long a move with no detour can be.
+const longest_move = F64(steepest_slope).hypot(1.0)
+
 // Returns how far a move can take the cutter into the model, or none if the step is so long that
 // the cutter could go right through something.
 //
 // The ball is clear at both ends of a move. So the worst that it can meet is a point halfway along,
 // in the crease between those two balls, on the longest move that has no detour.
 pub fn deepest_clip(diameter: F64, step: Distance) -> Microns? {
-  radius = diameter / 2.0
-  clear_radius = radius - rounding_tolerance
-  half_move = units.to_millimeters(step) * F64(steepest_slope).hypot(1.0) / 2.0
+  require 0.0 <= diameter <= 10_000.0
+
+  // The depth reaches down to the crease, and is less than a micron past it.
+  claim match (crease_radius(diameter, step), result) {
+    (some(crease), some(depth)) =>
+      -1e-6 <= F64(depth) - (diameter / 2.0 - crease) * 1000.0 <= 1.000_001
+    (none, none) => true
+    else => false
+  }
+
+  crease = try crease_radius(diameter, step)
+  ((diameter / 2.0 - crease) * 1000.0).ceil().to_int(0, 20_000_000)
+    else panic("the crease is inside the ball")
+}
+
+// Returns how far the crease is from the line of the move, or none if the two balls don't meet.
+fn crease_radius(diameter: F64, step: Distance) -> F64? {
+  spec clear = diameter / 2.0 - 0.001
+  spec run = units.to_millimeters(step)
+
+  require 0.0 <= diameter <= 10_000.0
+
+  // On a move that climbs 2 in 1, the crease is 0.001 mm into the ball at either end.
+  claim if result is some(crease) {
+    0.0 <= crease <= 5000.0
+      and (crease * crease + 1.25 * run * run - clear * clear).abs() <= 1e-13 * clear * clear
+  } else {
+    clear < 1.118_034 * run
+  }
+
+  clear_radius = diameter / 2.0 - rounding_tolerance
+  half_move = units.to_millimeters(step) * longest_move / 2.0
   if half_move >= clear_radius { return none }
-  crease = (clear_radius * clear_radius - half_move * half_move).sqrt()
-  units.to_microns(((radius - crease) * 1000.0).ceil() / 1000.0)
+  prove 0.001 <= half_move <= clear_radius <= 4999.9995
+  prove half_move * half_move <= clear_radius * clear_radius
+  (clear_radius * clear_radius - half_move * half_move).sqrt()
 }

@@ -27,11 +27,26 @@ StlError is Shown {
 }
 
 pub fn decode(file: [u8]) -> List<Mesh> {
+  claim if succeeds {
+    is_whole_binary(file, file.size) or (not file.has(0) and is_closed(file))
+  }
+
+  claim if is_whole_binary(file, file.size) {
+    succeeds and 84 + 50 * result.sum(part => part.triangles.size) == file.size
+  }
+
   // A binary file's comment may begin with "solid" too, so its size is tested first.
   if binary_parts(file, file.size) is some(parts) {
-    return parallel.map(parts, part => {
+    meshes = parallel.map(parts, part => {
       decode_part(part, (at, edit block) => block.copy_from(file[at..][..block.size]))
     })
+
+    prove every i, part in parts { 50 * meshes[i].triangles.size == part.end - part.start }
+    prove every i in 0..parts.size {
+      84 + 50 * meshes[..i + 1].sum(part => part.triangles.size) == parts[i].end
+    }
+
+    return meshes
   }
 
   if file.has(0) or not file.trim_start().starts_with_no_case_ascii("solid") {
@@ -41,11 +56,50 @@ pub fn decode(file: [u8]) -> List<Mesh> {
   model.split(decode_text(file))
 }
 
+// The size is the one that the header's count of triangles calls for.
+pub spec fn is_whole_binary(header: [u8], file_size: Int) -> Bool {
+  header.size >= 84 and file_size == 84 + 50 * little_endian(header[80..84])
+}
+
+// The last line that isn't blank has an endsolid.
+pub spec fn is_closed(file: [u8]) -> Bool {
+  any end in 0..=file.size { closes_at(file, end) and file[end..].trim_start().is_empty() }
+}
+
+spec fn closes_at(file: [u8], end: Int) -> Bool {
+  end <= file.size and any name in 8..=end {
+    file[name - 8..name].equals_no_case_ascii("endsolid")
+      and every at in name..end { file[at] != '\n' and file[at] != '\r' }
+  }
+}
+
+// A binary file that loses or gains bytes at its end is refused. With fewer than 2^24 triangles,
+// the count ends in a zero byte, which keeps it from being read as text.
+pub proof fn wrong_size_is_refused(whole: [u8], damaged: [u8]) {
+  require is_whole_binary(whole, whole.size), whole.size < 84 + 50 * (1 << 24)
+  require damaged.size >= 84, damaged[..84] == whole[..84], damaged.size != whole.size
+
+  claim decode(damaged) fails _
+
+  prove damaged[83] == 0
+}
+
 // The bytes of a binary file that make one mesh.
 pub data Part { start: Size, end: Size }
 
 // Returns none unless a file with this header and size is a binary one.
 pub fn binary_parts(header: [u8], file_size: Size) -> List<Part>? {
+  claim (result is not none) == is_whole_binary(header, file_size)
+
+  // The parts are whole records, and run from the header to the file's end with no gap.
+  claim if result is some(parts) {
+    (parts.last()?.end else 84) == file_size and every i, part in parts {
+      part.start == (if i == 0 { 84 } else { parts[i - 1].end })
+        and part.start < part.end
+        and (part.end - part.start) % 50 == 0
+    }
+  }
+
   count = Int(try header.le32(comment_size))
   if file_size != header_size + record_size * count { return none }
   part_size = model.mesh_size(count) * record_size
@@ -59,9 +113,14 @@ const block_size = 640 * record_size
 
 // `read` has to fill a block with the file's bytes, from an offset.
 pub fn decode_part<E>(part: Part, read: fn(Size, edit [u8]) fails E) -> Mesh {
+  claim if succeeds { result.triangles.size == (part.end - part.start) / 50 }
+
   var welder = Welder<F32>.new((part.end - part.start) / record_size)
   var buffer = List.filled(min(block_size, part.end - part.start), u8(0))
   for at in part.start..part.end by block_size {
+    invariant 50 * welder.triangles.size == at - part.start
+    invariant buffer.size == min(block_size, part.end - part.start)
+
     edit block = buffer.first_items(part.end - at)
     read(at, edit block)
     add_records(edit welder, block)
@@ -71,6 +130,8 @@ pub fn decode_part<E>(part: Part, read: fn(Size, edit [u8]) fails E) -> Mesh {
 }
 
 fn add_records(edit welder: Welder<F32>, records: [u8]) {
+  claim welder.triangles.size == old welder.triangles.size + records.size / 50
+
   for index in 0..records.size / record_size {
     record = records.chunk(index, record_size)
     welder.add(point_in(record, 1), point_in(record, 2), point_in(record, 3))
@@ -104,12 +165,25 @@ pub fn encode_records(triangles: [Triangle]) -> List<u8> {
 }
 
 fn decode_text(file: [u8]) -> List<Triangle> {
+  claim if succeeds { file.trim_start().is_empty() or is_closed(file) }
+
   var words = Words { rest: file }, triangles = List<Triangle>()
   while not words.is_finished() {  // A file may hold several solids.
+    invariant is_tail(words.rest, file)
+    invariant words.rest.size == file.size or closes_at(file, file.size - words.rest.size)
+
     words.read_keyword("solid")
     words.skip_name()
-    while not words.skip_keyword("endsolid") { triangles.push(words.read_facet()) }
+    while not words.skip_keyword("endsolid") {
+      invariant is_tail(words.rest, file)
+
+      triangles.push(words.read_facet())
+    }
+
+    spec name = file.size - words.rest.size
+    prove name >= 8 and file[name - 8..name].equals_no_case_ascii("endsolid")
     words.skip_name()
+    prove every at in name..file.size - words.rest.size { file[at] != '\n' and file[at] != '\r' }
   }
 
   triangles
@@ -121,7 +195,13 @@ const line_ends = ascii_set("\r\n")
 // The part of a text file that's still to be read.
 type Words { rest: [u8], line_number: Int = 1 }
 
+spec fn is_tail(tail: [u8], whole: [u8]) -> Bool {
+  tail.size <= whole.size and tail == whole[whole.size - tail.size..]
+}
+
 fn Words.read_facet(edit self) -> Triangle {
+  claim is_tail(@rest, old @rest)
+
   @read_keyword("facet")
   @read_keyword("normal")
   for _ in 0..3 { _ = @read_word() }  // Some programs write "nan" here.
@@ -134,6 +214,8 @@ fn Words.read_facet(edit self) -> Triangle {
 }
 
 fn Words.read_vertex(edit self) -> Point {
+  claim is_tail(@rest, old @rest)
+
   @read_keyword("vertex")
   vec3(@read_number(), @read_number(), @read_number())
 }
@@ -150,6 +232,12 @@ fn Words.read_keyword(edit self, keyword: Literal) {
 
 // Reads the next word only if it's this one.
 fn Words.skip_keyword(edit self, keyword: Literal) -> Bool {
+  claim is_tail(@rest, old @rest)
+  claim if succeeds and result {
+    end = old @rest.size - @rest.size
+    keyword.size <= end and (old @rest)[end - keyword.size..end].equals_no_case_ascii(keyword)
+  }
+
   var ahead = self
   if not ahead.read_word().equals_no_case_ascii(keyword) { return false }
   self = ahead
@@ -157,6 +245,9 @@ fn Words.skip_keyword(edit self, keyword: Literal) -> Bool {
 }
 
 fn Words.read_word(edit self) -> [u8] {
+  claim is_tail(@rest, old @rest)
+  claim if succeeds { is_tail(result, (old @rest)[..old @rest.size - @rest.size]) }
+
   if @is_finished() { fail StlError.ends_early }
   start = @rest.skip(0, spaces)
   @line_number += @rest[..start].count(byte => byte == '\n')
@@ -169,6 +260,11 @@ fn Words.read_word(edit self) -> [u8] {
 // A solid's name is the rest of its line. One with a facet in it is a line break that was lost, and
 // skipping it would lose that facet.
 fn Words.skip_name(edit self) {
+  claim is_tail(@rest, old @rest)
+  claim every at in 0..old @rest.size - @rest.size {
+    (old @rest)[at] != '\n' and (old @rest)[at] != '\r'
+  }
+
   end = @rest.find_in_or_end(line_ends)
   if @rest[..end].lower_ascii().contains("endfacet") {
     fail StlError.unexpected(@line_number, "a line break after the solid's name")

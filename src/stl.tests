@@ -53,6 +53,27 @@ test "a text file that's cut short is refused" {
   for size in 0..file.size - " two facets\n".size { expect decode(file.bytes[..size]) fails _ }
 }
 
+// A solid's name is any text, so some of these changes do no harm.
+test "text that loses or repeats any run of words is refused, or keeps all its triangles" {
+  words = text_file().replace("\n", " \n ").split(' ').filter(word => not word.is_empty())
+  for start in 0..words.size {
+    // A whole facet has 21 words, and leaves a well-formed file.
+    for end in start + 1..=min(start + 20, words.size) {
+      for damaged in [words[..start] + words[end..], words[..end] + words[start..]] {
+        found = triangles_in(damaged.join(" ")) catch _ { continue }
+        expect found == [triangle, triangle]
+      }
+    }
+  }
+}
+
+test "a second solid that's cut short is refused" {
+  file = text_file().repeat(2)
+  for size in text_file().size + 1..file.size - " two facets\n".size {
+    expect decode(file.bytes[..size]) fails _
+  }
+}
+
 test "a mistake in text is reported with its line" {
   expect decode(text_file().replace("+10", "1,5")) fails :unexpected(6, "a number")
   expect decode(text_file().replace("endloop", "vertex 1 1 1")) fails :unexpected(7, "endloop")
