@@ -1,6 +1,8 @@
 // The text of the cutting moves, which is nearly all of the G-code. It's put together from tables,
 // several characters at a time. A store may write past the end of its word, since the next one
 // overwrites that.
+part proofs/listing
+
 import ./moves { Stop }
 import ./plan { Row }
 import ./raster { Direction }
@@ -72,52 +74,159 @@ fn Listing.add_move(edit self, to: Stop) {
 }
 
 // Every pass names the same columns, so the start of each line is made once, as in "G1 X12.300".
-pub type Columns { xs: List<Packed>, labels: List<Label> }
+pub type Columns { pub readonly xs: List<Packed>, labels: List<Label> }
+  claim @labels.size == @xs.size and every i in 0..@xs.size { @labels[i].names(@xs[i]) }
+  claim every i in 1..@xs.size { @xs[i - 1] < @xs[i] }
+
 type Label { text: [u8; 16], size: LabelSize }
 type LabelSize = u8 where it <= 16
 
+spec fn Label.names(self, x: Int) -> Bool {
+  opaque
+
+  @text[..@size] == "G1".bytes + spelling.word('X', x)
+}
+
 pub fn Columns.new(xs: [Microns]) -> Columns {
+  require every i in 1..xs.size { xs[i - 1] < xs[i] }
+
+  claim result.xs.size == xs.size and every i in 0..xs.size { result.xs[i] == xs[i] }
+
+  Columns { xs: xs.map(x => i32(x)), labels: xs.map(Label.new) }
+}
+
+inline fn Label.new(x: Microns) -> Label {
+  claim result.names(x)
+
   var line = [u8(0); line_room]
   line[..2].copy_from("G1")
-  labels = xs.map(x => {
-    var label = Label { text: [0; 16], size: u8(put_word(edit line, 2, 'X', x)) }
-    label.text.copy_from(line[..16])
-    label
-  })
+  var label = Label { text: [0; 16], size: u8(put_word(edit line, 2, 'X', x)) }
+  label.text.copy_from(line[..16])
+  label
+}
 
-  Columns { xs: xs.map(x => i32(x)), labels }
+// A row's stops, in the order that they're cut.
+pub spec fn Columns.stops(self, row: Row) -> [Stop] {
+  opaque
+
+  require row.first_column + row.heights.size <= @xs.size
+
+  claim result.size == row.heights.size
+  claim every n in 0..result.size { result[n] == @stop(row, n) }
+
+  range_list(0, row.heights.size).map(n => @stop(row, n))
+}
+
+pub spec fn Columns.stop(self, row: Row, n: Int) -> Stop {
+  at = if row.direction == 1 { n } else { row.heights.size - 1 - n }
+  Stop { x: @xs.get(row.first_column + at) else 0, y: row.y, z: row.heights.get(at) else 0 }
 }
 
 const block_size = 128
 
-// Adds the same as `add_stop` would for each of the row's stops. No two columns have the same x.
+// Adds the same as `add_stop` would for each of the row's stops.
 pub fn Listing.add_row(edit self, row: Row, columns: Columns) {
+  require 0 < row.heights.size <= columns.xs.size - row.first_column
+
+  claim @text() == (old self).text() + spelling.path(old @at, columns.stops(row), @plunge_ending)
+  claim @at == columns.stops(row).last() and @plunge_ending == old @plunge_ending
+
+  start = if row.direction == 1 { 0 } else { row.heights.size - 1 }
+  proof spelling.one_more_stop(@at, columns.stops(row), 0, @plunge_ending)
+  @add_stop(Stop { x: columns.xs[row.first_column + start], y: row.y, z: row.heights[start] })
+
+  var endings = Endings {}, done = 1
+  while done < row.heights.size {
+    invariant 1 <= done <= row.heights.size
+    invariant @has_added(old self, columns.stops(row), done)
+
+    size = min(block_size, row.heights.size - done)
+    @add_block(row, columns, done, size, edit endings, proof_only(old self))
+    done += size
+  }
+}
+
+// Since it was `earlier`, the listing has gone through the first `count` of the stops.
+pub spec fn Listing.has_added(self, earlier: Listing, stops: [Stop], count: Int) -> Bool {
+  0 <= count <= stops.size
+    and @text() == earlier.text() + spelling.path(earlier.at, stops[..count], earlier.plunge_ending)
+    and @at == (if count == 0 { earlier.at } else { stops[count - 1] })
+    and @plunge_ending == earlier.plunge_ending
+}
+
+// Adds `size` more of a row's stops, after the first `done`.
+inline fn Listing.add_block(
+  edit self,
+  row: Row,
+  columns: Columns,
+  done: Size,
+  size: Size,
+  edit endings: Endings,
+  before_row: ProofOnly<Listing>,
+) {
+  proved require row.first_column + row.heights.size <= columns.xs.size
+  proved require 1 <= done and 1 <= size <= block_size and done + size <= row.heights.size
+  proved require @has_added(before_row, columns.stops(row), done)
+
+  claim @has_added(before_row, columns.stops(row), done + size)
+
   (count, direction, zs) = (row.heights.size, row.direction, row.heights)
   xs = columns.xs[row.first_column..][..count]
-  labels = columns.labels[row.first_column..][..count]
-  start = if direction == 1 { 0 } else { count - 1 }
-  @add_stop(Stop { x: xs[start], y: row.y, z: zs[start] })
+  first = if direction == 1 { done } else { count - done - size }
+  before = first - direction
+  labels = columns.labels[row.first_column + first..][..size]
+  endings.fill(xs[before..][..size], zs[before..][..size], xs[first..][..size], zs[first..][..size])
 
-  var endings = Endings {}
-  for done in 1..count by block_size {
-    size = min(block_size, count - done)
-    first = if direction == 1 { done } else { count - done - size }
-    before = first - direction
-    endings.fill(
-      xs[before..][..size],
-      zs[before..][..size],
-      xs[first..][..size],
-      zs[first..][..size],
+  start = if direction == 1 { 0 } else { size - 1 }
+  spec stops = columns.stops(row)
+  spec ending = before_row.plunge_ending.bytes
+  prove every n in 0..size {
+    is_ready(
+      labels,
+      endings,
+      ahead(start, direction, n),
+      spelling.lines(stops[done + n - 1], stops[done + n], ending),
     )
+  } by {
+    spec i = ahead(start, direction, n)
+    prove stops[done + n - 1] == Stop { x: xs[before + i], y: row.y, z: zs[before + i] }
+    prove stops[done + n] == Stop { x: xs[first + i], y: row.y, z: zs[first + i] }
+    prove xs[before + i] != xs[first + i]
+    line_is_ready(labels, endings, i, stops[done + n - 1], stops[done + n], ending)
+  }
 
-    var next = if direction == 1 { 0 } else { size - 1 }
-    while 0 <= next < size {
-      next = @add_straight_moves(labels[first..][..size], endings, next, direction)
-      @at = Stop { x: xs[before + next], y: row.y, z: zs[before + next] }
-      if 0 <= next < size {
-        @add_stop(Stop { x: xs[first + next], y: row.y, z: zs[first + next] })
-        next += direction
-      }
+  var next = start
+  while 0 <= next < size {
+    invariant 0 <= steps(start, direction, next) <= size
+    invariant @has_added(before_row, stops, done + steps(start, direction, next))
+
+    spec from = steps(start, direction, next)
+    next = @add_straight_moves(labels, endings, next, direction)
+    proof straight_moves_follow(
+      labels,
+      endings,
+      start,
+      direction,
+      from,
+      steps(start, direction, next),
+      before_row.at,
+      stops,
+      done,
+      ending,
+    )
+    @at = Stop { x: xs[before + next], y: row.y, z: zs[before + next] }
+    prove @has_added(before_row, stops, done + steps(start, direction, next))
+    if 0 <= next < size {
+      proof spelling.one_more_stop(
+        before_row.at,
+        stops,
+        done + steps(start, direction, next),
+        ending,
+      )
+      prove stops[done + steps(start, direction, next)]
+        == Stop { x: xs[first + next], y: row.y, z: zs[first + next] }
+      @add_stop(Stop { x: xs[first + next], y: row.y, z: zs[first + next] })
+      next += direction
     }
   }
 }
@@ -132,7 +241,11 @@ simd fn Endings.fill(edit self, from_xs: [Packed], from_zs: [Packed], xs: [Packe
   require from_xs.size == zs.size, from_zs.size == zs.size, xs.size == zs.size
   require zs.size <= block_size
 
+  claim every i in 0..zs.size { @fit(i, from_xs[i], from_zs[i], xs[i], zs[i]) }
+
   for i in 0..zs.size {
+    invariant every j in 0..i { @fit(j, from_xs[j], from_zs[j], xs[j], zs[j]) }
+
     is_level = zs[i] == from_zs[i]
     tail = if is_level { line_break } else { tail_of(zs[i]) }
     @heads[i] = if is_level { no_head } else { head_of(zs[i]) }
@@ -149,22 +262,55 @@ fn Listing.add_straight_moves(
   direction: Direction,
 ) -> Int {
   require labels.size <= block_size
+  proved require start < labels.size
+
+  claim -1 <= result <= labels.size and steps(start, direction, result) >= 0
+  claim @text()
+    == (old self).text()
+      + straight_lines(labels, endings, start, direction, steps(start, direction, result))
+  claim every i in 0..labels.size {
+    if 0 <= steps(start, direction, i) < steps(start, direction, result) {
+      endings.tails[i] != no_tail
+    }
+  }
+
+  claim @plunge_ending == old @plunge_ending
 
   @buffer.grow_to(@size + labels.size * line_room, 0)
   edit out = @buffer[..]
   var end = @size, next: Int = start
   while 0 <= next < labels.size and endings.tails[next] != no_tail {
+    invariant -1 <= next <= labels.size
+      and steps(start, direction, next) >= 0
+      and 0 <= end <= out.size
+    invariant out[..end]
+      == (old self).text()
+        + straight_lines(labels, endings, start, direction, steps(start, direction, next))
+    invariant every i in 0..labels.size {
+      if 0 <= steps(start, direction, i) < steps(start, direction, next) {
+        endings.tails[i] != no_tail
+      }
+    }
+
     (label, head, tail) =
       (labels[next], heads.chunks[endings.heads[next]], tails.chunks[endings.tails[next]])
     out.prefetch(end + 1024)  // Another core read it last, to write it out.
-    edit line = out[end..][..line_room]
-    line[..16].copy_from(label.text)
-    end += put_chunk(edit line, put_chunk(edit line, label.size, head), tail)
+    end = put_line(edit out, end, label, head, tail)
     next += direction
   }
 
   @size = end
   next
+}
+
+inline fn put_line(edit out: [u8], start: Size, label: Label, head: Chunk, tail: Chunk) -> Size {
+  claim start <= result <= out.size and out.size == old out.size
+  claim out[..result]
+    == (old out)[..start] + (label.text[..label.size] + text_of(head) + text_of(tail))
+
+  edit line = out[start..][..line_room]
+  line[..16].copy_from(label.text)
+  start + put_chunk(edit line, put_chunk(edit line, label.size, head), tail)
 }
 
 // Stores a word such as " Z-1.250" at `start`, and returns where it ends.
@@ -265,27 +411,3 @@ fn tail_chunk(index: Size) -> Chunk {
 }
 
 fn last_digit(number: Size) -> u8 { '0' + u8(number % 10) }
-
-spec fn head_text(index: Int) -> [u8] {
-  [' ', 'Z']
-    + spelling.sign(index % 2 == 1)
-    + if index < 2 { [] } else { signed_decimal(index / 2) }
-}
-
-spec fn tail_text(index: Int) -> [u8] {
-  [spelling.digit(index / 1000)] + spelling.decimals(index % 1000) + ['\n']
-}
-
-proof fn tables_spell(length: Packed, axis: u8) {
-  claim head_of(length) < no_head and tail_of(length) < line_break
-  claim head_text(head_of(length)).with_item_at(1, axis) + tail_text(tail_of(length))
-    == spelling.word(axis, length) + ['\n']
-
-  size = Int(length).abs()
-  prove head_of(length) / 2 == size / 10_000 and (head_of(length) % 2 == 1) == (length < 0)
-  prove tail_of(length) % 1000 == size % 1000 and tail_of(length) / 1000 == size / 1000 % 10
-  prove size / 1000 / 10 == size / 10_000
-  prove signed_decimal(size / 1000)
-    == (if size < 10_000 { [] } else { signed_decimal(size / 10_000) })
-      + [spelling.digit(size / 1000 % 10)]
-}
