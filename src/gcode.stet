@@ -1,7 +1,10 @@
 // Writes a plan as G-code, using only the commands that GRBL and LinuxCNC share.
+part proofs/gcode
+
 import ./listing { Columns, Listing }
 import ./moves { Stop }
-import ./plan { Plan, Stretch }
+import ./plan { Plan, reached }
+import ./spelling
 import ./units
 
 pub type Speed = Int where it > 0, "must be more than 0"
@@ -27,24 +30,41 @@ pub fn Program.piece_count(self) -> Size { @plan.raster.position_count().ceil_di
 // Overwrites the start of `buffer` with a piece, growing it if it has to, and returns the piece's
 // size. A buffer that's used again needs no new memory.
 pub fn Program.make_piece(self, index: Size, edit buffer: List<u8>) -> Size {
-  (plan, first) = (@plan, index * @stretch_size)
-  end = min(first + @stretch_size, plan.raster.position_count())
-  start = plan.stop(max(first - 1, 0))
-  var listing = Listing(buffer.take(), start, @speeds.feed, @speeds.plunge_feed)
-  listing.reserve(end - first)
-  if first == 0 {
-    listing.add_text(header(plan) + approach(plan, @speeds, start))
-  }
+  require index < @piece_count()
 
-  add_cutting_moves(edit listing, plan.stretch(first, end))
-  if end == plan.raster.position_count() {
-    listing.add_text("G0 Z{units.text(plan.travel_height)}\nM5\nM2\n")
-  }
+  claim result <= buffer.size and @is_piece(index, buffer[..result])
+
+  (first, end) = (@piece_start(index), @piece_start(index + 1))
+  var listing = Listing(buffer.take(), @stop_before(first), @speeds.feed, @speeds.plunge_feed)
+  listing.reserve(end - first)
+  if first == 0 { listing.add_text(@opening(listing.at)) }
+
+  // Rounding can make a height depend on the grid that it's found in. The next piece has to know
+  // just where this one leaves the cutter, so they both find that stop by itself.
+  stops = add_positions(edit listing, @plan, first, end, last: @stop_before(end))
+  if end == @plan.raster.position_count() { listing.add_text(@closing()) }
+  prove @cuts(first, end, Route { stops }, listing.text())
 
   size = listing.size
   buffer = listing.into_buffer()
   size
 }
+
+// Returns the index of a piece's first position.
+fn Program.piece_start(self, index: Size) -> Size {
+  min(index * @stretch_size, @plan.raster.position_count())
+}
+
+// The opening has already put the cutter at the first position.
+fn Program.stop_before(self, position: Size) -> Stop {
+  claim @plan.raster.is_at(max(position - 1, 0), result.x, result.y)
+
+  @plan.stop(max(position - 1, 0))
+}
+
+fn Program.opening(self, first: Stop) -> Text { header(@plan) + approach(@plan, @speeds, first) }
+
+fn Program.closing(self) -> Text { "G0 Z{units.text(@plan.travel_height)}\nM5\nM2\n" }
 
 // A stretch is made of whole passes if they fit, so that it fills its grid.
 fn stretch_size(moves_per_pass: Size) -> Size {
@@ -83,11 +103,41 @@ fn approach(plan: Plan, speeds: Speeds, first: Stop) -> Text {
     """
 }
 
-fn add_cutting_moves(edit listing: Listing, stretch: Stretch) {
+// Cuts through the positions in `first..end`, and tells the proofs which stops it went through.
+fn add_positions(
+  edit listing: Listing,
+  plan: Plan,
+  first: Size,
+  end: Size,
+  last: Stop,
+) -> ProofOnly<List<Stop>> {
+  proved require plan.raster.is_at(end - 1, last.x, last.y)
+
+  claim result.size == end - first and are_planned(plan, first, result)
+  claim listing.has_added(old listing, result, result.size)
+  claim first < end and result.last() == last
+
+  stretch = plan.stretch(first, end - 1)
   columns = Columns(stretch.xs)
-  stretch.visit(
-    edit listing,
-    (edit out, row) => out.add_row(row, columns),
-    (edit out, stop) => out.add_stop(stop),
-  )
+  spec var stops: List<Stop> = []
+  for index, part in stretch.parts {
+    invariant first + stops.size == reached(stretch.parts, index, first)
+    invariant are_planned(plan, first, stops) and listing.has_added(old listing, stops, stops.size)
+
+    if part.leg.column_count > 0 {
+      row = stretch.row(index)
+      listing.add_row(row, columns)
+      proof stops_join(plan, first, old listing, stops, columns.stops(row))
+      spec stops = stops + columns.stops(row)
+    }
+
+    link = stretch.link(index)
+    listing.add_stops(link)
+    proof stops_join(plan, first, old listing, stops, link)
+    spec stops = stops + link
+  }
+
+  listing.add_stops([last])
+  proof stops_join(plan, first, old listing, stops, [last])
+  proof_only(stops + [last])
 }

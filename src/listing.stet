@@ -19,10 +19,17 @@ pub type Listing {
   claim @size <= @buffer.size
 
 pub fn Listing.new(take buffer: List<u8>, start: Stop, feed: Int, plunge_feed: Int) -> Listing {
+  claim result.text().is_empty() and result.at == start
+  claim result.plunge_ending.bytes == spelling.slow_ending(feed, plunge_feed)
+
   Listing { buffer, size: 0, at: start, plunge_ending: " F{plunge_feed}\nG1 F{feed}" }
 }
 
-pub fn Listing.into_buffer(take self) -> List<u8> { take @buffer }
+pub fn Listing.into_buffer(take self) -> List<u8> {
+  claim @size <= result.size and result[..@size] == @text()
+
+  take @buffer
+}
 
 pub spec fn Listing.text(self) -> [u8] { @buffer[..@size] }
 
@@ -50,6 +57,17 @@ pub fn Listing.add_stop(edit self, to: Stop) {
 
   if moves.detour(@at, to) is some(corner) { @add_move(corner) }
   @add_move(to)
+}
+
+pub fn Listing.add_stops(edit self, stops: [Stop]) {
+  claim @has_added(old self, stops, stops.size)
+
+  for done, stop in stops {
+    invariant @has_added(old self, stops, done)
+
+    proof spelling.one_more_stop(old @at, stops, done, @plunge_ending)
+    @add_stop(stop)
+  }
 }
 
 // Names only the axes that move.
@@ -118,7 +136,7 @@ pub spec fn Columns.stops(self, row: Row) -> [Stop] {
 }
 
 pub spec fn Columns.stop(self, row: Row, n: Int) -> Stop {
-  at = if row.direction == 1 { n } else { row.heights.size - 1 - n }
+  at = row.place(n)
   Stop { x: @xs.get(row.first_column + at) else 0, y: row.y, z: row.heights.get(at) else 0 }
 }
 

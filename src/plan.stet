@@ -2,7 +2,7 @@
 import ./cutter { Cutter }
 import ./model { Model }
 import ./moves { Stop }
-import ./raster { Direction, Leg, Raster, Span }
+import ./raster { Direction, Leg, Raster, Span, has_each_leg }
 import ./units { Distance, Microns, Packed, is_rounded, to_microns, to_millimeters }
 
 pub type Length = F64 where 0.001 <= it <= units.max_millimeters, "must be from 0.001 to 10000"
@@ -72,38 +72,61 @@ fn spacing(chosen: Length?, fallback: F64) -> Distance {
 
 // Some positions that follow each other, with their heights. The passes among them share one grid.
 pub type Stretch {
-  legs: List<Leg>,
+  pub readonly raster: Raster,
+  pub readonly parts: List<Part>,
   first_column: Size,
   pub readonly xs: List<Microns>,  // the grid's columns
-  centers: List<F64>,              // a row for each leg that has a part of a pass
-  radius: F64,
+  tips: List<Packed>,              // a row for each leg that has a part of a pass
   links: List<Stop>,
+}
+  claim every i, x in @xs { x == @raster.x_of(@first_column + i) }
+  claim every part in @parts { part.is_on(@raster, @links) }
+
+// A leg, with the index of its first position, its row of the grid, and its first link.
+pub data Part { leg: Leg, first: Size, row: Size, first_link: Size }
+
+pub spec fn Part.end(self) -> Int { @first + @leg.column_count + @leg.link_count }
+
+spec fn Part.is_on(self, raster: Raster, links: [Stop]) -> Bool {
+  raster.has_leg(@first, @leg)
+    and @first_link + @leg.link_count <= links.size
+    and every i in @first_link..@first_link + @leg.link_count {
+      raster.is_at(@first + @leg.column_count + i - @first_link, links[i].x, links[i].y)
+    }
+}
+
+// The parts go from `first` to `end` with no gap and no overlap.
+pub spec fn parts_fill(parts: [Part], first: Int, end: Int) -> Bool {
+  reached(parts, parts.size, first) == end
+    and every i, part in parts { part.first == reached(parts, i, first) }
+}
+
+// Where the first `count` of the parts end.
+pub spec fn reached(parts: [Part], count: Int, first: Int) -> Int {
+  if 0 < count <= parts.size { parts[count - 1].end() } else { first }
 }
 
 // The tip's heights in microns along a part of one pass, at the columns `xs[first_column..]`.
 // They're in that order even if the cutter goes the other way.
 pub data Row { y: Microns, first_column: Size, direction: Direction, heights: [Packed] }
 
+// Which of the heights is cut after `n` others.
+pub spec fn Row.place(self, n: Int) -> Int {
+  if @direction == 1 { n } else { @heights.size - 1 - n }
+}
+
 // Finds the heights at the positions whose indexes are in `first..end`.
 pub fn Plan.stretch(self, first: Size, end: Size) -> Stretch {
   require first <= end <= @raster.position_count()
 
-  var legs = List<Leg>(), links = List<Stop>(), at = first
-  while at < end {
-    leg = @raster.leg(at, end)
-    at += leg.column_count + leg.link_count
-    for index in at - leg.link_count..at {
-      position = @raster.position(index)
-      links.push(Stop { x: position.x, y: position.y, z: @floor })
-    }
+  claim result.raster == @raster and parts_fill(result.parts, first, end)
 
-    legs.push(leg)
-  }
-
+  var links = List<Stop>()
+  parts = lay_out(@raster, first, end, edit links)
   @lower_links(@raster.x.low, edit links)
   if @raster.x.high != @raster.x.low { @lower_links(@raster.x.high, edit links) }
 
-  passes = legs.filter(leg => leg.column_count > 0)
+  passes = parts.map(part => part.leg).filter(leg => leg.column_count > 0)
   ends = passes.flat_map(leg => {
     [leg.first_column, leg.first_column + (leg.column_count - 1) * leg.direction]
   })
@@ -111,17 +134,55 @@ pub fn Plan.stretch(self, first: Size, end: Size) -> Stretch {
   (first_column, last_column) = (ends.min() else 0, ends.max() else -1)
   xs = List.filled_by(last_column + 1 - first_column, i => @raster.column_x(first_column + i))
   Stretch {
-    legs,
+    raster: @raster,
+    parts,
     first_column,
-    centers: @center_heights(xs, passes.map(leg => leg.y)),
-    radius: @cutter.radius,
+    tips: @tip_heights(xs, passes.map(leg => leg.y)),
     xs,
     links,
   }
 }
 
+// Splits some positions into legs. The stops that it adds to `links` have yet to be lowered.
+fn lay_out(raster: Raster, first: Size, end: Size, edit links: List<Stop>) -> List<Part> {
+  require first <= end <= raster.position_count()
+
+  claim parts_fill(result, first, end) and every part in result { part.is_on(raster, links) }
+
+  var parts = List<Part>(), at = first, row: Size = 0
+  while at < end {
+    invariant at <= end and parts_fill(parts, first, at)
+    invariant every part in parts { part.is_on(raster, links) }
+
+    leg = raster.leg(at, end)
+    proof has_each_leg(raster, at, end)
+    parts.push(Part { leg, first: at, row, first_link: links.size })
+    add_links(raster, at + leg.column_count, leg.link_count, edit links)
+    at += leg.column_count + leg.link_count
+    if leg.column_count > 0 { row += 1 }
+  }
+
+  parts
+}
+
+fn add_links(raster: Raster, first: Size, count: Size, edit links: List<Stop>) {
+  claim links.size == old links.size + count and (old links).is_prefix_of(links)
+  claim every i in old links.size..links.size {
+    raster.is_at(first + i - old links.size, links[i].x, links[i].y)
+  }
+
+  for index in first..first + count {
+    position = raster.position(index)
+    links.push(Stop { x: position.x, y: position.y, z: 0 })
+  }
+}
+
 // The links on one side of the model make a grid with one column.
 fn Plan.lower_links(self, x: Microns, edit links: [Stop]) {
+  claim every i in 0..links.size {
+    links[i].x == (old links)[i].x and links[i].y == (old links)[i].y
+  }
+
   heights = @tip_heights([x], links.filter(stop => stop.x == x).map(stop => stop.y))
   var row = 0
   for edit stop in links {
@@ -133,33 +194,45 @@ fn Plan.lower_links(self, x: Microns, edit links: [Stop]) {
 }
 
 pub fn Plan.stop(self, index: Size) -> Stop {
+  claim @raster.is_at(index, result.x, result.y)
+
   position = @raster.position(index)
   Stop { x: position.x, y: position.y, z: @tip_heights([position.x], [position.y])[0] }
 }
 
-fn Plan.tip_heights(self, xs: [Microns], ys: [Microns]) -> List<Microns> {
-  @center_heights(xs, ys).map(center => to_microns(center - @cutter.radius))
+fn Plan.tip_heights(self, xs: [Microns], ys: [Microns]) -> List<Packed> {
+  centers = @cutter.center_heights(xs.map(to_millimeters), ys.map(to_millimeters))
+  var tips = List<Packed>.filled(centers.size, 0)
+  units.round_to_microns(centers, less: @cutter.radius, edit tips)
+  tips
 }
 
-fn Plan.center_heights(self, xs: [Microns], ys: [Microns]) -> List<F64> {
-  @cutter.center_heights(xs.map(to_millimeters), ys.map(to_millimeters))
-}
-
-// Visits the passes and the stops along the links, in the order that they're cut.
-pub inline fn Stretch.visit<S>(self, edit state: S, row: fn(edit S, Row), link: fn(edit S, Stop)) {
-  var rows_seen = 0, links_seen = 0, tips = List<Packed>.filled(@xs.size, 0)
-  for leg in @legs {
-    if leg.column_count > 0 {
-      lowest = min(leg.first_column, leg.first_column + (leg.column_count - 1) * leg.direction)
-      first_column = lowest - @first_column
-      centers = @centers.chunk(rows_seen, @xs.size)[first_column..][..leg.column_count]
-      units.round_to_microns(centers, less: @radius, edit tips[..centers.size])
-      heights = tips[..centers.size]
-      row(edit state, Row { y: leg.y, first_column, direction: leg.direction, heights })
-      rows_seen += 1
-    }
-
-    for stop in @links[links_seen..][..leg.link_count] { link(edit state, stop) }
-    links_seen += leg.link_count
+// Returns one part's share of a pass.
+pub fn Stretch.row(self, index: Size) -> Row {
+  claim result.heights.size == @parts[index].leg.column_count
+  claim result.first_column + result.heights.size <= @xs.size
+  claim every n in 0..result.heights.size {
+    @raster.is_at(@parts[index].first + n, @xs[result.first_column + result.place(n)], result.y)
   }
+
+  Part { leg, row, .. } = @parts[index]
+  lowest = if leg.direction == 1 {
+    leg.first_column
+  } else {
+    leg.first_column + 1 - leg.column_count
+  }
+
+  first_column = lowest - @first_column
+  heights = @tips.chunk(row, @xs.size)[first_column..][..leg.column_count]
+  Row { y: leg.y, first_column, direction: leg.direction, heights }
+}
+
+// Returns the stops along the link that follows that row.
+pub fn Stretch.link(self, index: Size) -> [Stop] {
+  claim result.size == @parts[index].leg.link_count
+  claim every n, stop in result {
+    @raster.is_at(@parts[index].first + @parts[index].leg.column_count + n, stop.x, stop.y)
+  }
+
+  @links[@parts[index].first_link..][..@parts[index].leg.link_count]
 }

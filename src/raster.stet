@@ -12,7 +12,11 @@ pub data Raster { x: Span, y: Span, step: Distance, stepover: Distance }
 
 pub fn Raster.pass_count(self) -> Int { @y.gaps(@stepover) + 1 }
 
-pub fn Raster.position_count(self) -> Int { @last_pass_start() + @x.gaps(@step) + 1 }
+pub fn Raster.position_count(self) -> Int {
+  claim result > 0
+
+  @last_pass_start() + @x.gaps(@step) + 1
+}
 
 pub fn Raster.position(self, index: Int) -> Position {
   require 0 <= index < @position_count()
@@ -28,6 +32,18 @@ pub fn Raster.position(self, index: Int) -> Position {
   @along_pass(index / @moves_per_pass(), index % @moves_per_pass())
 }
 
+pub spec fn Raster.is_at(self, index: Int, x: Int, y: Int) -> Bool {
+  opaque
+
+  0 <= index < @position_count() and @position(index).x == x and @position(index).y == y
+}
+
+pub spec fn Raster.x_of(self, column: Int) -> Int {
+  opaque
+
+  min(@x.low + column * @step, @x.high)
+}
+
 // Positions that follow each other along one pass, and then along the link after it. Either part
 // may be empty.
 pub data Leg {
@@ -36,6 +52,17 @@ pub data Leg {
   direction: Direction,
   column_count: Size,
   link_count: Size,
+}
+
+// The leg's columns are the positions from `first` on.
+pub spec fn Raster.has_leg(self, first: Int, leg: Leg) -> Bool {
+  every n in 0..leg.column_count {
+    @is_at(
+      first + n,
+      @x_of(if leg.direction == 1 { leg.first_column + n } else { leg.first_column - n }),
+      leg.y,
+    )
+  }
 }
 
 // Which way the columns are visited.
@@ -62,7 +89,11 @@ pub fn Raster.leg(self, first: Size, end: Size) -> Leg {
   }
 }
 
-pub fn Raster.column_x(self, column: Size) -> Microns { @x.ahead(column * @step) }
+pub fn Raster.column_x(self, column: Size) -> Microns {
+  claim result == @x_of(column)
+
+  @x.ahead(column * @step)
+}
 
 // Returns where the cutter is after so many moves from the start of a pass. They may go on into the
 // link that follows it.
@@ -122,6 +153,24 @@ pub proof fn legs_match_positions(raster: Raster, first: Size, end: Size, offset
     prove first + offset == pass * raster.moves_per_pass() + moves + offset
     prove (first + offset) / raster.moves_per_pass() == pass
     prove (first + offset) % raster.moves_per_pass() == moves + offset
+  }
+}
+
+pub proof fn has_each_leg(raster: Raster, first: Size, end: Size) {
+  spec leg = raster.leg(first, end)
+
+  require first < end <= raster.position_count()
+
+  claim raster.has_leg(first, leg)
+
+  prove every n in 0..leg.column_count {
+    raster.is_at(
+      first + n,
+      raster.x_of(if leg.direction == 1 { leg.first_column + n } else { leg.first_column - n }),
+      leg.y,
+    )
+  } by {
+    legs_match_positions(raster, first, end, n)
   }
 }
 

@@ -32,6 +32,13 @@ pub spec fn line(from: Stop, to: Stop, plunge_ending: [u8]) -> [u8] {
     + ['\n']
 }
 
+// A plunge has its own feed, and then puts the cutting feed back.
+pub spec fn slow_ending(feed: Int, plunge_feed: Int) -> [u8] {
+  opaque
+
+  " F".bytes + signed_decimal(plunge_feed) + "\nG1 F".bytes + signed_decimal(feed)
+}
+
 pub spec fn change(axis: u8, from: Int, to: Int) -> [u8] {
   if to == from { [] } else { word(axis, to) }
 }
