@@ -63,3 +63,10 @@ pub inline fn Rectangle.union(self, other: Rectangle) -> Rectangle {
     far: higher(other.far, @far),
   }
 }
+
+// A grid's columns or rows are in rising order.
+pub spec fn is_axis(coordinates: [F64]) -> Bool {
+  every j in 0..coordinates.size {
+    coordinates[j].abs() <= 20_000.0 and every i in 0..j { coordinates[i] <= coordinates[j] }
+  }
+}

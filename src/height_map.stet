@@ -1,8 +1,10 @@
 // The height of the ball's center at each position of a grid. Each starts at the floor, and is
 // raised by every contact that's found above it.
+part proofs/height_map
+
 import masks
 import vectors { Vec2 }
-import ./geometry { Bounds, Rectangle, higher, lower }
+import ./geometry { Bounds, Rectangle, higher, is_axis, lower }
 import ./lanes { Lane, Lanes, lane_count, lanes_where, zeros }
 import ./tiles { Indexes, Tiles }
 
@@ -91,21 +93,45 @@ type Axis {
   least_lag: F64,
   most_lag: F64,
 }
+  claim 0 < @count <= max_axis_size and @coordinates.size == @count + lane_count
+  claim @last == @coordinates[@count - 1] and is_axis(@coordinates[..@count])
+  claim every index in 0..@count - 1 {
+    is_indexed(@coordinates[index], index, @scale, @least_lag, @most_lag)
+  }
 
 fn Axis.new(coordinates: [F64]) -> Axis {
   require 0 < coordinates.size <= max_axis_size
+  require every at in coordinates { at.abs() <= 20_000.0 }
+  require every i in 1..coordinates.size { coordinates[i - 1] <= coordinates[i] }
 
   count = coordinates.size
   even = coordinates[..max(count - 1, 1)]
   scale = F64(max(even.size - 1, 1)) / max(even[even.size - 1] - even[0], 0.001)
+  proof scale_is_moderate(even.size, even[0], even[even.size - 1], scale)
   var least_lag = F64.infinity(), most_lag = -F64.infinity()
   for index, coordinate in even {
+    invariant if index == 0 {
+      least_lag == F64.infinity() and most_lag == -F64.infinity()
+    } else {
+      least_lag.abs() <= 1e17 and most_lag.abs() <= 1e17
+    }
+
+    invariant every i in 0..index { least_lag <= even[i] * scale - F64(i) <= most_lag }
+
     lag = coordinate * scale - F64(index)
+    prove lag.abs() <= 1e17
     (least_lag, most_lag) = (lower(lag, least_lag), higher(lag, most_lag))
   }
 
   var padded = List.filled(count + lane_count, F64.nan())
   padded[..count].copy_from(coordinates)
+  proof rising_is_sorted(coordinates)
+  prove identical(padded[..count], coordinates)
+  prove every i in 0..count - 1 { is_indexed(coordinates[i], i, scale, least_lag, most_lag) } by {
+    prove F64(i) <= F64(even.size - 1)
+    prove identical(even[i], coordinates[i])
+  }
+
   Axis { coordinates: padded, count, last: coordinates[count - 1], scale, least_lag, most_lag }
 }
 
@@ -128,11 +154,36 @@ inline fn Ranges.at(self, lane: Lane) -> Indexes {
 }
 
 inline fn Axis.ranges(self, from: Lanes, to: Lanes) -> Ranges {
+  claim result.occupied < 256 and every lane in 0..lane_count { result.end[lane] <= @count }
+  claim every lane in 0..lane_count {
+    every index in 0..@count {
+      if is_well_between(from[lane], @coordinates[index], to[lane]) { result.include(lane, index) }
+    }
+  }
+
   var first = [u32(0); lane_count], end = [u32(0); lane_count], occupied: u64 = 0
   for lane in 0..lane_count {
+    invariant occupied < 256
+    invariant every done in 0..lane {
+      first[done] == whole_number(@first_index(from[done]))
+        and end[done] == whole_number(@end_index(to[done]))
+        and (has_bit(occupied, done) or not @first_index(from[done]) < @end_index(to[done]))
+    }
+
     (first_index, end_index) = (@first_index(from[lane]), @end_index(to[lane]))
     (first[lane], end[lane]) = (whole_number(first_index), whole_number(end_index))
     occupied |= if first_index < end_index { u64(1) << lane } else { 0 }
+  }
+
+  prove every lane in 0..lane_count { end[lane] <= @count } by { ends_in_the_axis(self, to[lane]) }
+  prove every lane in 0..lane_count {
+    every index in 0..@count {
+      if is_well_between(from[lane], @coordinates[index], to[lane]) {
+        Ranges { first, end, occupied }.include(lane, index)
+      }
+    }
+  } by {
+    range_has_index(self, from[lane], to[lane], index)
   }
 
   Ranges { first, end, occupied }
