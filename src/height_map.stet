@@ -196,17 +196,25 @@ inline fn whole_number(index: F64) -> u32 { u32(index.to_int_clamped(0, max_axis
 pub type HeightMap {
   columns: Axis,
   rows: Axis,
+  pub readonly floor: F64,
   heights: List<F64>,
   tiles: Tiles? = none,
   wide_work: F64 = 0.0,
 }
+  claim every height in @heights { height >= @floor }
 
 pub fn HeightMap.new(xs: [F64], ys: [F64], floor: F64) -> HeightMap {
+  require floor.abs() <= 30_000.0
+
+  claim identical(result.floor, floor)
+
   heights = List.filled(xs.size * ys.size + lane_count, floor)
-  HeightMap { columns: Axis(xs), rows: Axis(ys), heights }
+  HeightMap { columns: Axis(xs), rows: Axis(ys), floor, heights }
 }
 
 pub fn HeightMap.into_heights(take self) -> List<F64> {
+  claim every height in result { height >= @floor }
+
   var heights = take @heights
   heights.truncate(heights.size - lane_count)
   heights
@@ -260,36 +268,164 @@ pub inline fn HeightMap.raise(
   footprints: Footprints,
   contact: fn(Lane, F64, F64) -> F64,
 ) {
-  (xs, width) = (@columns.coordinates[..], @columns.count)
-  edit heights = @heights[..]
+  claim is_raised(old @heights, @heights)
+  claim identical(@columns, old @columns)
+    and identical(@rows, old @rows)
+    and identical(@floor, old @floor)
+
+  // No position in a shape's footprint is left below its contact with that shape.
+  claim every shape in 0..lane_count {
+    clears_rows(@heights, @columns, @rows, @rows.count, footprints, shape, contact)
+  }
+
   rows = @rows.ranges(footprints.near, footprints.far)
-  var shapes = rows.occupied & @columns.ranges(footprints.left, footprints.right).occupied
+  columns = @columns.ranges(footprints.left, footprints.right)
+  var shapes = rows.occupied & columns.occupied
+  prove every shape in 0..lane_count {
+    has_bit(shapes, shape) == (has_bit(rows.occupied, shape) and has_bit(columns.occupied, shape))
+  }
+
   while shapes != 0 {
+    invariant is_raised(old @heights, @heights)
+    invariant every shape in 0..lane_count {
+      has_bit(shapes, shape)
+        or clears_rows(@heights, @columns, @rows, @rows.count, footprints, shape, contact)
+    }
+
     shape: Lane = masks.first_set_bit(shapes)
     shapes = masks.clear_first_set_bit(shapes)
-    for first_row in Int(rows.first[shape])..rows.end[shape] by lane_count {
-      ys = @rows.coordinates[first_row..][..lane_count]
-      spans = @columns.spans(footprints, shape, ys)
-      var pending = spans.occupied & ((1 << min(rows.end[shape] - first_row, lane_count)) - 1)
-      while pending != 0 {
-        row: Lane = masks.first_set_bit(pending)
-        pending = masks.clear_first_set_bit(pending)
-        y = ys[row]
-        edit line = heights[(first_row + row) * width..][..xs.size]
+    raise_rows(edit @heights, @columns, @rows, rows.at(shape), footprints, shape, contact)
+  }
+}
 
-        // Most spans take one vector, and this is quicker to start than a `for` is.
-        var column = Int(spans.first[row])
-        loop {
-          raise_vector(
-            edit line[column..column + lane_count],
-            xs[column..column + lane_count],
-            x => contact(shape, x, y),
-          )
-          column += lane_count
-          if column >= spans.end[row] { break }
-        }
+inline fn raise_rows(
+  edit heights: [F64],
+  columns: Axis,
+  rows: Axis,
+  within: Indexes,
+  footprints: Footprints,
+  shape: Lane,
+  contact: fn(Lane, F64, F64) -> F64,
+) {
+  proved require is_raised(heights, heights) and within.end <= rows.count
+  proved require every row in 0..rows.count {
+    if is_well_between(footprints.near[shape], rows.coordinates[row], footprints.far[shape]) {
+      within.first <= row < within.end
+    }
+  }
+
+  claim is_raised(old heights, heights)
+  claim clears_rows(heights, columns, rows, rows.count, footprints, shape, contact)
+
+  var first_row = within.first
+  while first_row < within.end {
+    invariant is_raised(old heights, heights)
+    invariant clears_rows(
+      heights,
+      columns,
+      rows,
+      min(first_row, within.end),
+      footprints,
+      shape,
+      contact,
+    )
+
+    count = min(within.end - first_row, lane_count)
+    raise_band(edit heights, columns, rows, first_row, count, footprints, shape, contact)
+    first_row += lane_count
+  }
+}
+
+// A band is up to a vector's worth of rows.
+inline fn raise_band(
+  edit heights: [F64],
+  columns: Axis,
+  rows: Axis,
+  first_row: Size,
+  count: Size,
+  footprints: Footprints,
+  shape: Lane,
+  contact: fn(Lane, F64, F64) -> F64,
+) {
+  proved require is_raised(heights, heights)
+    and count <= lane_count
+    and first_row + count <= rows.count
+
+  claim is_raised(old heights, heights)
+  claim every row in first_row..first_row + count {
+    clears_row(heights, columns, row, rows.coordinates[row], footprints, shape, contact)
+  }
+
+  (xs, ys) = (columns.coordinates[..], rows.coordinates[first_row..][..lane_count])
+  spans = columns.spans(footprints, shape, ys)
+  var pending = spans.occupied & ((1 << count) - 1)
+  prove every row in 0..count { has_bit(pending, row) == has_bit(spans.occupied, row) }
+  while pending != 0 {
+    invariant is_raised(old heights, heights)
+    invariant every row in 0..count {
+      has_bit(pending, row)
+        or clears_row(heights, columns, first_row + row, ys[row], footprints, shape, contact)
+    }
+
+    row: Lane = masks.first_set_bit(pending)
+    pending = masks.clear_first_set_bit(pending)
+    spec before = heights
+    raise_span(
+      edit heights,
+      (first_row + row) * columns.count,
+      xs,
+      spans.at(row),
+      shape,
+      ys[row],
+      contact,
+    )
+    prove clears_row(heights, columns, first_row + row, ys[row], footprints, shape, contact)
+    prove every other in 0..count {
+      if clears_row(before, columns, first_row + other, ys[other], footprints, shape, contact) {
+        clears_row(heights, columns, first_row + other, ys[other], footprints, shape, contact)
       }
     }
+  }
+
+  prove every row in first_row..first_row + count {
+    clears_row(heights, columns, row, rows.coordinates[row], footprints, shape, contact)
+  } by {
+    prove identical(ys[row - first_row], rows.coordinates[row])
+      and not has_bit(pending, row - first_row)
+  }
+}
+
+// Raises some columns of the row that starts at `heights[start]`.
+inline fn raise_span(
+  edit heights: [F64],
+  start: Size,
+  xs: [F64],
+  within: Indexes,
+  shape: Lane,
+  y: F64,
+  contact: fn(Lane, F64, F64) -> F64,
+) {
+  proved require is_raised(heights, heights)
+
+  claim is_raised(old heights, heights) and within.end <= xs.size
+  claim every column in within.first..within.end {
+    clears(heights, start + column, contact(shape, xs[column], y))
+  }
+
+  edit line = heights[start..][..xs.size]
+  spec before = line
+
+  // Most spans take one vector, and this is quicker to start than a `for` is.
+  var column = within.first
+  loop {
+    invariant is_raised(before, line)
+      and within.first <= column
+      and (column == within.first or column <= xs.size)
+    invariant every done in within.first..column { not contact(shape, xs[done], y) > line[done] }
+
+    raise_vector(edit line, xs, column, shape, y, contact)
+    column += lane_count
+    if column >= within.end { break }
   }
 }
 
@@ -297,9 +433,20 @@ pub inline fn HeightMap.raise(
 inline fn Axis.spans(self, footprints: Footprints, shape: Lane, ys: [F64]) -> Ranges {
   require ys.size == lane_count
 
+  claim every row in 0..lane_count {
+    every column in 0..@count {
+      if footprints.hold(shape, @coordinates[column], ys[row]) { result.include(row, column) }
+    }
+  }
+
   var from = zeros, to = zeros
   shear = footprints.shear[shape]
   for row in 0..lane_count {
+    invariant every done in 0..row {
+      identical(from[done], footprints.start_at(shape, ys[done]))
+        and identical(to[done], footprints.end_at(shape, ys[done]))
+    }
+
     from[row] = higher(ys[row].mul_add(shear, footprints.from[shape]), footprints.left[shape])
     to[row] = lower(ys[row].mul_add(shear, footprints.to[shape]), footprints.right[shape])
   }
@@ -307,10 +454,31 @@ inline fn Axis.spans(self, footprints: Footprints, shape: Lane, ys: [F64]) -> Ra
   @ranges(from, to)
 }
 
-inline fn raise_vector(edit heights: [F64], xs: [F64], contact: fn(F64) -> F64) {
-  require heights.size == lane_count, xs.size == lane_count
+inline fn raise_vector(
+  edit line: [F64],
+  xs: [F64],
+  first: Size,
+  shape: Lane,
+  y: F64,
+  contact: fn(Lane, F64, F64) -> F64,
+) {
+  // Each position keeps the higher of its height and its contact, and no other changes.
+  claim first + lane_count <= xs.size and first + lane_count <= line.size
+  claim every column in 0..line.size {
+    was = (old line)[column]
+    if first <= column < first + lane_count and contact(shape, xs[column], y) > was {
+      identical(line[column], contact(shape, xs[column], y))
+    } else {
+      identical(line[column], was)
+    }
+  }
 
+  positions = xs[first..first + lane_count]
+  edit heights = line[first..first + lane_count]
   var raised = zeros
-  for lane in 0..lane_count { raised[lane] = higher(contact(xs[lane]), heights[lane]) }
+  for lane in 0..lane_count {
+    raised[lane] = higher(contact(shape, positions[lane], y), heights[lane])
+  }
+
   for lane in 0..lane_count { heights[lane] = raised[lane] }
 }

@@ -6,7 +6,65 @@ part of height_map
 const slack = 1e-7
 
 spec fn is_well_between(from: F64, at: F64, to: F64) -> Bool {
+  opaque
+
   -1e9 <= from <= at - slack and at + slack <= to <= 1e9
+}
+
+// The position is in the shape's footprint, and not right at its side.
+spec fn Footprints.hold(self, shape: Lane, x: F64, y: F64) -> Bool {
+  is_well_between(@left[shape], x, @right[shape])
+    and is_well_between(@near[shape], y, @far[shape])
+    and is_well_between(@start_at(shape, y), x, @end_at(shape, y))
+}
+
+// Where a row enters and leaves a footprint.
+spec fn Footprints.start_at(self, shape: Lane, y: F64) -> F64 {
+  higher(y.mul_add(@shear[shape], @from[shape]), @left[shape])
+}
+
+spec fn Footprints.end_at(self, shape: Lane, y: F64) -> F64 {
+  lower(y.mul_add(@shear[shape], @to[shape]), @right[shape])
+}
+
+// No height has gone down, and none is a NaN.
+spec fn is_raised(before: [F64], after: [F64]) -> Bool {
+  after.size == before.size and every i in 0..after.size { after[i] >= before[i] }
+}
+
+spec fn clears(heights: [F64], index: Int, contact: F64) -> Bool {
+  0 <= index < heights.size and not contact > heights[index]
+}
+
+spec fn clears_row(
+  heights: [F64],
+  columns: Axis,
+  row: Int,
+  y: F64,
+  footprints: Footprints,
+  shape: Lane,
+  contact: fn(Lane, F64, F64) -> F64,
+) -> Bool {
+  every column in 0..columns.count {
+    x = columns.coordinates[column]
+    if footprints.hold(shape, x, y) {
+      clears(heights, row * columns.count + column, contact(shape, x, y))
+    }
+  }
+}
+
+spec fn clears_rows(
+  heights: [F64],
+  columns: Axis,
+  rows: Axis,
+  end: Int,
+  footprints: Footprints,
+  shape: Lane,
+  contact: fn(Lane, F64, F64) -> F64,
+) -> Bool {
+  every row in 0..min(end, rows.count) {
+    clears_row(heights, columns, row, rows.coordinates[row], footprints, shape, contact)
+  }
 }
 
 // The scale and the lags lead from the coordinate to its index, and are too small to lose it by
