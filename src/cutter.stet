@@ -17,7 +17,12 @@ import ./model { Model }
 const brushing_distance = 1e-6
 
 // A cutter of one size, set up over one model. There's a surface for each of the model's meshes.
-pub type Cutter { pub readonly radius: F64, floor: F64, model: Model, surfaces: List<Surface> }
+pub type Cutter {
+  pub readonly radius: F64,
+  pub readonly floor: F64,
+  model: Model,
+  surfaces: List<Surface>,
+}
 
 // What the ball can rest on. Each of the boxes holds the footprints of one batch.
 type Surface {
@@ -29,6 +34,9 @@ type Surface {
 }
 
 pub fn Cutter.new(take model: Model, diameter: F64, floor: F64) -> Cutter {
+  claim identical(result.floor, floor)
+  claim if 0.001 <= diameter <= 10_000.0 { 0.0 <= result.radius <= 5001.0 }
+
   radius = diameter / 2.0 - brushing_distance
   grouped = model.with_neighbors_together()
   surfaces = parallel.map(grouped.meshes, mesh => Surface(mesh, radius, floor))
@@ -58,6 +66,8 @@ simd fn Surface.new(mesh: Mesh, radius: F64, floor: F64) -> Surface {
 // Returns the height of the ball's center at each position of a grid, with a row for each of `ys`.
 // Both lists are in rising order.
 pub fn Cutter.center_heights(self, xs: [F64], ys: [F64]) -> List<F64> {
+  claim every center in result { center >= @floor + @radius }
+
   if xs.is_empty() or ys.is_empty() { return [] }
 
   area = Rectangle { left: xs[0], right: xs[xs.size - 1], near: ys[0], far: ys[ys.size - 1] }
@@ -77,6 +87,8 @@ simd fn Cutter.rest_on_faces(
   area: Rectangle,
   edit map: HeightMap,
 ) {
+  claim identical(map.floor, old map.floor)
+
   surface.face_boxes.search(area, index => {
     faces = Faces(mesh, batch(mesh.triangles, index), @radius, @floor)
     map.raise(faces.footprints, (face, x, y) => faces.contact(face, x, y))
@@ -90,6 +102,8 @@ simd fn Cutter.rest_on_edges(
   area: Rectangle,
   edit map: HeightMap,
 ) {
+  claim identical(map.floor, old map.floor)
+
   surface.edge_boxes.search(area, index => {
     edges = Edges(mesh, batch(surface.ridges, index), @radius)
     var footprints = copy edges.footprints
@@ -109,6 +123,8 @@ simd fn Cutter.rest_on_corners(
   area: Rectangle,
   edit map: HeightMap,
 ) {
+  claim identical(map.floor, old map.floor)
+
   surface.corner_boxes.search(area, index => {
     corners = Corners(mesh, batch(surface.peaks, index), @radius)
     var footprints = copy corners.footprints

@@ -57,7 +57,7 @@ fn Program.piece_start(self, index: Size) -> Size {
 
 // The opening has already put the cutter at the first position.
 fn Program.stop_before(self, position: Size) -> Stop {
-  claim @plan.raster.is_at(max(position - 1, 0), result.x, result.y)
+  claim @plan.raster.is_at(max(position - 1, 0), result.x, result.y) and result.z >= @plan.floor
 
   @plan.stop(max(position - 1, 0))
 }
@@ -111,7 +111,7 @@ fn add_positions(
   end: Size,
   last: Stop,
 ) -> ProofOnly<List<Stop>> {
-  proved require plan.raster.is_at(end - 1, last.x, last.y)
+  proved require plan.raster.is_at(end - 1, last.x, last.y) and last.z >= plan.floor
 
   claim result.size == end - first and are_planned(plan, first, result)
   claim listing.has_added(old listing, result, result.size)

@@ -2,7 +2,7 @@
 import ./cutter { Cutter }
 import ./model { Model }
 import ./moves { Stop }
-import ./raster { Direction, Leg, Raster, Span, has_each_leg }
+import ./raster { Direction, Leg, Raster, Span, has_each_leg, links_are_at_the_sides }
 import ./units { Distance, Microns, Packed, is_rounded, to_microns, to_millimeters }
 
 pub type Length = F64 where 0.001 <= it <= units.max_millimeters, "must be from 0.001 to 10000"
@@ -24,6 +24,7 @@ pub type Plan {
   pub readonly travel_height: Microns,
   cutter: Cutter,
 }
+  claim identical(@cutter.floor, to_millimeters(@floor)) and 0.0 <= @cutter.radius <= 5001.0
 
 pub fn Plan.new(take model: Model, choices: Choices) -> Plan {
   // The cutter travels above the whole model, and above the floor.
@@ -73,6 +74,7 @@ fn spacing(chosen: Length?, fallback: F64) -> Distance {
 // Some positions that follow each other, with their heights. The passes among them share one grid.
 pub type Stretch {
   pub readonly raster: Raster,
+  pub readonly floor: Microns,
   pub readonly parts: List<Part>,
   first_column: Size,
   pub readonly xs: List<Microns>,  // the grid's columns
@@ -81,6 +83,7 @@ pub type Stretch {
 }
   claim every i, x in @xs { x == @raster.x_of(@first_column + i) }
   claim every part in @parts { part.is_on(@raster, @links) }
+  claim (every tip in @tips { tip >= @floor }) and every stop in @links { stop.z >= @floor }
 
 // A leg, with the index of its first position, its row of the grid, and its first link.
 pub data Part { leg: Leg, first: Size, row: Size, first_link: Size }
@@ -119,7 +122,7 @@ pub spec fn Row.place(self, n: Int) -> Int {
 pub fn Plan.stretch(self, first: Size, end: Size) -> Stretch {
   require first <= end <= @raster.position_count()
 
-  claim result.raster == @raster and parts_fill(result.parts, first, end)
+  claim result.raster == @raster and result.floor == @floor and parts_fill(result.parts, first, end)
 
   var links = List<Stop>()
   parts = lay_out(@raster, first, end, edit links)
@@ -135,6 +138,7 @@ pub fn Plan.stretch(self, first: Size, end: Size) -> Stretch {
   xs = List.filled_by(last_column + 1 - first_column, i => @raster.column_x(first_column + i))
   Stretch {
     raster: @raster,
+    floor: @floor,
     parts,
     first_column,
     tips: @tip_heights(xs, passes.map(leg => leg.y)),
@@ -148,14 +152,22 @@ fn lay_out(raster: Raster, first: Size, end: Size, edit links: List<Stop>) -> Li
   require first <= end <= raster.position_count()
 
   claim parts_fill(result, first, end) and every part in result { part.is_on(raster, links) }
+  claim every i in old links.size..links.size { raster.x.ends_at(links[i].x) }
 
   var parts = List<Part>(), at = first, row: Size = 0
   while at < end {
     invariant at <= end and parts_fill(parts, first, at)
     invariant every part in parts { part.is_on(raster, links) }
+    invariant every i in old links.size..links.size { raster.x.ends_at(links[i].x) }
 
     leg = raster.leg(at, end)
     proof has_each_leg(raster, at, end)
+    prove every index in at + leg.column_count..at + leg.column_count + leg.link_count {
+      raster.is_at_a_side(index)
+    } by {
+      links_are_at_the_sides(raster, at, end, index)
+    }
+
     parts.push(Part { leg, first: at, row, first_link: links.size })
     add_links(raster, at + leg.column_count, leg.link_count, edit links)
     at += leg.column_count + leg.link_count
@@ -166,6 +178,9 @@ fn lay_out(raster: Raster, first: Size, end: Size, edit links: List<Stop>) -> Li
 }
 
 fn add_links(raster: Raster, first: Size, count: Size, edit links: List<Stop>) {
+  proved require every index in first..first + count { raster.is_at_a_side(index) }
+
+  claim every i in old links.size..links.size { raster.x.ends_at(links[i].x) }
   claim links.size == old links.size + count and (old links).is_prefix_of(links)
   claim every i in old links.size..links.size {
     raster.is_at(first + i - old links.size, links[i].x, links[i].y)
@@ -179,6 +194,10 @@ fn add_links(raster: Raster, first: Size, count: Size, edit links: List<Stop>) {
 
 // The links on one side of the model make a grid with one column.
 fn Plan.lower_links(self, x: Microns, edit links: [Stop]) {
+  claim every i in 0..links.size {
+    if links[i].x == x { links[i].z >= @floor } else { links[i].z == (old links)[i].z }
+  }
+
   claim every i in 0..links.size {
     links[i].x == (old links)[i].x and links[i].y == (old links)[i].y
   }
@@ -194,21 +213,39 @@ fn Plan.lower_links(self, x: Microns, edit links: [Stop]) {
 }
 
 pub fn Plan.stop(self, index: Size) -> Stop {
-  claim @raster.is_at(index, result.x, result.y)
+  claim @raster.is_at(index, result.x, result.y) and result.z >= @floor
 
   position = @raster.position(index)
   Stop { x: position.x, y: position.y, z: @tip_heights([position.x], [position.y])[0] }
 }
 
 fn Plan.tip_heights(self, xs: [Microns], ys: [Microns]) -> List<Packed> {
+  claim every tip in result { tip >= @floor }
+
   centers = @cutter.center_heights(xs.map(to_millimeters), ys.map(to_millimeters))
   var tips = List<Packed>.filled(centers.size, 0)
   units.round_to_microns(centers, less: @cutter.radius, edit tips)
+  prove every i in 0..tips.size { tips[i] >= @floor } by {
+    rounding_keeps_the_floor(@floor, @cutter.radius, centers[i], tips[i])
+  }
+
   tips
+}
+
+proof fn rounding_keeps_the_floor(floor: Microns, radius: F64, center: F64, tip: Microns) {
+  require 0.0 <= radius <= 5001.0, center >= to_millimeters(floor) + radius
+  require is_rounded(center - radius, tip)
+
+  claim tip >= floor
+
+  prove center - radius >= (to_millimeters(floor) + radius) - radius
+  prove ((to_millimeters(floor) + radius) - radius) * 1000.0 >= F64(floor) - 0.1
+  prove (center - radius) * 1000.0 >= F64(floor) - 0.1
 }
 
 // Returns one part's share of a pass.
 pub fn Stretch.row(self, index: Size) -> Row {
+  claim every tip in result.heights { tip >= @floor }
   claim result.heights.size == @parts[index].leg.column_count
   claim result.first_column + result.heights.size <= @xs.size
   claim every n in 0..result.heights.size {
@@ -229,6 +266,7 @@ pub fn Stretch.row(self, index: Size) -> Row {
 
 // Returns the stops along the link that follows that row.
 pub fn Stretch.link(self, index: Size) -> [Stop] {
+  claim every stop in result { stop.z >= @floor }
   claim result.size == @parts[index].leg.link_count
   claim every n, stop in result {
     @raster.is_at(@parts[index].first + @parts[index].leg.column_count + n, stop.x, stop.y)

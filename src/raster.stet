@@ -38,6 +38,14 @@ pub spec fn Raster.is_at(self, index: Int, x: Int, y: Int) -> Bool {
   0 <= index < @position_count() and @position(index).x == x and @position(index).y == y
 }
 
+pub spec fn Raster.is_at_a_side(self, index: Int) -> Bool {
+  opaque
+
+  0 <= index < @position_count() and @x.ends_at(@position(index).x)
+}
+
+pub spec fn Span.ends_at(self, at: Int) -> Bool { at == @low or at == @high }
+
 pub spec fn Raster.x_of(self, column: Int) -> Int {
   opaque
 
@@ -172,6 +180,24 @@ pub proof fn has_each_leg(raster: Raster, first: Size, end: Size) {
   } by {
     legs_match_positions(raster, first, end, n)
   }
+}
+
+// A plan only lowers the links that are on the model's two sides.
+pub proof fn links_are_at_the_sides(raster: Raster, first: Size, end: Size, index: Size) {
+  spec leg = raster.leg(first, end)
+
+  require first < end <= raster.position_count()
+  require 0 <= index - first - leg.column_count < leg.link_count
+
+  claim raster.is_at_a_side(index)
+
+  (period, gaps) = (raster.moves_per_pass(), raster.x.gaps(raster.step))
+  prove first < raster.last_pass_start() and index < raster.last_pass_start()
+  pass = first / period
+  prove gaps < index - pass * period < period
+  prove index / period == pass
+  prove index % period > gaps
+  prove raster.column_x(0) == raster.x.low and raster.column_x(gaps) == raster.x.high
 }
 
 // Each move is along one axis, and is no longer than the step that the output states.

@@ -4,9 +4,11 @@ part of gcode
 // Unlike a List, this can be any size.
 pub spec data Route { stops: List<Stop> }
 
-// The stops are the plan's positions from `first` on, in order.
+// The stops are the plan's positions from `first` on, in order, and none is below the floor.
 spec fn are_planned(plan: Plan, first: Int, stops: [Stop]) -> Bool {
-  every n, stop in stops { plan.raster.is_at(first + n, stop.x, stop.y) }
+  every n, stop in stops {
+    plan.raster.is_at(first + n, stop.x, stop.y) and stop.z >= plan.floor
+  }
 }
 
 // The text takes the cutter through the positions in `first..end` by this route, and has nothing
