@@ -55,6 +55,26 @@ pub fn Rectangle.empty() -> Rectangle {
   Rectangle { left: infinity, right: -infinity, near: infinity, far: -infinity }
 }
 
+// A rectangle with a NaN for a side is empty too.
+pub spec fn Rectangle.is_empty(self) -> Bool { not (@left <= @right and @near <= @far) }
+
+pub spec fn Rectangle.holds(self, inner: Rectangle) -> Bool {
+  inner.is_empty()
+    or (@left <= inner.left and inner.right <= @right and @near <= inner.near and inner.far <= @far)
+}
+
+pub spec fn Rectangle.meets(self, area: Rectangle) -> Bool {
+  not @is_empty()
+    and @left <= area.right
+    and area.left <= @right
+    and @near <= area.far
+    and area.near <= @far
+}
+
+pub spec fn Rectangle.has_no_nan(self) -> Bool {
+  not (@left.is_nan() or @right.is_nan() or @near.is_nan() or @far.is_nan())
+}
+
 pub inline fn Rectangle.union(self, other: Rectangle) -> Rectangle {
   Rectangle {
     left: lower(other.left, @left),

@@ -64,17 +64,20 @@ inline fn Footprints.shrink(edit self, lane: Lane, to: Rectangle) {
 }
 
 pub inline fn Footprints.union(self) -> Rectangle {
+  claim every lane in 0..lane_count { result.holds(@rectangle(lane)) }
+
   var all = Rectangle.empty()
   for lane in 0..lane_count {
-    all = all.union(Rectangle {
-      left: @left[lane],
-      right: @right[lane],
-      near: @near[lane],
-      far: @far[lane],
-    })
+    invariant all.has_no_nan() and every done in 0..lane { all.holds(@rectangle(done)) }
+
+    all = all.union(@rectangle(lane))
   }
 
   all
+}
+
+inline fn Footprints.rectangle(self, lane: Lane) -> Rectangle {
+  Rectangle { left: @left[lane], right: @right[lane], near: @near[lane], far: @far[lane] }
 }
 
 // This is far more than a plan has, and the most that vectors can convert from floats.
