@@ -37,8 +37,16 @@ pub inline fn batch<T: Plain>(items: [T], index: Size) -> [T; lane_count] {
 
 // Returns a bit for each lane that passes a test.
 pub inline fn lanes_where(test: fn(Lane) -> Bool) -> u64 {
+  claim result < 1 << lane_count
+    and every lane in 0..lane_count { has_bit(result, lane) == test(lane) }
+
   var passed: u64 = 0
   for lane in 0..lane_count {
+    invariant passed < 1 << lane_count
+    invariant every other in 0..lane_count {
+      has_bit(passed, other) == (other < lane and test(other))
+    }
+
     passed |= if test(lane) { u64(1) << lane } else { 0 }
   }
 

@@ -1,10 +1,14 @@
 // A coarse summary of a height map, for ruling out many positions with one test.
+part proofs/tiles
+
 import masks
-import ./geometry { Bounds, Rectangle, higher, lower }
-import ./lanes { Lanes, lane_count, lanes_where }
+import vectors { vec3 }
+import ./geometry { Bounds, Point, Rectangle, higher, is_axis, lower }
+import ./lanes { Lane, Lanes, lane_count, lanes_where }
 
 const tile_width = lane_count
 const tile_depth = 4
+const vector_width = tile_width * lane_count
 
 // The tiles in a row are kept in vectors. Each has the range of its positions' x, and the lowest of
 // their heights. Spare lanes are too high to be reached.
@@ -14,37 +18,99 @@ pub type Tiles { rows: List<TileRow> }
 
 // `heights` has a row for each of `ys`.
 pub simd fn Tiles.new(xs: [F64], ys: [F64], heights: [F64]) -> Tiles {
+  proved require is_axis(xs) and is_axis(ys) and are_numbers(heights)
+
+  claim result.are_under(xs, ys, heights)
+
   var rows = List<TileRow>(), lowest = List.filled(xs.size, 0.0)
-  for first in 0..ys.size by tile_depth {
-    end = min(first + tile_depth, ys.size)
-    lowest.fill(F64.infinity())
-    for row in first..end {
-      for column, height in heights.chunk(row, xs.size) {
-        lowest[column] = lower(height, lowest[column])
-      }
+  for index in 0..ys.size.ceil_div(tile_depth) {
+    invariant rows.size == index and lowest.size == xs.size
+    invariant every row in 0..min(index * tile_depth, ys.size) {
+      rows[row / tile_depth].is_under(xs, ys[row], heights, row)
     }
 
-    rows.push(TileRow { near: ys[first], far: ys[end - 1], vectors: tile_vectors(xs, lowest) })
+    (first, end) = (index * tile_depth, min((index + 1) * tile_depth, ys.size))
+    find_lowest(heights, first, end, edit lowest)
+    tile_row = TileRow { near: ys[first], far: ys[end - 1], vectors: tile_vectors(xs, lowest) }
+    prove every row in first..end { tile_row.is_under(xs, ys[row], heights, row) }
+    rows.push(tile_row)
   }
 
   Tiles { rows }
 }
 
+// Finds each column's lowest height in the rows `first..end`.
+inline fn find_lowest(heights: [F64], first: Size, end: Size, edit lowest: [F64]) {
+  proved require are_numbers(heights)
+
+  claim every row in first..end { is_under_row(lowest, heights, row) }
+  claim are_numbers(lowest)
+
+  lowest.fill(F64.infinity())
+  for row in first..end {
+    invariant every done in first..row { is_under_row(lowest, heights, done) }
+    invariant are_numbers(lowest)
+
+    spec before = lowest
+    line = heights.chunk(row, lowest.size)
+    for column, height in line {
+      invariant every i in 0..lowest.size {
+        identical(lowest[i], if i < column { lower(line[i], before[i]) } else { before[i] })
+      }
+
+      lowest[column] = lower(height, lowest[column])
+    }
+  }
+}
+
 fn tile_vectors(xs: [F64], lowest: [F64]) -> List<TileVector> {
+  proved require is_axis(xs) and lowest.size == xs.size and are_numbers(lowest)
+
+  claim every column, x in xs { has_tile_under(result, column, x, lowest[column]) }
+
+  List.filled_by(xs.size.ceil_div(vector_width), index => TileVector(xs, lowest, index))
+}
+
+inline fn TileVector.new(xs: [F64], lowest: [F64], index: Size) -> TileVector {
+  proved require is_axis(xs) and lowest.size == xs.size and are_numbers(lowest)
+
+  claim every column in index * vector_width..min((index + 1) * vector_width, xs.size) {
+    result.is_under(column / tile_width % lane_count, xs[column], lowest[column])
+  } by {
+    tile_is_under(result, xs, lowest, index, column)
+  }
+
   spare = [F64.infinity(); lane_count]
-  count = xs.size.ceil_div(tile_width)
-  var vectors =
-    List.filled(count.ceil_div(lane_count), TileVector { left: spare, right: spare, lowest: spare })
-  for tile in 0..count {
-    (columns, lane) = (xs.chunk_up_to(tile, tile_width), tile % lane_count)
-    edit vector = vectors[tile / lane_count]
-    (vector.left[lane], vector.right[lane]) = (columns[0], columns[columns.size - 1])
-    for height in lowest.chunk_up_to(tile, tile_width) {
-      vector.lowest[lane] = lower(height, vector.lowest[lane])
+  var vector = TileVector { left: spare, right: spare, lowest: spare }
+  for lane in 0..lane_count {
+    invariant every done in 0..lane {
+      vector.has_tile(done, xs, lowest, index * vector_width + done * tile_width)
+    }
+
+    invariant every later in lane..lane_count { vector.right[later] == F64.infinity() }
+
+    first = index * vector_width + lane * tile_width
+    end = min(first + tile_width, xs.size)
+    if first < end {
+      (vector.left[lane], vector.right[lane]) = (xs[first], xs[end - 1])
+      vector.lowest[lane] = least(lowest, first, end)
     }
   }
 
-  vectors
+  vector
+}
+
+inline fn least(heights: [F64], first: Size, end: Size) -> F64 {
+  claim is_least(result, heights, first, end)
+
+  var found = F64.infinity()
+  for done, height in heights[first..end] {
+    invariant not found.is_nan() and every i in first..first + done { not heights[i] < found }
+
+    found = lower(height, found)
+  }
+
+  found
 }
 
 // A range of a grid's columns or rows.
@@ -63,24 +129,80 @@ pub inline fn Tiles.within_reach(
   columns: Indexes,
   rows: Indexes,
 ) -> Rectangle {
-  var reached = Rectangle.empty()
-  (top, vector_width) = (box.high.z - negligible_rise, tile_width * lane_count)
-  for row in @rows[rows.first / tile_depth..rows.end.ceil_div(tile_depth)] {
-    dy = higher(higher(box.low.y - row.far, row.near - box.high.y), 0.0)
-    for vector in row.vectors[columns.first / vector_width..columns.end.ceil_div(vector_width)] {
-      found = lanes_where(lane => {
-        dx = higher(higher(box.low.x - vector.right[lane], vector.left[lane] - box.high.x), 0.0)
-        dz = higher(vector.lowest[lane] - top, 0.0)
-        dx * dx + dz * dz < radius * radius - dy * dy
-      })
+  claim every spot: Spot {
+    if @has_under(spot) and spot.is_in(columns, rows) and spot.is_reached(box, radius) {
+      spot.is_inside(result)
+    }
+  }
 
-      if found != 0 {
-        (left, right) =
-          (vector.left[masks.first_set_bit(found)], vector.right[found.bit_width() - 1])
-        reached = reached.union(Rectangle { left, right, near: row.near, far: row.far })
+  var reached = Rectangle.empty()
+  for index in rows.first / tile_depth..rows.end.ceil_div(tile_depth) {
+    invariant reached.has_no_nan()
+    invariant every spot: Spot {
+      if @has_under(spot)
+          and spot.is_in(columns, rows)
+          and spot.is_reached(box, radius)
+          and spot.row / tile_depth < index {
+        spot.is_inside(reached)
       }
+    }
+
+    reached = reached.union(@rows[index].within_reach(box, radius, columns))
+  }
+
+  reached
+}
+
+inline fn TileRow.within_reach(self, box: Bounds, radius: F64, columns: Indexes) -> Rectangle {
+  claim every spot: Spot {
+    if @has_under(spot)
+        and columns.first <= spot.column < columns.end
+        and spot.is_reached(box, radius) {
+      spot.is_inside(result)
+    }
+  }
+
+  var reached = Rectangle.empty()
+  dy = gap(box.low.y, box.high.y, @near, @far)
+  for index in columns.first / vector_width..columns.end.ceil_div(vector_width) {
+    invariant reached.has_no_nan()
+    invariant every spot: Spot {
+      if @has_under(spot)
+          and columns.first <= spot.column < index * vector_width
+          and spot.is_reached(box, radius) {
+        spot.is_inside(reached)
+      }
+    }
+
+    vector = @vectors[index]
+    found = lanes_where(lane => vector.is_reached(lane, box, radius, dy))
+    prove every spot: Spot {
+      if @has_under(spot) and spot.column / vector_width == index and spot.is_reached(box, radius) {
+        found != 0
+          and vector.left[masks.first_set_bit(found)]
+            <= spot.x
+            <= vector.right[found.bit_width() - 1]
+      }
+    } by {
+      its_tile_is_found(self, spot, box, radius, found)
+    }
+
+    if found != 0 {
+      (left, right) = (vector.left[masks.first_set_bit(found)], vector.right[found.bit_width() - 1])
+      reached = reached.union(Rectangle { left, right, near: @near, far: @far })
     }
   }
 
   reached
+}
+
+inline fn TileVector.is_reached(self, lane: Lane, box: Bounds, radius: F64, dy: F64) -> Bool {
+  dx = gap(box.low.x, box.high.x, @left[lane], @right[lane])
+  dz = higher(@lowest[lane] - (box.high.z - negligible_rise), 0.0)
+  dx * dx + dz * dz < radius * radius - dy * dy
+}
+
+// The distance between two ranges.
+inline fn gap(low: F64, high: F64, from: F64, to: F64) -> F64 {
+  higher(higher(low - to, from - high), 0.0)
 }
