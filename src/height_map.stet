@@ -6,7 +6,7 @@ import masks
 import vectors { Vec2 }
 import ./geometry { Bounds, Rectangle, higher, is_axis, lower }
 import ./lanes { Lane, Lanes, lane_count, lanes_where, zeros }
-import ./tiles { Indexes, Tiles }
+import ./tiles { Indexes, Spot, Tiles }
 
 // For each of a batch of shapes, the area outside which it can't be what the ball rests on. That's
 // where a rectangle meets a slanted strip, in which `x - shear * y` is between `from` and `to`.
@@ -56,6 +56,21 @@ pub inline fn Footprints.put_strip(
 
 // The margin keeps the positions that are right on the rectangle's sides.
 inline fn Footprints.shrink(edit self, lane: Lane, to: Rectangle) {
+  claim every other in 0..lane_count {
+    every spot: Spot {
+      if (old self).hold(other, spot.x, spot.y)
+          and (other != lane
+            or (spot.is_inside(to) and spot.x.abs() <= 1e6 and spot.y.abs() <= 1e6)) {
+        @hold(other, spot.x, spot.y)
+      }
+    }
+  } by {
+    if other == lane {
+      stays_between(old @left[lane], spot.x, old @right[lane], to.left, to.right)
+      stays_between(old @near[lane], spot.y, old @far[lane], to.near, to.far)
+    }
+  }
+
   margin = 1e-6
   (@left[lane], @right[lane]) =
     (higher(to.left - margin, @left[lane]), lower(to.right + margin, @right[lane]))
@@ -138,6 +153,8 @@ fn Axis.new(coordinates: [F64]) -> Axis {
   Axis { coordinates: padded, count, last: coordinates[count - 1], scale, least_lag, most_lag }
 }
 
+inline fn Axis.used(self) -> [F64] { @coordinates[..@count] }
+
 // The indexes from `first_index(a)` up to `end_index(b)` include every coordinate between a and b.
 inline fn Axis.first_index(self, from: F64) -> F64 {
   estimate = higher(from.mul_add(@scale, -@most_lag).ceil(), 0.0)
@@ -205,6 +222,7 @@ pub type HeightMap {
   wide_work: F64 = 0.0,
 }
   claim every height in @heights { height >= @floor }
+  claim if @tiles is some(summary) { summary.are_under(@columns.used(), @rows.used(), @heights) }
 
 pub fn HeightMap.new(xs: [F64], ys: [F64], floor: F64) -> HeightMap {
   require floor.abs() <= 30_000.0
@@ -240,16 +258,45 @@ pub inline fn HeightMap.trim(
   radius: F64,
   box: fn(Lane) -> Bounds,
 ) {
+  claim identical(@heights, old @heights) and identical(@floor, old @floor)
+
+  // A footprint keeps each position where its shape's box is in the cutter.
+  claim every shape in 0..lane_count {
+    keeps_reach(@columns, @rows, @heights, old footprints, footprints, shape, box(shape), radius)
+  }
+
   columns = @columns.ranges(footprints.left, footprints.right)
   rows = @rows.ranges(footprints.near, footprints.far)
   var shapes = lanes & columns.occupied & rows.occupied
   while shapes != 0 {
+    invariant every shape in 0..lane_count {
+      keeps_reach(@columns, @rows, @heights, old footprints, footprints, shape, box(shape), radius)
+    }
+
     shape: Lane = masks.first_set_bit(shapes)
     shapes = masks.clear_first_set_bit(shapes)
     (across, along) = (columns.at(shape), rows.at(shape))
-    if @tiles is some(tiles) {
-      reached = tiles.within_reach(box(shape), radius, across, along)
+    if @tiles is some(summary) {
+      reached = summary.within_reach(box(shape), radius, across, along)
+      spec before = footprints
       footprints.shrink(shape, reached)
+      prove every row in 0..@rows.count {
+        every column in 0..@columns.count {
+          spot = spot_at(@columns, @rows, @heights, column, row)
+          if (old footprints).hold(shape, spot.x, spot.y) and spot.is_reached(box(shape), radius) {
+            footprints.hold(shape, spot.x, spot.y)
+          }
+        }
+      } by {
+        spec at = spot_at(@columns, @rows, @heights, column, row)
+        tiles.each_spot_has_a_tile(summary, @columns.used(), @rows.used(), @heights, at)
+        if (old footprints).hold(shape, at.x, at.y) and at.is_reached(box(shape), radius) {
+          prove at.is_in(across, along)
+          prove at.is_inside(reached)
+          prove before.hold(shape, at.x, at.y)
+        }
+      }
+
       if reached.left > reached.right { continue }
     }
 
@@ -258,8 +305,7 @@ pub inline fn HeightMap.trim(
 
   // Making the tiles costs much less than the work that's been counted.
   if @wide_work > 2.0 * F64(@heights.size) {
-    (xs, ys) = (@columns.coordinates[..@columns.count], @rows.coordinates[..@rows.count])
-    (@tiles, @wide_work) = (Tiles(xs, ys, @heights), 0.0)
+    (@tiles, @wide_work) = (Tiles(@columns.used(), @rows.used(), @heights), 0.0)
   }
 }
 
@@ -298,6 +344,10 @@ pub inline fn HeightMap.raise(
     shape: Lane = masks.first_set_bit(shapes)
     shapes = masks.clear_first_set_bit(shapes)
     raise_rows(edit @heights, @columns, @rows, rows.at(shape), footprints, shape, contact)
+  }
+
+  proof if @tiles is some(summary) {
+    tiles.tiles_stay_under(summary, @columns.used(), @rows.used(), old @heights, @heights)
   }
 }
 

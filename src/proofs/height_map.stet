@@ -67,6 +67,33 @@ spec fn clears_rows(
   }
 }
 
+spec fn spot_at(columns: Axis, rows: Axis, heights: [F64], column: Int, row: Int) -> Spot {
+  require 0 <= column < columns.count, 0 <= row < rows.count
+
+  height = heights.get(row * columns.count + column) else F64.nan()
+  Spot { column, row, x: columns.coordinates[column], y: rows.coordinates[row], height }
+}
+
+spec fn keeps_reach(
+  columns: Axis,
+  rows: Axis,
+  heights: [F64],
+  before: Footprints,
+  after: Footprints,
+  shape: Lane,
+  box: Bounds,
+  radius: F64,
+) -> Bool {
+  every row in 0..rows.count {
+    every column in 0..columns.count {
+      spot = spot_at(columns, rows, heights, column, row)
+      if before.hold(shape, spot.x, spot.y) and spot.is_reached(box, radius) {
+        after.hold(shape, spot.x, spot.y)
+      }
+    }
+  }
+}
+
 // The scale and the lags lead from the coordinate to its index, and are too small to lose it by
 // rounding.
 spec fn is_indexed(at: F64, index: Int, scale: F64, least_lag: F64, most_lag: F64) -> Bool {
@@ -174,4 +201,13 @@ proof fn range_has_index(axis: Axis, from: F64, to: F64, index: Size) {
 
   prove 0.0 <= axis.first_index(from) <= F64(index)
   prove F64(index + 1) <= axis.end_index(to) <= F64(axis.count)
+}
+
+proof fn stays_between(from: F64, at: F64, to: F64, low: F64, high: F64) {
+  require is_well_between(from, at, to), low <= at <= high, at.abs() <= 1e6
+
+  claim is_well_between(higher(low - 1e-6, from), at, lower(high + 1e-6, to))
+
+  prove low - 1e-6 <= at - 1e-6 <= at - slack
+  prove at + slack <= at + 1e-6 <= high + 1e-6
 }

@@ -99,6 +99,39 @@ spec fn is_under_row(lowest: [F64], heights: [F64], row: Int) -> Bool {
   }
 }
 
+// Tiles that are out of date are still safe, since heights only rise.
+pub proof fn tiles_stay_under(summary: Tiles, xs: [F64], ys: [F64], before: [F64], after: [F64]) {
+  require summary.are_under(xs, ys, before)
+  require after.size == before.size, every i in 0..after.size { after[i] >= before[i] }
+
+  claim summary.are_under(xs, ys, after)
+
+  prove every row, y in ys {
+    row / tile_depth < summary.rows.size
+      and summary.rows[row / tile_depth].is_under(xs, y, after, row)
+  } by {
+    prove row / tile_depth < summary.rows.size
+      and summary.rows[row / tile_depth].is_under(xs, y, before, row)
+  }
+}
+
+pub proof fn each_spot_has_a_tile(
+  summary: Tiles,
+  xs: [F64],
+  ys: [F64],
+  heights: [F64],
+  spot: Spot,
+) {
+  require summary.are_under(xs, ys, heights), 0 <= spot.column < xs.size, 0 <= spot.row < ys.size
+  require identical(spot.x, xs[spot.column]), identical(spot.y, ys[spot.row])
+  require identical(spot.height, heights.get(spot.row * xs.size + spot.column) else F64.nan())
+
+  claim summary.has_under(spot)
+
+  prove spot.row / tile_depth < summary.rows.size
+    and summary.rows[spot.row / tile_depth].is_under(xs, ys[spot.row], heights, spot.row)
+}
+
 proof fn tile_is_under(vector: TileVector, xs: [F64], lowest: [F64], index: Size, column: Int) {
   require is_axis(xs), lowest.size == xs.size, are_numbers(lowest)
   require index * vector_width <= column < min((index + 1) * vector_width, xs.size)
