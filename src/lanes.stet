@@ -24,6 +24,10 @@ pub inline fn Points.put(edit self, lane: Lane, point: Point) {
 
 // Returns an item for each lane. If the items run out, the spare lanes repeat the last.
 pub inline fn batch<T: Plain>(items: [T], index: Size) -> [T; lane_count] {
+  claim every lane in 0..lane_count {
+    identical(result[lane], items[min(index * lane_count + lane, items.size - 1)])
+  }
+
   rest = items[index * lane_count..]
   var chosen = [rest[rest.size - 1]; lane_count]
   if rest.size >= lane_count {
