@@ -1,9 +1,10 @@
 import random
 import vectors { vec3 }
 import /test/support/gauge
-import /test/support/machine
+import /test/support/machine { Cut }
+import /test/support/scenes
 import /test/support/shapes { Shape }
-import ./geometry { Triangle }
+import ./geometry { Bounds, Point, Triangle }
 import ./model { Model }
 import ./plan { Choices }
 
@@ -64,4 +65,91 @@ test "a machine rests at each position, and clips no more than the header says" 
       expect gauge.gap(triangles, diameter, cut.from.mix(cut.to, share)) >= -clip
     }
   }
+}
+
+test "a machine keeps every rule, whatever the sizes and however the work is split" (seed: u64) {
+  var rng = random.new(seed)
+  size = scenes.any_length(edit rng, 0.001, 20_000.0)
+  triangles = scenes.any_model(edit rng, size, most_cells: 2)
+  var box = triangles[0].bounds()
+  for triangle in triangles { box = box.union(triangle.bounds()) }
+  choices = Choices {
+    diameter: any_share(edit rng, size, 0.02, 5.0),
+    step: any_share(edit rng, size, 0.08, 0.5),
+    stepover: any_share(edit rng, size, 0.2, 1.0),
+    floor: if rng.chance(0.5) {
+      none
+    } else {
+      max(box.high.z - 2.0 * size * rng.float(), -10_000.0)
+    },
+    clearance: scenes.any_length(edit rng, 0.001, 10_000.0),
+  }
+
+  gcode = written(Plan(Model(triangles), choices), stretch_size: 1 + rng.below(40))
+  cuts = machine.run(gcode, top: box.high.z)
+  check_coverage(gcode, machine.positions(cuts), box)
+  check_moves(gcode, cuts)
+  check_depths(gcode, cuts, triangles, choices.diameter)
+}
+
+fn any_share(edit rng: random.Rng, size: F64, least: F64, most: F64) -> F64 {
+  (size * scenes.any_length(edit rng, least, most)).clamp(0.001, 10_000.0)
+}
+
+fn microns(millimeters: F64) -> Int {
+  (millimeters * 1000.0).round().to_int() else panic("it's in range")
+}
+
+// Every point of the grid that the header describes is visited, and no place is visited twice.
+fn check_coverage(gcode: Str, positions: [Point], box: Bounds) {
+  visited = Set.of(positions.map(tip => (microns(tip.x), microns(tip.y))))
+  expect visited.size == positions.size
+  expect F64(positions.size) == machine.stated(gcode, "Positions: ")
+  ys = grid_lines(box.low.y, box.high.y, machine.stated(gcode, "between positions, "))
+  expect F64(ys.size) == machine.stated(gcode, "passes: ")
+  for x in grid_lines(box.low.x, box.high.x, machine.stated(gcode, "Spacing: ")) {
+    for y in ys { expect visited.has((x, y)) }
+  }
+}
+
+fn grid_lines(low: F64, high: F64, spacing: F64) -> List<Int> {
+  var lines = List<Int>()
+  for at in microns(low)..microns(high) by microns(spacing) { lines.push(at) }
+  lines + [microns(high)]
+}
+
+// A move that goes sideways is short and gentle, and only a move straight down is slow.
+fn check_moves(gcode: Str, cuts: [Cut]) {
+  step = microns(machine.stated(gcode, "Spacing: "))
+  for cut in cuts {
+    (run, rise) = (microns((cut.to - cut.from).xy().length()), microns(cut.to.z - cut.from.z))
+    expect run == 0 or (run <= step and rise.abs() <= 2 * run)
+    expect cut.feed == if run == 0 and rise < 0 { 200.0 } else { 600.0 }
+  }
+}
+
+fn check_depths(gcode: Str, cuts: [Cut], triangles: [Triangle], diameter: F64) {
+  floor = machine.stated(gcode, "floor: ")
+  for tip in machine.positions(cuts) {
+    gap = gauge.gap(triangles, diameter, tip)
+    expect gap >= -0.001 and tip.z >= floor
+    expect gap <= 0.001 or tip.z == floor
+  }
+
+  if gcode.contains("can cut right through detail") { return }
+  clip = machine.stated(gcode, "by up to ")
+  for cut in cuts {
+    expect gauge.gap(triangles, diameter, cut.from.mix(cut.to, 0.5)) >= -clip
+  }
+}
+
+// The ball rests on a spike at both ends of a move that climbs 2 in 1, which is the worst case.
+test "a move can clip almost as much as the header says" {
+  (spike, corner) = (vec3(2.99, 0.0, 2.755), vec3(0.0, 0.0, -9.0))
+  triangles = [spike, corner].map(point => Triangle { a: point, b: point, c: point })
+  gcode = written(Plan(Model(triangles), Choices { diameter: 6.0, step: 1.0 }), stretch_size: 9)
+  climb = machine.run(gcode, top: spike.z)[1]
+  expect (climb.from, climb.to) == (vec3(0.0, 0.0, 0.0), vec3(1.0, 0.0, 2.0))
+  depth = -gauge.gap(triangles, 6.0, climb.from.mix(climb.to, 0.5))
+  expect 0.0 <= machine.stated(gcode, "by up to ") - depth <= 0.0021
 }

@@ -2,11 +2,11 @@
 import vectors { vec3 }
 import /src/geometry { Point }
 
-pub data Cut { from: Point, to: Point }
+pub data Cut { from: Point, to: Point, feed: F64 }
 
 // Returns the cutting moves. `top` is the height of the model's highest point.
 pub fn run(gcode: Str, top: F64) -> List<Cut> {
-  var cuts = List<Cut>(), is_spinning = false, has_feed = false
+  var cuts = List<Cut>(), is_spinning = false, feed = 0.0
   var tip = vec3(F64.nan(), F64.nan(), F64.nan())  // Nobody knows where it starts.
   for line in gcode.lines() {
     if line.starts_with("(") and line.ends_with(")") { continue }
@@ -17,7 +17,7 @@ pub fn run(gcode: Str, top: F64) -> List<Cut> {
         'X' => tip.x = number
         'Y' => tip.y = number
         'Z' => tip.z = number
-        'F' => has_feed = number > 0.0
+        'F' => feed = number
         'M' => is_spinning = word == "M3"
         'G' | 'S' => {}
         else => panic("an unknown word")
@@ -29,8 +29,8 @@ pub fn run(gcode: Str, top: F64) -> List<Cut> {
       is_clear = tip.z > top and (from.z > top or not goes_sideways)
       if not is_clear { panic("a rapid move that's too low") }
     } else if line.starts_with("G1 ") and tip != from {
-      if not (is_spinning and has_feed and from.is_finite()) { panic("a cut before it's set up") }
-      cuts.push(Cut { from, to: tip })
+      if not (is_spinning and feed > 0.0 and from.is_finite()) { panic("a cut before it's set up") }
+      cuts.push(Cut { from, to: tip, feed })
     }
   }
 
