@@ -18,8 +18,10 @@ const passes_per_stretch = 16
 const fewest_positions_per_stretch = 1 << 13
 const most_positions_per_stretch = 1 << 16
 
+type StretchSize = Int where 1 <= it <= most_positions_per_stretch
+
 // A plan's G-code, as pieces that can be made in any order.
-pub type Program { plan: Plan, speeds: Speeds, stretch_size: Size }
+pub type Program { plan: Plan, speeds: Speeds, stretch_size: StretchSize }
 
 pub fn Program.new(take plan: Plan, speeds: Speeds) -> Program {
   Program { stretch_size: stretch_size(plan.raster.moves_per_pass()), plan, speeds }
@@ -67,7 +69,7 @@ fn Program.opening(self, first: Stop) -> Text { header(@plan) + approach(@plan, 
 fn Program.closing(self) -> Text { "G0 Z{units.text(@plan.travel_height)}\nM5\nM2\n" }
 
 // A stretch is made of whole passes if they fit, so that it fills its grid.
-fn stretch_size(moves_per_pass: Size) -> Size {
+fn stretch_size(moves_per_pass: Size) -> StretchSize {
   if moves_per_pass > most_positions_per_stretch { return most_positions_per_stretch }
   passes = max(passes_per_stretch, fewest_positions_per_stretch / moves_per_pass)
   min(passes, most_positions_per_stretch / moves_per_pass) * moves_per_pass

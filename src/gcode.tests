@@ -10,7 +10,7 @@ import ./plan { Choices }
 
 const speeds = Speeds { feed: 600, plunge_feed: 200, rpm: 10_000 }
 
-fn written(plan: Plan, stretch_size: Size) -> Text {
+fn written(plan: Plan, stretch_size: StretchSize) -> Text {
   program = Program { plan, speeds, stretch_size }
   var out = List<u8>(), buffer = List<u8>()
   for index in 0..program.piece_count() {
