@@ -5,6 +5,10 @@ import ./gcode { Program }
 
 type Piece { buffer: List<u8> = [], size: Size = 0 }
 
+// The program's pieces from `first` on. Any that are past its end hold nothing of use.
+type Round { program: read Program, first: Size, pieces: List<Piece> }
+  claim is_round(@program, @first, @pieces)
+
 // One core is left to write, and that can't keep up with many more than this.
 pub fn pieces_per_round(core_count: Int) -> Size { (core_count - 1).clamp(3, 15) }
 
@@ -18,17 +22,12 @@ pub fn write_overlapped<E>(
 ) {
   require round_size > 0
 
-  var ready = List.filled(round_size, Piece {}), next = List.filled(round_size, Piece {})
-  var written: Size = 0
-  make_round(program, 0, edit ready)
+  var ready = Round(program, round_size), next = Round(program, round_size), written: Size = 0
+  ready.make(0)
   while written < program.piece_count() {
-    invariant ready.size == round_size and next.size == round_size
-    invariant is_round(program, written, ready)
-
-    following = written + round_size
     _ = parallel.both_complete(
-      () => write_round(program, ready, edit written, write),
-      () => make_round(program, following, edit next),
+      () => ready.write_out(edit written, write),
+      () => next.make(ready.first + round_size),
     )
 
     between_rounds()
@@ -40,26 +39,33 @@ pub fn write_overlapped<E>(
 pub fn write_in_turns<E>(program: Program, round_size: Size, write: fn([u8]) fails E) {
   require round_size > 0
 
-  var pieces = List.filled(round_size, Piece {}), written: Size = 0
+  var round = Round(program, round_size), written: Size = 0
   while written < program.piece_count() {
-    make_round(program, written, edit pieces)
-    write_round(program, pieces, edit written, write)
+    round.make(written)
+    round.write_out(edit written, write)
   }
 }
 
+// It starts at the program's end, where there's nothing to make.
+fn Round.new(program: Program, size: Size) -> Round {
+  Round { program, first: program.piece_count(), pieces: List.filled(size, Piece {}) }
+}
+
+fn Round.make(edit self, first: Size) {
+  @first = first
+  make_pieces(@program, first, edit @pieces)
+}
+
 // `written` counts the program's pieces that have been written.
-fn write_round<E>(program: Program, pieces: [Piece], edit written: Size, write: fn([u8]) fails E) {
-  proved require written <= program.piece_count() and is_round(program, written, pieces)
+fn Round.write_out<E>(self, edit written: Size, write: fn([u8]) fails E) {
+  require written == @first, written < @program.piece_count()
 
   // Each write is of the piece that comes next.
-  claim before send(text, _) { program.is_piece(old written + send.calls.size, text) }
-  claim if succeeds {
-    written == old written + send.calls.size
-      and written == min(old written + pieces.size, program.piece_count())
-  }
+  claim before send(text, _) { @program.is_piece(old written + send.calls.size, text) }
+  claim if succeeds { written == old written + send.calls.size }
 
-  count = min(pieces.size, program.piece_count() - written)
-  for done, piece in pieces[..count] {
+  count = min(@pieces.size, @program.piece_count() - written)
+  for done, piece in @pieces[..count] {
     invariant send.calls.size == done
 
     send(piece.buffer[..piece.size], write)
@@ -83,8 +89,7 @@ spec fn Piece.is_made(self, program: Program, index: Int) -> Bool {
     and program.is_piece(index, @buffer[..@size])
 }
 
-// Any pieces past the program's end are left as they were.
-fn make_round(program: Program, first: Size, edit pieces: [Piece]) {
+fn make_pieces(program: Program, first: Size, edit pieces: [Piece]) {
   claim is_round(program, first, pieces)
 
   count = (program.piece_count() - first).clamp(0, pieces.size)
