@@ -29,9 +29,6 @@ pub inline fn Boxes.new(count: Size, rectangle: fn(Size) -> Rectangle) -> Boxes 
   var branches = List.filled(leaves.size.ceil_div(fan_out), Node {})
   spec var added: List<Rectangle> = []
   for leaf in 0..leaves.size {
-    invariant added.size == min(leaf * fan_out, count)
-    invariant every index, box in added { identical(box, rectangle(index)) }
-    invariant every index, box in added { has_box(leaves, index, box) }
     invariant every index, box in added { has_box(branches, index / fan_out, box) }
 
     var all = Rectangle.empty()

@@ -140,6 +140,5 @@ fn add_positions(
   }
 
   listing.add_stops([last])
-  proof stops_join(plan, first, old listing, stops, [last])
   proof_only(stops + [last])
 }

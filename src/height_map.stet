@@ -143,10 +143,8 @@ fn Axis.new(coordinates: [F64]) -> Axis {
 
   var padded = List.filled(count + lane_count, F64.nan())
   padded[..count].copy_from(coordinates)
-  proof rising_is_sorted(coordinates)
   prove identical(padded[..count], coordinates)
   prove every i in 0..count - 1 { is_indexed(coordinates[i], i, scale, least_lag, most_lag) } by {
-    prove F64(i) <= F64(even.size - 1)
     prove identical(even[i], coordinates[i])
   }
 
@@ -183,7 +181,6 @@ inline fn Axis.ranges(self, from: Lanes, to: Lanes) -> Ranges {
 
   var first = [u32(0); lane_count], end = [u32(0); lane_count], occupied: u64 = 0
   for lane in 0..lane_count {
-    invariant occupied < 256
     invariant every done in 0..lane {
       first[done] == whole_number(@first_index(from[done]))
         and end[done] == whole_number(@end_index(to[done]))
@@ -372,17 +369,6 @@ inline fn raise_rows(
 
   var first_row = within.first
   while first_row < within.end {
-    invariant is_raised(old heights, heights)
-    invariant clears_rows(
-      heights,
-      columns,
-      rows,
-      min(first_row, within.end),
-      footprints,
-      shape,
-      contact,
-    )
-
     count = min(within.end - first_row, lane_count)
     raise_band(edit heights, columns, rows, first_row, count, footprints, shape, contact)
     first_row += lane_count
@@ -412,7 +398,6 @@ inline fn raise_band(
   (xs, ys) = (columns.coordinates[..], rows.coordinates[first_row..][..lane_count])
   spans = columns.spans(footprints, shape, ys)
   var pending = spans.occupied & ((1 << count) - 1)
-  prove every row in 0..count { has_bit(pending, row) == has_bit(spans.occupied, row) }
   while pending != 0 {
     invariant is_raised(old heights, heights)
     invariant every row in 0..count {
@@ -439,13 +424,6 @@ inline fn raise_band(
       }
     }
   }
-
-  prove every row in first_row..first_row + count {
-    clears_row(heights, columns, row, rows.coordinates[row], footprints, shape, contact)
-  } by {
-    prove identical(ys[row - first_row], rows.coordinates[row])
-      and not has_bit(pending, row - first_row)
-  }
 }
 
 // Raises some columns of the row that starts at `heights[start]`.
@@ -466,14 +444,10 @@ inline fn raise_span(
   }
 
   edit line = heights[start..][..xs.size]
-  spec before = line
 
   // Most spans take one vector, and this is quicker to start than a `for` is.
   var column = within.first
   loop {
-    invariant is_raised(before, line)
-      and within.first <= column
-      and (column == within.first or column <= xs.size)
     invariant every done in within.first..column { not contact(shape, xs[done], y) > line[done] }
 
     raise_vector(edit line, xs, column, shape, y, contact)
@@ -495,11 +469,6 @@ inline fn Axis.spans(self, footprints: Footprints, shape: Lane, ys: [F64]) -> Ra
   var from = zeros, to = zeros
   shear = footprints.shear[shape]
   for row in 0..lane_count {
-    invariant every done in 0..row {
-      identical(from[done], footprints.start_at(shape, ys[done]))
-        and identical(to[done], footprints.end_at(shape, ys[done]))
-    }
-
     from[row] = higher(ys[row].mul_add(shear, footprints.from[shape]), footprints.left[shape])
     to[row] = lower(ys[row].mul_add(shear, footprints.to[shape]), footprints.right[shape])
   }

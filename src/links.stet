@@ -30,7 +30,6 @@ pub fn Links.new(mesh: Mesh, floor: F64) -> Links {
   edges.reserve(mesh.triangles.size + point_count)
   triangles: ProofOnly<List<[u16; 3]>> = proof_only(mesh.triangles)
   for done, corners in mesh.triangles {
-    invariant is_chained(edges, latest) and every edge in edges { edge.is_real(mesh.triangles) }
     invariant every i in 0..done {
       was = mesh.triangles[i]
       if is_above.get(was[0]) == true
@@ -97,11 +96,7 @@ fn neighbors_of(edges: [Edge], point_count: Size) -> List<Neighbors> {
   var neighbors = List.filled_by(point_count, point => [u16(point); max_neighbors])
   var counts = List.filled(point_count, u16(0))
   for edge in edges {
-    invariant every point, around in neighbors { are_joined(edges, point, around) }
-
     for (from, to) in [(edge.a, edge.b), (edge.b, edge.a)] {
-      invariant every point, around in neighbors { are_joined(edges, point, around) }
-
       neighbors[from][counts[from] % max_neighbors] = to
       counts[from] = (counts[from] + 1) % max_neighbors
     }

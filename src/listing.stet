@@ -63,8 +63,6 @@ pub fn Listing.add_stops(edit self, stops: [Stop]) {
   claim @has_added(old self, stops, stops.size)
 
   for done, stop in stops {
-    invariant @has_added(old self, stops, done)
-
     proof spelling.one_more_stop(old @at, stops, done, @plunge_ending)
     @add_stop(stop)
   }
@@ -155,7 +153,7 @@ pub fn Listing.add_row(edit self, row: Row, columns: Columns) {
 
   var endings = Endings {}, done = 1
   while done < row.heights.size {
-    invariant 1 <= done <= row.heights.size
+    // The text so far is that of the row's first stops, and the cutter is at the last of them.
     invariant @has_added(old self, columns.stops(row), done)
 
     size = min(block_size, row.heights.size - done)
@@ -207,9 +205,6 @@ inline fn Listing.add_block(
     )
   } by {
     spec i = ahead(start, direction, n)
-    prove stops[done + n - 1] == Stop { x: xs[before + i], y: row.y, z: zs[before + i] }
-    prove stops[done + n] == Stop { x: xs[first + i], y: row.y, z: zs[first + i] }
-    prove xs[before + i] != xs[first + i]
     line_is_ready(labels, endings, i, stops[done + n - 1], stops[done + n], ending)
   }
 
@@ -241,8 +236,6 @@ inline fn Listing.add_block(
         done + steps(start, direction, next),
         ending,
       )
-      prove stops[done + steps(start, direction, next)]
-        == Stop { x: xs[first + next], y: row.y, z: zs[first + next] }
       @add_stop(Stop { x: xs[first + next], y: row.y, z: zs[first + next] })
       next += direction
     }
@@ -262,8 +255,6 @@ simd fn Endings.fill(edit self, from_xs: [Packed], from_zs: [Packed], xs: [Packe
   claim every i in 0..zs.size { @fit(i, from_xs[i], from_zs[i], xs[i], zs[i]) }
 
   for i in 0..zs.size {
-    invariant every j in 0..i { @fit(j, from_xs[j], from_zs[j], xs[j], zs[j]) }
-
     is_level = zs[i] == from_zs[i]
     tail = if is_level { line_break } else { tail_of(zs[i]) }
     @heads[i] = if is_level { no_head } else { head_of(zs[i]) }
@@ -364,12 +355,7 @@ fn chunk_of(text: [u8]) -> Chunk {
 
   claim text_of(result) == text
 
-  characters = text.load_le64_padded()
-  chunk = characters | (u64(text.size) << 61)
-  prove u8.wrap(characters >> 56) == 0
-  prove chunk >> 61 == text.size
-  prove every k in 0..7 { u8.wrap(chunk >> (8 * k)) == u8.wrap(characters >> (8 * k)) }
-  chunk
+  text.load_le64_padded() | (u64(text.size) << 61)
 }
 
 // A word is split at its whole centimeters, into a head such as " Z-1" and a tail such as

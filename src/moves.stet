@@ -83,7 +83,6 @@ fn crease_radius(diameter: F64, step: Distance) -> F64? {
   clear_radius = diameter / 2.0 - rounding_tolerance
   half_move = units.to_millimeters(step) * longest_move / 2.0
   if half_move >= clear_radius { return none }
-  prove 0.001 <= half_move <= clear_radius <= 4999.9995
   prove half_move * half_move <= clear_radius * clear_radius
   (clear_radius * clear_radius - half_move * half_move).sqrt()
 }

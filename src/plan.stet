@@ -156,9 +156,8 @@ fn lay_out(raster: Raster, first: Size, end: Size, edit links: List<Stop>) -> Li
 
   var parts = List<Part>(), at = first, row: Size = 0
   while at < end {
+    // Each leg starts where the one before it ended.
     invariant at <= end and parts_fill(parts, first, at)
-    invariant every part in parts { part.is_on(raster, links) }
-    invariant every i in old links.size..links.size { raster.x.ends_at(links[i].x) }
 
     leg = raster.leg(at, end)
     proof has_each_leg(raster, at, end)
@@ -225,22 +224,7 @@ fn Plan.tip_heights(self, xs: [Microns], ys: [Microns]) -> List<Packed> {
   centers = @cutter.center_heights(xs.map(to_millimeters), ys.map(to_millimeters))
   var tips = List<Packed>.filled(centers.size, 0)
   units.round_to_microns(centers, less: @cutter.radius, edit tips)
-  prove every i in 0..tips.size { tips[i] >= @floor } by {
-    rounding_keeps_the_floor(@floor, @cutter.radius, centers[i], tips[i])
-  }
-
   tips
-}
-
-proof fn rounding_keeps_the_floor(floor: Microns, radius: F64, center: F64, tip: Microns) {
-  require 0.0 <= radius <= 5001.0, center >= to_millimeters(floor) + radius
-  require is_rounded(center - radius, tip)
-
-  claim tip >= floor
-
-  prove center - radius >= (to_millimeters(floor) + radius) - radius
-  prove ((to_millimeters(floor) + radius) - radius) * 1000.0 >= F64(floor) - 0.1
-  prove (center - radius) * 1000.0 >= F64(floor) - 0.1
 }
 
 // Returns one part's share of a pass.

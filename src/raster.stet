@@ -196,8 +196,6 @@ pub proof fn links_are_at_the_sides(raster: Raster, first: Size, end: Size, inde
   pass = first / period
   prove gaps < index - pass * period < period
   prove index / period == pass
-  prove index % period > gaps
-  prove raster.column_x(0) == raster.x.low and raster.column_x(gaps) == raster.x.high
 }
 
 // Each move is along one axis, and is no longer than the step that the output states.

@@ -94,8 +94,6 @@ fn make_pieces(program: Program, first: Size, edit pieces: [Piece]) {
 
   count = (program.piece_count() - first).clamp(0, pieces.size)
   pieces[..count].parallel_each((index, edit piece) => {
-    invariant every i in 0..index { pieces[i].is_made(program, first + i) }
-
     piece.size = program.make_piece(first + index, edit piece.buffer)
   })
 }

@@ -41,7 +41,6 @@ pub fn decode(file: [u8]) -> List<Mesh> {
       decode_part(part, (at, edit block) => block.copy_from(file[at..][..block.size]))
     })
 
-    prove every i, part in parts { 50 * meshes[i].triangles.size == part.end - part.start }
     prove every i in 0..parts.size {
       84 + 50 * meshes[..i + 1].sum(part => part.triangles.size) == parts[i].end
     }
@@ -80,8 +79,6 @@ pub proof fn wrong_size_is_refused(whole: [u8], damaged: [u8]) {
   require damaged.size >= 84, damaged[..84] == whole[..84], damaged.size != whole.size
 
   claim decode(damaged) fails _
-
-  prove damaged[83] == 0
 }
 
 // The bytes of a binary file that make one mesh.
@@ -119,7 +116,6 @@ pub fn decode_part<E>(part: Part, read: fn(Size, edit [u8]) fails E) -> Mesh {
   var buffer = List.filled(min(block_size, part.end - part.start), u8(0))
   for at in part.start..part.end by block_size {
     invariant 50 * welder.triangles.size == at - part.start
-    invariant buffer.size == min(block_size, part.end - part.start)
 
     edit block = buffer.first_items(part.end - at)
     read(at, edit block)
@@ -174,16 +170,11 @@ fn decode_text(file: [u8]) -> List<Triangle> {
 
     words.read_keyword("solid")
     words.skip_name()
-    while not words.skip_keyword("endsolid") {
-      invariant is_tail(words.rest, file)
-
-      triangles.push(words.read_facet())
-    }
+    while not words.skip_keyword("endsolid") { triangles.push(words.read_facet()) }
 
     spec name = file.size - words.rest.size
     prove name >= 8 and file[name - 8..name].equals_no_case_ascii("endsolid")
     words.skip_name()
-    prove every at in name..file.size - words.rest.size { file[at] != '\n' and file[at] != '\r' }
   }
 
   triangles

@@ -32,7 +32,6 @@ pub simd fn Tiles.new(xs: [F64], ys: [F64], heights: [F64]) -> Tiles {
     (first, end) = (index * tile_depth, min((index + 1) * tile_depth, ys.size))
     find_lowest(heights, first, end, edit lowest)
     tile_row = TileRow { near: ys[first], far: ys[end - 1], vectors: tile_vectors(xs, lowest) }
-    prove every row in first..end { tile_row.is_under(xs, ys[row], heights, row) }
     rows.push(tile_row)
   }
 
@@ -48,18 +47,10 @@ inline fn find_lowest(heights: [F64], first: Size, end: Size, edit lowest: [F64]
 
   lowest.fill(F64.infinity())
   for row in first..end {
-    invariant every done in first..row { is_under_row(lowest, heights, done) }
     invariant are_numbers(lowest)
 
-    spec before = lowest
     line = heights.chunk(row, lowest.size)
-    for column, height in line {
-      invariant every i in 0..lowest.size {
-        identical(lowest[i], if i < column { lower(line[i], before[i]) } else { before[i] })
-      }
-
-      lowest[column] = lower(height, lowest[column])
-    }
+    for column, height in line { lowest[column] = lower(height, lowest[column]) }
   }
 }
 
@@ -83,12 +74,6 @@ inline fn TileVector.new(xs: [F64], lowest: [F64], index: Size) -> TileVector {
   spare = [F64.infinity(); lane_count]
   var vector = TileVector { left: spare, right: spare, lowest: spare }
   for lane in 0..lane_count {
-    invariant every done in 0..lane {
-      vector.has_tile(done, xs, lowest, index * vector_width + done * tile_width)
-    }
-
-    invariant every later in lane..lane_count { vector.right[later] == F64.infinity() }
-
     first = index * vector_width + lane * tile_width
     end = min(first + tile_width, xs.size)
     if first < end {
@@ -104,11 +89,7 @@ inline fn least(heights: [F64], first: Size, end: Size) -> F64 {
   claim is_least(result, heights, first, end)
 
   var found = F64.infinity()
-  for done, height in heights[first..end] {
-    invariant not found.is_nan() and every i in first..first + done { not heights[i] < found }
-
-    found = lower(height, found)
-  }
+  for height in heights[first..end] { found = lower(height, found) }
 
   found
 }

@@ -14,7 +14,7 @@ pub type Distance = Int where 1 <= it <= 10_000_000
 // Rounds to the nearest micron. A half goes away from zero, since the prover can't follow
 // `round_half_even`.
 pub fn to_microns(millimeters: F64) -> Microns {
-  claim is_rounded(millimeters, result) by { rounds_to_nearest(millimeters, result) }
+  claim is_rounded(millimeters, result)
 
   (millimeters * 1000.0).round().to_int(-20_000_000, 20_000_000)
     else panic("lengths are checked where they're read")

@@ -55,7 +55,6 @@ proof fn holds_what_is_inside(slot: Slot, outer: Rectangle, inner: Rectangle) {
   claim slot.holds(inner)
 
   if not inner.is_empty() {
-    prove not outer.is_empty()
     prove F32(outer.left) <= F32(inner.left) and F32(inner.right) <= F32(outer.right)
     prove F32(outer.near) <= F32(inner.near) and F32(inner.far) <= F32(outer.far)
   }

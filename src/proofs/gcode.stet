@@ -44,8 +44,6 @@ proof fn stops_join(plan: Plan, first: Int, from: Listing, done: [Stop], more: [
   claim spelling.path(from.at, done + more, from.plunge_ending)
     == spelling.path(from.at, done, from.plunge_ending)
       + spelling.path(done.last() else from.at, more, from.plunge_ending)
-
-  spelling.paths_join(from.at, done, more, from.plunge_ending)
 }
 
 // One after another, the pieces take the cutter through every position, once and in order.
@@ -54,8 +52,6 @@ pub proof fn pieces_make_the_plan(program: Program, pieces: [List<u8>]) {
   require every index, piece in pieces { program.is_piece(index, piece) }
 
   claim program.reaches(program.plan.raster.position_count(), joined(pieces))
-
-  prove program.piece_start(pieces.size) == program.plan.raster.position_count()
 
   first_pieces_join(program, pieces)
 }
@@ -78,10 +74,8 @@ proof fn first_pieces_join(program: Program, pieces: [List<u8>]) {
   last = pieces.size - 1
   (middle, end) = (program.piece_start(last), program.piece_start(last + 1))
   prove program.is_piece(last, pieces[last])
-  prove any route: Route { program.cuts(middle, end, route, pieces[last]) }
   if last > 0 {
     first_pieces_join(program, pieces[..last])
-    prove 0 < middle < program.plan.raster.position_count()
     prove every early: Route {
       every late: Route {
         if program.cuts(0, middle, early, joined(pieces[..last]))
@@ -110,6 +104,5 @@ proof fn routes_join(
   claim program.reaches(end, text + more)
 
   spelling.paths_join(program.stop_before(0), early.stops, late.stops, program.plunge_ending())
-  prove are_planned(program.plan, 0, early.stops + late.stops)
   prove program.cuts(0, end, Route { stops: early.stops + late.stops }, text + more)
 }

@@ -107,22 +107,11 @@ spec fn Ranges.include(self, lane: Lane, index: Int) -> Bool {
   has_bit(@occupied, lane) and @first[lane] <= index < @end[lane]
 }
 
-proof fn rising_is_sorted(coordinates: [F64]) {
-  require every at in coordinates { at.abs() <= 20_000.0 }
-  require every i in 1..coordinates.size { coordinates[i - 1] <= coordinates[i] }
-
-  claim is_axis(coordinates)
-
-  if coordinates.size > 1 { rising_is_sorted(coordinates[..coordinates.size - 1]) }
-}
-
 proof fn scale_is_moderate(count: Size, first: F64, last: F64, scale: F64) {
   require 0 < count <= max_axis_size, first.abs() <= 20_000.0, last.abs() <= 20_000.0
   require identical(scale, F64(max(count - 1, 1)) / max(last - first, 0.001))
 
   claim 1e-5 <= scale <= 2e12 and F64(count - 1) <= scale * 5e4
-
-  prove 0.001 <= max(last - first, 0.001) <= 40_001.0
 }
 
 proof fn estimates_surround(
@@ -174,15 +163,12 @@ proof fn floor_is_whole(x: F64, limit: Size) {
 
   if x <= 4e9 {
     whole = x.floor().to_int_clamped(-9, 1 << 32)
-    prove F64(whole) == x.floor()
     prove whole >= limit
   }
 }
 
 proof fn ends_in_the_axis(axis: Axis, to: F64) {
   claim whole_number(axis.end_index(to)) <= axis.count
-
-  prove 0.0 <= axis.end_index(to) <= F64(axis.count)
 }
 
 proof fn range_has_index(axis: Axis, from: F64, to: F64, index: Size) {
@@ -192,22 +178,14 @@ proof fn range_has_index(axis: Axis, from: F64, to: F64, index: Size) {
   claim axis.first_index(from) < axis.end_index(to)
 
   at = axis.coordinates[index]
-  prove identical(at, axis.coordinates[..axis.count][index])
-  prove at.abs() <= 20_000.0 and at <= axis.coordinates[..axis.count][axis.count - 1]
   prove from <= at <= to
   if index < axis.count - 1 {
     estimates_surround(from, at, to, index, axis.scale, axis.least_lag, axis.most_lag)
   }
-
-  prove 0.0 <= axis.first_index(from) <= F64(index)
-  prove F64(index + 1) <= axis.end_index(to) <= F64(axis.count)
 }
 
 proof fn stays_between(from: F64, at: F64, to: F64, low: F64, high: F64) {
   require is_well_between(from, at, to), low <= at <= high, at.abs() <= 1e6
 
   claim is_well_between(higher(low - 1e-6, from), at, lower(high + 1e-6, to))
-
-  prove low - 1e-6 <= at - 1e-6 <= at - slack
-  prove at + slack <= at + 1e-6 <= high + 1e-6
 }

@@ -18,11 +18,6 @@ proof fn tables_spell(length: Packed, axis: u8) {
 
   size = Int(length).abs()
   prove head_of(length) / 2 == size / 10_000 and (head_of(length) % 2 == 1) == (length < 0)
-  prove tail_of(length) % 1000 == size % 1000 and tail_of(length) / 1000 == size / 1000 % 10
-  prove size / 1000 / 10 == size / 10_000
-  prove signed_decimal(size / 1000)
-    == (if size < 10_000 { [] } else { signed_decimal(size / 10_000) })
-      + [spelling.digit(size / 1000 % 10)]
 }
 
 spec fn ahead(start: Int, direction: Direction, count: Int) -> Int {
@@ -89,8 +84,6 @@ proof fn line_is_ready(
   tables_spell(i32(to.z), 'Z')
   if endings.tails[i] != no_tail {
     prove spelling.lines(from, to, ending) == spelling.line(from, to, ending)
-    prove text_of(heads.chunks[endings.heads[i]]) + text_of(tails.chunks[endings.tails[i]])
-      == spelling.change('Z', from.z, to.z) + ['\n']
   }
 }
 
@@ -131,6 +124,5 @@ proof fn straight_moves_follow(
       done,
       ending,
     )
-    spelling.one_more_stop(origin, stops, done + to - 1, ending)
   }
 }

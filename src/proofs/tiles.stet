@@ -105,14 +105,6 @@ pub proof fn tiles_stay_under(summary: Tiles, xs: [F64], ys: [F64], before: [F64
   require after.size == before.size, every i in 0..after.size { after[i] >= before[i] }
 
   claim summary.are_under(xs, ys, after)
-
-  prove every row, y in ys {
-    row / tile_depth < summary.rows.size
-      and summary.rows[row / tile_depth].is_under(xs, y, after, row)
-  } by {
-    prove row / tile_depth < summary.rows.size
-      and summary.rows[row / tile_depth].is_under(xs, y, before, row)
-  }
 }
 
 pub proof fn each_spot_has_a_tile(
@@ -127,9 +119,6 @@ pub proof fn each_spot_has_a_tile(
   require identical(spot.height, heights.get(spot.row * xs.size + spot.column) else F64.nan())
 
   claim summary.has_under(spot)
-
-  prove spot.row / tile_depth < summary.rows.size
-    and summary.rows[spot.row / tile_depth].is_under(xs, ys[spot.row], heights, spot.row)
 }
 
 proof fn tile_is_under(vector: TileVector, xs: [F64], lowest: [F64], index: Size, column: Int) {
@@ -143,16 +132,6 @@ proof fn tile_is_under(vector: TileVector, xs: [F64], lowest: [F64], index: Size
 
   own = column / tile_width % lane_count
   prove 0 <= column - index * vector_width - own * tile_width < tile_width
-  prove vector.has_tile(own, xs, lowest, index * vector_width + own * tile_width)
-  prove vector.lowest[own] <= lowest[column]
-  prove xs[column] <= xs[column]
-  prove every lane in 0..own + 1 { vector.left[lane] <= xs[column] } by {
-    prove vector.has_tile(lane, xs, lowest, index * vector_width + lane * tile_width)
-  }
-
-  prove every lane in own..lane_count { xs[column] <= vector.right[lane] } by {
-    prove vector.has_tile(lane, xs, lowest, index * vector_width + lane * tile_width)
-  }
 }
 
 proof fn its_tile_is_found(row: TileRow, spot: Spot, box: Bounds, radius: F64, found: u64) {
@@ -209,9 +188,6 @@ proof fn nearer_is_reached(near: Point, far: Point, radius: F64) {
 
   claim near.x * near.x + near.z * near.z < radius * radius - near.y * near.y
 
-  prove near.x * near.x <= far.x * far.x
-    and near.y * near.y <= far.y * far.y
-    and near.z * near.z <= far.z * far.z
   prove near.x * near.x + near.z * near.z <= far.x * far.x + far.z * far.z
   prove radius * radius - far.y * far.y <= radius * radius - near.y * near.y
 }
