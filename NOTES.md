@@ -9,6 +9,11 @@
   Nothing limits how much wood one pass takes.
 - The spec asks for "one triangle against many positions at once". That's taken to allow trying its
   face, its edges and its corners separately, each against many positions, and a shared one once.
+- The spec doesn't say how closely the heights have to agree with the plain version's. On a wall
+  that's almost upright, rounding moves the cutter a long way up or down. So a height is taken to
+  agree if it's the plain version's for a diameter within 0.00000001 mm of mine.
+- A text file with several solids that's cut off just after one of them is still well formed, so
+  it's accepted. Rule 7 is taken not to cover that.
 
 ## Rules that must always hold
 1. At a planned position, the cutter is never more than 0.001 mm into my model, nor below the floor.
@@ -30,6 +35,7 @@
   exactly its own width.
 - Every triangle holds the cutter up, whichever way it faces, even if it's only a line or a point.
   The cutter never goes under an overhang.
+- A file's normals are ignored, so in a text file they may be any three words.
 - A move straight down uses the plunge feed, and every other cut uses the cutting feed.
 - A step that's too long to limit clipping is allowed, and the header says so.
 - `plan --out` saves the whole plan or nothing, and refuses to overwrite the model.

@@ -53,24 +53,62 @@ The slow case is a model whose triangles don't share their corners exactly, abov
 cutter. With 500,000 of those, half a million positions and a 25 mm cutter take 3 s and 100 MB.
 
 ## What's proved, and what's tested
-Proved, for the functions that choose positions and detours:
+The numbers are those of the rules in NOTES.md. The proofs are about runs that finish, so they don't
+rule out a crash. `stet prove --list-claims` lists them.
+
+**The heights (1 to 3).** It's proved that no position in the G-code is below the floor. That the
+cutter rests on the model, without gouging it, is **only tested**. These steps toward it are proved,
+each by itself:
+- Each edge of a triangle that rises above the floor is found, and each neighbor is a real one.
+- The box around a batch holds all its footprints, and a search finds every box that meets its area.
+- Trimming keeps each position where the box around an edge or a corner is in the cutter, unless
+  lowering that box by 0.000000001 mm would take it out.
+- Trying a shape never lowers a height, and leaves no position in its footprint below its contact.
+  This and the last leave out positions within 0.0000001 mm of the footprint's side.
+
+No proof covers the contact formulas, the leans that neighbors allow, the size of each footprint,
+the code in src/cutter.stet that joins these steps, or that each height goes to its own position.
+Tests compare the heights with a plain version that lowers the cutter at one position at a time, and
+a separate gauge measures its distance from the model. Both are in test/support/, and are run on:
+- 40,000 generated scenes, with walls, slivers and surfaces of up to 169 corners. The models are
+  from under 0.001 mm to 20 m across, up to 10 m out, under cutters of 0.001 mm to 10 m.
+  `stet run test/every_size.stet -- 400000` tries more.
+- All 502,001 positions of a plan for the sample, and 10,000 of a plan for the plaque.
+
+**The passes and steep drops (4 and 5).** Proved:
+- The rectangle that's planned holds every corner of the model, to the nearest 0.001 mm.
 - The positions include every point of the grid that the spacing describes, and its far edges. None
-  is outside the rectangle that's being planned.
-- Each position is at most one step from the last, along one axis.
-- The runs of columns that a pass is planned in name those same positions.
+  is outside the rectangle, and each is at most one step from the last, along one axis.
 - A move gets a detour exactly when it's steeper than 2 in 1. A detour crosses at the higher of the
   two positions' heights, and goes straight up or down over the lower one.
+- Between its opening and closing lines, the G-code's pieces spell just the moves through those
+  positions, once and in order, with those detours. src/spelling.stet says how, byte for byte.
+- Each round writes the pieces that come next.
 
-Only tested:
-- **The heights.** The cutter rests on the model or at the floor to within 0.001 mm, and agrees with
-  a plain version that lowers it at one position at a time. A separate gauge measures its distance
-  from the model. Both are in test/support/, and are run on generated triangles, including walls and
-  slivers, on generated surfaces, on all 502,001 positions of a plan for the sample, and on 10,000
-  of a plan for the plaque. That's also the only check that no footprint is too small.
-- **The G-code.** A simulated machine follows it, to check that it visits the positions, clips no
-  more than the header says, and only makes rapid moves sideways above the model. Its
-  lines are also compared with a plain version's, which spells out one move at a time.
-- **Reading models,** finding their rectangles, and refusing damaged ones. STL has no checksum, so
-  damage that leaves a well-formed file can't be noticed.
+That the rounds go on to the end, that what they write reaches the file, and that the header states
+the spacing that was used are only tested.
+
+**Travel (6).** It's proved that the travel height is above every corner of the model, and above the
+floor, and that the cutting moves include no rapid ones. The opening and closing lines, which make
+the rapid moves at that height, are only tested.
+
+**Damaged files (7).** Proved, for a file that's read whole:
+- A binary file is accepted only at the size that its count of triangles calls for, and then gives
+  that many. One that keeps its header but has lost or gained bytes is refused, if it had fewer than
+  16 million triangles.
+- A text file is accepted only if its last line has an `endsolid`.
+- A model has no coordinate that's out of range or isn't a number.
+
+The rest of the text format, the numbers that are read, sorting the triangles into patches, and
+reading a binary file from disk in parts are only tested, though those parts are proved to leave no
+gap. STL has no checksum, so damage that leaves a well-formed file can't be noticed.
+
+**Clipping.** The header's figure is proved to be the depth of the crease between the balls at the
+two ends of the longest straight move, rounded up to 0.001 mm. That no move clips more is only
+tested, by a simulated machine that follows the G-code for plans of every size. It also checks their
+coverage, heights, steep moves, feeds and rapid moves.
+
+**Checked as it runs.** The program stops if a grid's columns or rows are out of order, if a height
+is out of range, or if a round doesn't start where the last one ended.
 
 The G-code hasn't been run on a real machine. NOTES.md has the rules and the open questions.

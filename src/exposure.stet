@@ -25,7 +25,7 @@ pub data Ridge { a: u16, b: u16, least: Lean, most: Lean }
 pub data Peak { point: u16, left: Lean, right: Lean, near: Lean, far: Lean }
 
 // Every area is taken to be this much wider on each side, in millimeters. That covers rounding, and
-// the width of any face that's too steep to be tried (see contact.stet).
+// the width of any face that's too thin to be tried (see contact.stet).
 pub const margin = 0.0005
 
 // An edge with less than this between its ends, as seen from above, has no direction that rounding
