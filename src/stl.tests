@@ -74,6 +74,12 @@ test "a second solid that's cut short is refused" {
   }
 }
 
+test "a facet that's cut short isn't taken for a solid's name" {
+  unfinished = facet.replace("\n", " ").replace("endfacet", "")
+  expect decode("{text_file().trim_end()} solid second {unfinished}") fails :unexpected(16, _)
+  expect decode("solid first {unfinished}\n{facet}\nendsolid") fails :unexpected(1, _)
+}
+
 test "a mistake in text is reported with its line" {
   expect decode(text_file().replace("+10", "1,5")) fails :unexpected(6, "a number")
   expect decode(text_file().replace("endloop", "vertex 1 1 1")) fails :unexpected(7, "endloop")
