@@ -80,6 +80,31 @@ test "a facet that's cut short isn't taken for a solid's name" {
   expect decode("solid first {unfinished}\n{facet}\nendsolid") fails :unexpected(1, _)
 }
 
+test "text with some lines joined and some lost is refused, or has every corner read" {
+  lines = "{text_file()}solid\n{facet}\nendsolid".lines()
+  runs = short_runs(lines.size)
+  joined = each(runs)
+  pieces = List.filled_by(lines.size, i => {
+    if joined.0 <= i < joined.1 { "{lines[i]} " } else { "{lines[i]}\n" }
+  })
+
+  for (start, end) in runs {
+    file = pieces[..start].join("") + pieces[end..].join("")
+    found = triangles_in(file) catch _ { continue }
+    expect 3 * found.size == file.count("vertex")
+  }
+}
+
+// The start and end of each run of up to eight lines, which is one more than a facet has.
+fn short_runs(line_count: Size) -> List<(Size, Size)> {
+  var runs = List<(Size, Size)>()
+  for start in 0..line_count {
+    for end in start + 1..=min(start + 8, line_count) { runs.push((start, end)) }
+  }
+
+  runs
+}
+
 test "a mistake in text is reported with its line" {
   expect decode(text_file().replace("+10", "1,5")) fails :unexpected(6, "a number")
   expect decode(text_file().replace("endloop", "vertex 1 1 1")) fails :unexpected(7, "endloop")
