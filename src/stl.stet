@@ -248,8 +248,8 @@ fn Words.read_word(edit self) -> [u8] {
   word
 }
 
-// A solid's name is the rest of its line. One with a facet in it is a line break that was lost, and
-// skipping it would lose that facet.
+// A solid's name is the rest of its line. One with part of a facet in it is a line break that was
+// lost, and skipping it would lose that facet.
 fn Words.skip_name(edit self) {
   claim is_tail(@rest, old @rest)
   claim every at in 0..old @rest.size - @rest.size {
@@ -257,11 +257,23 @@ fn Words.skip_name(edit self) {
   }
 
   end = @rest.find_in_or_end(line_ends)
-  if @rest[..end].lower_ascii().contains("endfacet") {
+  if has_part_of_a_facet(@rest[..end]) {
     fail StlError.unexpected(@line_number, "a line break after the solid's name")
   }
 
   @rest = @rest[end..]
+}
+
+// Looks for a facet's normal, one of its corners, or its end.
+fn has_part_of_a_facet(name: [u8]) -> Bool {
+  lowered = name.lower_ascii()
+  words = lowered.words().list()
+  for index, word in words {
+    number_count = words[index + 1..].first_items(3).count(next => next.to_float() is not none)
+    if (word == "normal" or word == "vertex") and number_count == 3 { return true }
+  }
+
+  lowered.contains("endfacet")
 }
 
 fn Words.is_finished(self) -> Bool { @rest.trim_start().is_empty() }
