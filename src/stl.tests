@@ -41,6 +41,10 @@ test "text may have capitals, any line ends, unknown normals and several solids"
   expect triangles_in(text_file().repeat(2)).size == 4
 }
 
+test "a solid may be called BlendFacets" {
+  expect triangles_in(text_file().replace("two facets", "BlendFacets")) == [triangle, triangle]
+}
+
 test "a binary file of the wrong size is refused" {
   file = binary_file()
   for size in 0..82 { expect decode(file[..size]) fails _ }  // Up to here, it could be text.
