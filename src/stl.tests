@@ -45,6 +45,17 @@ test "a solid may be called BlendFacets" {
   expect triangles_in(text_file().replace("two facets", "BlendFacets")) == [triangle, triangle]
 }
 
+test "a solid's name may have any of the format's words inside a longer one" {
+  word = each(text_file().words().map(found => "{found}"))
+  name = each("top_{word}", "{word}s", "Part {word.upper_ascii()}.stl 1 2 3")
+  expect triangles_in(text_file().replace("two facets", name)) == [triangle, triangle]
+}
+
+test "a solid's name may mention a vertex or a normal" {
+  name = each("frame vertex 20 20", "normal size 1 2 3", "facet normal", "vertex")
+  expect triangles_in(text_file().replace("two facets", name)) == [triangle, triangle]
+}
+
 test "a binary file of the wrong size is refused" {
   file = binary_file()
   for size in 0..82 { expect decode(file[..size]) fails _ }  // Up to here, it could be text.
