@@ -36,6 +36,8 @@
 - Every triangle holds the cutter up, whichever way it faces, even if it's only a line or a point.
   The cutter never goes under an overhang.
 - A file's normals are ignored, so in a text file they may be any three words.
+- A solid's name is the rest of its line. It's refused if it has part of a facet in it: the word
+  `endfacet`, or `normal` or `vertex` followed by three numbers.
 - A move straight down uses the plunge feed, and every other cut uses the cutting feed.
 - A step that's too long to limit clipping is allowed, and the header says so.
 - `plan --out` saves the whole plan or nothing, and refuses to overwrite the model.

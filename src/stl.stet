@@ -273,7 +273,7 @@ fn has_part_of_a_facet(name: [u8]) -> Bool {
     if (word == "normal" or word == "vertex") and number_count == 3 { return true }
   }
 
-  lowered.contains("endfacet")
+  words.any(word => word == "endfacet")
 }
 
 fn Words.is_finished(self) -> Bool { @rest.trim_start().is_empty() }
