@@ -128,6 +128,10 @@ test "a mistake in text is reported with its line" {
   expect decode("v 0 0 0\n") fails :not_stl
 }
 
+test "a mistake is reported with its line when lines end in CR alone" {
+  expect decode(text_file().replace("+10", "1,5").replace("\n", "\r")) fails :unexpected(6, _)
+}
+
 test "what's written is read back" (corners: List<(i16, i16, i16)>) {
   points = corners.map(((x, y, z)) => vec3(F64(x), F64(y), F64(z)) / 8.0)
   triangles = points.map(b => Triangle { a: -b, b, c: points[0] })
