@@ -132,6 +132,18 @@ test "a mistake is reported with its line when lines end in CR alone" {
   expect decode(text_file().replace("+10", "1,5").replace("\n", "\r")) fails :unexpected(6, _)
 }
 
+test "a mistake on any line is reported there, however the lines end" {
+  var lines = text_file().replace("endfacet", "endfacet \n").repeat(2).lines().map(line => "{line}")
+  index = each(1..lines.size)
+  lines[index] = "mistake {lines[index]}"
+  _ = decode(lines.join(each("\n", "\r\n", "\r", "\r\r\n"))) catch :unexpected(line_number, _) {
+    expect line_number == index + 1
+    return
+  }
+
+  panic("the mistake was accepted")
+}
+
 test "what's written is read back" (corners: List<(i16, i16, i16)>) {
   points = corners.map(((x, y, z)) => vec3(F64(x), F64(y), F64(z)) / 8.0)
   triangles = points.map(b => Triangle { a: -b, b, c: points[0] })
