@@ -241,11 +241,17 @@ fn Words.read_word(edit self) -> [u8] {
 
   if @is_finished() { fail StlError.ends_early }
   start = @rest.skip(0, spaces)
-  @line_number += @rest[..start].count(byte => byte == '\n')
+  @line_number += line_break_count(@rest[..start])
   end = start + @rest[start..].find_in_or_end(spaces)
   word = @rest[start..end]
   @rest = @rest[end..]
   word
+}
+
+// A CR only ends a line where there's no LF to do it.
+fn line_break_count(gap: [u8]) -> Size {
+  line_feeds = gap.count(byte => byte == '\n')
+  if line_feeds > 0 { line_feeds } else { gap.count(byte => byte == '\r') }
 }
 
 // A solid's name is the rest of its line. One with part of a facet in it is a line break that was
