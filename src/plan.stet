@@ -30,10 +30,19 @@ pub fn Plan.new(take model: Model, choices: Choices) -> Plan {
   // The cutter travels above the whole model, and above the floor.
   claim to_millimeters(result.travel_height) > model.bounds.high.z
   claim result.travel_height > result.floor
+  claim if choices.clearance is some(clearance) {
+    clears(result.travel_height, model.bounds.high.z, clearance)
+  }
 
   // The passes reach each side of the model, to the nearest micron.
   claim spans(result.raster.x, model.bounds.low.x, model.bounds.high.x)
   claim spans(result.raster.y, model.bounds.low.y, model.bounds.high.y)
+
+  // The plan has the cutter, the floor and the spacing that the user chose.
+  claim result.diameter == choices.diameter
+  claim is_rounded(choices.floor else model.bounds.low.z, result.floor)
+  claim if choices.step is some(step) { is_rounded(step, result.raster.step) }
+  claim if choices.stepover is some(stepover) { is_rounded(stepover, result.raster.stepover) }
 
   (low, high) = (model.bounds.low, model.bounds.high)
   diameter = choices.diameter
@@ -59,9 +68,15 @@ spec fn spans(span: Span, low: F64, high: F64) -> Bool {
   is_rounded(low, span.low) and is_rounded(high, span.high)
 }
 
+// The top and the clearance may each lose half a micron to rounding.
+spec fn clears(height: Microns, top: F64, clearance: F64) -> Bool {
+  F64(height) >= top * 1000.0 + clearance * 1000.0 - 1.001
+}
+
 // Even the least clearance is more than rounding can take off the model's top.
 fn travel_height_over(top: F64, floor: Microns, clearance: Length) -> Microns {
   claim to_millimeters(result) > top and result > floor
+  claim clears(result, top, clearance)
 
   max(to_microns(top), floor) + Distance(to_microns(clearance))
 }
