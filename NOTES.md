@@ -13,7 +13,21 @@
   that's almost upright, rounding moves the cutter a long way up or down. So a height is taken to
   agree if it's the plain version's for a diameter within 0.00000001 mm of mine.
 - A text file with several solids that's cut off just after one of them is still well formed, so
-  it's accepted. Rule 7 is taken not to cover that.
+  it's accepted, and the plan cuts through where the lost solids were. Rule 7 is taken not to cover
+  that. Should the header state the count of triangles, to compare with the model's?
+- A binary file with a block of zeros in it, as an unfinished download can have, is accepted too.
+  Those triangles become points at the origin, and the cutter falls through the hole. Should a
+  triangle that's all zeros be refused? That could refuse a sound file that has one.
+- Should a text file that starts with a byte-order mark be accepted, or a file with padding at its
+  end? They're refused as malformed.
+- The G-code leaves the machine's other modes as it finds them. One that blends moves, as LinuxCNC
+  does under G64, may round off the corners that rule 5 adds. Should the G-code set G61, which is
+  slower? And should it wait for the spindle to reach its speed before the first plunge?
+- A binary file's rounding can make a slot a few millionths of a millimeter narrower than it was
+  drawn. A cutter of the drawn width then stays out of it. Should more than 0.000001 mm count as
+  brushing a wall?
+- Ctrl-C during `plan --out` leaves a hidden, partly written file beside the output, until the next
+  plan is saved there. Should the program catch the signal and remove it?
 
 ## Rules that must always hold
 1. At a planned position, the cutter is never more than 0.001 mm into my model, nor below the floor.
@@ -32,7 +46,7 @@
 - The rectangle, the spacing, the floor, the clearance and each height are rounded to the nearest
   0.001 mm, with halves going away from zero. The diameter isn't rounded.
 - A cutter that only brushes a wall, by 0.000001 mm or less, slides down it. So it enters a slot of
-  exactly its own width.
+  exactly its own width, if the file's numbers are exact and a position is on the slot's middle.
 - Every triangle holds the cutter up, whichever way it faces, even if it's only a line or a point.
   The cutter never goes under an overhang.
 - A file's normals are ignored, so in a text file they may be any three words.
@@ -40,4 +54,5 @@
   `endfacet`, or `normal` or `vertex` followed by three numbers.
 - A move straight down uses the plunge feed, and every other cut uses the cutting feed.
 - A step that's too long to limit clipping is allowed, and the header says so.
-- `plan --out` saves the whole plan or nothing, and refuses to overwrite the model.
+- `plan --out` saves the whole plan or nothing, and refuses to overwrite the model. It can't tell
+  which file a piped model came from, and it replaces any other file without asking.
