@@ -26,6 +26,7 @@ that can't be read or written, and 2 for a bad option.
 - Rough the blank out first. These passes go to full depth at once, and go down to the floor wherever
   there's no model under the cutter. The floor is the model's lowest point, unless you give `--floor`.
 - The cutter travels 5 mm above the *model*. If the blank or a clamp is higher, raise `--clearance`.
+- The G-code doesn't set a path mode. On LinuxCNC, set G61 first, so that corners aren't rounded off.
 - The cutter is taken to be a ball on a shaft of the same width. Its holder isn't checked.
 
 ## How it works
@@ -56,18 +57,23 @@ cutter. With 500,000 of those, half a million positions and a 25 mm cutter take 
 The numbers are those of the rules in NOTES.md. The proofs are about runs that finish, so they don't
 rule out a crash. `stet prove --list-claims` lists them.
 
-**The heights (1 to 3).** It's proved that no position in the G-code is below the floor. That the
-cutter rests on the model, without gouging it, is **only tested**. These steps toward it are proved,
-each by itself:
-- Each edge of a triangle that rises above the floor is found, and each neighbor is a real one.
-- The box around a batch holds all its footprints, and a search finds every box that meets its area.
-- Trimming keeps each position where the box around an edge or a corner is in the cutter, unless
-  lowering that box by 0.000000001 mm would take it out.
-- Trying a shape never lowers a height, and leaves no position in its footprint below its contact.
-  This and the last leave out positions within 0.0000001 mm of the footprint's side.
+**Your options.** It's proved that the plan has the diameter that you give, and your floor, step and
+stepover to the nearest 0.001 mm. Reading them from the command line is only tested.
 
-No proof covers the contact formulas, the leans that neighbors allow, the size of each footprint,
-the code in src/cutter.stet that joins these steps, or that each height goes to its own position.
+**The header, and the opening and closing lines,** are only tested. That includes each figure that
+the header prints, the rapid moves and the first plunge.
+
+**The heights (1 to 3).** It's proved that no position is below the floor. That the cutter rests on
+the model, without gouging it, is **only tested**. These parts of the search for contacts are
+proved, each by itself:
+- Each edge of a triangle that rises above the floor is found, and each neighbor is a real one.
+- The search for nearby faces, edges and corners misses none whose footprint is in its area.
+- A footprint is only trimmed where its edge or corner can't raise the cutter by 0.000000001 mm.
+- Each position in a footprint keeps its highest contact. This and the last leave out positions
+  within 0.0000001 mm of the footprint's side.
+
+No proof covers the contact formulas, the size of each footprint, the code that joins these parts,
+or that each height goes to its own position.
 Tests compare the heights with a plain version that lowers the cutter at one position at a time, and
 a separate gauge measures its distance from the model. Both are in test/support/, and are run on:
 - 40,000 generated scenes, with walls, slivers and surfaces of up to 169 corners. The models are
@@ -81,16 +87,14 @@ a separate gauge measures its distance from the model. Both are in test/support/
   is outside the rectangle, and each is at most one step from the last, along one axis.
 - A move gets a detour exactly when it's steeper than 2 in 1. A detour crosses at the higher of the
   two positions' heights, and goes straight up or down over the lower one.
-- Between its opening and closing lines, the G-code's pieces spell just the moves through those
-  positions, once and in order, with those detours. src/spelling.stet says how, byte for byte.
-- Each round writes the pieces that come next.
+- Between its opening and closing lines, the G-code has just the moves through those positions, once
+  and in order, with those detours. src/spelling.stet says how, byte for byte.
 
-That the rounds go on to the end, that what they write reaches the file, and that the header states
-the spacing that was used are only tested.
+The G-code is written in rounds, and it's proved that each round writes the part that comes next.
+That they go on to the end, and that what they write reaches the file, are only tested.
 
-**Travel (6).** It's proved that the travel height is above every corner of the model, and above the
-floor, and that the cutting moves include no rapid ones. The opening and closing lines, which make
-the rapid moves at that height, are only tested.
+**Travel (6).** It's proved that the travel height is above the floor, and above every corner of the
+model by the clearance that you give, less rounding. The cutting moves include no rapid ones.
 
 **Damaged files (7).** Proved, for a file that's read whole:
 - A binary file is accepted only at the size that its count of triangles calls for, and then gives
@@ -99,14 +103,15 @@ the rapid moves at that height, are only tested.
 - A text file is accepted only if its last line has an `endsolid`.
 - A model has no coordinate that's out of range or isn't a number.
 
-The rest of the text format, the numbers that are read, sorting the triangles into patches, and
-reading a binary file from disk in parts are only tested, though those parts are proved to leave no
-gap. STL has no checksum, so damage that leaves a well-formed file can't be noticed.
+That the model has each of the file's triangles, with the right numbers, is only tested. So is
+reading a binary file from disk, which is done in parts, though it has the same proved check of its
+size and the parts leave no gap. STL has no checksum, so damage that leaves a well-formed file isn't
+noticed, such as a block of zeros in a binary file, or a whole solid that's missing from a text one.
 
-**Clipping.** The header's figure is proved to be the depth of the crease between the balls at the
-two ends of the longest straight move, rounded up to 0.001 mm. That no move clips more is only
-tested, by a simulated machine that follows the G-code for plans of every size. It also checks their
-coverage, heights, steep moves, feeds and rapid moves.
+**Clipping.** The formula for the header's figure is proved to give the depth of the crease between
+the balls at the two ends of the longest straight move, rounded up to 0.001 mm. That no move clips
+more is only tested, by a simulated machine that follows the G-code for plans of every size. It also
+checks their coverage, heights, steep moves, feeds and rapid moves.
 
 **Checked as it runs.** The program stops if a grid's columns or rows are out of order, if a height
 is out of range, or if a round doesn't start where the last one ended.
