@@ -125,6 +125,22 @@ test "a model that's damaged in its last part gets no G-code" with scenarios {
   })
 }
 
+fn zeros_refusal(triangle_number: Int) -> CommandResult {
+  refusal("triangle {triangle_number} is all zeros, so the file may be damaged")
+}
+
+test "a download with a block of zeros gets no G-code" with scenarios {
+  with_tool(() => {
+    expect run_command("relief -o relief.stl") == CommandResult {}
+    var bytes = read_file_bytes("relief.stl") else panic("the relief wasn't saved")
+    bytes[458_752..][..65_536].fill(0)
+    write_file("relief.stl", bytes)
+    write_file("relief.nc", "an old plan")
+    expect run_command("plan relief.stl -d 6 -o relief.nc") == zeros_refusal(9175)
+    expect read_file("relief.nc") == "an old plan"
+  })
+}
+
 test "the sample relief can be read and planned" with scenarios {
   with_tool(() => {
     expect run_command("relief --cells 4 -o relief.stl") == CommandResult {}
