@@ -1,4 +1,5 @@
 // These tests run the real main on a simulated machine.
+import random
 import server/scenarios {
   CommandResult, check_all_or_nothing, read_file, read_file_bytes, run_command, write_file,
 }
@@ -138,6 +139,23 @@ test "a download with a block of zeros gets no G-code" with scenarios {
     write_file("relief.nc", "an old plan")
     expect run_command("plan relief.stl -d 6 -o relief.nc") == zeros_refusal(9175)
     expect read_file("relief.nc") == "an old plan"
+  })
+}
+
+// The file has two parts, and the first has two blocks.
+test "any run of 99 zeros is refused, at the first zeroed triangle" (seed: u64) with scenarios {
+  var rng = random.new(seed)
+  var records = List.filled_by(25, y => stl.encode_records(relief.row(25, y))).join([])
+  for _ in 0..=rng.below(3) { records[rng.below(records.size - 98)..][..99].fill(0) }
+  first = records.chunks(50).list().find_where(record => record.max() == 0)
+    else panic("99 bytes hold a whole triangle")
+  (bytes, expected) = (stl.encode_header(1250) + records, zeros_refusal(first + 1))
+  with_tool(() => {
+    write_file("relief.stl", bytes)
+    for command in ["info", "plan -d 50"] {
+      expect run_command("{command} relief.stl") == expected
+      expect run_command("{command} -", input: bytes) == expected
+    }
   })
 }
 

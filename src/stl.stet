@@ -35,6 +35,8 @@ pub fn decode(file: [u8]) -> List<Mesh> {
     succeeds and 84 + 50 * result.sum(part => part.triangles.size) == file.size
   }
 
+  claim if succeeds and is_whole_binary(file, file.size) { not has_zeroed(file[84..]) }
+
   // A binary file's comment may begin with "solid" too, so its size is tested first.
   if binary_parts(file, file.size) is some(parts) {
     meshes = parallel.map(parts, part => {
@@ -58,6 +60,15 @@ pub fn decode(file: [u8]) -> List<Mesh> {
 // The size is the one that the header's count of triangles calls for.
 pub spec fn is_whole_binary(header: [u8], file_size: Int) -> Bool {
   header.size >= 84 and file_size == 84 + 50 * little_endian(header[80..84])
+}
+
+// All 50 bytes of one of these triangles are zero.
+spec fn has_zeroed(records: [u8]) -> Bool {
+  any index in 0..records.size / 50 { is_all_zeros(records[50 * index..][..50]) }
+}
+
+spec fn is_all_zeros(bytes: [u8]) -> Bool {
+  every byte in bytes { byte == 0 }
 }
 
 // The last line that isn't blank has an endsolid.

@@ -44,6 +44,24 @@ grep -q endsolid ramp.stl
 sum=$("$PROGRAM" plan large.stl -d 3.175 --step 0.025 --stepover 0.05 | cksum)
 test "$sum" = "689447543 123812698"
 
+# The zeros begin at the last triangle of the first part that's read, so other cores find some first.
+cp large.stl zeroed.stl
+dd if=/dev/zero of=zeroed.stl bs=$((84 + 50 * 20833)) seek=1 count=20 conv=notrunc 2> /dev/null
+echo 'an old plan' > old.nc
+is_refused_for_zeros() {
+  code=0
+  "$PROGRAM" "$@" > printed 2> error || code=$?
+  test "$code" = 1
+  test ! -s printed
+  test "$(cat error)" = 'carve: triangle 20834 is all zeros, so the file may be damaged'
+  test "$(cat old.nc)" = 'an old plan'
+}
+for command in info 'plan -d 6' 'plan -d 6 -o old.nc'; do
+  is_refused_for_zeros $command zeroed.stl
+  is_refused_for_zeros $command - < zeroed.stl
+  cat zeroed.stl | is_refused_for_zeros $command -
+done
+
 # The largest plan is far too big to hold, so this shows that it's written as it's made.
 sed 's/vertex 0 0 0/vertex -1e4 -1e4 -1e4/; s/vertex 2 1 1/vertex 1e4 1e4 1e4/' ramp.stl > huge.stl
 "$PROGRAM" plan huge.stl -d 10000 --step 0.001 --stepover 0.001 | head -n 200000 > start
