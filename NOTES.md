@@ -1,9 +1,6 @@
 # Notes
 
 ## Open questions
-- A binary file with a block of zeros in it, as an unfinished download can have, is accepted too.
-  Those triangles become points at the origin, and the cutter falls through the hole. Should a
-  triangle that's all zeros be refused? That could refuse a sound file that has one.
 - Should a text file that starts with a byte-order mark be accepted? It's refused as malformed.
 - The G-code leaves the machine's other modes as it finds them. One that blends moves, as LinuxCNC
   does under G64, may round off the corners that rule 5 adds. Should the G-code set G61, which is
@@ -18,7 +15,9 @@
    it descends.
 6. The machine only travels sideways at full speed above the whole model.
 7. A model file that's cut short or malformed is refused. I never get a plan for part of it. This
-   doesn't cover damage that leaves a well-formed file.
+   doesn't cover damage that leaves a well-formed file, apart from the zeros of rule 8.
+8. I never get a plan from a binary file that has a triangle of 50 zero bytes, wherever it is and
+   however the file is read.
 
 ## Other rules
 - Rule 1's 0.001 mm is measured straight into the cutter's surface. To keep to it, a model or an

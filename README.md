@@ -21,6 +21,11 @@ The G-code begins by stating its spacing, and how much a move between positions 
 speed. A model named `-` is read from standard input. The exit code is 1 for a bad model or a file
 that can't be read or written, and 2 for a bad option.
 
+An unfinished download can have zeros in place of some of its triangles. So `plan` and `info` refuse
+a binary file in which all 50 bytes of a triangle are zero, even if it's sound, and name the first
+such triangle, counting from 1. A run of 99 zero bytes among the triangles is always noticed, and a
+shorter one may not be.
+
 ## Before you cut
 - The model's coordinates are used as they are, in millimeters, with Z up. Zero the machine to match.
 - Rough the blank out first. These passes go to full depth at once, and go down to the floor wherever
@@ -96,17 +101,20 @@ That they go on to the end, and that what they write reaches the file, are only 
 **Travel (6).** It's proved that the travel height is above the floor, and above every corner of the
 model by the clearance that you give, less rounding. The cutting moves include no rapid ones.
 
-**Damaged files (7).** Proved, for a file that's read whole:
+**Damaged files (7 and 8).** Proved, for a file that's read whole:
 - A binary file is accepted only at the size that its count of triangles calls for, and then gives
   that many. One that keeps its header but has lost or gained bytes is refused, if it had fewer than
   16 million triangles.
+- A binary file that has a triangle of 50 zero bytes is refused. No other is refused as zeroed, if
+  its size is right.
 - A text file is accepted only if its last line has an `endsolid`.
 - A model has no coordinate that's out of range or isn't a number.
 
-That the model has each of the file's triangles, with the right numbers, is only tested. So is
-reading a binary file from disk, which is done in parts, though it has the same proved check of its
-size and the parts leave no gap. STL has no checksum, so damage that leaves a well-formed file isn't
-noticed, such as a block of zeros in a binary file, or a whole solid that's missing from a text one.
+That the model has each of the file's triangles, with the right numbers, is only tested. So is which
+zeroed triangle is named, and so is reading a binary file from disk. That's done in parts, though it
+has the same checks of its size and for zeros, and the parts leave no gap. STL has no checksum, so
+other damage that leaves a well-formed file isn't noticed, such as a whole solid that's missing from
+a text one.
 
 **Clipping.** The formula for the header's figure is proved to give the depth of the crease between
 the balls at the two ends of the longest straight move, rounded up to 0.001 mm. That no move clips

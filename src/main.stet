@@ -93,9 +93,11 @@ fn read_meshes(file: io.File) -> List<Mesh> {
 // for any other kind of file.
 fn read_in_parts(file: io.File) -> List<Mesh>? {
   parts = try stl.binary_parts(try file.read_exact(0, stl.header_size), file.size())
-  cores.map(parts, part => stl.decode_part(part, (at, edit block) => {
+  decoded = cores.map(parts, part => stl.decode_part(part, (at, edit block) => {
     if file.read_at(at, edit block) < block.size { fail file.error(:changed) }
   }))
+
+  stl.sound_meshes(decoded)
 }
 
 fn write_plan(file: cli.FileOrDash, options: PlanOptions) {

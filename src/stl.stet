@@ -1,6 +1,8 @@
 // Reads STL files, binary or text, and writes binary ones. A triangle that went missing would let
-// the cutter fall through the model, so anything that's cut short or out of place is refused. The
-// normals in a file are ignored.
+// the cutter fall through the model, so anything that's cut short, zeroed or out of place is
+// refused. The normals in a file are ignored.
+part proofs/stl
+
 import parallel
 import vectors { Vec3, vec3 }
 import ./geometry { Point, Triangle }
@@ -14,12 +16,17 @@ pub const header_size = 84
 const point_size = 12
 const record_size = 50
 
-pub type StlError = not_stl | ends_early | unexpected(line_number: Int, wanted: Literal)
+pub type StlError =
+  | not_stl
+  | zeroed(triangle_number: Int)
+  | ends_early
+  | unexpected(line_number: Int, wanted: Literal)
 
 StlError is Shown {
   fn text(self) -> LogLine {
     match self {
       :not_stl => "this isn't an STL file, or its size doesn't match its count of triangles"
+      :zeroed(number) => "triangle {number} is all zeros, so the file may be damaged"
       :ends_early => "the file ends before its endsolid line"
       :unexpected(line_number, wanted) => "line {line_number}: expected {wanted}"
     }
@@ -31,18 +38,15 @@ pub fn decode(file: [u8]) -> List<Mesh> {
     is_whole_binary(file, file.size) or (not file.has(0) and is_closed(file))
   }
 
-  claim if is_whole_binary(file, file.size) {
-    succeeds and 84 + 50 * result.sum(part => part.triangles.size) == file.size
+  claim if is_whole_binary(file, file.size) { fails == has_zeroed(file[84..]) }
+  claim if succeeds and is_whole_binary(file, file.size) {
+    84 + 50 * result.sum(part => part.triangles.size) == file.size
   }
-
-  claim if succeeds and is_whole_binary(file, file.size) { not has_zeroed(file[84..]) }
 
   // A binary file's comment may begin with "solid" too, so its size is tested first.
   if binary_parts(file, file.size) is some(parts) {
-    meshes = parallel.map(parts, part => {
-      decode_part(part, (at, edit block) => block.copy_from(file[at..][..block.size]))
-    })
-
+    proof zeroed_in_a_part(file, parts)
+    meshes = sound_meshes(parallel.map(parts, part => decode_part_of(file, part)))
     prove every i in 0..parts.size {
       84 + 50 * meshes[..i + 1].sum(part => part.triangles.size) == parts[i].end
     }
@@ -60,15 +64,6 @@ pub fn decode(file: [u8]) -> List<Mesh> {
 // The size is the one that the header's count of triangles calls for.
 pub spec fn is_whole_binary(header: [u8], file_size: Int) -> Bool {
   header.size >= 84 and file_size == 84 + 50 * little_endian(header[80..84])
-}
-
-// All 50 bytes of one of these triangles are zero.
-spec fn has_zeroed(records: [u8]) -> Bool {
-  any index in 0..records.size / 50 { is_all_zeros(records[50 * index..][..50]) }
-}
-
-spec fn is_all_zeros(bytes: [u8]) -> Bool {
-  every byte in bytes { byte == 0 }
 }
 
 // The last line that isn't blank has an endsolid.
@@ -119,9 +114,50 @@ pub fn binary_parts(header: [u8], file_size: Size) -> List<Part>? {
 
 const block_size = 640 * record_size
 
+// Damage is a value here and not a failure, which would cancel the reads of earlier parts, and so
+// could miss the first zeroed triangle.
+pub type DecodedPart = sound(Mesh) | zeroed(triangle_number: Int)
+
+// Refuses the file at its first zeroed triangle, if it has one.
+pub fn sound_meshes(take parts: List<DecodedPart>) -> List<Mesh> {
+  claim fails == parts.any(part => part is :zeroed(_))
+  claim if succeeds {
+    result.size == parts.size and every i, part in parts { identical(part, :sound(result[i])) }
+  }
+
+  var meshes = List<Mesh>()
+  for part in take parts {
+    match take part {
+      :sound(sound) => meshes.push(sound)
+      :zeroed(number) => fail StlError.zeroed(number)
+    }
+  }
+
+  meshes
+}
+
+// For a file that's all in memory.
+fn decode_part_of(file: [u8], part: Part) -> DecodedPart {
+  require part.start <= part.end <= file.size, (part.end - part.start) % 50 == 0
+
+  claim (result is :zeroed(_)) == has_zeroed(file[part.start..part.end])
+  claim if result is :sound(sound) { sound.triangles.size == (part.end - part.start) / 50 }
+
+  decode_part(part, (at, edit block) => {
+    invariant not has_zeroed(file[part.start..min(at, part.end)])
+
+    block.copy_from(file[at..][..block.size])
+    prove block == file[at..at + block.size]
+    proof zeroed_on_one_side(file, part.start, at, at + block.size)
+    proof zeroed_on_one_side(file, part.start, at + block.size, part.end)
+  })
+}
+
 // `read` has to fill a block with the file's bytes, from an offset.
-pub fn decode_part<E>(part: Part, read: fn(Size, edit [u8]) fails E) -> Mesh {
-  claim if succeeds { result.triangles.size == (part.end - part.start) / 50 }
+pub fn decode_part<E>(part: Part, read: fn(Int, edit [u8]) fails E) -> DecodedPart {
+  claim if succeeds and result is :sound(sound) {
+    sound.triangles.size == (part.end - part.start) / 50
+  }
 
   var welder = Welder<F32>.new((part.end - part.start) / record_size)
   var buffer = List.filled(min(block_size, part.end - part.start), u8(0))
@@ -130,10 +166,27 @@ pub fn decode_part<E>(part: Part, read: fn(Size, edit [u8]) fails E) -> Mesh {
 
     edit block = buffer.first_items(part.end - at)
     read(at, edit block)
+    if find_zeroed(block) is some(index) {
+      return :zeroed((at - header_size) / record_size + index + 1)
+    }
+
     add_records(edit welder, block)
   }
 
-  Mesh.of_welder(welder)
+  :sound(Mesh.of_welder(welder))
+}
+
+const zeroed_record = [u8(0); record_size]
+
+// An unfinished download can have the right size, with zeros where its triangles should be.
+fn find_zeroed(records: [u8]) -> Size? {
+  claim (result is not none) == has_zeroed(records)
+
+  for index in 0..records.size / record_size {
+    if records.chunk(index, record_size) == zeroed_record { return index }
+  }
+
+  none
 }
 
 fn add_records(edit welder: Welder<F32>, records: [u8]) {

@@ -154,3 +154,37 @@ test "a binary file that fills several meshes is read in order" {
   triangles = List.filled_by(5000, i => Triangle { ..triangle, a: vec3(F64(i), 0.0, 0.0) })
   expect triangles_in(encode_header(5000) + encode_records(triangles)) == triangles
 }
+
+// A part has 1,024 triangles here, and a block has 640.
+test "a zeroed triangle is refused at either end of a block, a part or the file" {
+  var file = encode_header(2100) + encode_records(List.filled(2100, triangle))
+  number = each(1, 2, 640, 641, 1024, 1025, 1664, 1665, 2048, 2049, 2100)
+  file[84 + 50 * (number - 1)..][..50].fill(0)
+  expect answer(file) == :refused(:zeroed(number))
+}
+
+type Answer = accepted(List<Triangle>) | refused(StlError)
+
+fn answer(file: [u8]) -> Answer {
+  Answer.accepted(triangles_in(file)) catch e { :refused(e) }
+}
+
+// That includes the sign of a -0.0, the normal and the spare bytes.
+test "a triangle with any one bit set is read" {
+  var record = List.filled(50, u8(0))
+  record[each(0..50)] = u8(1 << each(0..8))
+  expect triangles_in(encode_header(2) + record + record).size == 2
+}
+
+test "98 zeros that fill no triangle are read, and so is a comment of zeros" {
+  var file = binary_file()
+  file[..80].fill(0)
+  file[84..].fill(1)
+  file[85..][..98].fill(0)
+  expect triangles_in(file).size == 2
+}
+
+test "a text file may have a triangle of zeros" {
+  zeros = "facet normal 0 0 0 outer loop {"vertex 0 0 0 ".repeat(3)} endloop endfacet"
+  expect triangles_in("solid\n{facet}\n{zeros}\nendsolid").size == 2
+}
