@@ -73,6 +73,18 @@ test "plan prints or saves G-code" with scenarios {
   })
 }
 
+test "a text file with a byte-order mark gets the same answers" with scenarios {
+  with_tool(() => {
+    marked = "\u{feff}{ramp}"
+    write_file("marked.stl", marked)
+    expect run_command("info marked.stl") == run_command("info ramp.stl")
+    expect run_command(plan_ramp.replace("ramp.stl", "-"), input: marked)
+      == CommandResult { stdout: ramp_gcode }
+    expect run_command("info -", input: marked.replace("endsolid ramp", ""))
+      == refusal("the file ends before its endsolid line")
+  })
+}
+
 test "each option reaches the G-code" with scenarios {
   with_tool(() => {
     heights = "--step 0.5 --stepover 0.7 --floor 0.5 --clearance 2"
