@@ -188,3 +188,28 @@ test "a text file may have a triangle of zeros" {
   zeros = "facet normal 0 0 0 outer loop {"vertex 0 0 0 ".repeat(3)} endloop endfacet"
   expect triangles_in("solid\n{facet}\n{zeros}\nendsolid").size == 2
 }
+
+const mark = "\u{feff}"
+
+test "a byte-order mark changes no text file's answer, whether it's sound or damaged" {
+  lines = each("", " ", "\n\n") + text_file() + text_file().upper_ascii()
+  file = lines.replace("\n", each("\n", "\r\n", "\r"))
+  for at in 0..=file.size {
+    for text in [copy file[..at], copy file[at..], "{file[..at]}?{file[at..]}"] {
+      expect answer(mark + text) == answer(text)
+    }
+  }
+}
+
+test "only one whole mark is ignored, at the very start of a text file" {
+  expect decode(concat([each(mark, " ", "\n"), mark, text_file()])) fails :not_stl
+  expect decode(concat([mark.bytes[..each(1, 2)], text_file()])) fails :not_stl
+  expect decode(concat([text_file(), mark, text_file()])) fails :unexpected(17, "solid")
+  expect decode(concat([mark, binary_file()])) fails :not_stl
+}
+
+test "a binary file whose comment begins with a mark is still binary" {
+  var file = binary_file()
+  file[..8].copy_from("{mark}solid")
+  expect triangles_in(file) == [triangle, triangle]
+}
