@@ -1,7 +1,6 @@
 # Notes
 
 ## Open questions
-- Should a text file that starts with a byte-order mark be accepted? It's refused as malformed.
 - The G-code leaves the machine's other modes as it finds them. One that blends moves, as LinuxCNC
   does under G64, may round off the corners that rule 5 adds. Should the G-code set G61, which is
   slower? And should it wait for the spindle to reach its speed before the first plunge?
@@ -34,6 +33,8 @@
 - Every triangle holds the cutter up, whichever way it faces, even if it's only a line or a point.
   The cutter never goes under an overhang.
 - A file's normals are ignored, so in a text file they may be any three words.
+- One UTF-8 byte-order mark at the very start of a text file is ignored, so the answer or the refusal
+  is the same as without it. A binary file whose comment begins with those bytes is still binary.
 - A solid's name is the rest of its line. It's refused if it has part of a facet in it: the word
   `endfacet`, or `normal` or `vertex` followed by three numbers.
 - A text file that ends just after a whole solid is accepted, even if it once had more solids.

@@ -16,6 +16,8 @@ pub const header_size = 84
 const point_size = 12
 const record_size = 50
 
+const byte_order_mark = "\u{feff}"  // Some editors begin a text file with this.
+
 pub type StlError =
   | not_stl
   | zeroed(triangle_number: Int)
@@ -54,11 +56,13 @@ pub fn decode(file: [u8]) -> List<Mesh> {
     return meshes
   }
 
-  if file.has(0) or not file.trim_start().starts_with_no_case_ascii("solid") {
+  text = file.strip_prefix(byte_order_mark) else file
+  if file.has(0) or not text.trim_start().starts_with_no_case_ascii("solid") {
     fail StlError.not_stl
   }
 
-  model.split(decode_text(file))
+  proof closed_by_its_tail(file, text)
+  model.split(decode_text(text))
 }
 
 // The size is the one that the header's count of triangles calls for.

@@ -1,4 +1,4 @@
-// What a zeroed triangle is, and why looking at a file a part at a time misses none.
+// What a zeroed triangle is, and why what's found in the parts of a file holds for all of it.
 part of stl
 
 // All 50 bytes of one of these triangles are zero.
@@ -40,5 +40,21 @@ proof fn zeroed_in_a_part(file: [u8], parts: [Part]) {
   if parts.last() is some(last) {
     zeroed_in_a_part(file, parts[..parts.size - 1])
     zeroed_on_one_side(file, 84, last.start, last.end)
+  }
+}
+
+proof fn closed_by_its_tail(file: [u8], tail: [u8]) {
+  require is_tail(tail, file)
+
+  claim if is_closed(tail) { is_closed(file) }
+
+  skipped = file.size - tail.size
+  prove every end in 0..=tail.size {
+    file[skipped + end..] == tail[end..]
+      and if closes_at(tail, end) { closes_at(file, skipped + end) }
+  } by {
+    prove every name in 8..=end {
+      file[skipped + name - 8..skipped + name] == tail[name - 8..name]
+    }
   }
 }
