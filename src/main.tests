@@ -85,6 +85,89 @@ test "a text file with a byte-order mark gets the same answers" with scenarios {
   })
 }
 
+test "a plan with a steep drop asks for the exact path" with scenarios {
+  with_tool(() => {
+    write_file(
+      "drop.stl",
+      """
+        solid m
+        facet normal 0 0 0 outer loop vertex 0 0 0 vertex 1 0 0 vertex 0 1 0 endloop endfacet
+        facet normal 0 0 0 outer loop vertex 3 0 -4 vertex 3 1 -4 vertex 2 1 -4 endloop endfacet
+        endsolid m
+        """,
+    )
+
+    stdout = """
+      (Finishing passes. Lengths are in mm, and Z is the cutter's tip.)
+      (Cutter: ball end, diameter 1)
+      (Spacing: 1.000 between positions, 1.000 between passes)
+      (Moves are too long for this cutter, and can cut right through detail)
+      (Positions: 8, passes: 2, floor: -4.000)
+      G21 G90 G94 G61
+      G0 Z5.000
+      M3 S10000
+      G4 P5
+      G0 X0.000 Y0.000
+      G1 Z0.000 F200
+      G1 F600
+      G1 X1.000
+      G1 X2.000
+      G1 Z-4.000 F200
+      G1 F600
+      G1 X3.000
+      G1 Y1.000
+      G1 X2.000
+      G1 X1.000
+      G1 Z0.000
+      G1 X0.000
+      G0 Z5.000
+      M5
+      M2
+
+      """
+
+    expect run_command("plan drop.stl -d 1 --step 1 --stepover 1") == CommandResult { stdout }
+  })
+}
+
+test "a plan waits five seconds for the spindle" with scenarios {
+  with_tool(() => {
+    input = """
+      \u{feff}solid m
+      facet normal 0 0 0 outer loop vertex 0 0 0 vertex 2 0 0 vertex 0 2 0 endloop endfacet
+      endsolid m
+      """
+
+    stdout = """
+      (Finishing passes. Lengths are in mm, and Z is the cutter's tip.)
+      (Cutter: ball end, diameter 6)
+      (Spacing: 1.000 between positions, 2.000 between passes)
+      (Moves can clip fine detail by up to 0.218)
+      (Positions: 7, passes: 2, floor: 0.000)
+      G21 G90 G94 G61
+      G0 Z2.000
+      M3 S18000
+      G4 P5
+      G0 X0.000 Y0.000
+      G1 Z0.000 F200
+      G1 F600
+      G1 X1.000
+      G1 X2.000
+      G1 Y1.000
+      G1 Y2.000
+      G1 X1.000
+      G1 X0.000
+      G0 Z2.000
+      M5
+      M2
+
+      """
+
+    expect run_command("plan - -d 6 --step 1 --stepover 2 --rpm 18000 --clearance 2", input)
+      == CommandResult { stdout }
+  })
+}
+
 test "each option reaches the G-code" with scenarios {
   with_tool(() => {
     heights = "--step 0.5 --stepover 0.7 --floor 0.5 --clearance 2"
