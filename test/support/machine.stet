@@ -4,9 +4,12 @@ import /src/geometry { Point }
 
 pub data Cut { from: Point, to: Point, feed: F64 }
 
+const spin_up_seconds = 5.0
+
 // Returns the cutting moves. `top` is the height of the model's highest point.
 pub fn run(gcode: Str, top: F64) -> List<Cut> {
   var cuts = List<Cut>(), is_spinning = false, feed = 0.0
+  var is_path_exact = false, seconds_waited = 0.0  // The wait is since the spindle was last set.
   var tip = vec3(F64.nan(), F64.nan(), F64.nan())  // Nobody knows where it starts.
   for line in gcode.lines() {
     if line.starts_with("(") and line.ends_with(")") { continue }
@@ -18,18 +21,23 @@ pub fn run(gcode: Str, top: F64) -> List<Cut> {
         'Y' => tip.y = number
         'Z' => tip.z = number
         'F' => feed = number
-        'M' => is_spinning = word == "M3"
-        'G' | 'S' => {}
+        'M' => (is_spinning, seconds_waited) = (word == "M3", 0.0)
+        'S' => seconds_waited = 0.0
+        'P' if line.starts_with("G4 ") => seconds_waited += number
+        'G' => if word == "G61" or word == "G64" { is_path_exact = word == "G61" }
         else => panic("an unknown word")
       }
     }
 
+    is_move = line.has('X') or line.has('Y') or line.has('Z')
+    if is_move and not is_path_exact { panic("a move whose corners may be rounded off") }
     if line.starts_with("G0 ") {
       goes_sideways = line.has('X') or line.has('Y')
       is_clear = tip.z > top and (from.z > top or not goes_sideways)
       if not is_clear { panic("a rapid move that's too low") }
     } else if line.starts_with("G1 ") and tip != from {
       if not (is_spinning and feed > 0.0 and from.is_finite()) { panic("a cut before it's set up") }
+      if seconds_waited < spin_up_seconds { panic("a cut before the spindle is up to speed") }
       cuts.push(Cut { from, to: tip, feed })
     }
   }
