@@ -1,9 +1,7 @@
 # Notes
 
 ## Open questions
-- The G-code leaves the machine's other modes as it finds them. One that blends moves, as LinuxCNC
-  does under G64, may round off the corners that rule 5 adds. Should the G-code set G61, which is
-  slower? And should it wait for the spindle to reach its speed before the first plunge?
+None.
 
 ## Rules that must always hold
 1. At a planned position, the cutter is never more than 0.001 mm into my model, nor below the floor.
@@ -17,6 +15,8 @@
    doesn't cover damage that leaves a well-formed file, apart from the zeros of rule 8.
 8. I never get a plan from a binary file that has a triangle of 50 zero bytes, wherever it is and
    however the file is read.
+9. Every plan asks for the exact path before its first move, and waits for the spindle before its
+   first cut.
 
 ## Other rules
 - Rule 1's 0.001 mm is measured straight into the cutter's surface. To keep to it, a model or an

@@ -31,7 +31,9 @@ shorter one may not be.
 - Rough the blank out first. These passes go to full depth at once, and go down to the floor wherever
   there's no model under the cutter. The floor is the model's lowest point, unless you give `--floor`.
 - The cutter travels 5 mm above the *model*. If the blank or a clamp is higher, raise `--clearance`.
-- The G-code doesn't set a path mode. On LinuxCNC, set G61 first, so that corners aren't rounded off.
+- Before its first move, the G-code asks for the exact path with `G61`. A machine that blends moves
+  could otherwise round off the corners that guard a steep drop. This can make the job slower.
+- Straight after `M3` starts the spindle, `G4 P5` waits five seconds for it to reach its speed.
 - The cutter is taken to be a ball on a shaft of the same width. Its holder isn't checked.
 
 ## How it works
@@ -66,7 +68,7 @@ rule out a crash. `stet prove --list-claims` lists them.
 stepover to the nearest 0.001 mm. Reading them from the command line is only tested.
 
 **The header, and the opening and closing lines,** are only tested. That includes each figure that
-the header prints, the rapid moves and the first plunge.
+the header prints, the rapid moves, the first plunge, and the exact path and the wait (9).
 
 **The heights (1 to 3).** It's proved that no position is below the floor. That the cutter rests on
 the model, without gouging it, is **only tested**. These parts of the search for contacts are
@@ -119,7 +121,8 @@ a text one.
 **Clipping.** The formula for the header's figure is proved to give the depth of the crease between
 the balls at the two ends of the longest straight move, rounded up to 0.001 mm. That no move clips
 more is only tested, by a simulated machine that follows the G-code for plans of every size. It also
-checks their coverage, heights, steep moves, feeds and rapid moves.
+checks their coverage, heights, steep moves, feeds and rapid moves, that the path is exact before
+any move, and that the spindle has had five seconds before any cut.
 
 **Checked as it runs.** The program stops if a grid's columns or rows are out of order, if a height
 is out of range, or if a round doesn't start where the last one ended.

@@ -92,12 +92,14 @@ fn header(plan: Plan) -> Text {
     """
 }
 
-// The cutter could be anywhere at first, so it goes up before it goes sideways.
+// The cutter could be anywhere at first, so it goes up before it goes sideways. G61 asks for the
+// exact path, and G4 waits five seconds for the spindle.
 fn approach(plan: Plan, speeds: Speeds, first: Stop) -> Text {
   """
-    G21 G90 G94
+    G21 G90 G94 G61
     G0 Z{units.text(plan.travel_height)}
     M3 S{speeds.rpm}
+    G4 P5
     G0 X{units.text(first.x)} Y{units.text(first.y)}
     G1 Z{units.text(first.z)} F{speeds.plunge_feed}
     G1 F{speeds.feed}

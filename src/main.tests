@@ -46,9 +46,10 @@ const ramp_gcode = """
   (Spacing: 1.000 between positions, 1.000 between passes)
   (Moves can clip fine detail by up to 0.343)
   (Positions: 6, passes: 2, floor: 0.000)
-  G21 G90 G94
+  G21 G90 G94 G61
   G0 Z6.000
   M3 S10000
+  G4 P5
   G0 X0.000 Y0.000
   G1 Z0.236 F200
   G1 F600
@@ -173,7 +174,7 @@ test "each option reaches the G-code" with scenarios {
     heights = "--step 0.5 --stepover 0.7 --floor 0.5 --clearance 2"
     gcode = run_command("plan ramp.stl -d 4 {heights} --feed 7 --plunge-feed 8 --rpm 9").stdout
     expect gcode.contains("(Spacing: 0.500 between positions, 0.700 between passes)")
-    expect gcode.contains("G0 Z3.000\nM3 S9\nG0 X0.000 Y0.000\nG1 Z0.500 F8\nG1 F7\n")
+    expect gcode.contains("G0 Z3.000\nM3 S9\nG4 P5\nG0 X0.000 Y0.000\nG1 Z0.500 F8\nG1 F7\n")
   })
 }
 

@@ -39,12 +39,13 @@ grep -q 'would overwrite the model' error
 grep -q endsolid ramp.stl
 
 # Eight million positions over half a million triangles. The checksum is from before the planner was
-# tuned, when it searched a tree of all the triangles for every position.
+# tuned, when it searched a tree of all the triangles for every position, with just G61 and the G4
+# line added to what it wrote.
 "$PROGRAM" relief --cells 500 -o large.stl
 sum=$("$PROGRAM" plan large.stl -d 3.175 --step 0.025 --stepover 0.05 | cksum)
-test "$sum" = "689447543 123812698"
+test "$sum" = "282246400 123812708"
 
-# The zeros begin at the last triangle of the first part that's read, so other cores find some first.
+# The zeros begin at the last triangle of the file's first part, so other cores find theirs sooner.
 cp large.stl zeroed.stl
 dd if=/dev/zero of=zeroed.stl bs=$((84 + 50 * 20833)) seek=1 count=20 conv=notrunc 2> /dev/null
 echo 'an old plan' > old.nc
