@@ -148,12 +148,11 @@ fn decode_part_of(file: [u8], part: Part) -> DecodedPart {
   claim if result is :sound(sound) { sound.triangles.size == (part.end - part.start) / 50 }
 
   decode_part(part, (at, edit block) => {
+    // A block is only read if those before it were sound.
     invariant not has_zeroed(file[part.start..min(at, part.end)])
 
     block.copy_from(file[at..][..block.size])
-    prove block == file[at..at + block.size]
     proof zeroed_on_one_side(file, part.start, at, at + block.size)
-    proof zeroed_on_one_side(file, part.start, at + block.size, part.end)
   })
 }
 

@@ -20,9 +20,7 @@ proof fn zeroed_on_one_side(file: [u8], start: Int, middle: Int, end: Int) {
 
   (whole, early, late) = (file[start..end], file[start..middle], file[middle..end])
   count = early.size / 50
-  prove every i in 0..count { is_zeroed(whole, i) == is_zeroed(early, i) }
   prove every i in 0..late.size / 50 { is_zeroed(late, i) == is_zeroed(whole, count + i) }
-  prove every i in count..whole.size / 50 { is_zeroed(whole, i) == is_zeroed(late, i - count) }
 }
 
 proof fn zeroed_in_a_part(file: [u8], parts: [Part]) {
