@@ -1,13 +1,18 @@
 # Notes
 
 ## Open questions
-None.
+- Should a roughing move get a detour wherever the *final* heights are steep? The ticket's cases
+  judge it at the layer's heights, so that's how rule 5 is read. A layer can then take the top of a
+  tall wall in one straight move, which clips no more than the header says. At the default step
+  that's 0.02 mm for a 6 mm cutter, but a long step with a thin skin can mark the model.
 
 ## Rules that must always hold
 1. At a planned position, the cutter is never more than 0.001 mm into my model, nor below the floor.
-2. At a planned position, the cutter rests on my model or at the floor. It doesn't hover.
-3. The heights are those of a plain version that lowers the cutter at one position at a time.
-4. The passes cover my whole model, no further apart than the spacing that the output states.
+2. At a finishing position, the cutter rests on my model or at the floor. It doesn't hover.
+3. The heights are those of a plain version that lowers the cutter at one position at a time. In
+   roughing, a final height is that of a cutter two skins wider, plus one skin.
+4. The finishing passes cover my whole model. No passes are further apart than the spacing that the
+   output states.
 5. The cutter never cuts the corner of a steep drop: it rises before it crosses, and crosses before
    it descends.
 6. The machine only travels sideways at full speed above the whole model.
@@ -15,8 +20,14 @@ None.
    doesn't cover damage that leaves a well-formed file, apart from the zeros of rule 8.
 8. I never get a plan from a binary file that has a triangle of 50 zero bytes, wherever it is and
    however the file is read.
-9. Every plan asks for the exact path before its first move, and waits for the spindle before its
-   first cut.
+9. Every plan and roughing asks for the exact path before its first move, and waits for the spindle
+   before its first cut.
+10. Roughing never takes more than one layer at once: no visit to a position goes more than `--layer`
+    below the wood that's left there.
+11. Roughing cuts every position whose final height is below the top to that height, and at no
+    position is the cutter more than 0.001 mm into the skin.
+12. No rapid move of a roughing touches wood. It goes sideways only above both blank and model, and
+    down only into space that's already clear.
 
 ## Other rules
 - Rule 1's 0.001 mm is measured straight into the cutter's surface. To keep to it, a model or an
@@ -25,8 +36,13 @@ None.
 - The cutter's center covers the model's bounding rectangle and no more, starting from its lowest X
   and Y. Passes run along X. The last gap on each axis is shorter if the spacing doesn't divide it.
 - The link from one pass to the next is lowered onto the model too, at the same step.
-- The rectangle, the spacing, the floor, the clearance and each height are rounded to the nearest
-  0.001 mm, with halves going away from zero. The diameter isn't rounded.
+- The rectangle, the spacing, the floor, the clearance, the top, the layer, the skin and each height
+  are rounded to the nearest 0.001 mm, with halves going away from zero. The diameter isn't rounded.
+- `rough` compares `--stepover` with the diameter as I typed them, so the same number for both is
+  always allowed. Its other two refusals go by the rounded top, floor and skin.
+- `--leave` may be anything from 0 up, so one under 0.0005 leaves no skin.
+- A roughing's default step, and its header's diameter and clipping, are those of the real cutter.
+  Its header's floor has no skin added.
 - A cutter that only brushes a wall, by 0.000001 mm or less, slides down it. So it enters a slot of
   exactly its own width, if the file's numbers are exact and a position is on the slot's middle.
   A binary file's rounding can narrow such a slot by more than that, and the cutter then stays out.
@@ -41,7 +57,7 @@ None.
 - A file with padding at its end is refused, though a text file may end in blank space.
 - A move straight down uses the plunge feed, and every other cut uses the cutting feed.
 - A step that's too long to limit clipping is allowed, and the header says so.
-- `plan --out` saves the whole plan or nothing, and refuses to overwrite the model. It can't tell
+- `--out` saves the whole plan or roughing or nothing, and won't overwrite the model. It can't tell
   which file a piped model came from, and it replaces any other file without asking.
-- Ctrl-C during `plan --out` may leave a hidden, partly written file beside the output, until the
-  next plan is saved there.
+- Ctrl-C during `plan --out` or `rough --out` may leave a hidden, partly written file beside the
+  output, until the next G-code is saved there.
