@@ -25,6 +25,7 @@ data PlanOptions {
   step: Length?,             // the distance between positions (default: diameter / 20)
   stepover: Length?,         // the distance between passes (default: diameter / 10)
   floor: Height?,            // the lowest that the tip may go (default: the model's bottom)
+  top: Height?,              // the blank's top, to travel above that too
   clearance: Length?,        // how far above the model to travel (default: 5)
   feed: Speed = 600,         // the cutting speed, in mm a minute
   plunge_feed: Speed = 200,  // the speed straight down, in mm a minute
@@ -45,6 +46,7 @@ PlanOptions is cli.Cli {
   step as "--step MM",
   stepover as "--stepover MM",
   floor as "--floor Z",
+  top as "--top Z",
   clearance as "--clearance MM",
   out as "-o --out FILE"
 }
@@ -103,8 +105,9 @@ fn read_in_parts(file: io.File) -> List<Mesh>? {
 fn write_plan(file: cli.FileOrDash, options: PlanOptions) {
   out = options.out?.path()
   model = read_model(file, out)
-  PlanOptions { diameter, step, stepover, floor, clearance, feed, plunge_feed, rpm, .. } = options
-  plan = Plan(model, Choices { diameter, step, stepover, floor, clearance })
+  PlanOptions { diameter, step, stepover, floor, clearance, top, .. } = options
+  PlanOptions { feed, plunge_feed, rpm, .. } = options
+  plan = Plan(model, Choices { diameter, step, stepover, floor, clearance, top })
   write_gcode(Program(plan, Speeds { feed, plunge_feed, rpm }), out)
 }
 

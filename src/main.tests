@@ -178,6 +178,53 @@ test "each option reaches the G-code" with scenarios {
   })
 }
 
+// A flat, 4 mm by 2 mm, at Z-5.
+const flat = """
+  solid m
+  facet normal 0 0 0 outer loop vertex 0 0 -5 vertex 4 0 -5 vertex 4 2 -5 endloop endfacet
+  facet normal 0 0 0 outer loop vertex 0 0 -5 vertex 4 2 -5 vertex 0 2 -5 endloop endfacet
+  endsolid m
+  """
+
+test "a plan travels above the blank's top" with scenarios {
+  with_tool(() => {
+    stdout = """
+      (Finishing passes. Lengths are in mm, and Z is the cutter's tip.)
+      (Cutter: ball end, diameter 4)
+      (Spacing: 2.000 between positions, 2.000 between passes)
+      (Moves are too long for this cutter, and can cut right through detail)
+      (Positions: 6, passes: 2, floor: -5.000)
+      G21 G90 G94 G61
+      G0 Z8.000
+      M3 S10000
+      G4 P5
+      G0 X0.000 Y0.000
+      G1 Z-5.000 F200
+      G1 F600
+      G1 X2.000
+      G1 X4.000
+      G1 Y2.000
+      G1 X2.000
+      G1 X0.000
+      G0 Z8.000
+      M5
+      M2
+
+      """
+
+    expect run_command("plan - -d 4 --top 3 --step 2 --stepover 2", input: flat)
+      == CommandResult { stdout }
+  })
+}
+
+test "the blank's top only ever raises a plan's travel height" with scenarios {
+  with_tool(() => {
+    expect run_command("{plan_ramp} --top {each("-10000", "0.5", "1")}").stdout == ramp_gcode
+    expect run_command("{plan_ramp} --top 1.0006").stdout == ramp_gcode.replace("Z6.000", "Z6.001")
+    expect run_command("{plan_ramp} --top 10001").exit_code == 2
+  })
+}
+
 test "an option that's out of range is refused" with scenarios {
   with_tool(() => {
     options = each("", "-d 0", "-d nan", "-d 1 --step 0.0001", "-d 1 --floor -1e5", "-d 1 --feed 0")

@@ -15,7 +15,10 @@ pub data Choices {
   stepover: Length? = none,
   floor: Height? = none,
   clearance: Length? = none,
+  top: Height? = none,  // the blank's
 }
+
+pub const default_clearance = 5.0
 
 pub type Plan {
   pub readonly diameter: Length,
@@ -32,6 +35,12 @@ pub fn Plan.new(take model: Model, choices: Choices) -> Plan {
   claim result.travel_height > result.floor
   claim if choices.clearance is some(clearance) {
     clears(result.travel_height, model.bounds.high.z, clearance)
+  }
+
+  // It travels above the blank too, if the user gave its top.
+  claim if choices.top is some(top) {
+    to_millimeters(result.travel_height) > top
+      and clears(result.travel_height, top, choices.clearance else 5.0)
   }
 
   // The passes reach each side of the model, to the nearest micron.
@@ -54,7 +63,8 @@ pub fn Plan.new(take model: Model, choices: Choices) -> Plan {
   }
 
   floor = to_microns(choices.floor else low.z)
-  travel_height = travel_height_over(high.z, floor, choices.clearance else 5.0)
+  highest = max(high.z, choices.top else high.z)
+  travel_height = travel_height_over(highest, floor, choices.clearance else default_clearance)
   Plan {
     diameter,
     raster,
