@@ -58,8 +58,8 @@ pub fn Plan.new(take model: Model, choices: Choices) -> Plan {
   raster = Raster {
     x: Span { low: to_microns(low.x), high: to_microns(high.x) },
     y: Span { low: to_microns(low.y), high: to_microns(high.y) },
-    step: spacing(choices.step, diameter / 20.0),
-    stepover: spacing(choices.stepover, diameter / 10.0),
+    step: to_microns(spacing(choices.step, diameter / 20.0)),
+    stepover: to_microns(spacing(choices.stepover, diameter / 10.0)),
   }
 
   floor = to_microns(choices.floor else low.z)
@@ -92,9 +92,7 @@ fn travel_height_over(top: F64, floor: Microns, clearance: Length) -> Microns {
 }
 
 // The default for a tiny cutter can't be finer than the G-code's last digit.
-fn spacing(chosen: Length?, fallback: F64) -> Distance {
-  to_microns(chosen else max(fallback, 0.001))
-}
+pub fn spacing(chosen: Length?, fallback: F64) -> Length { chosen else max(fallback, 0.001) }
 
 // Some positions that follow each other, with their heights. The passes among them share one grid.
 pub type Stretch {
@@ -282,4 +280,19 @@ pub fn Stretch.link(self, index: Size) -> [Stop] {
   }
 
   @links[@parts[index].first_link..][..@parts[index].leg.link_count]
+}
+
+// Adds all of the stretch's stops, in the order that they're cut.
+pub fn Stretch.add_stops_to(self, edit stops: List<Stop>) {
+  for index, part in @parts {
+    if part.leg.column_count > 0 {
+      row = @row(index)
+      for n in 0..row.heights.size {
+        at = if row.direction == 1 { n } else { row.heights.size - 1 - n }
+        stops.push(Stop { x: @xs[row.first_column + at], y: row.y, z: row.heights[at] })
+      }
+    }
+
+    stops.extend(@link(index))
+  }
 }

@@ -7,21 +7,8 @@ fn ramp() -> Model {
 }
 
 fn Plan.stops(self, first: Size, end: Size) -> List<Stop> {
-  stretch = @stretch(first, end)
   var stops = List<Stop>()
-  for index, part in stretch.parts {
-    if part.leg.column_count > 0 {
-      row = stretch.row(index)
-      along = List.filled_by(row.heights.size, i => {
-        Stop { x: stretch.xs[row.first_column + i], y: row.y, z: row.heights[i] }
-      })
-
-      stops.extend(if row.direction == 1 { along } else { along.reversed() })
-    }
-
-    stops.extend(stretch.link(index))
-  }
-
+  @stretch(first, end).add_stops_to(edit stops)
   stops
 }
 

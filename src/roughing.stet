@@ -1,0 +1,72 @@
+// Sets up a roughing. It follows the plan for a cutter that's two skins wider. The real ball has
+// the same center as that one, so its tip is one skin higher, and it's a skin away from walls too.
+import ./layers { Layer }
+import ./model { Model }
+import ./moves { Stop }
+import ./plan { Choices, Height, Length, Plan, default_clearance, spacing }
+import ./units { Distance, Microns, is_rounded, to_microns, to_millimeters }
+
+pub type Skin = F64 where 0.0 <= it <= units.max_millimeters, "must be from 0 to 10000"
+
+// What the user chose besides a plan's choices, in millimeters.
+pub data Layering { top: Height, layer: Length?, leave: Skin }
+
+pub type Roughing {
+  pub readonly wide_plan: Plan,
+  pub readonly diameter: Length,
+  pub readonly top: Microns,
+  pub readonly layer_depth: Distance,
+  pub readonly skin: Microns,
+  pub readonly travel_height: Int,  // A skin can take this past the range of Microns.
+}
+
+pub type TopIsTooLow {}
+
+// The diameter of the wider cutter.
+pub fn widened(diameter: Length, leave: Skin) -> F64 {
+  diameter + 2.0 * to_millimeters(to_microns(leave))
+}
+
+pub fn Roughing.new(take model: Model, choices: Choices, layering: Layering) -> Roughing {
+  require widened(choices.diameter, layering.leave) <= units.max_millimeters
+
+  diameter = choices.diameter
+  (top, skin) = (to_microns(layering.top), to_microns(layering.leave))
+  if top <= to_microns(choices.floor else model.bounds.low.z) + skin { fail TopIsTooLow {} }
+
+  // The top is already above the floor and its skin.
+  highest = max(top, to_microns(model.bounds.high.z) + skin)
+  wide = Choices {
+    ..choices,
+    diameter: widened(diameter, layering.leave),
+    step: spacing(choices.step, diameter / 20.0),
+    stepover: spacing(choices.stepover, diameter * 0.4),
+  }
+
+  Roughing {
+    wide_plan: Plan(model, wide),
+    diameter,
+    top,
+    layer_depth: to_microns(spacing(layering.layer, diameter / 2.0)),
+    skin,
+    travel_height: highest + to_microns(choices.clearance else default_clearance),
+  }
+}
+
+pub fn Roughing.first_layer(self) -> Layer {
+  Layer { number: 0, level: @top, depth: @layer_depth }.next()
+}
+
+// Returns the positions whose indexes are in `first..end`, at their final heights. Rounding can
+// make a height depend on the grid that it's found in, so the last is found by itself, as a plan's
+// is.
+pub fn Roughing.final_stops(self, first: Size, end: Size) -> List<Stop> {
+  require first < end <= @wide_plan.raster.position_count()
+
+  var stops = List<Stop>()
+  stops.reserve_exact(end - first)
+  @wide_plan.stretch(first, end - 1).add_stops_to(edit stops)
+  stops.push(@wide_plan.stop(end - 1))
+  for edit stop in stops { stop.z += @skin }
+  stops
+}
