@@ -3,7 +3,7 @@ part proofs/gcode
 
 import ./listing { Columns, Listing }
 import ./moves { Stop }
-import ./plan { Plan, reached }
+import ./plan { Length, Plan, reached }
 import ./spelling
 import ./units
 
@@ -18,7 +18,7 @@ const passes_per_stretch = 16
 const fewest_positions_per_stretch = 1 << 13
 const most_positions_per_stretch = 1 << 16
 
-type StretchSize = Int where 1 <= it <= most_positions_per_stretch
+pub type StretchSize = Int where 1 <= it <= most_positions_per_stretch
 
 // A plan's G-code, as pieces that can be made in any order.
 pub type Program { plan: Plan, speeds: Speeds, stretch_size: StretchSize }
@@ -64,27 +64,32 @@ fn Program.stop_before(self, position: Size) -> Stop {
   @plan.stop(max(position - 1, 0))
 }
 
-fn Program.opening(self, first: Stop) -> Text { header(@plan) + approach(@plan, @speeds, first) }
+fn Program.opening(self, first: Stop) -> Text {
+  header("Finishing", @plan.diameter, @plan)
+    + start_up(@plan.travel_height, @speeds)
+    + rapid_across(first)
+    + plunge(first, @speeds)
+}
 
-fn Program.closing(self) -> Text { "G0 Z{units.text(@plan.travel_height)}\nM5\nM2\n" }
+fn Program.closing(self) -> Text { rapid_to_height(@plan.travel_height) + shut_down }
 
 // A stretch is made of whole passes if they fit, so that it fills its grid.
-fn stretch_size(moves_per_pass: Size) -> StretchSize {
+pub fn stretch_size(moves_per_pass: Size) -> StretchSize {
   if moves_per_pass > most_positions_per_stretch { return most_positions_per_stretch }
   passes = max(passes_per_stretch, fewest_positions_per_stretch / moves_per_pass)
   min(passes, most_positions_per_stretch / moves_per_pass) * moves_per_pass
 }
 
-fn header(plan: Plan) -> Text {
+pub fn header(kind: Str, diameter: Length, plan: Plan) -> Text {
   raster = plan.raster
-  clipping = match moves.deepest_clip(plan.diameter, raster.step) {
+  clipping = match moves.deepest_clip(diameter, raster.step) {
     some(depth) => "can clip fine detail by up to {units.text(depth)}"
     none => "are too long for this cutter, and can cut right through detail"
   }
 
   """
-    (Finishing passes. Lengths are in mm, and Z is the cutter's tip.)
-    (Cutter: ball end, diameter {plan.diameter})
+    ({kind} passes. Lengths are in mm, and Z is the cutter's tip.)
+    (Cutter: ball end, diameter {diameter})
     (Spacing: {units.text(raster.step)} between positions, {units.text(raster.stepover)} between passes)
     (Moves {clipping})
     (Positions: {raster.position_count()}, passes: {raster.pass_count()}, floor: {units.text(plan.floor)})
@@ -94,17 +99,24 @@ fn header(plan: Plan) -> Text {
 
 // The cutter could be anywhere at first, so it goes up before it goes sideways. G61 asks for the
 // exact path, and G4 waits five seconds for the spindle.
-fn approach(plan: Plan, speeds: Speeds, first: Stop) -> Text {
+pub fn start_up(travel_height: Int, speeds: Speeds) -> Text {
   """
     G21 G90 G94 G61
-    G0 Z{units.text(plan.travel_height)}
+    G0 Z{units.text(travel_height)}
     M3 S{speeds.rpm}
     G4 P5
-    G0 X{units.text(first.x)} Y{units.text(first.y)}
-    G1 Z{units.text(first.z)} F{speeds.plunge_feed}
-    G1 F{speeds.feed}
 
     """
+}
+
+pub const shut_down = "M5\nM2\n"
+
+pub fn rapid_across(to: Stop) -> Text { "G0 X{units.text(to.x)} Y{units.text(to.y)}\n" }
+
+pub fn rapid_to_height(height: Int) -> Text { "G0 Z{units.text(height)}\n" }
+
+pub fn plunge(to: Stop, speeds: Speeds) -> Text {
+  "G1 Z{units.text(to.z)} F{speeds.plunge_feed}\nG1 F{speeds.feed}\n"
 }
 
 // Cuts through the positions in `first..end`, and tells the proofs which stops it went through.

@@ -33,7 +33,7 @@ test "the G-code doesn't depend on how the work is split" {
 
 test "the header warns of a step that's too long" {
   plan = Plan(shelf(), Choices { diameter: 1.0, step: 1.0 })
-  expect header(plan).contains("can cut right through detail")
+  expect header("Finishing", plan.diameter, plan).contains("can cut right through detail")
 }
 
 // This follows the G-code itself, and measures against the model with the gauge.

@@ -50,6 +50,18 @@ pub fn Listing.add_text(edit self, text: Str) {
   @size += text.size
 }
 
+// Adds lines that take the cutter to `to`.
+pub fn Listing.add_jump(edit self, text: Str, to: Stop) {
+  @add_text(text)
+  @at = to
+}
+
+// Passes the text so far to `write`, and starts again with the same buffer.
+pub fn Listing.write_out<E>(edit self, write: fn([u8]) fails E) {
+  write(@buffer[..@size])
+  @size = 0
+}
+
 // Moves to a stop, by way of its detour if it has one. It adds nothing if the cutter is there.
 pub fn Listing.add_stop(edit self, to: Stop) {
   claim @text() == (old self).text() + spelling.lines(old @at, to, @plunge_ending)

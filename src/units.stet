@@ -57,7 +57,7 @@ proof fn rounds_to_nearest(millimeters: F64, microns: Microns) {
 pub fn to_millimeters(microns: Microns) -> F64 { F64(microns) / 1000.0 }
 
 // Writes a length in millimeters, with three decimals.
-pub fn text(microns: Microns) -> Text { to_millimeters(microns).to_fixed(3) }
+pub fn text(microns: Int) -> Text { (F64(microns) / 1000.0).to_fixed(3) }
 
 test to_microns {
   1.2344   => 1234

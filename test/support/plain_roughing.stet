@@ -2,6 +2,40 @@
 // so it must share no rule with src/. Lengths are in microns.
 import /src/moves { Stop }
 
+// Returns what follows the opening, at feeds of 600 and 200.
+pub fn gcode(path: [Stop], top: Int, layer: Int, travel_height: Int) -> Text {
+  var out = "", number = 1
+  while path.any(stop => stop.z < top - (number - 1) * layer) {
+    (previous_level, level) = (top - (number - 1) * layer, top - number * layer)
+    out.add("(Layer {number}: Z{text(level)})\n")
+    for run in runs(path, previous_level) {
+      stops = run.map(stop => Stop { ..stop, z: max(stop.z, level) })
+      out.add("G0 X{text(run[0].x)} Y{text(run[0].y)}\n")
+      above = max(run[0].z, previous_level) + 1000
+      if above < travel_height { out.add("G0 Z{text(above)}\n") }
+      out.add(plunge(stops[0].z))
+      for i in 1..stops.size { out.add(cut(stops[i - 1], stops[i])) }
+      out.add("G0 Z{text(travel_height)}\n")
+    }
+
+    number += 1
+  }
+
+  out + "M5\nM2\n"
+}
+
+fn cut(from: Stop, to: Stop) -> Text {
+  across = if to.x != from.x { "G1 X{text(to.x)}" } else { "G1 Y{text(to.y)}" }
+  slope = F64(to.z - from.z) / flat_distance(from, to)
+  if slope > 2.0 { return "G1 Z{text(to.z)}\n{across}\n" }
+  if slope < -2.0 { return "{across}\n{plunge(to.z)}" }
+  if slope == 0.0 { "{across}\n" } else { "{across} Z{text(to.z)}\n" }
+}
+
+fn plunge(z: Int) -> Text { "G1 Z{text(z)} F200\nG1 F600\n" }
+
+fn text(microns: Int) -> Text { (F64(microns) / 1000.0).to_fixed(3) }
+
 // Returns a layer's runs. `path` has every position, at its final height.
 pub fn runs(path: [Stop], previous_level: Int) -> List<List<Stop>> {
   var found = List<List<Stop>>(), latest: Int? = none

@@ -1,0 +1,100 @@
+// Writes a roughing as G-code. Each layer finds the final heights again, a few stretches at a time,
+// so a long roughing takes no more memory than a short one.
+import parallel
+import ./gcode { Speeds, StretchSize }
+import ./layers { Layer }
+import ./listing { Listing }
+import ./moves { Stop }
+import ./roughing { Roughing }
+import ./runs { Runs, Visit }
+import ./units { Microns }
+
+// How far above the previous layer a rapid move down stops, in microns.
+const approach_gap = 1000
+
+// Passes the G-code to `write`, a piece at a time.
+pub fn write_all<E>(roughing: Roughing, speeds: Speeds, core_count: Size, write: fn([u8]) fails E) {
+  stretch_size = gcode.stretch_size(roughing.wide_plan.raster.moves_per_pass())
+  Job { roughing, speeds, stretch_size, core_count }.write_all(write)
+}
+
+type Job { roughing: read Roughing, speeds: Speeds, stretch_size: StretchSize, core_count: Size }
+
+fn Job.write_all<E>(self, write: fn([u8]) fails E) {
+  write(@opening())
+  var layer = @roughing.first_layer()
+  loop {
+    lowest = @write_layer(layer, write)
+    if lowest >= layer.level { break }
+    layer = layer.next()
+  }
+
+  write(gcode.shut_down)
+}
+
+fn Job.opening(self) -> Text {
+  Roughing { diameter, top, layer_depth, skin, travel_height, .. } = @roughing
+  gcode.header("Roughing", diameter, @roughing.wide_plan)
+    + "(Top: {units.text(top)}, layer: {units.text(layer_depth)}, leave: {units.text(skin)})\n"
+    + gcode.start_up(travel_height, @speeds)
+}
+
+// Writes nothing if no position is due. Returns the lowest of all the final heights.
+fn Job.write_layer<E>(self, layer: Layer, write: fn([u8]) fails E) -> Int {
+  // The first visit starts a run, so it doesn't matter where the listing takes the cutter to be.
+  var listing = Listing([], Stop { x: 0, y: 0, z: 0 }, @speeds.feed, @speeds.plunge_feed)
+  var runs = Runs(layer), visits = List<Visit>(), has_begun = false, lowest = Int.max_value()
+  title = "(Layer {layer.number}: Z{units.text(layer.level)})\n"
+  lift = gcode.rapid_to_height(@roughing.travel_height)
+  @each_stretch(stops => {
+    for stop in stops {
+      lowest = min(lowest, stop.z)
+      visits.clear()
+      runs.add(stop, edit visits)
+      for visit in visits {
+        if visit.starts_run {
+          listing.add_text(if has_begun { lift } else { title })
+        }
+
+        has_begun = true
+        @add_visit(edit listing, layer, visit)
+      }
+    }
+
+    listing.write_out(write)
+  })
+
+  if has_begun { write(lift) }
+  lowest
+}
+
+// Passes on every position in order, at its final height. Each core finds one stretch at a time.
+// Every layer has to use the same stretches, so that rounding gives it the same heights.
+fn Job.each_stretch<E>(self, handle: fn([Stop]) fails E) {
+  position_count = @roughing.wide_plan.raster.position_count()
+  stretch_count = position_count.ceil_div(@stretch_size)
+  for done in 0..stretch_count by @core_count {
+    stretches = parallel.filled_by(min(@core_count, stretch_count - done), index => {
+      first = (done + index) * @stretch_size
+      @roughing.final_stops(first, min(first + @stretch_size, position_count))
+    })
+
+    for stops in stretches { handle(stops) }
+  }
+}
+
+fn Job.add_visit(self, edit listing: Listing, layer: Layer, visit: Visit) {
+  to = Stop { ..visit.stop, z: layer.height(visit.stop.z) }
+  if visit.starts_run {
+    listing.add_jump(@approach(to, layer.previous_height(visit.stop.z)), to)
+  } else {
+    listing.add_stop(to)
+  }
+}
+
+// Takes the cutter from the travel height to the start of a run.
+fn Job.approach(self, to: Stop, previous_height: Microns) -> Text {
+  above = previous_height + approach_gap
+  descent = if above < @roughing.travel_height { gcode.rapid_to_height(above) } else { "" }
+  gcode.rapid_across(to) + descent + gcode.plunge(to, @speeds)
+}

@@ -1,0 +1,65 @@
+import random { Rng }
+import /test/support/plain_roughing
+import /test/support/scenes
+import ./geometry { Triangle }
+import ./model { Model }
+import ./plan { Choices, Plan }
+import ./roughing { Layering }
+import ./units { to_microns, to_millimeters }
+
+type Case { triangles: List<Triangle>, choices: Choices, layering: Layering }
+
+// Half of the models are a few centimeters across, where 10 mm decides which runs end.
+fn any_case(edit rng: Rng) -> Case {
+  size = if rng.chance(0.5) { 30.0 } else { scenes.any_length(edit rng, 0.001, 20_000.0) }
+  triangles = scenes.any_model(edit rng, size, most_cells: 2)
+  highest = Model(triangles).bounds.high.z
+  diameter = any_share(edit rng, size, 0.05, 1.0)
+  room = max((10_000.0 - diameter) / 2.0 - 0.001, 0.0)
+  leave = if rng.chance(0.2) { 0.0 } else { min(any_share(edit rng, size, 0.001, 0.1), room) }
+  floor = (highest - size * rng.float()).clamp(-10_000.0, 9999.0 - leave)
+  top = (highest + size * (rng.float() - 0.5)).clamp(floor + leave + 0.002, 10_000.0)
+  choices = Choices {
+    diameter,
+    step: any_share(edit rng, size, 0.05, 0.5),
+    stepover: min(any_share(edit rng, size, 0.2, 1.0), diameter),
+    floor,
+    clearance: scenes.any_length(edit rng, 0.001, 10_000.0),
+  }
+
+  layer = any_share(edit rng, top - floor, 0.15, 1.5)
+  Case { triangles, choices, layering: Layering { top, layer, leave } }
+}
+
+fn any_share(edit rng: Rng, size: F64, least: F64, most: F64) -> F64 {
+  (size * scenes.any_length(edit rng, least, most)).clamp(0.001, 10_000.0)
+}
+
+fn Case.written(self, stretch_size: StretchSize, core_count: Size) -> Text {
+  roughing = Roughing(Model(@triangles), @choices, @layering)
+  speeds = Speeds { feed: 600, plunge_feed: 200, rpm: 10_000 }
+  var out = List<u8>()
+  Job { roughing, speeds, stretch_size, core_count }.write_all(piece => out.extend(piece))
+  out.utf8_lossy()
+}
+
+fn Case.plainly_written(self) -> Text {
+  (some(floor), some(clearance), some(layer)) =
+    (@choices.floor, @choices.clearance, @layering.layer) else panic("a case has every option")
+  (model, top, skin) = (Model(@triangles), to_microns(@layering.top), to_microns(@layering.leave))
+  highest = max(top, max(to_microns(model.bounds.high.z), to_microns(floor)) + skin)
+  plan = Plan(model, Choices { ..@choices, diameter: @choices.diameter + to_millimeters(2 * skin) })
+  path = List.filled_by(plan.raster.position_count(), index => {
+    stop = plan.stop(index)
+    Stop { ..stop, z: stop.z + skin }
+  })
+
+  plain_roughing.gcode(path, top, to_microns(layer), highest + to_microns(clearance))
+}
+
+test "a roughing is the plain version's, however the work is split" (seed: u64) {
+  var rng = random.new(seed)
+  case = any_case(edit rng)
+  text = case.written(stretch_size: 1 + rng.below(40), core_count: 1 + rng.below(5))
+  expect text.cut_text("G4 P5\n").1 == case.plainly_written()
+}
