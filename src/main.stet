@@ -10,15 +10,18 @@ import ./mesh { Mesh }
 import ./model { Model }
 import ./plan { Choices, Height, Length, Plan }
 import ./relief { Cells }
+import ./rough_gcode
+import ./roughing { Layering, Roughing, Skin, TopIsTooLow, widened }
 import ./rounds
 import ./stl
 import ./units
 
-// Plans finishing passes for a ball-ended cutter. Lengths are in millimeters.
+// Plans roughing and finishing passes for a ball-ended cutter. Lengths are in millimeters.
 type Subcommand =
-  | plan(model: cli.FileOrDash, PlanOptions)  // write G-code that carves an STL model
-  | info(model: cli.FileOrDash)               // print an STL model's size
-  | relief(ReliefOptions)                     // write a sample STL model
+  | rough(model: cli.FileOrDash, RoughOptions)  // write G-code that clears the waste in layers
+  | plan(model: cli.FileOrDash, PlanOptions)    // write G-code that carves an STL model
+  | info(model: cli.FileOrDash)                 // print an STL model's size
+  | relief(ReliefOptions)                       // write a sample STL model
 
 data PlanOptions {
   diameter: Length,          // the cutter's diameter
@@ -32,6 +35,24 @@ data PlanOptions {
   rpm: Speed = 10_000,       // the spindle's speed
   out: cli.File?,            // where to write (default: standard output)
 }
+
+data RoughOptions {
+  diameter: Length,          // the cutter's diameter
+  top: Height,               // the blank's flat top
+  layer: Length?,            // the deepest cut (default: diameter / 2)
+  leave: Skin = 0.5,         // the skin to leave for finishing
+  step: Length?,             // the distance between positions (default: diameter / 20)
+  stepover: Length?,         // the distance between passes (default: diameter * 0.4)
+  floor: Height?,            // the lowest that finishing will go (default: the model's bottom)
+  clearance: Length?,        // how far above the blank and the skin to travel (default: 5)
+  feed: Speed = 600,         // the cutting speed, in mm a minute
+  plunge_feed: Speed = 200,  // the speed straight down, in mm a minute
+  rpm: Speed = 10_000,       // the spindle's speed
+  out: cli.File?,            // where to write (default: standard output)
+}
+  where (stepover else diameter) <= diameter, "--stepover can't be more than the diameter",
+    widened(diameter, leave) <= units.max_millimeters,
+    "--leave makes the diameter plus two skins more than 10000"
 
 data ReliefOptions {
   cells: Cells = 100,  // the squares along each side, at two triangles a square
@@ -47,6 +68,18 @@ PlanOptions is cli.Cli {
   stepover as "--stepover MM",
   floor as "--floor Z",
   top as "--top Z",
+  clearance as "--clearance MM",
+  out as "-o --out FILE"
+}
+
+RoughOptions is cli.Cli {
+  diameter as "-d --diameter MM",
+  top as "--top Z",
+  layer as "--layer MM",
+  leave as "--leave MM",
+  step as "--step MM",
+  stepover as "--stepover MM",
+  floor as "--floor Z",
   clearance as "--clearance MM",
   out as "-o --out FILE"
 }
@@ -100,6 +133,18 @@ fn read_in_parts(file: io.File) -> List<Mesh>? {
   }))
 
   stl.sound_meshes(decoded)
+}
+
+fn write_roughing(file: cli.FileOrDash, options: RoughOptions) {
+  out = options.out?.path()
+  model = read_model(file, out)
+  RoughOptions { diameter, step, stepover, floor, clearance, top, layer, leave, .. } = options
+  RoughOptions { feed, plunge_feed, rpm, .. } = options
+  choices = Choices { diameter, step, stepover, floor, clearance }
+  roughing = Roughing(model, choices, Layering { top, layer, leave })
+  io.save_or_print(out, add => {
+    rough_gcode.write_all(roughing, Speeds { feed, plunge_feed, rpm }, cores.count(), add)
+  })
 }
 
 fn write_plan(file: cli.FileOrDash, options: PlanOptions) {
@@ -165,6 +210,7 @@ fn write_relief(options: ReliefOptions) {
 
 fn run(subcommand: Subcommand) {
   match subcommand {
+    :rough(file, options) => write_roughing(file, options)
     :plan(file, options) => write_plan(file, options)
     :info(file) => print_info(read_model(file, out: none))
     :relief(options) => write_relief(options)
@@ -173,6 +219,12 @@ fn run(subcommand: Subcommand) {
 
 fn main() -> u8 {
   subcommand = cli.read<Subcommand>("carve") catch e { return cli.report(e) }
-  run(subcommand) catch e { return io.report(1, "carve: {e}") }
+  run(subcommand) catch e {
+    return match e {
+      TopIsTooLow(_) => cli.report(cli.invalid("carve", "{e}"))
+      else => io.report(1, "carve: {e}")
+    }
+  }
+
   0
 }

@@ -22,6 +22,10 @@ pub type Roughing {
 
 pub type TopIsTooLow {}
 
+TopIsTooLow is Shown {
+  fn text(self) -> LogLine { "--top must be above the floor plus the skin" }
+}
+
 // The diameter of the wider cutter.
 pub fn widened(diameter: Length, leave: Skin) -> F64 {
   diameter + 2.0 * to_millimeters(to_microns(leave))
