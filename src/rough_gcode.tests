@@ -1,4 +1,8 @@
 import random { Rng }
+import vectors { Vec3, vec2 }
+import /test/support/blank
+import /test/support/gauge
+import /test/support/machine
 import /test/support/plain_roughing
 import /test/support/scenes
 import ./geometry { Triangle }
@@ -62,4 +66,31 @@ test "a roughing is the plain version's, however the work is split" (seed: u64) 
   case = any_case(edit rng)
   text = case.written(stretch_size: 1 + rng.below(40), core_count: 1 + rng.below(5))
   expect text.cut_text("G4 P5\n").1 == case.plainly_written()
+}
+
+// This knows nothing of layers or runs. It follows the G-code, and measures with the gauge.
+test "a machine clears the waste safely, and leaves just the skin" (seed: u64) {
+  var rng = random.new(seed)
+  case = any_case(edit rng)
+  text = case.written(stretch_size: 1 + rng.below(40), core_count: 1 + rng.below(5))
+  (triangles, diameter) = (case.triangles, case.choices.diameter)
+  roughed = blank.rough(text, model_top: Model(triangles).bounds.high.z)
+
+  skin = machine.stated(text, "leave: ")
+  lowest = machine.stated(text, "floor: ") + skin
+  raster = Plan(Model(triangles), case.choices).raster
+  for index in 0..raster.position_count() {
+    position = raster.position(index)
+    at = vec2(to_millimeters(position.x), to_millimeters(position.y))
+    wood = roughed.wood_at(at)
+    gap = gauge.gap(triangles, diameter, Vec3.of(at, wood))
+    expect wood == roughed.top or (gap >= skin - 0.001 and wood >= lowest - 1e-9)
+    expect gap <= skin + 0.001 or wood <= lowest + 1e-9
+  }
+
+  if text.contains("can cut right through detail") { return }
+  clip = machine.stated(text, "by up to ")
+  for cut in roughed.cuts {
+    expect gauge.gap(triangles, diameter, cut.from.mix(cut.to, 0.5)) >= skin - clip
+  }
 }

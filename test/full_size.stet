@@ -1,13 +1,15 @@
 // Plans over two models of 20,000 triangles with the built program, and checks the positions
 // against the plain version and the gauge: all half a million on the relief, and a sample on the
-// plaque.
+// plaque. It roughs out both as well.
 import error
 import exec
 import io
 import parallel
+import vectors { vec3 }
 import /src/geometry { Point, Triangle }
 import /src/model { Model }
 import /src/stl
+import ./support/blank
 import ./support/gauge
 import ./support/machine
 import ./support/plain
@@ -19,10 +21,12 @@ fn main() {
   program = Env.get("PROGRAM") else panic("PROGRAM isn't set")
   _ = exec.output("{program} relief -o model.stl", timeout: 1m)
   check_plan(program, triangle_count: 20_000, position_count: 502_001, every_nth: 1)
+  check_roughing(program, top: 0)
 
   solid = plaque.triangles(2000)
   io.save("model.stl", stl.encode_header(u32(solid.size)) + stl.encode_records(solid))
   check_plan(program, triangle_count: 20_120, position_count: 2_004_001, every_nth: 199)
+  check_roughing(program, top: 20)
 }
 
 // Plans over model.stl.
@@ -40,35 +44,50 @@ fn check_plan(program: Setting, triangle_count: Size, position_count: Size, ever
   }
 
   sample = List.filled_by(position_count.ceil_div(every_nth), index => positions[index * every_nth])
+  check_heights(triangles, diameter, model.bounds.low.z, sample)
+}
+
+// Roughs out model.stl, from a blank that's higher than its skin.
+fn check_roughing(program: Setting, top: Int) {
+  _ = exec.output(
+    "{program} rough model.stl -d 3.175 --top {top} --step 0.5 --leave 0.4 -o plan.nc",
+    timeout: 1m,
+  )
+  model = Model.of_meshes(stl.decode(io.read("model.stl")))
+  gcode = io.read_text("plan.nc")
+  tips = blank.rough(gcode, model_top: model.bounds.high.z).lowest_tips.values()
+  if F64(tips.size) != machine.stated(gcode, "Positions: ") { panic("a position wasn't cut") }
+
+  wide_tips = tips.map(tip => tip - vec3(0.0, 0.0, 0.4)).sorted_by(tip => (tip.y, tip.x))
+  check_heights(model.triangles(), diameter + 0.8, model.bounds.low.z, wide_tips)
+}
+
+fn check_heights(triangles: [Triangle], width: F64, floor: F64, tips: [Point]) {
   wrong = parallel
-    .map(
-      sample.chunks(250).list(),
-      stretch => wrong_positions(triangles, model.bounds.low.z, stretch),
-    )
+    .map(tips.chunks(250).list(), stretch => wrong_positions(triangles, width, floor, stretch))
     .join([])
   if wrong.first() is some(tip) {
     fail error.other("{wrong.size} positions are wrong, such as X{tip.x} Y{tip.y} Z{tip.z}")
   }
 }
 
-fn wrong_positions(triangles: [Triangle], floor: F64, stretch: [Point]) -> List<Point> {
-  around_stretch = triangles_near(triangles, stretch)
+fn wrong_positions(triangles: [Triangle], width: F64, floor: F64, stretch: [Point]) -> List<Point> {
+  around_stretch = triangles_near(triangles, width, stretch)
   stretch.filter(tip => {
-    near = triangles_near(around_stretch, [tip])
-    gap = gauge.gap(near, diameter, tip)
+    near = triangles_near(around_stretch, width, [tip])
+    gap = gauge.gap(near, width, tip)
     is_resting = gap.abs() <= 0.001 or (gap > 0.0 and tip.z == floor)
 
     // The G-code's heights are rounded to the nearest 0.001.
-    not (is_resting
-      and (tip.z - plain.tip_height(near, diameter, floor, tip.xy())).abs() <= 0.00051)
+    not (is_resting and (tip.z - plain.tip_height(near, width, floor, tip.xy())).abs() <= 0.00051)
   })
 }
 
 // Leaves out only triangles that are well beyond the cutter's radius along x or y.
-fn triangles_near(triangles: [Triangle], tips: [Point]) -> List<Triangle> {
+fn triangles_near(triangles: [Triangle], width: F64, tips: [Point]) -> List<Triangle> {
   var low = tips[0], high = tips[0]
   for tip in tips { (low, high) = (low.min(tip), high.max(tip)) }
-  reach = diameter / 2.0 + 0.1
+  reach = width / 2.0 + 0.1
   triangles.filter(triangle => {
     box = triangle.bounds()
     box.low.x <= high.x + reach

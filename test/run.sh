@@ -75,3 +75,23 @@ if [ -c /dev/full ]; then
   "$PROGRAM" plan huge.stl -d 10000 --step 0.001 --stepover 0.001 > /dev/full 2> error || code=$?
   test "$code" = 1
 fi
+
+# A roughing goes to a link and a named pipe as a plan does.
+"$PROGRAM" rough ramp.stl -d 3 --top 4 > rough.nc
+"$PROGRAM" rough ramp.stl -d 3 --top 4 -o link.nc
+test -L link.nc
+cmp linked.nc rough.nc
+"$PROGRAM" rough ramp.stl -d 3 --top 4 -o fifo &
+cmp fifo rough.nc
+wait $!
+
+# The largest roughing is written as it's made too, and stops when its output is lost.
+largest='rough huge.stl -d 9999 --top 10000 --layer 0.001 --step 0.001 --stepover 0.001'
+"$PROGRAM" $largest | head -n 200000 > start
+grep -qx '(Layer 1: Z9999.999)' start
+test "$(wc -l < start)" -eq 200000
+if [ -c /dev/full ]; then
+  code=0
+  "$PROGRAM" $largest > /dev/full 2> error || code=$?
+  test "$code" = 1
+fi

@@ -3,12 +3,24 @@ import vectors { vec3 }
 import /src/geometry { Point }
 
 pub data Cut { from: Point, to: Point, feed: F64 }
+pub type Move = rapid(to: Point) | cut(Cut)
 
 const spin_up_seconds = 5.0
 
 // Returns the cutting moves. `top` is the height of the model's highest point.
 pub fn run(gcode: Str, top: F64) -> List<Cut> {
-  var cuts = List<Cut>(), is_spinning = false, feed = 0.0
+  var cuts = List<Cut>()
+  follow(gcode, top, move => match move {
+    :rapid(to) => if not to.z > top { panic("a rapid move that's too low") }
+    :cut(cut) => cuts.push(cut)
+  })
+
+  cuts
+}
+
+// Passes each move to `handle`, which has to judge any rapid one that's straight up or down.
+pub fn follow(gcode: Str, top: F64, handle: fn(Move)) {
+  var is_spinning = false, feed = 0.0
   var is_path_exact = false, seconds_waited = 0.0  // The wait is since the spindle was last set.
   var tip = vec3(F64.nan(), F64.nan(), F64.nan())  // Nobody knows where it starts.
   for line in gcode.lines() {
@@ -33,17 +45,17 @@ pub fn run(gcode: Str, top: F64) -> List<Cut> {
     if is_move and not is_path_exact { panic("a move whose corners may be rounded off") }
     if line.starts_with("G0 ") {
       goes_sideways = line.has('X') or line.has('Y')
-      is_clear = tip.z > top and (from.z > top or not goes_sideways)
-      if not is_clear { panic("a rapid move that's too low") }
+      is_clear = tip.z > top and from.z > top
+      if goes_sideways and not is_clear { panic("a rapid move that's too low") }
+      handle(:rapid(tip))
     } else if line.starts_with("G1 ") and tip != from {
       if not (is_spinning and feed > 0.0 and from.is_finite()) { panic("a cut before it's set up") }
       if seconds_waited < spin_up_seconds { panic("a cut before the spindle is up to speed") }
-      cuts.push(Cut { from, to: tip, feed })
+      handle(:cut(Cut { from, to: tip, feed }))
     }
   }
 
   if is_spinning or not tip.z > top { panic("the cutter wasn't lifted and stopped") }
-  cuts
 }
 
 // Returns the lowest point at each place where the cutter stopped, in order.
