@@ -11,7 +11,7 @@ import ./model { Model }
 import ./plan { Choices, Height, Length, Plan }
 import ./relief { Cells }
 import ./rough_gcode
-import ./roughing { Layering, Roughing, Skin, TopIsTooLow, widened }
+import ./roughing { BadOption, Layering, Roughing, Skin, check_widths }
 import ./rounds
 import ./stl
 import ./units
@@ -50,9 +50,6 @@ data RoughOptions {
   rpm: Speed = 10_000,       // the spindle's speed
   out: cli.File?,            // where to write (default: standard output)
 }
-  where (stepover else diameter) <= diameter, "--stepover can't be more than the diameter",
-    widened(diameter, leave) <= units.max_millimeters,
-    "--leave makes the diameter plus two skins more than 10000"
 
 data ReliefOptions {
   cells: Cells = 100,  // the squares along each side, at two triangles a square
@@ -136,12 +133,13 @@ fn read_in_parts(file: io.File) -> List<Mesh>? {
 }
 
 fn write_roughing(file: cli.FileOrDash, options: RoughOptions) {
-  out = options.out?.path()
-  model = read_model(file, out)
   RoughOptions { diameter, step, stepover, floor, clearance, top, layer, leave, .. } = options
   RoughOptions { feed, plunge_feed, rpm, .. } = options
   choices = Choices { diameter, step, stepover, floor, clearance }
-  roughing = Roughing(model, choices, Layering { top, layer, leave })
+  check_widths(choices, leave)
+
+  out = options.out?.path()
+  roughing = Roughing(read_model(file, out), choices, Layering { top, layer, leave })
   io.save_or_print(out, add => {
     rough_gcode.write_all(roughing, Speeds { feed, plunge_feed, rpm }, cores.count(), add)
   })
@@ -221,7 +219,7 @@ fn main() -> u8 {
   subcommand = cli.read<Subcommand>("carve") catch e { return cli.report(e) }
   run(subcommand) catch e {
     return match e {
-      TopIsTooLow(_) => cli.report(cli.invalid("carve", "{e}"))
+      BadOption(bad) => cli.report(cli.invalid("carve", bad.message))
       else => io.report(1, "carve: {e}")
     }
   }

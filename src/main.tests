@@ -468,6 +468,13 @@ test "a roughing's bad option is named, and gets no G-code" with scenarios {
   })
 }
 
+test "a stepover or a skin that's too wide is refused before the model is read" with scenarios {
+  with_tool(() => {
+    option = each("--stepover 5", "--leave 5000")
+    expect run_command("rough missing.stl -d 4 --top 0 {option}").exit_code == 2
+  })
+}
+
 test "a roughing's options may be right at their limits" with scenarios {
   with_tool(() => {
     for options in ["-d 9999.9 --leave 0.05", "-d 1.5875 --stepover 1.5875"] {

@@ -20,14 +20,23 @@ pub type Roughing {
   pub readonly travel_height: Int,  // A skin can take this past the range of Microns.
 }
 
-pub type TopIsTooLow {}
+pub table BadOption | message: LogLine {
+  wide_stepover     | "--stepover can't be more than the diameter"
+  thick_skin        | "--leave makes the diameter plus two skins more than 10000"
+  low_top           | "--top must be above the floor plus the skin"
+}
 
-TopIsTooLow is Shown {
-  fn text(self) -> LogLine { "--top must be above the floor plus the skin" }
+// Makes the refusals that don't have to wait for the model.
+pub fn check_widths(choices: Choices, leave: Skin) {
+  if choices.stepover is some(stepover) and stepover > choices.diameter {
+    fail BadOption.wide_stepover
+  }
+
+  if widened(choices.diameter, leave) > units.max_millimeters { fail BadOption.thick_skin }
 }
 
 // The diameter of the wider cutter.
-pub fn widened(diameter: Length, leave: Skin) -> F64 {
+fn widened(diameter: Length, leave: Skin) -> F64 {
   diameter + 2.0 * to_millimeters(to_microns(leave))
 }
 
@@ -36,7 +45,7 @@ pub fn Roughing.new(take model: Model, choices: Choices, layering: Layering) -> 
 
   diameter = choices.diameter
   (top, skin) = (to_microns(layering.top), to_microns(layering.leave))
-  if top <= to_microns(choices.floor else model.bounds.low.z) + skin { fail TopIsTooLow {} }
+  if top <= to_microns(choices.floor else model.bounds.low.z) + skin { fail BadOption.low_top }
 
   // The top is already above the floor and its skin.
   highest = max(top, to_microns(model.bounds.high.z) + skin)

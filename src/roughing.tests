@@ -38,7 +38,7 @@ test "the cutter travels above the blank, and above the model's skin" {
 
 test "the top has to be above the floor and its skin, once they're rounded" {
   choices = Choices { diameter: 2.0 }
-  expect Roughing(wall(), choices, Layering { ..usual, top: -9.4996 }) fails TopIsTooLow {}
+  expect Roughing(wall(), choices, Layering { ..usual, top: -9.4996 }) fails :low_top
   expect Roughing(wall(), choices, Layering { ..usual, top: -9.4994 }).top == -9499
-  expect Roughing(wall(), Choices { ..choices, floor: 1.5 }, usual) fails TopIsTooLow {}
+  expect Roughing(wall(), Choices { ..choices, floor: 1.5 }, usual) fails :low_top
 }
