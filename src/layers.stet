@@ -5,6 +5,9 @@ import ./units { Distance, Microns }
 pub data Layer { number: Size, level: Microns, depth: Distance }
 
 pub fn Layer.next(self) -> Layer {
+  claim result.number == @number + 1 and result.depth == @depth
+  claim every top: Microns { result.is_under(top) == @is_under(top) }
+
   Layer { number: @number + 1, level: @level - @depth, depth: @depth }
 }
 

@@ -284,6 +284,8 @@ pub fn Stretch.link(self, index: Size) -> [Stop] {
 
 // Adds all of the stretch's stops, in the order that they're cut.
 pub fn Stretch.add_stops_to(self, edit stops: List<Stop>) {
+  claim every i in old stops.size..stops.size { stops[i].z >= @floor }
+
   for index, part in @parts {
     if part.leg.column_count > 0 {
       row = @row(index)

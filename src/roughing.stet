@@ -43,6 +43,21 @@ fn widened(diameter: Length, leave: Skin) -> F64 {
 pub fn Roughing.new(take model: Model, choices: Choices, layering: Layering) -> Roughing {
   require widened(choices.diameter, layering.leave) <= units.max_millimeters
 
+  // The cutter travels above the blank, and above the skin on the model and on the floor.
+  claim if succeeds { result.travel_height > result.top }
+  claim if succeeds {
+    result.travel_height > to_microns(model.bounds.high.z) + result.skin
+  }
+
+  claim if succeeds { result.travel_height > result.wide_plan.floor + result.skin }
+
+  // The roughing has the top, the layer and the skin that the user chose.
+  claim if succeeds {
+    is_rounded(layering.top, result.top)
+      and is_rounded(layering.leave, result.skin)
+      and if layering.layer is some(layer) { is_rounded(layer, result.layer_depth) }
+  }
+
   diameter = choices.diameter
   (top, skin) = (to_microns(layering.top), to_microns(layering.leave))
   if top <= to_microns(choices.floor else model.bounds.low.z) + skin { fail BadOption.low_top }
@@ -62,11 +77,13 @@ pub fn Roughing.new(take model: Model, choices: Choices, layering: Layering) -> 
     top,
     layer_depth: to_microns(spacing(layering.layer, diameter / 2.0)),
     skin,
-    travel_height: highest + to_microns(choices.clearance else default_clearance),
+    travel_height: highest + Distance(to_microns(choices.clearance else default_clearance)),
   }
 }
 
 pub fn Roughing.first_layer(self) -> Layer {
+  claim result.number == 1 and result.depth == @layer_depth and result.is_under(@top)
+
   Layer { number: 0, level: @top, depth: @layer_depth }.next()
 }
 
@@ -75,6 +92,9 @@ pub fn Roughing.first_layer(self) -> Layer {
 // is.
 pub fn Roughing.final_stops(self, first: Size, end: Size) -> List<Stop> {
   require first < end <= @wide_plan.raster.position_count()
+
+  // The floor keeps its skin.
+  claim every stop in result { stop.z >= @wide_plan.floor + @skin }
 
   var stops = List<Stop>()
   stops.reserve_exact(end - first)

@@ -21,6 +21,11 @@ pub fn Runs.new(layer: Layer) -> Runs { Runs { layer } }
 
 // Takes the next position, at its final height, and adds any visits that it settles.
 pub fn Runs.add(edit self, stop: Stop, edit visits: List<Visit>) {
+  // A position that's due is never left out.
+  claim if @layer.is_due(stop.z) {
+    visits.size > old visits.size and visits[visits.size - 1].stop == stop
+  }
+
   previous = @last else stop
   @distance += (stop.x - previous.x).abs() + (stop.y - previous.y).abs()
   @last = stop
