@@ -144,9 +144,7 @@ fn Axis.new(coordinates: [F64]) -> Axis {
   var padded = List.filled(count + lane_count, F64.nan())
   padded[..count].copy_from(coordinates)
   prove identical(padded[..count], coordinates)
-  prove every i in 0..count - 1 { is_indexed(coordinates[i], i, scale, least_lag, most_lag) } by {
-    prove identical(even[i], coordinates[i])
-  }
+  prove every i in 0..count - 1 { is_indexed(coordinates[i], i, scale, least_lag, most_lag) }
 
   Axis { coordinates: padded, count, last: coordinates[count - 1], scale, least_lag, most_lag }
 }

@@ -74,10 +74,7 @@ pub fn Listing.add_stop(edit self, to: Stop) {
 pub fn Listing.add_stops(edit self, stops: [Stop]) {
   claim @has_added(old self, stops, stops.size)
 
-  for done, stop in stops {
-    proof spelling.one_more_stop(old @at, stops, done, @plunge_ending)
-    @add_stop(stop)
-  }
+  for stop in stops { @add_stop(stop) }
 }
 
 // Names only the axes that move.

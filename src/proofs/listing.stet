@@ -15,9 +15,6 @@ proof fn tables_spell(length: Packed, axis: u8) {
   claim head_of(length) < no_head and tail_of(length) < line_break
   claim head_text(head_of(length)).with_item_at(1, axis) + tail_text(tail_of(length))
     == spelling.word(axis, length) + ['\n']
-
-  size = Int(length).abs()
-  prove head_of(length) / 2 == size / 10_000 and (head_of(length) % 2 == 1) == (length < 0)
 }
 
 spec fn ahead(start: Int, direction: Direction, count: Int) -> Int {
