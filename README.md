@@ -1,8 +1,8 @@
 # carve
 
-Plans finishing passes for a ball-ended cutter. It reads an STL model, binary or text, finds how low
-the cutter can go at each position without gouging, and writes back-and-forth passes as G-code for
-GRBL or LinuxCNC.
+Plans roughing and finishing passes for a ball-ended cutter. It reads an STL model, binary or text,
+finds how low the cutter can go at each position without gouging, and writes back-and-forth passes
+as G-code for GRBL or LinuxCNC.
 
     stet build -o tmp/carve
     tmp/carve relief -o tmp/rosette.stl    # a sample: 100 mm square, 20,000 triangles
@@ -21,16 +21,50 @@ The G-code begins by stating its spacing, and how much a move between positions 
 speed. A model named `-` is read from standard input. The exit code is 1 for a bad model or a file
 that can't be read or written, and 2 for a bad option.
 
-An unfinished download can have zeros in place of some of its triangles. So `plan` and `info` refuse
-a binary file in which all 50 bytes of a triangle are zero, even if it's sound, and name the first
-such triangle, counting from 1. A run of 99 zero bytes among the triangles is always noticed, and a
-shorter one may not be.
+An unfinished download can have zeros in place of some of its triangles. So `rough`, `plan` and
+`info` refuse a binary file in which all 50 bytes of a triangle are zero, even if it's sound, and
+name the first such triangle, counting from 1. A run of 99 zero bytes among the triangles is always
+noticed, and a shorter one may not be.
+
+## From blank to finish
+The sample goes from Z-10 up to Z-0.5, so it fits in a blank whose top is at Z0. Rough it out with a
+6 mm cutter, and finish it with a 3 mm one:
+
+    tmp/carve rough tmp/rosette.stl --diameter 6 --top 0 -o tmp/rough.nc
+    tmp/carve plan tmp/rosette.stl --diameter 3 --top 0 -o tmp/finish.nc
+
+Run rough.nc, change the cutter, zero Z again for the new one's length, and run finish.nc. If you
+give `--floor`, give the same one to both.
+
+**A finer cutter still meets deep wood where the roughing cutter didn't fit.** Roughing stays out of
+any slot or corner that's narrower than its cutter plus two skins, and finishing takes all that's
+left there at once, however deep it is. Look at those places before you finish.
+
+`rough` clears the waste in layers, and leaves a skin on the model, its walls and the floor. It has
+`plan`'s options, with a stepover of 0.4 diameters by default, and these:
+
+| Option | What it is | Default |
+|-|-|-|
+| `--top Z` | The blank's flat top, which may be below the model's | Required |
+| `--layer MM` | The deepest cut | Half the diameter |
+| `--leave MM` | The skin, which may be 0 | 0.5 |
+
+It refuses a stepover that's more than the diameter, a top that isn't above the floor plus the skin,
+and a skin that makes the diameter plus two skins more than 10 m.
+
+Each layer visits only the positions that still have waste, and the one before and after each. The
+cutter lifts over a gap of more than 10 mm along its path, and cuts on through a shorter one. It
+comes down at full speed to 1 mm above the previous layer, and plunges from there.
+
+`plan --top` changes no cut. It only keeps the cutter's travel above what's left of the blank.
 
 ## Before you cut
 - The model's coordinates are used as they are, in millimeters, with Z up. Zero the machine to match.
-- Rough the blank out first. These passes go to full depth at once, and go down to the floor wherever
+- Rough the blank out first. Finishing goes to full depth at once, and down to the floor wherever
   there's no model under the cutter. The floor is the model's lowest point, unless you give `--floor`.
-- The cutter travels 5 mm above the *model*. If the blank or a clamp is higher, raise `--clearance`.
+- Don't give a `--top` that's below the real blank's. Roughing takes what's above it to be air.
+- The cutter travels 5 mm above the model, the `--top` and any skin. Without `--top`, `plan` knows
+  nothing of the blank. If a clamp is higher, raise `--clearance`.
 - Before its first move, the G-code asks for the exact path with `G61`. A machine that blends moves
   could otherwise round off the corners that guard a steep drop. This can make the job slower.
 - Straight after `M3` starts the spindle, `G4 P5` waits five seconds for it to reach its speed.
@@ -47,8 +81,11 @@ shorter one may not be.
   before it crosses, or crosses before it descends.
 - **Output** (src/listing.stet, src/rounds.stet). One core writes while the others plan the next
   passes, so a long plan takes no more memory than a short one.
+- **Roughing** (src/roughing.stet, src/layers.stet, src/runs.stet, src/rough_gcode.stet). A position's
+  final height is that of a cutter two skins wider, plus one skin. Each layer finds those heights
+  again, so more layers take more time, but no more memory.
 
-`slow/load.sh tmp/carve` times these plans. The times are for four shared cores of a 2 GHz Xeon, and
+`slow/load.sh tmp/carve` times these jobs. The times are for four shared cores of a 2 GHz Xeon, and
 include saving to disk, which is about half of the first.
 
 | Model | Triangles | Positions | Time | Memory |
@@ -56,13 +93,15 @@ include saving to disk, which is about half of the first.
 | The sample above | 20,000 | 0.5 million | 25 ms | 7 MB |
 | The sample, with `--cells 500` | 500,000 | 8 million | 150 ms | 29 MB |
 | A CAD plaque of long, thin triangles | 20,000 | 2 million | 45 ms | 10 MB |
+| The plaque, roughed in 7 layers | 20,000 | 57,000 | 30 ms | 7 MB |
 
 The slow case is a model whose triangles don't share their corners exactly, above all under a large
 cutter. With 500,000 of those, half a million positions and a 25 mm cutter take 3 s and 100 MB.
 
 ## What's proved, and what's tested
 The numbers are those of the rules in NOTES.md. The proofs are about runs that finish, so they don't
-rule out a crash. `stet prove --list-claims` lists them.
+rule out a crash. `stet prove --list-claims` lists them. What's said of options, heights, passes,
+travel and G-code is about `plan`, until the part on roughing.
 
 **Your options.** It's proved that the plan has the diameter that you give, and your floor, step and
 stepover to the nearest 0.001 mm. Reading them from the command line is only tested.
@@ -101,7 +140,8 @@ The G-code is written in rounds, and it's proved that each round writes the part
 That they go on to the end, and that what they write reaches the file, are only tested.
 
 **Travel (6).** It's proved that the travel height is above the floor, and above every corner of the
-model by the clearance that you give, less rounding. The cutting moves include no rapid ones.
+model by the clearance that you give, less rounding. It's that far above any `--top` too. The
+cutting moves include no rapid ones.
 
 **Damaged files (7 and 8).** Proved, for a file that's read whole:
 - A binary file is accepted only at the size that its count of triangles calls for, and then gives
@@ -123,6 +163,25 @@ the balls at the two ends of the longest straight move, rounded up to 0.001 mm. 
 more is only tested, by a simulated machine that follows the G-code for plans of every size. It also
 checks their coverage, heights, steep moves, feeds and rapid moves, that the path is exact before
 any move, and that the spindle has had five seconds before any cut.
+
+**Roughing (10 to 12).** It finds its positions and heights with `plan`'s code. These parts are
+proved, each by itself:
+- The top, the layer and the skin are those that you give, to the nearest 0.001 mm.
+- The travel height is above the blank's top, and above the skin on the model and on the floor.
+- No final height is below the floor plus the skin, and no layer's height is below the final one.
+- Each layer's level is one layer below the last, starting from the top.
+- A position that's due is put among its layer's visits.
+- If a position has been cut in each earlier layer in which it was due, the next takes at most one
+  layer from it, and it has no wood above its height in the previous layer. It's due for exactly as
+  long as it has waste on it.
+
+That the G-code follows those parts, that the layers go on to the end, and that the skin is as thick
+as you asked, are **only tested**. So are the defaults, the refusals, and where runs start and end.
+On generated models of every size, the G-code's moves are compared with a plain version's. A
+simulated machine also follows them, and keeps track of the wood at each position. It checks each
+cut's depth and each rapid move, and the gauge measures the skin that's left. The sample and the
+plaque are roughed on that machine too, and every final height is checked. Wood between positions
+isn't tracked.
 
 **Checked as it runs.** The program stops if a grid's columns or rows are out of order, if a height
 is out of range, or if a round doesn't start where the last one ended.
