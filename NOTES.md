@@ -1,10 +1,10 @@
 # Notes
 
 ## Open questions
-- Should a roughing move get a detour wherever the *final* heights are steep? The ticket's cases
-  judge it at the layer's heights, so that's how rule 5 is read. A layer can then take the top of a
-  tall wall in one straight move, which clips no more than the header says. At the default step
-  that's 0.02 mm for a 6 mm cutter, but a long step with a thin skin can mark the model.
+- What should a low `--park` do? The ticket's two moves would take the stopped cutter down and then
+  sideways through the work at full speed, against rules 6 and 12. So it's refused (rule 15), even
+  for a place outside the model's rectangle. Crossing first and then going down would need to know
+  where the blank ends.
 
 ## Rules that must always hold
 1. At a planned position, the cutter is never more than 0.001 mm into my model, nor below the floor.
@@ -14,7 +14,7 @@
 4. The finishing passes cover my whole model. No passes are further apart than the spacing that the
    output states.
 5. The cutter never cuts the corner of a steep drop: it rises before it crosses, and crosses before
-   it descends.
+   it descends. A roughing's detours are judged at the layer's heights, and not at the final ones.
 6. The machine only travels sideways at full speed above the whole model.
 7. A model file that's cut short or malformed is refused. I never get a plan for part of it. This
    doesn't cover damage that leaves a well-formed file, apart from the zeros of rule 8.
@@ -28,6 +28,11 @@
     position is the cutter more than 0.001 mm into the skin.
 12. No rapid move of a roughing touches wood. It goes sideways only above both blank and model, and
     down only into space that's already clear.
+13. Parking changes no cut. Everything up to and including `M5` is byte for byte what it is without
+    `--park`, and without it only `M2` follows.
+14. The spindle is told to stop before the machine moves off to park.
+15. The cutter only parks above the model, the floor and any `--top`. A `--park` whose Z isn't above
+    them all exits 2, and gets no G-code.
 
 ## Other rules
 - Rule 1's 0.001 mm is measured straight into the cutter's surface. To keep to it, a model or an
@@ -41,6 +46,10 @@
 - `rough` compares `--stepover` with the diameter as I typed them, so the same number for both is
   always allowed. Its other two refusals go by the rounded top, floor and skin.
 - `--leave` may be anything from 0 up, so one under 0.0005 leaves no skin.
+- Each of `--park`'s three numbers is read, limited and rounded like `--floor`. They have commas
+  between them, and no spaces. Rule 15 goes by the rounded heights, and adds no clearance or skin.
+- Parking is two rapid moves, to Z and then to X and Y. Both are written even if the cutter is there
+  already, or if a roughing had nothing due. The header doesn't mention the place.
 - A roughing's default step, and its header's diameter and clipping, are those of the real cutter.
   Its header's floor has no skin added.
 - A cutter that only brushes a wall, by 0.000001 mm or less, slides down it. So it enters a slot of
