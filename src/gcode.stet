@@ -71,7 +71,7 @@ fn Program.opening(self, first: Stop) -> Text {
     + plunge(first, @speeds)
 }
 
-fn Program.closing(self) -> Text { rapid_to_height(@plan.travel_height) + shut_down }
+fn Program.closing(self) -> Text { rapid_to_height(@plan.travel_height) + shut_down(@plan.park) }
 
 // A stretch is made of whole passes if they fit, so that it fills its grid.
 pub fn stretch_size(moves_per_pass: Size) -> StretchSize {
@@ -109,7 +109,10 @@ pub fn start_up(travel_height: Int, speeds: Speeds) -> Text {
     """
 }
 
-pub const shut_down = "M5\nM2\n"
+pub fn shut_down(park: Stop?) -> Text {
+  rapids = if park is some(to) { rapid_to_height(to.z) + rapid_across(to) } else { "" }
+  "M5\n{rapids}M2\n"
+}
 
 pub fn rapid_across(to: Stop) -> Text { "G0 X{units.text(to.x)} Y{units.text(to.y)}\n" }
 

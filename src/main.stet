@@ -8,6 +8,7 @@ import ./gcode { Program, Speed, Speeds }
 import ./geometry { Point }
 import ./mesh { Mesh }
 import ./model { Model }
+import ./parking { Park, ParkTooLow }
 import ./plan { Choices, Height, Length, Plan }
 import ./relief { Cells }
 import ./rough_gcode
@@ -30,6 +31,7 @@ data PlanOptions {
   floor: Height?,            // the lowest that the tip may go (default: the model's bottom)
   top: Height?,              // the blank's top, to travel above that too
   clearance: Length?,        // how far above the model to travel (default: 5)
+  park: Park?,               // where to leave the cutter's tip, above the model and the blank
   feed: Speed = 600,         // the cutting speed, in mm a minute
   plunge_feed: Speed = 200,  // the speed straight down, in mm a minute
   rpm: Speed = 10_000,       // the spindle's speed
@@ -66,6 +68,7 @@ PlanOptions is cli.Cli {
   floor as "--floor Z",
   top as "--top Z",
   clearance as "--clearance MM",
+  park as "--park X,Y,Z",
   out as "-o --out FILE"
 }
 
@@ -148,9 +151,9 @@ fn write_roughing(file: cli.FileOrDash, options: RoughOptions) {
 fn write_plan(file: cli.FileOrDash, options: PlanOptions) {
   out = options.out?.path()
   model = read_model(file, out)
-  PlanOptions { diameter, step, stepover, floor, clearance, top, .. } = options
+  PlanOptions { diameter, step, stepover, floor, clearance, top, park, .. } = options
   PlanOptions { feed, plunge_feed, rpm, .. } = options
-  plan = Plan(model, Choices { diameter, step, stepover, floor, clearance, top })
+  plan = Plan(model, Choices { diameter, step, stepover, floor, clearance, top, park })
   write_gcode(Program(plan, Speeds { feed, plunge_feed, rpm }), out)
 }
 
@@ -220,6 +223,7 @@ fn main() -> u8 {
   run(subcommand) catch e {
     return match e {
       BadOption(bad) => cli.report(cli.invalid("carve", bad.message))
+      ParkTooLow(low) => cli.report(cli.invalid("carve", low.text()))
       else => io.report(1, "carve: {e}")
     }
   }

@@ -506,3 +506,102 @@ test "rough reads, refuses and saves files as plan does" with scenarios {
 test "whatever fails, no part of a roughing is saved without the rest" with scenarios {
   with_tool(() => check_all_or_nothing("{rough_ramp} -o ramp.nc"))
 }
+
+// The same job must have just these lines added, between M5 and M2.
+fn check_parking(job: Str, input: Str, place: Str, lines: Str) {
+  with_tool(() => {
+    unparked = run_command(job, input).stdout.strip_suffix("M5\nM2\n") else panic("it didn't end")
+    stdout = "{unparked}M5\n{lines}\nM2\n"
+    expect run_command("{job} --park {place}", input) == CommandResult { stdout }
+  })
+}
+
+test "a plan parks once the spindle is told to stop" with scenarios {
+  expected = """
+    (Finishing passes. Lengths are in mm, and Z is the cutter's tip.)
+    (Cutter: ball end, diameter 4)
+    (Spacing: 2.000 between positions, 2.000 between passes)
+    (Moves are too long for this cutter, and can cut right through detail)
+    (Positions: 6, passes: 2, floor: -5.000)
+    G21 G90 G94 G61; G0 Z0.000; M3 S10000; G4 P5
+    G0 X0.000 Y0.000; G1 Z-5.000 F200; G1 F600; G1 X2.000; G1 X4.000; G1 Y2.000; G1 X2.000
+    G1 X0.000; G0 Z0.000
+    M5; G0 Z40.000; G0 X-20.000 Y0.000; M2
+
+    """
+
+  with_tool(() => {
+    expect run_command("plan - -d 4 --step 2 --stepover 2 --park -20,0,40", input: flat)
+      == CommandResult { stdout: expected.replace("; ", "\n") }
+  })
+}
+
+test "both moves are written even if the cutter is there already" with scenarios {
+  job = "plan - -d 4 --top 3 --step 2 --stepover 2"
+  check_parking(job, flat, "0,2,8", "G0 Z8.000\nG0 X0.000 Y2.000")
+}
+
+test "a place to park is read, limited and rounded like a floor" with scenarios {
+  (place, lines) = each(
+    ("-20.0625,-0.0004,10000", "G0 Z10000.000\nG0 X-20.063 Y0.000"),
+    ("-.5,-1e4,+2.0625", "G0 Z2.063\nG0 X-0.500 Y-10000.000"),
+  )
+
+  check_parking("plan - -d 2 --step 4", slope, place, lines)
+}
+
+fn check_parking_is_refused(command: Str, input: Str) {
+  with_tool(() => {
+    write_file("old.nc", "an old job")
+    for out in ["", "-o old.nc"] {
+      result = run_command("{command} {out}", input)
+      expect (result.exit_code, result.stdout) == (2, "")
+        and result.stderr.lines()[0].contains("--park")
+    }
+
+    expect read_file("old.nc") == "an old job"
+  })
+}
+
+test "a place to park that isn't three numbers in range is refused" with scenarios {
+  place = each(
+    "",
+    "''",
+    "0,40",
+    "0,0,40,",
+    ",0,0,40",
+    "0,,40",
+    "0,0,40,1",
+    "'0, 0,40'",
+    "'0,0,40 '",
+    "0,0,40mm",
+    "10000.001,0,40",
+    "0,-10000.0001,40",
+    "0,0,1e5",
+    "nan,0,40",
+    "-inf,0,40",
+  )
+
+  check_parking_is_refused("plan - -d 4 --park {place}", flat)
+}
+
+test "a plan only parks above the model, the floor and the blank" with scenarios {
+  (options, too_low, high_enough) = each(
+    ("", "-10000", "-4.999"),
+    ("", "-4.9996", "-4.999"),
+    ("--top -7 --floor -9", "-5", "-4.999"),
+    ("--top 3", "3", "3.001"),
+    ("--floor 2", "2", "2.001"),
+  )
+
+  job = "plan - -d 4 {options}"
+  check_parking_is_refused("{job} --park -20,0,{too_low}", flat)
+  check_parking(job, flat, "-20,0,{high_enough}", "G0 Z{high_enough}\nG0 X-20.000 Y0.000")
+}
+
+test "a place that's too low is told how high to be" with scenarios {
+  with_tool(() => {
+    expect run_command("{plan_ramp} --park 0,0,0").stderr.lines()[0]
+      == "carve: --park must have a Z above 1.000, or the cutter could hit the work (see --help)"
+  })
+}

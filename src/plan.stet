@@ -2,6 +2,7 @@
 import ./cutter { Cutter }
 import ./model { Model }
 import ./moves { Stop }
+import ./parking { Park }
 import ./raster { Direction, Leg, Raster, Span, has_each_leg, links_are_at_the_sides }
 import ./units { Distance, Microns, Packed, is_rounded, to_microns, to_millimeters }
 
@@ -16,6 +17,7 @@ pub data Choices {
   floor: Height? = none,
   clearance: Length? = none,
   top: Height? = none,  // the blank's
+  park: Park? = none,
 }
 
 pub const default_clearance = 5.0
@@ -25,33 +27,47 @@ pub type Plan {
   pub readonly raster: Raster,
   pub readonly floor: Microns,
   pub readonly travel_height: Microns,
+  pub readonly park: Stop?,
   cutter: Cutter,
 }
   claim identical(@cutter.floor, to_millimeters(@floor)) and 0.0 <= @cutter.radius <= 5001.0
 
 pub fn Plan.new(take model: Model, choices: Choices) -> Plan {
+  // Only a place to park can be refused.
+  claim if choices.park is none { succeeds }
+
   // The cutter travels above the whole model, and above the floor.
-  claim to_millimeters(result.travel_height) > model.bounds.high.z
-  claim result.travel_height > result.floor
-  claim if choices.clearance is some(clearance) {
+  claim if succeeds { to_millimeters(result.travel_height) > model.bounds.high.z }
+  claim if succeeds { result.travel_height > result.floor }
+  claim if succeeds and choices.clearance is some(clearance) {
     clears(result.travel_height, model.bounds.high.z, clearance)
   }
 
   // It travels above the blank too, if the user gave its top.
-  claim if choices.top is some(top) {
+  claim if succeeds and choices.top is some(top) {
     to_millimeters(result.travel_height) > top
       and clears(result.travel_height, top, choices.clearance else 5.0)
   }
 
   // The passes reach each side of the model, to the nearest micron.
-  claim spans(result.raster.x, model.bounds.low.x, model.bounds.high.x)
-  claim spans(result.raster.y, model.bounds.low.y, model.bounds.high.y)
+  claim if succeeds {
+    spans(result.raster.x, model.bounds.low.x, model.bounds.high.x)
+  }
+
+  claim if succeeds {
+    spans(result.raster.y, model.bounds.low.y, model.bounds.high.y)
+  }
 
   // The plan has the cutter, the floor and the spacing that the user chose.
-  claim result.diameter == choices.diameter
-  claim is_rounded(choices.floor else model.bounds.low.z, result.floor)
-  claim if choices.step is some(step) { is_rounded(step, result.raster.step) }
-  claim if choices.stepover is some(stepover) { is_rounded(stepover, result.raster.stepover) }
+  claim if succeeds { result.diameter == choices.diameter }
+  claim if succeeds {
+    is_rounded(choices.floor else model.bounds.low.z, result.floor)
+  }
+
+  claim if succeeds and choices.step is some(step) { is_rounded(step, result.raster.step) }
+  claim if succeeds and choices.stepover is some(stepover) {
+    is_rounded(stepover, result.raster.stepover)
+  }
 
   (low, high) = (model.bounds.low, model.bounds.high)
   diameter = choices.diameter
@@ -70,6 +86,7 @@ pub fn Plan.new(take model: Model, choices: Choices) -> Plan {
     raster,
     floor,
     travel_height,
+    park: parking.stop_above(choices.park, max(to_microns(highest), floor)),
     cutter: Cutter(model, diameter, to_millimeters(floor)),
   }
 }
