@@ -47,6 +47,7 @@ data RoughOptions {
   stepover: Length?,         // the distance between passes (default: diameter * 0.4)
   floor: Height?,            // the lowest that finishing will go (default: the model's bottom)
   clearance: Length?,        // how far above the blank and the skin to travel (default: 5)
+  park: Park?,               // where to leave the cutter's tip, above the model and the blank
   feed: Speed = 600,         // the cutting speed, in mm a minute
   plunge_feed: Speed = 200,  // the speed straight down, in mm a minute
   rpm: Speed = 10_000,       // the spindle's speed
@@ -81,6 +82,7 @@ RoughOptions is cli.Cli {
   stepover as "--stepover MM",
   floor as "--floor Z",
   clearance as "--clearance MM",
+  park as "--park X,Y,Z",
   out as "-o --out FILE"
 }
 
@@ -137,8 +139,8 @@ fn read_in_parts(file: io.File) -> List<Mesh>? {
 
 fn write_roughing(file: cli.FileOrDash, options: RoughOptions) {
   RoughOptions { diameter, step, stepover, floor, clearance, top, layer, leave, .. } = options
-  RoughOptions { feed, plunge_feed, rpm, .. } = options
-  choices = Choices { diameter, step, stepover, floor, clearance }
+  RoughOptions { park, feed, plunge_feed, rpm, .. } = options
+  choices = Choices { diameter, step, stepover, floor, clearance, park }
   check_widths(choices, leave)
 
   out = options.out?.path()

@@ -582,7 +582,7 @@ test "a place to park that isn't three numbers in range is refused" with scenari
     "-inf,0,40",
   )
 
-  check_parking_is_refused("plan - -d 4 --park {place}", flat)
+  check_parking_is_refused("{each("plan - -d 4", "rough - -d 4 --top 0")} --park {place}", flat)
 }
 
 test "a plan only parks above the model, the floor and the blank" with scenarios {
@@ -603,5 +603,47 @@ test "a place that's too low is told how high to be" with scenarios {
   with_tool(() => {
     expect run_command("{plan_ramp} --park 0,0,0").stderr.lines()[0]
       == "carve: --park must have a Z above 1.000, or the cutter could hit the work (see --help)"
+  })
+}
+
+test "a roughing parks after its last layer" with scenarios {
+  expected = """
+    (Roughing passes. Lengths are in mm, and Z is the cutter's tip.)
+    (Cutter: ball end, diameter 2)
+    (Spacing: 2.000 between positions, 0.800 between passes)
+    (Moves are too long for this cutter, and can cut right through detail)
+    (Positions: 5, passes: 1, floor: -6.000)
+    (Top: 0.000, layer: 3.000, leave: 0.500)
+    G21 G90 G94 G61; G0 Z5.500; M3 S10000; G4 P5
+    (Layer 1: Z-3.000)
+    G0 X0.000 Y0.000; G0 Z1.000; G1 Z-3.000 F200; G1 F600; G1 X2.000; G1 X4.000 Z-2.125
+    G1 X6.000 Z-0.625; G1 X8.000 Z0.500; G0 Z5.500
+    (Layer 2: Z-6.000)
+    G0 X0.000 Y0.000; G0 Z-2.000; G1 Z-5.125 F200; G1 F600; G1 X2.000 Z-3.625; G1 X4.000 Z-2.125
+    G0 Z5.500
+    M5; G0 Z60.000; G0 X100.000 Y-12.500; M2
+    """
+
+  check_roughing(slope, "-d 2 --top 0 --layer 3 --step 2 --park 100,-12.5,60", expected)
+}
+
+test "a roughing with nothing due parks too" with scenarios {
+  job = "rough - -d 4 --top -4.5 --floor -8 --step 2 --stepover 4"
+  check_parking(job, flat, "0,0,25", "G0 Z25.000\nG0 X0.000 Y0.000")
+}
+
+// The slope's top is at Z0.
+test "a roughing only parks above both the blank and the model" with scenarios {
+  (top, too_low, high_enough) =
+    each(("3", "3.0004", "3.001"), ("0", "0", "0.001"), ("-2", "0", "0.001"))
+
+  job = "rough - -d 2 --step 2 --top {top}"
+  check_parking_is_refused("{job} --park -20,0,{too_low}", slope)
+  check_parking(job, slope, "-20,0,{high_enough}", "G0 Z{high_enough}\nG0 X-20.000 Y0.000")
+}
+
+test "the help shows how to park" with scenarios {
+  with_tool(() => {
+    expect run_command("{each("plan", "rough")} --help").stdout.contains("--park X,Y,Z")
   })
 }

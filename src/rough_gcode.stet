@@ -29,7 +29,7 @@ fn Job.write_all<E>(self, write: fn([u8]) fails E) {
     layer = layer.next()
   }
 
-  write(gcode.shut_down(park: none))
+  write(gcode.shut_down(@roughing.park))
 }
 
 fn Job.opening(self) -> Text {

@@ -3,6 +3,7 @@
 import ./layers { Layer }
 import ./model { Model }
 import ./moves { Stop }
+import ./parking
 import ./plan { Choices, Height, Length, Plan, default_clearance, spacing }
 import ./units { Distance, Microns, is_rounded, to_microns, to_millimeters }
 
@@ -18,6 +19,7 @@ pub type Roughing {
   pub readonly layer_depth: Distance,
   pub readonly skin: Microns,
   pub readonly travel_height: Int,  // A skin can take this past the range of Microns.
+  pub readonly park: Stop?,
 }
 
 pub table BadOption | message: LogLine {
@@ -62,13 +64,15 @@ pub fn Roughing.new(take model: Model, choices: Choices, layering: Layering) -> 
   (top, skin) = (to_microns(layering.top), to_microns(layering.leave))
   if top <= to_microns(choices.floor else model.bounds.low.z) + skin { fail BadOption.low_top }
 
-  // The top is already above the floor and its skin.
+  // The top is already above the floor and its skin. Above the top, there's no skin to park in.
   highest = max(top, to_microns(model.bounds.high.z) + skin)
+  park = parking.stop_above(choices.park, max(top, to_microns(model.bounds.high.z)))
   wide = Choices {
     ..choices,
     diameter: widened(diameter, layering.leave),
     step: spacing(choices.step, diameter / 20.0),
     stepover: spacing(choices.stepover, diameter * 0.4),
+    park: none,
   }
 
   Roughing {
@@ -78,6 +82,7 @@ pub fn Roughing.new(take model: Model, choices: Choices, layering: Layering) -> 
     layer_depth: to_microns(spacing(layering.layer, diameter / 2.0)),
     skin,
     travel_height: highest + Distance(to_microns(choices.clearance else default_clearance)),
+    park,
   }
 }
 
