@@ -6,6 +6,7 @@ import /test/support/scenes
 import /test/support/shapes { Shape }
 import ./geometry { Bounds, Point, Triangle }
 import ./model { Model }
+import ./parking { Park, ParkTooLow }
 import ./plan { Choices }
 
 const speeds = Speeds { feed: 600, plunge_feed: 200, rpm: 10_000 }
@@ -90,6 +91,31 @@ test "a machine keeps every rule, whatever the sizes and however the work is spl
   check_coverage(gcode, machine.positions(cuts), box)
   check_moves(gcode, cuts)
   check_depths(gcode, cuts, triangles, choices.diameter)
+}
+
+// The machine refuses any rapid move that isn't above `highest`.
+test "a plan parks safely with the same cuts, unless the place is too low" (seed: u64) {
+  var rng = random.new(seed)
+  model = Model(scenes.any_model(edit rng, 30.0, most_cells: 2))
+  (floor, top) = (any_height_near(edit rng, model), any_height_near(edit rng, model))
+  park = Park { x: -20.0, y: 7.5, z: any_height_near(edit rng, model) }
+  highest = max(model.bounds.high.z, max(floor, top))
+  choices = Choices { diameter: 6.0, step: 3.0, stepover: 6.0, floor, top }
+  plan = Plan(model, Choices { ..choices, park }) catch ParkTooLow(_) {
+    expect park.z < highest + 0.001
+    return
+  }
+
+  size = 1 + rng.below(40)
+  gcode = written(plan, stretch_size: size)
+  _ = machine.run(gcode, top: highest)
+  unparked = written(Plan(model, choices), stretch_size: size)
+  expect gcode.cut_text("M5\n").0 == unparked.cut_text("M5\n").0
+}
+
+fn any_height_near(edit rng: random.Rng, model: Model) -> F64 {
+  offset = scenes.any_length(edit rng, 0.0001, 20.0) * if rng.chance(0.7) { 1.0 } else { -1.0 }
+  (model.bounds.high.z + offset).clamp(-10_000.0, 10_000.0)
 }
 
 fn any_share(edit rng: random.Rng, size: F64, least: F64, most: F64) -> F64 {

@@ -7,6 +7,7 @@ import /test/support/plain_roughing
 import /test/support/scenes
 import ./geometry { Triangle }
 import ./model { Model }
+import ./parking { Park, ParkTooLow }
 import ./plan { Choices, Plan }
 import ./roughing { Layering }
 import ./units { to_microns, to_millimeters }
@@ -93,4 +94,22 @@ test "a machine clears the waste safely, and leaves just the skin" (seed: u64) {
   for cut in roughed.cuts {
     expect gauge.gap(triangles, diameter, cut.from.mix(cut.to, 0.5)) >= skin - clip
   }
+}
+
+// The machine refuses any rapid move that touches wood, or crosses below the blank or the model.
+test "a roughing parks safely with the same cuts, unless the place is too low" (seed: u64) {
+  var rng = random.new(seed)
+  case = any_case(edit rng)
+  model_top = Model(case.triangles).bounds.high.z
+  highest = max(model_top, case.layering.top)
+  offset = scenes.any_length(edit rng, 0.0001, 100.0) * each(-1.0, 1.0)
+  park = Park { x: -20.0, y: 7.5, z: (highest + offset).clamp(-10_000.0, 10_000.0) }
+  parked = Case { ..case, choices: Choices { ..case.choices, park } }
+  text = parked.written(stretch_size: 40, core_count: 2) catch ParkTooLow(_) {
+    expect park.z < highest + 0.001
+    return
+  }
+
+  _ = blank.rough(text, model_top)
+  expect text.cut_text("M5\n").0 == case.written(stretch_size: 40, core_count: 2).cut_text("M5\n").0
 }
