@@ -110,6 +110,10 @@ pub fn start_up(travel_height: Int, speeds: Speeds) -> Text {
 }
 
 pub fn shut_down(park: Stop?) -> Text {
+  // The spindle is told to stop before any move to park.
+  claim result.starts_with("M5\n")
+  claim if park is none { result == "M5\nM2\n" }
+
   rapids = if park is some(to) { rapid_to_height(to.z) + rapid_across(to) } else { "" }
   "M5\n{rapids}M2\n"
 }

@@ -1,7 +1,7 @@
 // Where to leave the cutter when a job ends.
 import ./moves { Stop }
 import ./plan { Height }
-import ./units { Microns, to_microns }
+import ./units { Microns, is_rounded, to_microns, to_millimeters }
 
 // The place for the cutter's tip that the user chose, in millimeters.
 pub data Park { x: Height, y: Height, z: Height }
@@ -31,9 +31,27 @@ pub ParkTooLow is Shown {
 
 // The cutter goes to the place's height before it crosses, so that has to be above `highest`
 // wherever the place is.
-pub fn stop_above(chosen: Park?, highest: Microns) -> Stop? {
+pub fn stop_above(chosen: Park?, highest: F64) -> Stop? {
+  claim if succeeds { is_as_chosen(chosen, result) }
+  claim if succeeds and result is some(stop) { to_millimeters(stop.z) > highest }
+  claim if fails { chosen is some(park) and is_too_low(park, highest) }
+
   park = try chosen
   stop = Stop { x: to_microns(park.x), y: to_microns(park.y), z: to_microns(park.z) }
-  if stop.z <= highest { fail ParkTooLow { highest } }
+  if stop.z <= to_microns(highest) { fail ParkTooLow { highest: to_microns(highest) } }
   stop
+}
+
+// Each of the two heights may move half a micron in rounding.
+pub spec fn is_too_low(park: Park, highest: F64) -> Bool {
+  park.z * 1000.0 <= highest * 1000.0 + 1.001
+}
+
+// There's a stop just if the user chose a place, and it's there to the nearest micron.
+pub spec fn is_as_chosen(chosen: Park?, found: Stop?) -> Bool {
+  park = chosen else return found is none
+  found is some(stop)
+    and is_rounded(park.x, stop.x)
+    and is_rounded(park.y, stop.y)
+    and is_rounded(park.z, stop.z)
 }

@@ -33,8 +33,21 @@ pub type Plan {
   claim identical(@cutter.floor, to_millimeters(@floor)) and 0.0 <= @cutter.radius <= 5001.0
 
 pub fn Plan.new(take model: Model, choices: Choices) -> Plan {
-  // Only a place to park can be refused.
-  claim if choices.park is none { succeeds }
+  // Only a place to park can be refused, and only if it's too low.
+  claim if fails {
+    choices.park is some(park)
+      and (parking.is_too_low(park, model.bounds.high.z)
+        or (choices.floor is some(floor) and parking.is_too_low(park, floor))
+        or (choices.top is some(top) and parking.is_too_low(park, top)))
+  }
+
+  // The cutter parks where the user chose, and never in the model, the floor or the blank.
+  claim if succeeds { parking.is_as_chosen(choices.park, result.park) }
+  claim if succeeds and result.park is some(park) {
+    to_millimeters(park.z) > model.bounds.high.z
+      and (if choices.floor is some(floor) { to_millimeters(park.z) > floor })
+      and if choices.top is some(top) { to_millimeters(park.z) > top }
+  }
 
   // The cutter travels above the whole model, and above the floor.
   claim if succeeds { to_millimeters(result.travel_height) > model.bounds.high.z }
@@ -81,12 +94,14 @@ pub fn Plan.new(take model: Model, choices: Choices) -> Plan {
   floor = to_microns(choices.floor else low.z)
   highest = max(high.z, choices.top else high.z)
   travel_height = travel_height_over(highest, floor, choices.clearance else default_clearance)
+  proof clears_both(travel_height, high.z, choices.top else high.z, choices.clearance else 5.0)
+
   Plan {
     diameter,
     raster,
     floor,
     travel_height,
-    park: parking.stop_above(choices.park, max(to_microns(highest), floor)),
+    park: parking.stop_above(choices.park, max(highest, choices.floor else highest)),
     cutter: Cutter(model, diameter, to_millimeters(floor)),
   }
 }
@@ -98,6 +113,12 @@ spec fn spans(span: Span, low: F64, high: F64) -> Bool {
 // The top and the clearance may each lose half a micron to rounding.
 spec fn clears(height: Microns, top: F64, clearance: F64) -> Bool {
   F64(height) >= top * 1000.0 + clearance * 1000.0 - 1.001
+}
+
+proof fn clears_both(height: Microns, one: Height, other: Height, clearance: Length) {
+  require clears(height, max(one, other), clearance)
+
+  claim clears(height, one, clearance) and clears(height, other, clearance)
 }
 
 // Even the least clearance is more than rounding can take off the model's top.

@@ -53,6 +53,12 @@ pub fn Roughing.new(take model: Model, choices: Choices, layering: Layering) -> 
 
   claim if succeeds { result.travel_height > result.wide_plan.floor + result.skin }
 
+  // It parks where the user chose, and never in the blank or the model.
+  claim if succeeds { parking.is_as_chosen(choices.park, result.park) }
+  claim if succeeds and result.park is some(park) {
+    to_millimeters(park.z) > layering.top and to_millimeters(park.z) > model.bounds.high.z
+  }
+
   // The roughing has the top, the layer and the skin that the user chose.
   claim if succeeds {
     is_rounded(layering.top, result.top)
@@ -66,7 +72,7 @@ pub fn Roughing.new(take model: Model, choices: Choices, layering: Layering) -> 
 
   // The top is already above the floor and its skin. Above the top, there's no skin to park in.
   highest = max(top, to_microns(model.bounds.high.z) + skin)
-  park = parking.stop_above(choices.park, max(top, to_microns(model.bounds.high.z)))
+  park = parking.stop_above(choices.park, max(layering.top, model.bounds.high.z))
   wide = Choices {
     ..choices,
     diameter: widened(diameter, layering.leave),
