@@ -76,6 +76,11 @@ if [ -c /dev/full ]; then
   test "$code" = 1
 fi
 
+# Parking only adds two lines to the end of a long plan.
+"$PROGRAM" plan large.stl -d 3.175 --step 0.025 --stepover 0.05 --park -20,0,40 -o parked.nc
+test "$(tail -n 4 parked.nc | tr '\n' ';')" = 'M5;G0 Z40.000;G0 X-20.000 Y0.000;M2;'
+test "$(grep -vxF -e 'G0 Z40.000' -e 'G0 X-20.000 Y0.000' parked.nc | cksum)" = "$sum"
+
 # A roughing goes to a link and a named pipe as a plan does.
 "$PROGRAM" rough ramp.stl -d 3 --top 4 > rough.nc
 "$PROGRAM" rough ramp.stl -d 3 --top 4 -o link.nc
