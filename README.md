@@ -30,15 +30,24 @@ noticed, and a shorter one may not be.
 The sample goes from Z-10 up to Z-0.5, so it fits in a blank whose top is at Z0. Rough it out with a
 6 mm cutter, and finish it with a 3 mm one:
 
-    tmp/carve rough tmp/rosette.stl --diameter 6 --top 0 -o tmp/rough.nc
-    tmp/carve plan tmp/rosette.stl --diameter 3 --top 0 -o tmp/finish.nc
+    tmp/carve rough tmp/rosette.stl --diameter 6 --top 0 --park -20,0,40 -o tmp/rough.nc
+    tmp/carve plan tmp/rosette.stl --diameter 3 --top 0 --park -20,0,40 -o tmp/finish.nc
 
 Run rough.nc, change the cutter, zero Z again for the new one's length, and run finish.nc. If you
 give `--floor`, give the same one to both.
 
+`--park X,Y,Z` leaves the cutter's tip where you can change it, in the same coordinates as the rest
+of the G-code. After `M5` tells the spindle to stop, the cutter goes at full speed to that Z, and
+then to that X and Y. So **a Z that isn't above the model, the floor and any `--top` is refused,**
+even for a place beside the blank. Without `--park`, the cutter stays over its last cut.
+
 **A finer cutter still meets deep wood where the roughing cutter didn't fit.** Roughing stays out of
 any slot or corner that's narrower than its cutter plus two skins, and finishing takes all that's
 left there at once, however deep it is. Look at those places before you finish.
+
+**Roughing can mark the model unless the header gives a figure for clipping that's less than the
+skin.** Steep drops are judged at each layer's heights, so a layer can cross the top of a tall wall
+in one straight move. If the figure is too large or missing, shorten `--step` or raise `--leave`.
 
 `rough` clears the waste in layers, and leaves a skin on the model, its walls and the floor. It has
 `plan`'s options, with a stepover of 0.4 diameters by default, and these:
@@ -65,6 +74,8 @@ comes down at full speed to 1 mm above the previous layer, and plunges from ther
 - Don't give a `--top` that's below the real blank's. Roughing takes what's above it to be air.
 - The cutter travels 5 mm above the model, the `--top` and any skin. Without `--top`, `plan` knows
   nothing of the blank. If a clamp is higher, raise `--clearance`.
+- The cutter crosses to `--park` at the Z that you give, with no clearance added. Give one that's
+  above your clamps.
 - Before its first move, the G-code asks for the exact path with `G61`. A machine that blends moves
   could otherwise round off the corners that guard a steep drop. This can make the job slower.
 - Straight after `M3` starts the spindle, `G4 P5` waits five seconds for it to reach its speed.
@@ -101,7 +112,7 @@ cutter. With 500,000 of those, half a million positions and a 25 mm cutter take 
 ## What's proved, and what's tested
 The numbers are those of the rules in NOTES.md. The proofs are about runs that finish, so they don't
 rule out a crash. `stet prove --list-claims` lists them. What's said of options, heights, passes,
-travel and G-code is about `plan`, until the part on roughing.
+travel and G-code is about `plan`, until the parts on roughing and parking.
 
 **Your options.** It's proved that the plan has the diameter that you give, and your floor, step and
 stepover to the nearest 0.001 mm. Reading them from the command line is only tested.
@@ -182,6 +193,16 @@ simulated machine also follows them, and keeps track of the wood at each positio
 cut's depth and each rapid move, and the gauge measures the skin that's left. The sample and the
 plaque are roughed on that machine too, and every final height is checked. Wood between positions
 isn't tracked.
+
+**Parking (13 to 15).** Proved, for both `plan` and `rough`:
+- The place that's planned is the one that you give, to the nearest 0.001 mm, and there's none if
+  you give none. It's above every corner of the model and any `--top`, and above `plan`'s `--floor`.
+- The lines that stop the machine begin with `M5`, and have only `M2` after it if there's no place.
+- `plan` only refuses a place that's below the model's top, `--floor` or `--top`, or within rounding
+  of one.
+
+Reading `--park`, which places `rough` refuses, the two moves' lines, and that nothing before them
+changes are **only tested**. The simulated machine follows parked jobs on generated models.
 
 **Checked as it runs.** The program stops if a grid's columns or rows are out of order, if a height
 is out of range, or if a round doesn't start where the last one ended.
