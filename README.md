@@ -111,26 +111,31 @@ cutter. With 500,000 of those, half a million positions and a 25 mm cutter take 
 
 ## What's proved, and what's tested
 The numbers are those of the rules in NOTES.md. The proofs are about runs that finish, so they don't
-rule out a crash. `stet prove --list-claims` lists them. What's said of options, heights, passes,
-travel and G-code is about `plan`, until the parts on roughing and parking.
+rule out a crash. `stet prove --list-claims` lists them. The parts on options, heights, passes,
+travel and clipping are about `plan` alone.
 
-**Your options.** It's proved that the plan has the diameter that you give, and your floor, step and
-stepover to the nearest 0.001 mm. Reading them from the command line is only tested.
+Two things are **only tested**, for both commands:
+- Reading your options from the command line.
+- The header, and the lines that open and close a job. That includes each figure in the header, the
+  first plunge, the exact path and the wait (9), and every rapid move. So the heights for travel and
+  parking are proved as they're planned, and not as they're written in the G-code.
 
-**The header, and the opening and closing lines,** are only tested. That includes each figure that
-the header prints, the rapid moves, the first plunge, and the exact path and the wait (9).
+**Your options.** It's proved that the plan has your floor, step and stepover, to the nearest
+0.001 mm. That its heights are for a cutter of your diameter is only tested.
 
 **The heights (1 to 3).** It's proved that no position is below the floor. That the cutter rests on
 the model, without gouging it, is **only tested**. These parts of the search for contacts are
 proved, each by itself:
 - Each edge of a triangle that rises above the floor is found, and each neighbor is a real one.
-- The search for nearby faces, edges and corners misses none whose footprint is in its area.
+- The search for nearby faces, edges and corners misses none whose footprint is in its area. A
+  footprint is the patch of positions in which the cutter could rest on one.
 - A footprint is only trimmed where its edge or corner can't raise the cutter by 0.000000001 mm.
 - Each position in a footprint keeps its highest contact. This and the last leave out positions
   within 0.0000001 mm of the footprint's side.
 
-No proof covers the contact formulas, the size of each footprint, the code that joins these parts,
-or that each height goes to its own position.
+No proof covers the contact formulas, which edges and corners are skipped as out of reach, the size
+of each footprint, the code that joins these parts, or that each height goes to its own position.
+
 Tests compare the heights with a plain version that lowers the cutter at one position at a time, and
 a separate gauge measures its distance from the model. Both are in test/support/, and are run on:
 - 40,000 generated scenes, with walls, slivers and surfaces of up to 169 corners. The models are
@@ -147,14 +152,14 @@ a separate gauge measures its distance from the model. Both are in test/support/
 - Between its opening and closing lines, the G-code has just the moves through those positions, once
   and in order, with those detours. src/spelling.stet says how, byte for byte.
 
-The G-code is written in rounds, and it's proved that each round writes the part that comes next.
-That they go on to the end, and that what they write reaches the file, are only tested.
+The G-code is written a few pieces at a time, and it's proved that they're written in order. That
+the writing goes on to the end, and reaches the file, is only tested.
 
 **Travel (6).** It's proved that the travel height is above the floor, and above every corner of the
 model by the clearance that you give, less rounding. It's that far above any `--top` too. The
 cutting moves include no rapid ones.
 
-**Damaged files (7 and 8).** Proved, for a file that's read whole:
+**Damaged files (7 and 8).** Proved, for any text file, and for a binary one that's piped in:
 - A binary file is accepted only at the size that its count of triangles calls for, and then gives
   that many. One that keeps its header but has lost or gained bytes is refused, if it had fewer than
   16 million triangles.
@@ -163,11 +168,13 @@ cutting moves include no rapid ones.
 - A text file is accepted only if its last line has an `endsolid`.
 - A model has no coordinate that's out of range or isn't a number.
 
-That the model has each of the file's triangles, with the right numbers, is only tested. So is which
-zeroed triangle is named, and so is reading a binary file from disk. That's done in parts, though it
-has the same checks of its size and for zeros, and the parts leave no gap. STL has no checksum, so
-other damage that leaves a well-formed file isn't noticed, such as a whole solid that's missing from
-a text one.
+**Reading a binary file from disk, the usual case, is only tested,** though it uses the same checks
+of its size and for zeros. These are only tested too: that the model has each of the file's
+triangles with the right numbers, that a sound text file is accepted and one with a malformed facet
+isn't, and which zeroed triangle is named.
+
+STL has no checksum, so other damage that leaves a well-formed file isn't noticed, such as a whole
+solid that's missing from a text one.
 
 **Clipping.** The formula for the header's figure is proved to give the depth of the crease between
 the balls at the two ends of the longest straight move, rounded up to 0.001 mm. That no move clips
@@ -175,8 +182,9 @@ more is only tested, by a simulated machine that follows the G-code for plans of
 checks their coverage, heights, steep moves, feeds and rapid moves, that the path is exact before
 any move, and that the spindle has had five seconds before any cut.
 
-**Roughing (10 to 12).** It finds its positions and heights with `plan`'s code. These parts are
-proved, each by itself:
+**Roughing (10 to 12).** It finds its positions and heights with `plan`'s code. A position's *final
+height* is where roughing should leave it, and it's *due* in a layer if that's below the level of
+the layer before. These parts are proved, each by itself:
 - The top, the layer and the skin are those that you give, to the nearest 0.001 mm.
 - The travel height is above the blank's top, and above the skin on the model and on the floor.
 - No final height is below the floor plus the skin, and no layer's height is below the final one.
@@ -186,8 +194,12 @@ proved, each by itself:
   layer from it, and it has no wood above its height in the previous layer. It's due for exactly as
   long as it has waste on it.
 
-That the G-code follows those parts, that the layers go on to the end, and that the skin is as thick
-as you asked, are **only tested**. So are the defaults, the refusals, and where runs start and end.
+These are **only tested**:
+- That roughing uses your diameter, floor, step, stepover and clearance.
+- That the skin that's left on the model is as thick as you asked.
+- That the G-code follows the proved parts, guards steep drops (5), and goes on to the last layer.
+- The defaults, the refusals, and where the cutter lifts and comes down.
+
 On generated models of every size, the G-code's moves are compared with a plain version's. A
 simulated machine also follows them, and keeps track of the wood at each position. It checks each
 cut's depth and each rapid move, and the gauge measures the skin that's left. The sample and the
@@ -197,14 +209,15 @@ isn't tracked.
 **Parking (13 to 15).** Proved, for both `plan` and `rough`:
 - The place that's planned is the one that you give, to the nearest 0.001 mm, and there's none if
   you give none. It's above every corner of the model and any `--top`, and above `plan`'s `--floor`.
-- The lines that stop the machine begin with `M5`, and have only `M2` after it if there's no place.
+- The shut-down lines begin with `M5`. Without `--park`, only `M2` follows.
 - `plan` only refuses a place that's below the model's top, `--floor` or `--top`, or within rounding
   of one.
 
-Reading `--park`, which places `rough` refuses, the two moves' lines, and that nothing before them
-changes are **only tested**. The simulated machine follows parked jobs on generated models.
+That a job really ends with those lines, so that the spindle is told to stop before the cutter parks
+(14), is **only tested**. So is the rule that parking changes no cut (13), and that `rough` accepts
+any place that's high enough. The simulated machine follows parked jobs on generated models.
 
 **Checked as it runs.** The program stops if a grid's columns or rows are out of order, if a height
-is out of range, or if a round doesn't start where the last one ended.
+is out of range, or if some pieces of G-code don't start where the last ones ended.
 
 The G-code hasn't been run on a real machine. NOTES.md has the rules and the open questions.
