@@ -1,10 +1,11 @@
 import random { Rng }
-import vectors { Vec3, vec2 }
+import vectors { Vec3, vec2, vec3 }
 import /test/support/blank
 import /test/support/gauge
 import /test/support/machine
 import /test/support/plain_roughing
 import /test/support/scenes
+import /test/support/solids
 import ./geometry { Triangle }
 import ./model { Model }
 import ./parking { Park, ParkTooLow }
@@ -94,6 +95,27 @@ test "a machine clears the waste safely, and leaves just the skin" (seed: u64) {
   for cut in roughed.cuts {
     expect gauge.gap(triangles, diameter, cut.from.mix(cut.to, 0.5)) >= skin - clip
   }
+}
+
+// README.md's job. Wherever finishing rests, roughing has cleared its axis to a layer above its
+// tip.
+fn check_finishing_is_light(triangles: [Triangle], layering: Layering) {
+  case = Case { triangles, choices: Choices { diameter: 6.0 }, layering }
+  roughed = blank.rough(case.written(stretch_size: 500, core_count: 1), model_top: 0.0)
+  finishing = Plan(Model(triangles), Choices { diameter: 3.0, step: 1.1, stepover: 1.1 })
+  for index in 0..finishing.raster.position_count() {
+    Stop { x, y, z } = finishing.stop(index)
+    tip = vec3(to_millimeters(x), to_millimeters(y), to_millimeters(z))
+    expect roughed.is_clear_at(tip + vec3(0.0, 0.0, 3.0), diameter: 6.0)
+  }
+}
+
+test "finishing meets no deep wood beside a wall, whichever way it runs" (seed: u64) {
+  var rng = random.new(seed)
+  floor = -7.0 - 5.0 * rng.float()
+  plate = solids.plate(solids.rectangle(vec2(-10.0, -10.0), vec2(11.0, 11.0)), floor)
+  block = solids.block(solids.any_outline(edit rng), floor, top: 0.0)
+  check_finishing_is_light(plate + block, Layering { top: 0.0, layer: none, leave: 0.5 })
 }
 
 // The machine refuses any rapid move that touches wood, or crosses below the blank or the model.

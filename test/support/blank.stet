@@ -28,4 +28,14 @@ pub fn rough(gcode: Str, model_top: F64) -> Blank {
 
 pub fn Blank.wood_at(self, at: Vec2<F64>) -> F64 { @lowest_tips.get(key(at))?.z else @top }
 
+// Says whether a cutter has taken the wood from a point, which may be between positions. It leaves
+// out what's taken on the way from one position to the next.
+pub fn Blank.is_clear_at(self, point: Point, diameter: F64) -> Bool {
+  radius = diameter / 2.0
+  point.z >= @top or @lowest_tips.any((_, tip) => {
+    below_center = max(tip.z + radius - point.z, 0.0)
+    (point - tip).xy().length_squared() + below_center * below_center <= radius * radius
+  })
+}
+
 fn key(at: Vec2<F64>) -> (Int, Int) { (to_microns(at.x), to_microns(at.y)) }

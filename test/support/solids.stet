@@ -1,9 +1,27 @@
 // Builds models with upright walls, from outlines that are seen from above.
+import math { tau }
+import random { Rng }
 import vectors { Vec2, Vec3, vec2 }
 import /src/geometry { Triangle }
 
 pub fn rectangle(low: Vec2<F64>, high: Vec2<F64>) -> List<Vec2<F64>> {
   [low, vec2(high.x, low.y), high, vec2(low.x, high.y)]
+}
+
+// Its corners are on a circle. The first is at the angle `turn` from the X axis.
+pub fn polygon(center: Vec2<F64>, radius: F64, sides: Size, turn: F64) -> List<Vec2<F64>> {
+  List.filled_by(sides, corner => {
+    angle = turn + tau * F64(corner) / F64(sides)
+    center + vec2(angle.cos(), angle.sin()) * radius
+  })
+}
+
+// It's within 7 mm of the origin along each axis. Half are rectangles with sides along the axes.
+pub fn any_outline(edit rng: Rng) -> List<Vec2<F64>> {
+  (center, size) = (vec2(rng.float(), rng.float()), 2.0 + 4.0 * rng.float())
+  reach = vec2(size, 6.0 * rng.float())
+  if rng.chance(0.5) { return rectangle(center - reach, center + reach) }
+  polygon(center, size, sides: 3 + rng.below(10), turn: tau * rng.float())
 }
 
 // The outline has to be convex.
