@@ -25,7 +25,8 @@
 10. Roughing never takes more than one layer at once: no visit to a position goes more than `--layer`
     below the wood that's left there.
 11. Roughing cuts every position whose final height is below the top to that height, and at no
-    position is the cutter more than 0.001 mm into the skin.
+    position is the cutter more than 0.001 mm into the skin. In rules 10 to 12, the foot of a wall
+    counts as a position.
 12. No rapid move of a roughing touches wood. It goes sideways only above both blank and model, and
     down only into space that's already clear.
 13. Parking changes no cut. Everything up to and including `M5` is byte for byte what it is without
@@ -52,6 +53,11 @@
   already, or if a roughing had nothing due. The header doesn't mention the place.
 - A roughing's default step, and its header's diameter and clipping, are those of the real cutter.
   Its header's floor has no skin added.
+- The positions that are searched for feet are a roughing's own with X and Y swapped, links
+  included, starting from the lowest X and Y. Each foot in turn gets a run of that position alone
+  for each layer in which it's due, from layer 1 down, even if a pass has cut there already.
+- `(Walls)` comes before the first run at a foot, if there is one. Those runs have no layer
+  comments, and the header doesn't count them.
 - A cutter that only brushes a wall, by 0.000001 mm or less, slides down it. So it enters a slot of
   exactly its own width, if the file's numbers are exact and a position is on the slot's middle.
   A binary file's rounding can narrow such a slot by more than that, and the cutter then stays out.

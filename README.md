@@ -65,6 +65,10 @@ Each layer visits only the positions that still have waste, and the one before a
 cutter lifts over a gap of more than 10 mm along its path, and cuts on through a shorter one. It
 comes down at full speed to 1 mm above the previous layer, and plunges from there.
 
+Passes run along X, so they'd leave up to a stepover of wood on a wall that runs that way too. After
+its layers, `rough` finds where passes along Y would drop or climb by more than one layer in a step.
+It plunges at the *foot* of each such wall, a layer at a time.
+
 `plan --top` changes no cut. It only keeps the cutter's travel above what's left of the blank.
 
 ## Before you cut
@@ -95,6 +99,7 @@ comes down at full speed to 1 mm above the previous layer, and plunges from ther
 - **Roughing** (src/roughing.stet, src/layers.stet, src/runs.stet, src/rough_gcode.stet). A position's
   final height is that of a cutter two skins wider, plus one skin. Each layer finds those heights
   again, so more layers take more time, but no more memory.
+- **Walls** (src/feet.stet). The same cutter finds the heights once more, with X and Y swapped.
 
 `slow/load.sh tmp/carve` times these jobs. The times are for four shared cores of a 2 GHz Xeon, and
 include saving to disk, which is about half of the first.
@@ -199,12 +204,14 @@ These are **only tested**:
 - That the skin that's left on the model is as thick as you asked.
 - That the G-code follows the proved parts, guards steep drops (5), and goes on to the last layer.
 - The defaults, the refusals, and where the cutter lifts and comes down.
+- That every foot is found, and cut to its final height if it's due.
 
 On generated models of every size, the G-code's moves are compared with a plain version's. A
 simulated machine also follows them, and keeps track of the wood at each position. It checks each
 cut's depth and each rapid move, and the gauge measures the skin that's left. The sample and the
-plaque are roughed on that machine too, and every final height is checked. Wood between positions
-isn't tracked.
+plaque are roughed on that machine too, and every final height is checked. Wood between positions is
+only looked at for the job above, on generated blocks. There, roughing has to clear the finishing
+cutter's axis down to one layer above its tip.
 
 **Parking (13 to 15).** Proved, for both `plan` and `rough`:
 - The place that's planned is the one that you give, to the nearest 0.001 mm, and there's none if

@@ -377,6 +377,9 @@ test "a run cuts on over 10 mm of finished wall" with scenarios {
     G0 X0.000 Y0.000; G0 Z-5.000; G1 Z-8.200 F200; G1 F600; G1 Z-2.138; G1 X2.500
     G1 X5.000 Z-1.200; G1 X7.500; G1 X10.000; G1 X12.500 Z-2.138; G1 X15.000; G1 Z-8.200 F200
     G1 F600; G0 Z5.000
+    (Walls)
+    G0 X14.400 Y0.000; G0 Z1.000; G1 Z-6.000 F200; G1 F600; G0 Z5.000
+    G0 X14.400 Y0.000; G0 Z-5.000; G1 Z-8.200 F200; G1 F600; G0 Z5.000
     M5; M2
     """
 
@@ -400,6 +403,9 @@ test "a run ends at a longer wall, and another starts after it" with scenarios {
     G0 Z1.000
     G0 X17.500 Y0.000; G0 Z-1.000; G1 Z-2.000 F150; G1 F900; G1 X20.000; G1 Z-9.000 F150; G1 F900
     G1 X22.500; G0 Z1.000
+    (Walls)
+    G0 X20.800 Y0.000; G1 Z-6.000 F150; G1 F900; G0 Z1.000
+    G0 X20.800 Y0.000; G0 Z-5.000; G1 Z-9.000 F150; G1 F900; G0 Z1.000
     M5; M2
     """
 
@@ -501,6 +507,15 @@ test "a drop of just one layer has no foot" with scenarios {
 
   options = "-d 2 --top 0 --layer 3 --leave 0 --step 3 --stepover 2"
   check_roughing(ledge.replace("-6", "-3"), options, expected)
+}
+
+test "a foot is cut down to the lowest floor, in the deepest layers" with scenarios {
+  with_tool(() => {
+    job = "rough - -d 4 --top -1 --layer 9998 --leave 0 --step 2 --stepover 4"
+    last_run = "G0 X2.000 Y4.000\nG0 Z-9998.000\nG1 Z-10000.000 F200\nG1 F600\nG0 Z5.000\n"
+    gcode = run_command(job, input: ledge.replace("-6", "-10000")).stdout
+    expect gcode.ends_with("{last_run}M5\nM2\n")
+  })
 }
 
 fn binary_stl(triangles: [Triangle]) -> List<u8> {

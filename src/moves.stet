@@ -4,6 +4,8 @@ import ./units { Distance, Microns, Packed }
 // Where the cutter's tip is.
 pub data Stop { x: Microns, y: Microns, z: Microns }
 
+pub fn Stop.swapped(self) -> Stop { Stop { x: @y, y: @x, z: @z } }
+
 // A move is steep if it rises or falls by more than this many times the distance that it crosses.
 const steepest_slope = 2
 

@@ -28,7 +28,8 @@ pub type Plan {
   pub readonly floor: Microns,
   pub readonly travel_height: Microns,
   pub readonly park: Stop?,
-  cutter: Cutter,
+  cutter: Frozen<Cutter>,
+  is_swapped: Bool = false,  // whether the plan's X is the model's Y
 }
   claim identical(@cutter.floor, to_millimeters(@floor)) and 0.0 <= @cutter.radius <= 5001.0
 
@@ -102,8 +103,14 @@ pub fn Plan.new(take model: Model, choices: Choices) -> Plan {
     floor,
     travel_height,
     park: parking.stop_above(choices.park, max(highest, choices.floor else highest)),
-    cutter: Cutter(model, diameter, to_millimeters(floor)),
+    cutter: Frozen.of(Cutter(model, diameter, to_millimeters(floor))),
   }
+}
+
+// Returns the plan for the same model with X and Y swapped. The two share their cutter.
+pub fn Plan.swapped(self) -> Plan {
+  raster = Raster { ..@raster, x: @raster.y, y: @raster.x }
+  Plan { ..self, raster, park: @park.map(Stop.swapped), is_swapped: not @is_swapped }
 }
 
 spec fn spans(span: Span, low: F64, high: F64) -> Bool {
@@ -282,10 +289,18 @@ pub fn Plan.stop(self, index: Size) -> Stop {
 fn Plan.tip_heights(self, xs: [Microns], ys: [Microns]) -> List<Packed> {
   claim every tip in result { tip >= @floor }
 
-  centers = @cutter.center_heights(xs.map(to_millimeters), ys.map(to_millimeters))
+  centers = @center_heights(xs.map(to_millimeters), ys.map(to_millimeters))
   var tips = List<Packed>.filled(centers.size, 0)
   units.round_to_microns(centers, less: @cutter.radius, edit tips)
   tips
+}
+
+fn Plan.center_heights(self, xs: [F64], ys: [F64]) -> List<F64> {
+  claim every center in result { center >= @cutter.floor + @cutter.radius }
+
+  if not @is_swapped { return @cutter.center_heights(xs, ys) }
+  by_column = @cutter.center_heights(xs: ys, ys: xs)
+  List.filled_by(by_column.size, i => by_column[i % xs.size * ys.size + i / xs.size])
 }
 
 // Returns one part's share of a pass.

@@ -1,6 +1,7 @@
 // Writes a roughing as G-code. Each layer finds the final heights again, a few stretches at a time,
 // so a long roughing takes no more memory than a short one.
 import parallel
+import ./feet { Feet }
 import ./gcode { Speeds, StretchSize }
 import ./layers { Layer }
 import ./listing { Listing }
@@ -29,6 +30,7 @@ fn Job.write_all<E>(self, write: fn([u8]) fails E) {
     layer = layer.next()
   }
 
+  @write_walls(write)
   write(gcode.shut_down(@roughing.park))
 }
 
@@ -66,6 +68,33 @@ fn Job.write_layer<E>(self, layer: Layer, write: fn([u8]) fails E) -> Int {
 
   if has_begun { write(lift) }
   lowest
+}
+
+// A wall along X keeps the wood between it and the nearest pass. Passes along Y would cross that
+// wall, so the cutter plunges wherever they'd meet the foot of one.
+fn Job.write_walls<E>(self, write: fn([u8]) fails E) {
+  swapped = @roughing.swapped()
+  var feet = Feet(@roughing.layer_depth), has_begun = false
+  Job { ..self, roughing: swapped }.each_stretch(stops => {
+    for stop in stops {
+      if feet.add(stop) is some(foot) and @roughing.first_layer().is_due(foot.z) {
+        if not has_begun { write("(Walls)\n") }
+        has_begun = true
+        @write_foot(foot.swapped(), write)
+      }
+    }
+  })
+}
+
+// Writes a run for each layer, down to the foot's final height.
+fn Job.write_foot<E>(self, foot: Stop, write: fn([u8]) fails E) {
+  var layer = @roughing.first_layer()
+  loop {
+    write(@approach(Stop { ..foot, z: layer.height(foot.z) }, layer.previous_height(foot.z)))
+    write(gcode.rapid_to_height(@roughing.travel_height))
+    if foot.z >= layer.level { break }
+    layer = layer.next()
+  }
 }
 
 // Passes on every position in order, at its final height. Each core finds one stretch at a time.

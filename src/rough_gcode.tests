@@ -1,3 +1,4 @@
+import arrays
 import random { Rng }
 import vectors { Vec3, vec2, vec3 }
 import /test/support/blank
@@ -54,13 +55,29 @@ fn Case.plainly_written(self) -> Text {
     (@choices.floor, @choices.clearance, @layering.layer) else panic("a case has every option")
   (model, top, skin) = (Model(@triangles), to_microns(@layering.top), to_microns(@layering.leave))
   highest = max(top, max(to_microns(model.bounds.high.z), to_microns(floor)) + skin)
-  plan = Plan(model, Choices { ..@choices, diameter: @choices.diameter + to_millimeters(2 * skin) })
-  path = List.filled_by(plan.raster.position_count(), index => {
+  travel_height = highest + to_microns(clearance)
+  plain_roughing.gcode(@path(), @path_along_y(), top, to_microns(layer), travel_height)
+}
+
+// Every position, at its final height.
+fn Case.path(self) -> List<Stop> {
+  skin = to_microns(@layering.leave)
+  wide = Choices { ..@choices, diameter: @choices.diameter + to_millimeters(2 * skin) }
+  plan = Plan(Model(@triangles), wide)
+  List.filled_by(plan.raster.position_count(), index => {
     stop = plan.stop(index)
     Stop { ..stop, z: stop.z + skin }
   })
+}
 
-  plain_roughing.gcode(path, top, to_microns(layer), highest + to_microns(clearance))
+// This swaps X and Y in the model itself, which the program never does.
+fn Case.path_along_y(self) -> List<Stop> {
+  triangles = @triangles.map(triangle => {
+    [a, b, c] = arrays.map(triangle.corners(), corner => vec3(corner.y, corner.x, corner.z))
+    Triangle { a, b, c }
+  })
+
+  Case { ..self, triangles }.path().map(stop => Stop { x: stop.y, y: stop.x, z: stop.z })
 }
 
 test "a roughing is the plain version's, however the work is split" (seed: u64) {
@@ -70,7 +87,8 @@ test "a roughing is the plain version's, however the work is split" (seed: u64) 
   expect text.cut_text("G4 P5\n").1 == case.plainly_written()
 }
 
-// This knows nothing of layers or runs. It follows the G-code, and measures with the gauge.
+// This knows where the positions and the feet are, but nothing of runs. It follows the G-code, and
+// measures with the gauge.
 test "a machine clears the waste safely, and leaves just the skin" (seed: u64) {
   var rng = random.new(seed)
   case = any_case(edit rng)
@@ -80,9 +98,8 @@ test "a machine clears the waste safely, and leaves just the skin" (seed: u64) {
 
   skin = machine.stated(text, "leave: ")
   lowest = machine.stated(text, "floor: ") + skin
-  raster = Plan(Model(triangles), case.choices).raster
-  for index in 0..raster.position_count() {
-    position = raster.position(index)
+  layer = to_microns(machine.stated(text, "layer: "))
+  for position in case.path() + plain_roughing.feet(case.path_along_y(), layer) {
     at = vec2(to_millimeters(position.x), to_millimeters(position.y))
     wood = roughed.wood_at(at)
     gap = gauge.gap(triangles, diameter, Vec3.of(at, wood))

@@ -92,6 +92,11 @@ pub fn Roughing.new(take model: Model, choices: Choices, layering: Layering) -> 
   }
 }
 
+// Returns the roughing of the same model with X and Y swapped.
+pub fn Roughing.swapped(self) -> Roughing {
+  Roughing { ..self, wide_plan: @wide_plan.swapped(), park: @park.map(Stop.swapped) }
+}
+
 pub fn Roughing.first_layer(self) -> Layer {
   claim result.number == 1 and result.depth == @layer_depth and result.is_under(@top)
 

@@ -55,9 +55,11 @@ fn check_roughing(program: Setting, top: Int) {
   )
   model = Model.of_meshes(stl.decode(io.read("model.stl")))
   gcode = io.read_text("plan.nc")
-  tips = blank.rough(gcode, model_top: model.bounds.high.z).lowest_tips.values()
-  if F64(tips.size) != machine.stated(gcode, "Positions: ") { panic("a position wasn't cut") }
+  layers = if gcode.cut_text("(Walls)") is (before, some(_)) { "{before}M5\n" } else { gcode }
+  cut_count = blank.rough(layers, model_top: model.bounds.high.z).lowest_tips.size
+  if F64(cut_count) != machine.stated(gcode, "Positions: ") { panic("a position wasn't cut") }
 
+  tips = blank.rough(gcode, model_top: model.bounds.high.z).lowest_tips.values()
   wide_tips = tips.map(tip => tip - vec3(0.0, 0.0, 0.4)).sorted_by(tip => (tip.y, tip.x))
   check_heights(model.triangles(), diameter + 0.8, model.bounds.low.z, wide_tips)
 }
