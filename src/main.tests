@@ -3,7 +3,7 @@ import random
 import server/scenarios {
   CommandResult, check_all_or_nothing, read_file, read_file_bytes, run_command, write_file,
 }
-import vectors { vec2 }
+import vectors { vec2, vec3 }
 import /test/support/blank
 import /test/support/solids
 import ./geometry { Triangle }
@@ -530,6 +530,44 @@ test "a block's far wall is left with just its skin" with scenarios {
     gcode = run_command("rough - -d 6 --top 0", input: binary_stl(plate + block)).stdout
     roughed = blank.rough(gcode, model_top: 0.0)
     for pass in 9..=16 { expect roughed.wood_at(vec2(2.4 * F64(pass), 43.5)) == -19.5 }
+  })
+}
+
+// Seen from above it's a triangle, which has no vertex at X2 Y2.
+const wedge = """
+  solid m
+  facet normal 0 0 0 outer loop vertex 0 0 0 vertex 2 0 0 vertex 0 2 0 endloop endfacet
+  facet normal 0 0 0 outer loop vertex 0 0 0 vertex 2 0 0 vertex 0 0 -4 endloop endfacet
+  endsolid m
+  """
+
+fn check_margin_is_refused(options: Str, input: [u8]) {
+  with_tool(() => {
+    for out in ["", "-o rough.nc"] {
+      result = run_command("rough - {options} {out}", input)
+      expect (result.exit_code, result.stdout) == (2, "")
+        and result.stderr.lines()[0].contains("--margin")
+    }
+
+    expect read_file("rough.nc") is none
+  })
+}
+
+fn disc() -> List<u8> {
+  outline = solids.polygon(vec2(50.0, 50.0), radius: 50.0, sides: 120, turn: 0.0)
+  binary_stl(solids.block(outline, bottom: -20.0, top: 0.0))
+}
+
+test "a model that misses a corner of its rectangle needs a margin" with scenarios {
+  check_margin_is_refused("-d 4 --top 0", wedge)
+  check_margin_is_refused("-d 6 --top 0", disc())
+}
+
+test "a margin clears the wood where finishing plunges beside a disc" with scenarios {
+  with_tool(() => {
+    result = run_command("rough - -d 6 --top 0 --step 0.6 --margin 4", input: disc())
+    expect result.exit_code == 0
+    expect blank.rough(result.stdout, model_top: 0.0).is_clear_at(vec3(62.4, 0.0, -17.0), 6.0)
   })
 }
 
