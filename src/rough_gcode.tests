@@ -135,6 +135,12 @@ test "finishing meets no deep wood beside a wall, whichever way it runs" (seed: 
   check_finishing_is_light(plate + block, Layering { top: 0.0, layer: none, leave: 0.5 })
 }
 
+test "finishing meets no deep wood around a model, whatever its outline" (seed: u64) {
+  var rng = random.new(seed)
+  block = solids.block(solids.any_outline(edit rng), bottom: -7.0 - 5.0 * rng.float(), top: 0.0)
+  check_finishing_is_light(block, Layering { top: 0.0, layer: none, leave: 0.5 })
+}
+
 // The machine refuses any rapid move that touches wood, or crosses below the blank or the model.
 test "a roughing parks safely with the same cuts, unless the place is too low" (seed: u64) {
   var rng = random.new(seed)
