@@ -25,8 +25,8 @@
 10. Roughing never takes more than one layer at once: no visit to a position goes more than `--layer`
     below the wood that's left there.
 11. Roughing cuts every position whose final height is below the top to that height, and at no
-    position is the cutter more than 0.001 mm into the skin. In rules 10 to 12, the foot of a wall
-    counts as a position.
+    position is the cutter more than 0.001 mm into the skin. Rules 10 to 12 hold in the margin and
+    at the feet of walls too.
 12. No rapid move of a roughing touches wood. It goes sideways only above both blank and model, and
     down only into space that's already clear.
 13. Parking changes no cut. Everything up to and including `M5` is byte for byte what it is without
@@ -39,14 +39,18 @@
 - Rule 1's 0.001 mm is measured straight into the cutter's surface. To keep to it, a model or an
   option that reaches more than 10 m from the origin is refused.
 - A height meets rule 3 if it's the plain version's for a diameter within 0.00000001 mm of mine.
-- The cutter's center covers the model's bounding rectangle and no more, starting from its lowest X
-  and Y. Passes run along X. The last gap on each axis is shorter if the spacing doesn't divide it.
+- The cutter's center covers the model's bounding rectangle, with any `--margin`, and no more. It
+  starts from the lowest X and Y. Passes run along X. The last gap on each axis is shorter if the
+  spacing doesn't divide it.
 - The link from one pass to the next is lowered onto the model too, at the same step.
-- The rectangle, the spacing, the floor, the clearance, the top, the layer, the skin and each height
-  are rounded to the nearest 0.001 mm, with halves going away from zero. The diameter isn't rounded.
+- The rectangle, the spacing, the floor, the clearance, the top, the layer, the skin, the margin and
+  each height are rounded to the nearest 0.001 mm, with halves going away from zero. The diameter
+  isn't rounded.
 - `rough` compares `--stepover` with the diameter as I typed them, so the same number for both is
-  always allowed. Its other two refusals go by the rounded top, floor and skin.
-- `--leave` may be anything from 0 up, so one under 0.0005 leaves no skin.
+  always allowed. Its other refusals go by the rounded top, floor, skin, rectangle and margin.
+- `--leave` and `--margin` may be anything from 0 up, so one under 0.0005 counts as 0.
+- A vertex is at a corner of the rectangle if their X and Y are the same, once rounded to 0.001 mm.
+  If `--top` or `--park` is too low, that's reported before a missing or too wide `--margin`.
 - Each of `--park`'s three numbers is read, limited and rounded like `--floor`. They have commas
   between them, and no spaces. Rule 15 goes by the rounded heights, and adds no clearance or skin.
 - Parking is two rapid moves, to Z and then to X and Y. Both are written even if the cutter is there

@@ -45,6 +45,16 @@ even for a place beside the blank. Without `--park`, the cutter stays over its l
 any slot or corner that's narrower than its cutter plus two skins, and finishing takes all that's
 left there at once, however deep it is. Look at those places before you finish.
 
+**A round or turned model needs a `--margin`.** Roughing otherwise stays inside the model's
+rectangle, where it can't go down beside the outline, and finishing plunges through the wood that's
+left. Give more than the roughing cutter's radius plus the skin, such as `--margin 4` here. `rough`
+asks for one unless the model has a vertex at each corner of its rectangle, seen from above. **A
+model that reaches all four corners may still need one,** if it has a wall near a side of the
+rectangle.
+
+**Keep your clamps out of the margin.** The cutter's center goes to the margin's edge, so it cuts a
+radius beyond that, down to the floor's skin.
+
 **Roughing can mark the model unless the header gives a figure for clipping that's less than the
 skin.** Steep drops are judged at each layer's heights, so a layer can cross the top of a tall wall
 in one straight move. If the figure is too large or missing, shorten `--step` or raise `--leave`.
@@ -57,9 +67,11 @@ in one straight move. If the figure is too large or missing, shorten `--step` or
 | `--top Z` | The blank's flat top, which may be below the model's | Required |
 | `--layer MM` | The deepest cut | Half the diameter |
 | `--leave MM` | The skin, which may be 0 | 0.5 |
+| `--margin MM` | How far outside the model's rectangle to go, on every side | 0 if the model reaches all four corners, and otherwise required |
 
 It refuses a stepover that's more than the diameter, a top that isn't above the floor plus the skin,
-and a skin that makes the diameter plus two skins more than 10 m.
+a skin that makes the diameter plus two skins more than 10 m, and a margin that takes the rectangle
+more than 10 m from the origin.
 
 Each layer visits only the positions that still have waste, and the one before and after each. The
 cutter lifts over a gap of more than 10 mm along its path, and cuts on through a shorter one. It
@@ -191,6 +203,8 @@ any move, and that the spindle has had five seconds before any cut.
 height* is where roughing should leave it, and it's *due* in a layer if that's below the level of
 the layer before. These parts are proved, each by itself:
 - The top, the layer and the skin are those that you give, to the nearest 0.001 mm.
+- The rectangle is the model's with your margin on every side, to within rounding, and is no more
+  than 10 m from the origin.
 - The travel height is above the blank's top, and above the skin on the model and on the floor.
 - No final height is below the floor plus the skin, and no layer's height is below the final one.
 - Each layer's level is one layer below the last, starting from the top.
@@ -210,7 +224,7 @@ On generated models of every size, the G-code's moves are compared with a plain 
 simulated machine also follows them, and keeps track of the wood at each position. It checks each
 cut's depth and each rapid move, and the gauge measures the skin that's left. The sample and the
 plaque are roughed on that machine too, and every final height is checked. Wood between positions is
-only looked at for the job above, on generated blocks. There, roughing has to clear the finishing
+only looked at for the job above, on generated blocks, with a plate under them or none. There, roughing has to clear the finishing
 cutter's axis down to one layer above its tip.
 
 **Parking (13 to 15).** Proved, for both `plan` and `rough`:

@@ -23,5 +23,5 @@ time_job() {
 time_job plan small 40 -d 6 --step 0.1 --stepover 0.2
 time_job plan large 1 -d 3.175 --step 0.025 --stepover 0.05
 time_job plan plaque 1 -d 6 --step 0.1 --stepover 0.2
-time_job rough plaque 1 -d 6 --top 20
+time_job rough plaque 1 -d 6 --top 20 --margin 4
 cksum $work/*.nc

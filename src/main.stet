@@ -12,7 +12,7 @@ import ./parking { Park, ParkTooLow }
 import ./plan { Choices, Height, Length, Plan }
 import ./relief { Cells }
 import ./rough_gcode
-import ./roughing { BadOption, Layering, Roughing, Skin, check_widths }
+import ./roughing { Allowance, BadOption, Layering, Roughing, check_widths }
 import ./rounds
 import ./stl
 import ./units
@@ -42,7 +42,8 @@ data RoughOptions {
   diameter: Length,          // the cutter's diameter
   top: Height,               // the blank's flat top
   layer: Length?,            // the deepest cut (default: diameter / 2)
-  leave: Skin = 0.5,         // the skin to leave for finishing
+  leave: Allowance = 0.5,    // the skin to leave for finishing
+  margin: Allowance?,        // how far to go past the model's rectangle (may be required)
   step: Length?,             // the distance between positions (default: diameter / 20)
   stepover: Length?,         // the distance between passes (default: diameter * 0.4)
   floor: Height?,            // the lowest that finishing will go (default: the model's bottom)
@@ -78,6 +79,7 @@ RoughOptions is cli.Cli {
   top as "--top Z",
   layer as "--layer MM",
   leave as "--leave MM",
+  margin as "--margin MM",
   step as "--step MM",
   stepover as "--stepover MM",
   floor as "--floor Z",
@@ -139,12 +141,12 @@ fn read_in_parts(file: io.File) -> List<Mesh>? {
 
 fn write_roughing(file: cli.FileOrDash, options: RoughOptions) {
   RoughOptions { diameter, step, stepover, floor, clearance, top, layer, leave, .. } = options
-  RoughOptions { park, feed, plunge_feed, rpm, .. } = options
+  RoughOptions { margin, park, feed, plunge_feed, rpm, .. } = options
   choices = Choices { diameter, step, stepover, floor, clearance, park }
   check_widths(choices, leave)
 
   out = options.out?.path()
-  roughing = Roughing(read_model(file, out), choices, Layering { top, layer, leave })
+  roughing = Roughing(read_model(file, out), choices, Layering { top, layer, leave, margin })
   io.save_or_print(out, add => {
     rough_gcode.write_all(roughing, Speeds { feed, plunge_feed, rpm }, cores.count(), add)
   })

@@ -2,6 +2,7 @@
 import parallel
 import ./geometry { Bounds, Triangle, is_in_range }
 import ./mesh { Mesh }
+import ./units { to_microns }
 
 // The triangles are split into meshes, so that each core can work on its own.
 pub type Model { pub readonly meshes: List<Mesh>, pub readonly bounds: Bounds }
@@ -59,6 +60,23 @@ fn first_bad(part: Mesh) -> Size {
 pub fn Model.triangle_count(self) -> Size { @meshes.sum(part => part.triangles.size) }
 
 pub fn Model.triangles(self) -> List<Triangle> { @meshes.flat_map(Mesh.unwelded) }
+
+// Says whether there's a vertex at each corner of the model's rectangle, seen from above and
+// rounded to microns.
+pub fn Model.reaches_each_corner(self) -> Bool {
+  xs = [to_microns(@bounds.low.x), to_microns(@bounds.high.x)]
+  ys = [to_microns(@bounds.low.y), to_microns(@bounds.high.y)]
+  var reached = Set<(Int, Int)>()
+  for part in @meshes {
+    for number in 0..part.point_count() {
+      point = part.point(u16(number))
+      (x, y) = (to_microns(point.x), to_microns(point.y))
+      if xs.has(x) and ys.has(y) { reached.add((x, y)) }
+    }
+  }
+
+  xs.all(x => ys.all(y => reached.has((x, y))))
+}
 
 // A mesh usually has about one point for every two triangles. If it has more points than triangles,
 // the file's order has parted them from their neighbors, so they're sorted into patches.

@@ -107,6 +107,12 @@ pub fn Plan.new(take model: Model, choices: Choices) -> Plan {
   }
 }
 
+// Returns the plan with its rectangle widened on every side.
+pub fn Plan.with_margin(self, margin: Size) -> Plan {
+  raster = Raster { ..@raster, x: @raster.x.widened(margin), y: @raster.y.widened(margin) }
+  Plan { ..self, raster }
+}
+
 // Returns the plan for the same model with X and Y swapped. The two share their cutter.
 pub fn Plan.swapped(self) -> Plan {
   raster = Raster { ..@raster, x: @raster.y, y: @raster.x }

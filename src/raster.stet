@@ -10,6 +10,10 @@ pub data Span { low: Microns, high: Microns } where low <= high
 // `step` is the distance between positions, and `stepover` the distance between passes.
 pub data Raster { x: Span, y: Span, step: Distance, stepover: Distance }
 
+pub fn Span.widened(self, margin: Size) -> Span {
+  Span { low: @low - margin, high: @high + margin }
+}
+
 pub fn Raster.pass_count(self) -> Int { @y.gaps(@stepover) + 1 }
 
 pub fn Raster.position_count(self) -> Int {

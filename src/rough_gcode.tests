@@ -11,7 +11,7 @@ import ./geometry { Triangle }
 import ./model { Model }
 import ./parking { Park, ParkTooLow }
 import ./plan { Choices, Plan }
-import ./roughing { Layering }
+import ./roughing { BadOption, Layering }
 import ./units { to_microns, to_millimeters }
 
 type Case { triangles: List<Triangle>, choices: Choices, layering: Layering }
@@ -20,7 +20,8 @@ type Case { triangles: List<Triangle>, choices: Choices, layering: Layering }
 fn any_case(edit rng: Rng) -> Case {
   size = if rng.chance(0.5) { 30.0 } else { scenes.any_length(edit rng, 0.001, 20_000.0) }
   triangles = scenes.any_model(edit rng, size, most_cells: 2)
-  highest = Model(triangles).bounds.high.z
+  bounds = Model(triangles).bounds
+  highest = bounds.high.z
   diameter = any_share(edit rng, size, 0.05, 1.0)
   room = max((10_000.0 - diameter) / 2.0 - 0.001, 0.0)
   leave = if rng.chance(0.2) { 0.0 } else { min(any_share(edit rng, size, 0.001, 0.1), room) }
@@ -35,7 +36,10 @@ fn any_case(edit rng: Rng) -> Case {
   }
 
   layer = any_share(edit rng, top - floor, 0.15, 1.5)
-  Case { triangles, choices, layering: Layering { top, layer, leave } }
+  reach = max(bounds.low.xy().max_abs_component(), bounds.high.xy().max_abs_component())
+  margin = if rng.chance(0.3) { 0.0 } else { any_share(edit rng, size, 0.01, 0.3) }
+  layering = Layering { top, layer, leave, margin: min(margin, (10_000.0 - reach).floor()) }
+  Case { triangles, choices, layering }
 }
 
 fn any_share(edit rng: Rng, size: F64, least: F64, most: F64) -> F64 {
@@ -63,7 +67,7 @@ fn Case.plainly_written(self) -> Text {
 fn Case.path(self) -> List<Stop> {
   skin = to_microns(@layering.leave)
   wide = Choices { ..@choices, diameter: @choices.diameter + to_millimeters(2 * skin) }
-  plan = Plan(Model(@triangles), wide)
+  plan = Plan(Model(@triangles), wide).with_margin(to_microns(@layering.margin else 0.0))
   List.filled_by(plan.raster.position_count(), index => {
     stop = plan.stop(index)
     Stop { ..stop, z: stop.z + skin }
@@ -138,7 +142,11 @@ test "finishing meets no deep wood beside a wall, whichever way it runs" (seed: 
 test "finishing meets no deep wood around a model, whatever its outline" (seed: u64) {
   var rng = random.new(seed)
   block = solids.block(solids.any_outline(edit rng), bottom: -7.0 - 5.0 * rng.float(), top: 0.0)
-  check_finishing_is_light(block, Layering { top: 0.0, layer: none, leave: 0.5 })
+  layering = Layering { top: 0.0, layer: none, leave: 0.5 }
+  check_finishing_is_light(block, layering) catch BadOption(:no_margin) {
+    // The message advises more than the cutter's radius plus the skin.
+    check_finishing_is_light(block, Layering { ..layering, margin: 3.501 })
+  }
 }
 
 // The machine refuses any rapid move that touches wood, or crosses below the blank or the model.

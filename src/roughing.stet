@@ -5,12 +5,13 @@ import ./model { Model }
 import ./moves { Stop }
 import ./parking
 import ./plan { Choices, Height, Length, Plan, default_clearance, spacing }
+import ./raster { Span }
 import ./units { Distance, Microns, is_rounded, to_microns, to_millimeters }
 
-pub type Skin = F64 where 0.0 <= it <= units.max_millimeters, "must be from 0 to 10000"
+pub type Allowance = F64 where 0.0 <= it <= units.max_millimeters, "must be from 0 to 10000"
 
 // What the user chose besides a plan's choices, in millimeters.
-pub data Layering { top: Height, layer: Length?, leave: Skin }
+pub data Layering { top: Height, layer: Length?, leave: Allowance, margin: Allowance? = none }
 
 pub type Roughing {
   pub readonly wide_plan: Plan,
@@ -26,10 +27,12 @@ pub table BadOption | message: LogLine {
   wide_stepover     | "--stepover can't be more than the diameter"
   thick_skin        | "--leave makes the diameter plus two skins more than 10000"
   low_top           | "--top must be above the floor plus the skin"
+  no_margin         | "--margin is needed, as the model misses a corner of its rectangle. If there's room, give more than the cutter's radius plus the skin"
+  wide_margin       | "--margin takes the rectangle more than 10000 from the origin"
 }
 
 // Makes the refusals that don't have to wait for the model.
-pub fn check_widths(choices: Choices, leave: Skin) {
+pub fn check_widths(choices: Choices, leave: Allowance) {
   if choices.stepover is some(stepover) and stepover > choices.diameter {
     fail BadOption.wide_stepover
   }
@@ -38,7 +41,7 @@ pub fn check_widths(choices: Choices, leave: Skin) {
 }
 
 // The diameter of the wider cutter.
-fn widened(diameter: Length, leave: Skin) -> F64 {
+fn widened(diameter: Length, leave: Allowance) -> F64 {
   diameter + 2.0 * to_millimeters(to_microns(leave))
 }
 
@@ -66,6 +69,15 @@ pub fn Roughing.new(take model: Model, choices: Choices, layering: Layering) -> 
       and if layering.layer is some(layer) { is_rounded(layer, result.layer_depth) }
   }
 
+  // Its rectangle is the model's with the margin on every side, and is within the limits.
+  claim if succeeds {
+    surrounds(result.wide_plan.raster.x, model.bounds.low.x, model.bounds.high.x, layering.margin)
+  }
+
+  claim if succeeds {
+    surrounds(result.wide_plan.raster.y, model.bounds.low.y, model.bounds.high.y, layering.margin)
+  }
+
   diameter = choices.diameter
   (top, skin) = (to_microns(layering.top), to_microns(layering.leave))
   if top <= to_microns(choices.floor else model.bounds.low.z) + skin { fail BadOption.low_top }
@@ -81,8 +93,15 @@ pub fn Roughing.new(take model: Model, choices: Choices, layering: Layering) -> 
     park: none,
   }
 
+  // Without a margin, the cutter can't go down beside a round or turned model.
+  if layering.margin is none and not model.reaches_each_corner() { fail BadOption.no_margin }
+  wide_plan = Plan(model, wide).with_margin(to_microns(layering.margin else 0.0))
+  if not (is_in_range(wide_plan.raster.x) and is_in_range(wide_plan.raster.y)) {
+    fail BadOption.wide_margin
+  }
+
   Roughing {
-    wide_plan: Plan(model, wide),
+    wide_plan,
     diameter,
     top,
     layer_depth: to_microns(spacing(layering.layer, diameter / 2.0)),
@@ -90,6 +109,19 @@ pub fn Roughing.new(take model: Model, choices: Choices, layering: Layering) -> 
     travel_height: highest + Distance(to_microns(choices.clearance else default_clearance)),
     park,
   }
+}
+
+fn is_in_range(span: Span) -> Bool {
+  to_millimeters(max(-span.low, span.high)) <= units.max_millimeters
+}
+
+// A side of the model and the margin may each move half a micron in rounding.
+spec fn surrounds(span: Span, low: F64, high: F64, margin: Allowance?) -> Bool {
+  extra = (margin else 0.0) * 1000.0
+  (F64(span.low) - (low * 1000.0 - extra)).abs() <= 1.001
+    and (F64(span.high) - (high * 1000.0 + extra)).abs() <= 1.001
+    and -10_000_000 <= span.low
+    and span.high <= 10_000_000
 }
 
 // Returns the roughing of the same model with X and Y swapped.

@@ -50,7 +50,7 @@ fn check_plan(program: Setting, triangle_count: Size, position_count: Size, ever
 // Roughs out model.stl, from a blank that's higher than its skin.
 fn check_roughing(program: Setting, top: Int) {
   _ = exec.output(
-    "{program} rough model.stl -d 3.175 --top {top} --step 0.5 --leave 0.4 -o plan.nc",
+    "{program} rough model.stl -d 3.175 --top {top} --step 0.5 --leave 0.4 --margin 2.5 -o plan.nc",
     timeout: 1m,
   )
   model = Model.of_meshes(stl.decode(io.read("model.stl")))

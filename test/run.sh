@@ -82,16 +82,16 @@ test "$(tail -n 4 parked.nc | tr '\n' ';')" = 'M5;G0 Z40.000;G0 X-20.000 Y0.000;
 test "$(grep -vxF -e 'G0 Z40.000' -e 'G0 X-20.000 Y0.000' parked.nc | cksum)" = "$sum"
 
 # A roughing goes to a link and a named pipe as a plan does.
-"$PROGRAM" rough ramp.stl -d 3 --top 4 > rough.nc
-"$PROGRAM" rough ramp.stl -d 3 --top 4 -o link.nc
+"$PROGRAM" rough ramp.stl -d 3 --top 4 --margin 3 > rough.nc
+"$PROGRAM" rough ramp.stl -d 3 --top 4 --margin 3 -o link.nc
 test -L link.nc
 cmp linked.nc rough.nc
-"$PROGRAM" rough ramp.stl -d 3 --top 4 -o fifo &
+"$PROGRAM" rough ramp.stl -d 3 --top 4 --margin 3 -o fifo &
 cmp fifo rough.nc
 wait $!
 
 # The largest roughing is written as it's made too, and stops when its output is lost.
-largest='rough huge.stl -d 9999 --top 10000 --layer 0.001 --step 0.001 --stepover 0.001'
+largest='rough huge.stl -d 9999 --top 10000 --margin 0 --layer 0.001 --step 0.001 --stepover 0.001'
 "$PROGRAM" $largest | head -n 200000 > start
 grep -qx '(Layer 1: Z9999.999)' start
 test "$(wc -l < start)" -eq 200000
