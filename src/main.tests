@@ -841,6 +841,18 @@ test "a roughing only parks above both the blank and the model" with scenarios {
   check_parking(job, slope, "-20,0,{high_enough}", "G0 Z{high_enough}\nG0 X-20.000 Y0.000")
 }
 
+test "a job that starts where the last one parked stays above the clamp" with scenarios {
+  (job, start) = each(
+    ("plan - -d 4 --top 0", "G0 X0.000 Y0.000\nG0 Z5.000\nG1 "),
+    ("rough - -d 4 --top 0", "(Layer 1: Z-2.000)\nG0 X0.000 Y0.000\nG0 Z5.000\nG0 Z1.000\nG1 "),
+  )
+
+  with_tool(() => {
+    expect run_command("{job} --park -20,0,40", input: flat).stdout
+      .contains("G61\nG0 Z40.000\nM3 S10000\nG4 P5\n{start}")
+  })
+}
+
 test "the help shows how to park" with scenarios {
   with_tool(() => {
     expect run_command("{each("plan", "rough")} --help").stdout.contains("--park X,Y,Z")
