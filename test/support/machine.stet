@@ -23,6 +23,7 @@ pub fn follow(gcode: Str, top: F64, handle: fn(Move)) {
   var is_spinning = false, feed = 0.0
   var is_path_exact = false, seconds_waited = 0.0  // The wait is since the spindle was last set.
   var tip = vec3(F64.nan(), F64.nan(), F64.nan())  // Nobody knows where it starts.
+  var lowest_at_start = F64.infinity(), is_parked = false
   for line in gcode.lines() {
     if line.starts_with("(") and line.ends_with(")") { continue }
     from = tip
@@ -43,10 +44,12 @@ pub fn follow(gcode: Str, top: F64, handle: fn(Move)) {
 
     is_move = line.has('X') or line.has('Y') or line.has('Z')
     if is_move and not is_path_exact { panic("a move whose corners may be rounded off") }
+    if from.x.is_nan() and is_move { lowest_at_start = min(lowest_at_start, tip.z) }
     if line.starts_with("G0 ") {
       goes_sideways = line.has('X') or line.has('Y')
       is_clear = tip.z > top and from.z > top
       if goes_sideways and not is_clear { panic("a rapid move that's too low") }
+      is_parked = goes_sideways and not is_spinning
       handle(:rapid(tip))
     } else if line.starts_with("G1 ") and tip != from {
       if not (is_spinning and feed > 0.0 and from.is_finite()) { panic("a cut before it's set up") }
@@ -56,6 +59,9 @@ pub fn follow(gcode: Str, top: F64, handle: fn(Move)) {
   }
 
   if is_spinning or not tip.z > top { panic("the cutter wasn't lifted and stopped") }
+
+  // The last job may have left the cutter where this one does, just above a clamp.
+  if is_parked and lowest_at_start < tip.z { panic("the job starts below where it parks") }
 }
 
 // Returns the lowest point at each place where the cutter stopped, in order.
