@@ -1,10 +1,7 @@
 # Notes
 
 ## Open questions
-- What should a low `--park` do? The ticket's two moves would take the stopped cutter down and then
-  sideways through the work at full speed, against rules 6 and 12. So it's refused (rule 15), even
-  for a place outside the model's rectangle. Crossing first and then going down would need to know
-  where the blank ends.
+None.
 
 ## Rules that must always hold
 1. At a planned position, the cutter is never more than 0.001 mm into my model, nor below the floor.
@@ -30,10 +27,13 @@
 12. No rapid move of a roughing touches wood. It goes sideways only above both blank and model, and
     down only into space that's already clear.
 13. Parking changes no cut. Everything up to and including `M5` is byte for byte what it is without
-    `--park`, and without it only `M2` follows.
+    `--park`, but for two changes if its Z is above the travel height. The first move goes to that Z
+    instead, and a rapid move down to the travel height follows the first move in X and Y, if there
+    is one. Without `--park`, only `M2` follows `M5`.
 14. The spindle is told to stop before the machine moves off to park.
 15. The cutter only parks above the model, the floor and any `--top`. A `--park` whose Z isn't above
     them all exits 2, and gets no G-code.
+16. A job never leaves its `--park` sideways below that Z.
 
 ## Other rules
 - Rule 1's 0.001 mm is measured straight into the cutter's surface. To keep to it, a model or an
@@ -52,7 +52,8 @@
 - A vertex is at a corner of the rectangle if their X and Y are the same, once rounded to 0.001 mm.
   If `--top` or `--park` is too low, that's reported before a missing or too wide `--margin`.
 - Each of `--park`'s three numbers is read, limited and rounded like `--floor`. They have commas
-  between them, and no spaces. Rule 15 goes by the rounded heights, and adds no clearance or skin.
+  between them, and no spaces. Rules 13 and 15 go by the rounded heights, and rule 15 adds no
+  clearance or skin.
 - Parking is two rapid moves, to Z and then to X and Y. Both are written even if the cutter is there
   already, or if a roughing had nothing due. The header doesn't mention the place.
 - A roughing's default step, and its header's diameter and clipping, are those of the real cutter.

@@ -41,6 +41,10 @@ of the G-code. After `M5` tells the spindle to stop, the cutter goes at full spe
 then to that X and Y. So **a Z that isn't above the model, the floor and any `--top` is refused,**
 even for a place beside the blank. Without `--park`, the cutter stays over its last cut.
 
+A job also starts at its `--park`'s Z, if that's above the height that it travels at, and only comes
+down once it's over its first cut. So give the next job the same `--park`, and it clears the same
+clamps on its way in.
+
 **A finer cutter still meets deep wood where the roughing cutter didn't fit.** Roughing stays out of
 any slot or corner that's narrower than its cutter plus two skins, and finishing takes all that's
 left there at once, however deep it is. Look at those places before you finish.
@@ -227,16 +231,18 @@ plaque are roughed on that machine too, and every final height is checked. Wood 
 only looked at for the job above, on generated blocks, with a plate under them or none. There, roughing has to clear the finishing
 cutter's axis down to one layer above its tip.
 
-**Parking (13 to 15).** Proved, for both `plan` and `rough`:
+**Parking (13 to 16).** Proved, for both `plan` and `rough`:
 - The place that's planned is the one that you give, to the nearest 0.001 mm, and there's none if
   you give none. It's above every corner of the model and any `--top`, and above `plan`'s `--floor`.
+- The height that's worked out for a job's start is below neither that place nor the travel height.
 - The shut-down lines begin with `M5`. Without `--park`, only `M2` follows.
 - `plan` only refuses a place that's below the model's top, `--floor` or `--top`, or within rounding
   of one.
 
 That a job really ends with those lines, so that the spindle is told to stop before the cutter parks
-(14), is **only tested**. So is the rule that parking changes no cut (13), and that `rough` accepts
-any place that's high enough. The simulated machine follows parked jobs on generated models.
+(14), is **only tested**. So are the rules that parking changes no cut (13) and that a job stays high
+until it has left the place (16), and that `rough` accepts any place that's high enough. The
+simulated machine follows parked jobs on generated models.
 
 **Checked as it runs.** The program stops if a grid's columns or rows are out of order, if a height
 is out of range, or if some pieces of G-code don't start where the last ones ended.

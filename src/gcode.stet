@@ -65,9 +65,10 @@ fn Program.stop_before(self, position: Size) -> Stop {
 }
 
 fn Program.opening(self, first: Stop) -> Text {
+  height = start_height(@plan.travel_height, @plan.park)
   header("Finishing", @plan.diameter, @plan)
-    + start_up(@plan.travel_height, @speeds)
-    + rapid_across(first)
+    + start_up(height, @speeds)
+    + travel(first, height, @plan.travel_height)
     + plunge(first, @speeds)
 }
 
@@ -97,12 +98,19 @@ pub fn header(kind: Str, diameter: Length, plan: Plan) -> Text {
     """
 }
 
+// The last job may have parked the cutter where this one will, over a clamp.
+pub fn start_height(travel_height: Int, park: Stop?) -> Int {
+  claim result >= travel_height and if park is some(place) { result >= place.z }
+
+  max(travel_height, park?.z else travel_height)
+}
+
 // The cutter could be anywhere at first, so it goes up before it goes sideways. G61 asks for the
 // exact path, and G4 waits five seconds for the spindle.
-pub fn start_up(travel_height: Int, speeds: Speeds) -> Text {
+pub fn start_up(height: Int, speeds: Speeds) -> Text {
   """
     G21 G90 G94 G61
-    G0 Z{units.text(travel_height)}
+    G0 Z{units.text(height)}
     M3 S{speeds.rpm}
     G4 P5
 
@@ -118,7 +126,12 @@ pub fn shut_down(park: Stop?) -> Text {
   "M5\n{rapids}M2\n"
 }
 
-pub fn rapid_across(to: Stop) -> Text { "G0 X{units.text(to.x)} Y{units.text(to.y)}\n" }
+// Crosses at the cutter's `height`, and only then comes down to the travel height.
+pub fn travel(to: Stop, height: Int, travel_height: Int) -> Text {
+  rapid_across(to) + if height > travel_height { rapid_to_height(travel_height) } else { "" }
+}
+
+fn rapid_across(to: Stop) -> Text { "G0 X{units.text(to.x)} Y{units.text(to.y)}\n" }
 
 pub fn rapid_to_height(height: Int) -> Text { "G0 Z{units.text(height)}\n" }
 

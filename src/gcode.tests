@@ -2,6 +2,7 @@ import random
 import vectors { vec3 }
 import /test/support/gauge
 import /test/support/machine { Cut }
+import /test/support/parked
 import /test/support/scenes
 import /test/support/shapes { Shape }
 import ./geometry { Bounds, Point, Triangle }
@@ -110,7 +111,7 @@ test "a plan parks safely with the same cuts, unless the place is too low" (seed
   gcode = written(plan, stretch_size: size)
   _ = machine.run(gcode, top: highest)
   unparked = written(Plan(model, choices), stretch_size: size)
-  expect gcode.cut_text("M5\n").0 == unparked.cut_text("M5\n").0
+  expect gcode.cut_text("M5\n").0 == parked.start_of(unparked, F64(microns(park.z)) / 1000.0)
 }
 
 fn any_height_near(edit rng: random.Rng, model: Model) -> F64 {

@@ -5,6 +5,8 @@ import server/scenarios {
 }
 import vectors { vec2, vec3 }
 import /test/support/blank
+import /test/support/machine
+import /test/support/parked
 import /test/support/solids
 import ./geometry { Triangle }
 
@@ -706,11 +708,12 @@ test "whatever fails, no part of a roughing is saved without the rest" with scen
   with_tool(() => check_all_or_nothing("{rough_ramp} -o ramp.nc"))
 }
 
-// The same job must have just these lines added, between M5 and M2.
+// The same job must have these lines added between M5 and M2, and may only start higher.
 fn check_parking(job: Str, input: Str, place: Str, lines: Str) {
   with_tool(() => {
-    unparked = run_command(job, input).stdout.strip_suffix("M5\nM2\n") else panic("it didn't end")
-    stdout = "{unparked}M5\n{lines}\nM2\n"
+    unparked = run_command(job, input).stdout
+    expect unparked.ends_with("M5\nM2\n")
+    stdout = "{parked.start_of(unparked, machine.stated(lines, "G0 Z"))}M5\n{lines}\nM2\n"
     expect run_command("{job} --park {place}", input) == CommandResult { stdout }
   })
 }
@@ -722,9 +725,9 @@ test "a plan parks once the spindle is told to stop" with scenarios {
     (Spacing: 2.000 between positions, 2.000 between passes)
     (Moves are too long for this cutter, and can cut right through detail)
     (Positions: 6, passes: 2, floor: -5.000)
-    G21 G90 G94 G61; G0 Z0.000; M3 S10000; G4 P5
-    G0 X0.000 Y0.000; G1 Z-5.000 F200; G1 F600; G1 X2.000; G1 X4.000; G1 Y2.000; G1 X2.000
-    G1 X0.000; G0 Z0.000
+    G21 G90 G94 G61; G0 Z40.000; M3 S10000; G4 P5
+    G0 X0.000 Y0.000; G0 Z0.000; G1 Z-5.000 F200; G1 F600; G1 X2.000; G1 X4.000; G1 Y2.000
+    G1 X2.000; G1 X0.000; G0 Z0.000
     M5; G0 Z40.000; G0 X-20.000 Y0.000; M2
 
     """
@@ -813,9 +816,9 @@ test "a roughing parks after its last layer" with scenarios {
     (Moves are too long for this cutter, and can cut right through detail)
     (Positions: 5, passes: 1, floor: -6.000)
     (Top: 0.000, layer: 3.000, leave: 0.500)
-    G21 G90 G94 G61; G0 Z5.500; M3 S10000; G4 P5
+    G21 G90 G94 G61; G0 Z60.000; M3 S10000; G4 P5
     (Layer 1: Z-3.000)
-    G0 X0.000 Y0.000; G0 Z1.000; G1 Z-3.000 F200; G1 F600; G1 X2.000; G1 X4.000 Z-2.125
+    G0 X0.000 Y0.000; G0 Z5.500; G0 Z1.000; G1 Z-3.000 F200; G1 F600; G1 X2.000; G1 X4.000 Z-2.125
     G1 X6.000 Z-0.625; G1 X8.000 Z0.500; G0 Z5.500
     (Layer 2: Z-6.000)
     G0 X0.000 Y0.000; G0 Z-2.000; G1 Z-5.125 F200; G1 F600; G1 X2.000 Z-3.625; G1 X4.000 Z-2.125
@@ -850,6 +853,22 @@ test "a job that starts where the last one parked stays above the clamp" with sc
   with_tool(() => {
     expect run_command("{job} --park -20,0,40", input: flat).stdout
       .contains("G61\nG0 Z40.000\nM3 S10000\nG4 P5\n{start}")
+  })
+}
+
+test "a roughing with a margin and feet starts high too" with scenarios {
+  job = "rough - -d 4 --top 0 --layer 3.5 --leave 0 --step 4 --stepover 4 --margin 3"
+  check_parking(job, wedge, "-20,0,40", "G0 Z40.000\nG0 X-20.000 Y0.000")
+}
+
+// The slot is between the ends of the only pass, but a pass along Y would go down into it.
+test "a roughing whose first run is at a foot stays high until it's there" with scenarios {
+  left = solids.plate(solids.rectangle(vec2(0.0, 0.0), vec2(0.5, 0.0)), 0.0)
+  right = solids.plate(solids.rectangle(vec2(3.5, 0.0), vec2(4.0, 0.0)), 0.0)
+  job = "rough - -d 2 --top 0 --floor -3 --leave 0 --layer 2 --step 4 --stepover 2 --park 9,9,40"
+  with_tool(() => {
+    expect run_command(job, input: binary_stl(left + right)).stdout
+      .contains("G0 Z40.000\nM3 S10000\nG4 P5\n(Walls)\nG0 X2.000 Y0.000\nG0 Z5.000\nG0 Z1.000\n")
   })
 }
 

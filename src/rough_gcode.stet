@@ -22,27 +22,29 @@ pub fn write_all<E>(roughing: Roughing, speeds: Speeds, core_count: Size, write:
 type Job { roughing: read Roughing, speeds: Speeds, stretch_size: StretchSize, core_count: Size }
 
 fn Job.write_all<E>(self, write: fn([u8]) fails E) {
-  write(@opening())
+  // This is where the cutter is between runs. The first run brings it to the travel height.
+  var height = gcode.start_height(@roughing.travel_height, @roughing.park)
+  write(@opening(height))
   var layer = @roughing.first_layer()
   loop {
-    lowest = @write_layer(layer, write)
+    lowest = @write_layer(layer, edit height, write)
     if lowest >= layer.level { break }
     layer = layer.next()
   }
 
-  @write_walls(write)
+  @write_walls(edit height, write)
   write(gcode.shut_down(@roughing.park))
 }
 
-fn Job.opening(self) -> Text {
-  Roughing { diameter, top, layer_depth, skin, travel_height, .. } = @roughing
+fn Job.opening(self, height: Int) -> Text {
+  Roughing { diameter, top, layer_depth, skin, .. } = @roughing
   gcode.header("Roughing", diameter, @roughing.wide_plan)
     + "(Top: {units.text(top)}, layer: {units.text(layer_depth)}, leave: {units.text(skin)})\n"
-    + gcode.start_up(travel_height, @speeds)
+    + gcode.start_up(height, @speeds)
 }
 
 // Writes nothing if no position is due. Returns the lowest of all the final heights.
-fn Job.write_layer<E>(self, layer: Layer, write: fn([u8]) fails E) -> Int {
+fn Job.write_layer<E>(self, layer: Layer, edit height: Int, write: fn([u8]) fails E) -> Int {
   // The first visit starts a run, so it doesn't matter where the listing takes the cutter to be.
   var listing = Listing([], Stop { x: 0, y: 0, z: 0 }, @speeds.feed, @speeds.plunge_feed)
   var runs = Runs(layer), visits = List<Visit>(), has_begun = false, lowest = Int.max_value()
@@ -59,7 +61,7 @@ fn Job.write_layer<E>(self, layer: Layer, write: fn([u8]) fails E) -> Int {
         }
 
         has_begun = true
-        @add_visit(edit listing, layer, visit)
+        @add_visit(edit listing, layer, visit, edit height)
       }
     }
 
@@ -72,7 +74,7 @@ fn Job.write_layer<E>(self, layer: Layer, write: fn([u8]) fails E) -> Int {
 
 // A wall along X keeps the wood between it and the nearest pass. Passes along Y would cross that
 // wall, so the cutter plunges wherever they'd meet the foot of one.
-fn Job.write_walls<E>(self, write: fn([u8]) fails E) {
+fn Job.write_walls<E>(self, edit height: Int, write: fn([u8]) fails E) {
   swapped = @roughing.swapped()
   var feet = Feet(@roughing.layer_depth), has_begun = false
   Job { ..self, roughing: swapped }.each_stretch(stops => {
@@ -80,17 +82,18 @@ fn Job.write_walls<E>(self, write: fn([u8]) fails E) {
       if feet.add(stop) is some(foot) and @roughing.first_layer().is_due(foot.z) {
         if not has_begun { write("(Walls)\n") }
         has_begun = true
-        @write_foot(foot.swapped(), write)
+        @write_foot(foot.swapped(), edit height, write)
       }
     }
   })
 }
 
 // Writes a run for each layer, down to the foot's final height.
-fn Job.write_foot<E>(self, foot: Stop, write: fn([u8]) fails E) {
+fn Job.write_foot<E>(self, foot: Stop, edit height: Int, write: fn([u8]) fails E) {
   var layer = @roughing.first_layer()
   loop {
-    write(@approach(Stop { ..foot, z: layer.height(foot.z) }, layer.previous_height(foot.z)))
+    to = Stop { ..foot, z: layer.height(foot.z) }
+    write(@approach(to, layer.previous_height(foot.z), edit height))
     write(gcode.rapid_to_height(@roughing.travel_height))
     if foot.z >= layer.level { break }
     layer = layer.next()
@@ -112,18 +115,20 @@ fn Job.each_stretch<E>(self, handle: fn([Stop]) fails E) {
   }
 }
 
-fn Job.add_visit(self, edit listing: Listing, layer: Layer, visit: Visit) {
+fn Job.add_visit(self, edit listing: Listing, layer: Layer, visit: Visit, edit height: Int) {
   to = Stop { ..visit.stop, z: layer.height(visit.stop.z) }
   if visit.starts_run {
-    listing.add_jump(@approach(to, layer.previous_height(visit.stop.z)), to)
+    listing.add_jump(@approach(to, layer.previous_height(visit.stop.z), edit height), to)
   } else {
     listing.add_stop(to)
   }
 }
 
-// Takes the cutter from the travel height to the start of a run.
-fn Job.approach(self, to: Stop, previous_height: Microns) -> Text {
+// Takes the cutter from its `height` to the start of a run. Every run ends at the travel height.
+fn Job.approach(self, to: Stop, previous_height: Microns, edit height: Int) -> Text {
+  crossing = gcode.travel(to, height, @roughing.travel_height)
+  height = @roughing.travel_height
   above = previous_height + approach_gap
   descent = if above < @roughing.travel_height { gcode.rapid_to_height(above) } else { "" }
-  gcode.rapid_across(to) + descent + gcode.plunge(to, @speeds)
+  crossing + descent + gcode.plunge(to, @speeds)
 }

@@ -4,6 +4,7 @@ import vectors { Vec3, vec2, vec3 }
 import /test/support/blank
 import /test/support/gauge
 import /test/support/machine
+import /test/support/parked
 import /test/support/plain_roughing
 import /test/support/scenes
 import /test/support/solids
@@ -157,12 +158,13 @@ test "a roughing parks safely with the same cuts, unless the place is too low" (
   highest = max(model_top, case.layering.top)
   offset = scenes.any_length(edit rng, 0.0001, 100.0) * each(-1.0, 1.0)
   park = Park { x: -20.0, y: 7.5, z: (highest + offset).clamp(-10_000.0, 10_000.0) }
-  parked = Case { ..case, choices: Choices { ..case.choices, park } }
-  text = parked.written(stretch_size: 40, core_count: 2) catch ParkTooLow(_) {
+  with_park = Case { ..case, choices: Choices { ..case.choices, park } }
+  text = with_park.written(stretch_size: 40, core_count: 2) catch ParkTooLow(_) {
     expect park.z < highest + 0.001
     return
   }
 
   _ = blank.rough(text, model_top)
-  expect text.cut_text("M5\n").0 == case.written(stretch_size: 40, core_count: 2).cut_text("M5\n").0
+  unparked = case.written(stretch_size: 40, core_count: 2)
+  expect text.cut_text("M5\n").0 == parked.start_of(unparked, to_millimeters(to_microns(park.z)))
 }
