@@ -248,6 +248,20 @@ test "a refused plan leaves every file as it was" with scenarios {
   })
 }
 
+test "G-code replaces neither another model nor one that's piped in" with scenarios {
+  with_tool(() => {
+    write_file("other.STL", wedge)
+    for result in [
+      run_command("plan ramp.stl -d 4 -o other.STL"),
+      run_command("plan - -d 3 -o ramp.stl", input: ramp),
+    ] {
+      expect (result.exit_code, result.stdout) == (1, "") and result.stderr.contains("overwrite")
+    }
+
+    expect read_file("other.STL") == wedge and read_file("ramp.stl") == ramp
+  })
+}
+
 test "whatever fails, no part of a plan is saved without the rest" with scenarios {
   with_tool(() => check_all_or_nothing("{plan_ramp} -o ramp.nc"))
 }

@@ -38,6 +38,13 @@ test "$code" = 1
 grep -q 'would overwrite the model' error
 grep -q endsolid ramp.stl
 
+# Nor does it if it's open for writing too, whatever its name.
+cp ramp.stl model
+code=0
+"$PROGRAM" plan - -d 3 -o model <> model 2> error || code=$?
+test "$code" = 1
+cmp model ramp.stl
+
 # Eight million positions over half a million triangles. The checksum is from before the planner was
 # tuned, when it searched a tree of all the triangles for every position, with just G61 and the G4
 # line added to what it wrote.
