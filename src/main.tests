@@ -262,6 +262,29 @@ test "G-code replaces neither another model nor one that's piped in" with scenar
   })
 }
 
+test "G-code replaces a file just if it isn't named as a model" (seed: u64) with scenarios {
+  var rng = random.new(seed)
+  stems = ["a", "", "a.nc", "a.stl", "é", "A.B"]
+  endings = [".stl", ".STL", ".Stl", ".sTl", ".stL", "stl", ".stl.nc", ".stlx", ".st", ".nc"]
+  (stem, ending) = (stems[rng.below(stems.size)], rng.below(endings.size))
+  (name, is_model) = ("{stem}{endings[ending]}", ending < 5)
+  command = if rng.chance(0.5) { "plan" } else { "rough --top 4" }
+  job = "{command} {if rng.chance(0.5) { "-" } else { "ramp.stl" }} -d 4 --step 1"
+  with_tool(() => {
+    gcode = run_command(job, input: ramp).stdout
+
+    // A name that's free may be anything.
+    expect run_command("{job} -o {name}", input: ramp) == CommandResult {}
+    expect read_file(name) == gcode
+
+    write_file(name, wedge)
+    result = run_command("{job} -o {name}", input: ramp)
+    expect (result.exit_code, result.stderr.contains("overwrite"))
+      == if is_model { (1, true) } else { (0, false) }
+    expect read_file(name) == if is_model { wedge } else { gcode[..] }
+  })
+}
+
 test "whatever fails, no part of a plan is saved without the rest" with scenarios {
   with_tool(() => check_all_or_nothing("{plan_ramp} -o ramp.nc"))
 }

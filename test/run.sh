@@ -38,12 +38,30 @@ test "$code" = 1
 grep -q 'would overwrite the model' error
 grep -q endsolid ramp.stl
 
-# Nor does it if it's open for writing too, whatever its name.
+# A model is kept whatever its name, however it's opened, and however --out leads to it.
 cp ramp.stl model
-code=0
-"$PROGRAM" plan - -d 3 -o model <> model 2> error || code=$?
-test "$code" = 1
-cmp model ramp.stl
+ln model hard
+ln -s model soft
+keeps_the_model() {
+  code=0
+  "$PROGRAM" "$@" > printed 2> error || code=$?
+  test "$code" = 1
+  test ! -s printed
+  grep -q overwrite error
+  for name in model hard soft; do cmp $name ramp.stl; done
+}
+for command in 'plan -d 3' 'rough -d 3 --top 4 --margin 0'; do
+  for out in model ./model hard soft; do
+    keeps_the_model $command model -o $out
+    keeps_the_model $command - -o $out < model
+    keeps_the_model $command - -o $out <> model
+  done
+
+  # Old G-code is still replaced.
+  echo 'an old job' > old.nc
+  "$PROGRAM" $command - -o old.nc <> model
+  "$PROGRAM" $command model | cmp - old.nc
+done
 
 # Eight million positions over half a million triangles. The checksum is from before the planner was
 # tuned, when it searched a tree of all the triangles for every position, with just G61 and the G4
