@@ -34,6 +34,8 @@ None.
 15. The cutter only parks above the model, the floor and any `--top`. A `--park` whose Z isn't above
     them all exits 2, and gets no G-code.
 16. A job never leaves its `--park` sideways below that Z.
+17. G-code never replaces the model that's named or redirected, by `<` or `<>`, nor a file that `--out`
+    names with `.stl` at the end, in any letter case. That exits 1, and leaves the file alone.
 
 ## Other rules
 - Rule 1's 0.001 mm is measured straight into the cutter's surface. To keep to it, a model or an
@@ -77,7 +79,9 @@ None.
 - A file with padding at its end is refused, though a text file may end in blank space.
 - A move straight down uses the plunge feed, and every other cut uses the cutting feed.
 - A step that's too long to limit clipping is allowed, and the header says so.
-- `--out` saves the whole plan or roughing or nothing, and won't overwrite the model. It can't tell
-  which file a piped model came from, and it replaces any other file without asking.
+- `--out` saves the whole plan or roughing or nothing. Apart from rule 17, it replaces any file
+  without asking. That includes a piped model whose name doesn't end in `.stl`, and another model
+  that `--out` reaches by a link whose own name doesn't. A link to nothing doesn't count as existing.
+- `relief` replaces any file, even a model.
 - Ctrl-C during `plan --out` or `rough --out` may leave a hidden, partly written file beside the
   output, until the next G-code is saved there.

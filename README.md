@@ -21,6 +21,8 @@ The G-code begins by stating its spacing, and how much a move between positions 
 speed. A model named `-` is read from standard input. The exit code is 1 for a bad model or a file
 that can't be read or written, and 2 for a bad option.
 
+`plan` and `rough` won't overwrite the model, or any file whose name ends in `.stl`, and exit 1.
+
 An unfinished download can have zeros in place of some of its triangles. So `rough`, `plan` and
 `info` refuse a binary file in which all 50 bytes of a triangle are zero, even if it's sound, and
 name the first such triangle, counting from 1. A run of 99 zero bytes among the triangles is always
@@ -135,8 +137,9 @@ The numbers are those of the rules in NOTES.md. The proofs are about runs that f
 rule out a crash. `stet prove --list-claims` lists them. The parts on options, heights, passes,
 travel and clipping are about `plan` alone.
 
-Two things are **only tested**, for both commands:
+Three things are **only tested**, for both commands:
 - Reading your options from the command line.
+- That your models aren't overwritten (17).
 - The header, and the lines that open and close a job. That includes each figure in the header, the
   first plunge, the exact path and the wait (9), and every rapid move. So the heights for travel and
   parking are proved as they're planned, and not as they're written in the G-code.

@@ -88,23 +88,38 @@ RoughOptions is cli.Cli {
   out as "-o --out FILE"
 }
 
-type OutputIsModel {}
+type Overwrite = model | stl_file
 
-OutputIsModel is Shown {
-  fn text(self) -> LogLine { "the G-code would overwrite the model" }
+Overwrite is Shown {
+  fn text(self) -> LogLine {
+    match self {
+      :model => "the G-code would overwrite the model"
+      :stl_file => "the G-code would overwrite an STL file"
+    }
+  }
 }
 
-// Refuses a file that's also the output, even if it's redirected to standard input.
-fn read_model(file: cli.FileOrDash, out: Path?) -> Model {
-  existing = if out is some(target) { io.stat(target) } else { none }
-  meshes = if file.path() is some(source) {
-    if out is some(target) and existing is not none and io.is_same_file(source, target) {
-      fail OutputIsModel {}
-    }
+// Refuses an output that is the model, or may be another. A piped model is only known by its name.
+fn check_output(file: cli.FileOrDash, out: Path) {
+  existing = io.stat(out) else return
+  is_the_model = if file.path() is some(source) {
+    io.is_same_file(source, out)
+  } else if Stdin.stat_file() is :ok(redirected) {
+    redirected.is_same_file(existing)
+  } else {
+    // A file that's open for writing too counts as a stream. So does a terminal, which may be both.
+    existing.kind is :file and io.is_same_file("/dev/stdin", out)
+  }
 
+  if is_the_model { fail Overwrite.model }
+  if out.display().lower_ascii().ends_with(".stl") { fail Overwrite.stl_file }
+}
+
+fn read_model(file: cli.FileOrDash, out: Path?) -> Model {
+  if out is some(target) { check_output(file, target) }
+  meshes = if file.path() is some(source) {
     read_meshes(io.open(source))
   } else if io.open_stdin() is some(redirected) {
-    if existing is some(stat) and redirected.stat().is_same_file(stat) { fail OutputIsModel {} }
     read_meshes(redirected)
   } else {
     stl.decode(io.read_stdin())

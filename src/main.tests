@@ -345,6 +345,13 @@ test "any run of 99 zeros is refused, at the first zeroed triangle" (seed: u64) 
   })
 }
 
+test "relief replaces a model" with scenarios {
+  with_tool(() => {
+    expect run_command("relief --cells 1 -o ramp.stl") == CommandResult {}
+    expect read_file_bytes("ramp.stl")?.size == 184
+  })
+}
+
 test "the sample relief can be read and planned" with scenarios {
   with_tool(() => {
     expect run_command("relief --cells 4 -o relief.stl") == CommandResult {}
