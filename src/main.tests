@@ -916,6 +916,52 @@ test "a roughing whose first run is at a foot stays high until it's there" with 
   })
 }
 
+test "a plan rounds typed halves away from zero" with scenarios {
+  expected = """
+    (Finishing passes. Lengths are in mm, and Z is the cutter's tip.)
+    (Cutter: ball end, diameter 4)
+    (Spacing: 2.004 between positions, 2.000 between passes)
+    (Moves are too long for this cutter, and can cut right through detail)
+    (Positions: 6, passes: 2, floor: -2.004)
+    G21 G90 G94 G61; G0 Z2.996; M3 S10000; G4 P5
+    G0 X0.000 Y0.000; G1 Z-2.004 F200; G1 F600; G1 X2.004; G1 X4.000; G1 Y2.000; G1 X2.004
+    G1 X0.000; G0 Z2.996
+    M5; G0 Z2.000; G0 X-2.004 Y1.001; M2
+
+    """
+
+  with_tool(() => {
+    options = "--step 2.0035 --stepover 2 --floor -2.0035 --park -2.0035,1.0005,2"
+    expect run_command("plan - -d 4 {options}", input: flat)
+      == CommandResult { stdout: expected.replace("; ", "\n") }
+  })
+}
+
+test "a roughing rounds typed halves away from zero" with scenarios {
+  input = """
+    solid m
+    facet normal 0 0 0 outer loop vertex 0 0 -5 vertex 2 0 -5 vertex 0 2 -5 endloop endfacet
+    endsolid m
+    """
+
+  expected = """
+    (Roughing passes. Lengths are in mm, and Z is the cutter's tip.)
+    (Cutter: ball end, diameter 4)
+    (Spacing: 2.000 between positions, 2.000 between passes)
+    (Moves are too long for this cutter, and can cut right through detail)
+    (Positions: 4, passes: 2, floor: -2.000)
+    (Top: 0.000, layer: 2.004, leave: 0.501)
+    G21 G90 G94 G61; G0 Z5.000; M3 S10000; G4 P5
+    (Layer 1: Z-2.004)
+    G0 X0.000 Y0.000; G0 Z1.000; G1 Z-1.499 F200; G1 F600; G1 X2.000; G1 Y2.000; G1 X0.000
+    G0 Z5.000
+    M5; M2
+    """
+
+  options = "--floor -2 --layer 2.0035 --leave 0.5005 --step 2 --stepover 2 --margin 0"
+  check_roughing(input, "-d 4 --top 0 {options}", expected)
+}
+
 test "the help shows how to park" with scenarios {
   with_tool(() => {
     expect run_command("{each("plan", "rough")} --help").stdout.contains("--park X,Y,Z")
