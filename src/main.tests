@@ -962,6 +962,49 @@ test "a roughing rounds typed halves away from zero" with scenarios {
   check_roughing(input, "-d 4 --top 0 {options}", expected)
 }
 
+// "%" stands for a length.
+const rounded_options: List<Text> = [
+  "plan --step % --stepover 2",
+  "plan --step 2 --stepover %",
+  "plan --floor %",
+  "plan --floor -%",
+  "plan --top %",
+  "plan --top -%",
+  "plan --clearance %",
+  "plan --park %,-%,%",
+  "plan --park -%,%,-%",
+  "plan --top % --park 0,0,%",
+  "plan --floor % --park 0,0,%",
+  "rough --top 0 --step %",
+  "rough --top 0 --stepover %",
+  "rough --top 0 --floor -% --leave 0",
+  "rough --top %",
+  "rough --top -%",
+  "rough --top 0 --layer %",
+  "rough --top 0 --leave %",
+  "rough --top 0 --margin %",
+  "rough --top 0 --clearance %",
+  "rough --top -4 --park %,-%,%",
+  "rough --top -4 --park -%,%,-%",
+  "rough --top % --park 0,0,%",
+  "rough --top % --floor %",
+]
+
+// As floats, the first three halves are just under their true values.
+test "each length option is rounded by its digits" with scenarios {
+  (below, above) =
+    each(("0.500", "0.501"), ("2.003", "2.004"), ("4.000", "4.001"), ("1.000", "1.001"))
+  with_tool(() => {
+    for options in rounded_options {
+      job = "{options} - -d 20"
+      for (typed, rounded) in [("{below}5", above), ("{below}499999999", below)] {
+        expect run_command(job.replace("%", typed), input: flat)
+          == run_command(job.replace("%", rounded), input: flat)
+      }
+    }
+  })
+}
+
 test "the help shows how to park" with scenarios {
   with_tool(() => {
     expect run_command("{each("plan", "rough")} --help").stdout.contains("--park X,Y,Z")

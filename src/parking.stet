@@ -1,7 +1,7 @@
 // Where to leave the cutter when a job ends.
 import ./moves { Stop }
 import ./plan { Height }
-import ./units { Microns, is_rounded, to_microns, to_millimeters }
+import ./units { Microns, is_rounded_as_typed, to_microns, to_millimeters }
 
 // The place for the cutter's tip that the user chose, in millimeters.
 pub data Park { x: Height, y: Height, z: Height }
@@ -51,7 +51,7 @@ pub spec fn is_too_low(park: Park, highest: F64) -> Bool {
 pub spec fn is_as_chosen(chosen: Park?, found: Stop?) -> Bool {
   park = chosen else return found is none
   found is some(stop)
-    and is_rounded(park.x, stop.x)
-    and is_rounded(park.y, stop.y)
-    and is_rounded(park.z, stop.z)
+    and is_rounded_as_typed(park.x, stop.x)
+    and is_rounded_as_typed(park.y, stop.y)
+    and is_rounded_as_typed(park.z, stop.z)
 }

@@ -4,7 +4,9 @@ import ./model { Model }
 import ./moves { Stop }
 import ./parking { Park }
 import ./raster { Direction, Leg, Raster, Span, has_each_leg, links_are_at_the_sides }
-import ./units { Distance, Microns, Packed, is_rounded, to_microns, to_millimeters }
+import ./units {
+  Distance, Microns, Packed, is_rounded, is_rounded_as_typed, to_microns, to_millimeters,
+}
 
 pub type Length = F64 where 0.001 <= it <= units.max_millimeters, "must be from 0.001 to 10000"
 pub type Height = F64 where it.abs() <= units.max_millimeters, "must be from -10000 to 10000"
@@ -74,13 +76,11 @@ pub fn Plan.new(take model: Model, choices: Choices) -> Plan {
 
   // The plan has the cutter, the floor and the spacing that the user chose.
   claim if succeeds { result.diameter == choices.diameter }
-  claim if succeeds {
-    is_rounded(choices.floor else model.bounds.low.z, result.floor)
-  }
-
-  claim if succeeds and choices.step is some(step) { is_rounded(step, result.raster.step) }
+  claim if succeeds and choices.floor is none { is_rounded(model.bounds.low.z, result.floor) }
+  claim if succeeds and choices.floor is some(floor) { is_rounded_as_typed(floor, result.floor) }
+  claim if succeeds and choices.step is some(step) { is_rounded_as_typed(step, result.raster.step) }
   claim if succeeds and choices.stepover is some(stepover) {
-    is_rounded(stepover, result.raster.stepover)
+    is_rounded_as_typed(stepover, result.raster.stepover)
   }
 
   (low, high) = (model.bounds.low, model.bounds.high)

@@ -6,7 +6,7 @@ import ./moves { Stop }
 import ./parking
 import ./plan { Choices, Height, Length, Plan, default_clearance, spacing }
 import ./raster { Span }
-import ./units { Distance, Microns, is_rounded, to_microns, to_millimeters }
+import ./units { Distance, Microns, is_rounded_as_typed, to_microns, to_millimeters }
 
 pub type Allowance = F64 where 0.0 <= it <= units.max_millimeters, "must be from 0 to 10000"
 
@@ -64,9 +64,9 @@ pub fn Roughing.new(take model: Model, choices: Choices, layering: Layering) -> 
 
   // The roughing has the top, the layer and the skin that the user chose.
   claim if succeeds {
-    is_rounded(layering.top, result.top)
-      and is_rounded(layering.leave, result.skin)
-      and if layering.layer is some(layer) { is_rounded(layer, result.layer_depth) }
+    is_rounded_as_typed(layering.top, result.top)
+      and is_rounded_as_typed(layering.leave, result.skin)
+      and if layering.layer is some(layer) { is_rounded_as_typed(layer, result.layer_depth) }
   }
 
   // Its rectangle is the model's with the margin on every side, and is within the limits.

@@ -44,6 +44,12 @@ pub spec fn is_rounded(millimeters: F64, microns: Microns) -> Bool {
   millimeters.abs() <= 20_001.0 and (F64(microns) - millimeters * 1000.0).abs() <= 0.500_001
 }
 
+// A typed half, such as 2.0035, is read as the nearest float, and has to go away from zero even if
+// that's just under it.
+pub spec fn is_rounded_as_typed(millimeters: F64, microns: Microns) -> Bool {
+  is_rounded(millimeters, microns) and millimeters.abs() != F64(2 * microns.abs() + 1) / 2000.0
+}
+
 proof fn rounds_to_nearest(millimeters: F64, microns: Microns) {
   claim if F64(microns) == (millimeters * 1000.0).round() { is_rounded(millimeters, microns) }
 
