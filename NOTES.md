@@ -48,6 +48,8 @@ None.
 - The rectangle, the spacing, the floor, the clearance, the top, the layer, the skin, the margin and
   each height are rounded to the nearest 0.001 mm, with halves going away from zero. The diameter
   isn't rounded.
+- An option is a half if it's typed as one, or differs only past a float's 15 or so digits. A default
+  or a number from the model is rounded as the float that it is, so 2.0035 there gives 2.003.
 - `rough` compares `--stepover` with the diameter as I typed them, so the same number for both is
   always allowed. Its other refusals go by the rounded top, floor, skin, rectangle and margin.
 - `--leave` and `--margin` may be anything from 0 up, so one under 0.0005 counts as 0.

@@ -1005,6 +1005,18 @@ test "each length option is rounded by its digits" with scenarios {
   })
 }
 
+// A diameter of 1.001 gives a layer of 0.5005, and one of 10.01 gives that step.
+test "a length that isn't typed is rounded as the float that it is" with scenarios {
+  with_tool(() => {
+    input = flat.replace("-5", "-2.0035")
+    expect run_command("plan - -d 4", input).stdout.contains("floor: -2.003)")
+    expect run_command("rough - -d 1.001 --top 0", input).stdout.contains("layer: 0.500,")
+    for command in ["plan", "rough"] {
+      expect run_command("{command} - -d 10.01 --top 0", input).stdout.contains("Spacing: 0.500 ")
+    }
+  })
+}
+
 test "the help shows how to park" with scenarios {
   with_tool(() => {
     expect run_command("{each("plan", "rough")} --help").stdout.contains("--park X,Y,Z")

@@ -1,7 +1,7 @@
 // Where to leave the cutter when a job ends.
 import ./moves { Stop }
 import ./plan { Height }
-import ./units { Microns, is_rounded_as_typed, to_microns, to_millimeters }
+import ./units { Microns, is_rounded_as_typed, to_millimeters, typed_to_microns }
 
 // The place for the cutter's tip that the user chose, in millimeters.
 pub data Park { x: Height, y: Height, z: Height }
@@ -29,17 +29,32 @@ pub ParkTooLow is Shown {
   }
 }
 
-// The cutter goes to the place's height before it crosses, so that has to be above `highest`
-// wherever the place is.
-pub fn stop_above(chosen: Park?, highest: F64) -> Stop? {
+// The cutter goes to the place's height before it crosses. So wherever the place is, that has to be
+// above the model, and above any height that was `typed` for the blank or the floor.
+pub fn stop_above(chosen: Park?, model_top: F64, typed: Height?) -> Stop? {
+  spec highest = max(model_top, typed else model_top)
+
   claim if succeeds { is_as_chosen(chosen, result) }
   claim if succeeds and result is some(stop) { to_millimeters(stop.z) > highest }
   claim if fails { chosen is some(park) and is_too_low(park, highest) }
 
   park = try chosen
-  stop = Stop { x: to_microns(park.x), y: to_microns(park.y), z: to_microns(park.z) }
-  if stop.z <= to_microns(highest) { fail ParkTooLow { highest: to_microns(highest) } }
+  stop = Stop {
+    x: typed_to_microns(park.x),
+    y: typed_to_microns(park.y),
+    z: typed_to_microns(park.z),
+  }
+
+  rounded = units.higher_of(model_top, typed)
+  proof rounding_keeps_order(park, stop.z, highest, rounded)
+  if stop.z <= rounded { fail ParkTooLow { highest: rounded } }
   stop
+}
+
+proof fn rounding_keeps_order(park: Park, z: Microns, highest: F64, rounded: Microns) {
+  require units.is_rounded(park.z, z), units.is_near(highest, rounded)
+
+  claim if z > rounded { to_millimeters(z) > highest } else { is_too_low(park, highest) }
 }
 
 // Each of the two heights may move half a micron in rounding.

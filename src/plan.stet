@@ -5,7 +5,7 @@ import ./moves { Stop }
 import ./parking { Park }
 import ./raster { Direction, Leg, Raster, Span, has_each_leg, links_are_at_the_sides }
 import ./units {
-  Distance, Microns, Packed, is_rounded, is_rounded_as_typed, to_microns, to_millimeters,
+  Distance, Microns, Packed, is_rounded, is_rounded_as_typed, to_microns, to_millimeters, typed_or,
 }
 
 pub type Length = F64 where 0.001 <= it <= units.max_millimeters, "must be from 0.001 to 10000"
@@ -20,6 +20,12 @@ pub data Choices {
   clearance: Length? = none,
   top: Height? = none,  // the blank's
   park: Park? = none,
+}
+
+// The higher of the top and the floor, if either was chosen.
+fn Choices.highest(self) -> Height? {
+  top = @top else return @floor
+  max(top, @floor else top)
 }
 
 pub const default_clearance = 5.0
@@ -88,21 +94,21 @@ pub fn Plan.new(take model: Model, choices: Choices) -> Plan {
   raster = Raster {
     x: Span { low: to_microns(low.x), high: to_microns(high.x) },
     y: Span { low: to_microns(low.y), high: to_microns(high.y) },
-    step: to_microns(spacing(choices.step, diameter / 20.0)),
-    stepover: to_microns(spacing(choices.stepover, diameter / 10.0)),
+    step: spacing(choices.step, diameter / 20.0),
+    stepover: spacing(choices.stepover, diameter / 10.0),
   }
 
-  floor = to_microns(choices.floor else low.z)
-  highest = max(high.z, choices.top else high.z)
-  travel_height = travel_height_over(highest, floor, choices.clearance else default_clearance)
-  proof clears_both(travel_height, high.z, choices.top else high.z, choices.clearance else 5.0)
+  floor = typed_or(choices.floor, low.z)
+  clearance = choices.clearance else default_clearance
+  travel_height = travel_height_over(high.z, choices.top, floor, clearance)
+  proof clears_both(travel_height, high.z, choices.top else high.z, clearance)
 
   Plan {
     diameter,
     raster,
     floor,
     travel_height,
-    park: parking.stop_above(choices.park, max(highest, choices.floor else highest)),
+    park: parking.stop_above(choices.park, high.z, choices.highest()),
     cutter: Frozen.of(Cutter(model, diameter, to_millimeters(floor))),
   }
 }
@@ -135,15 +141,34 @@ proof fn clears_both(height: Microns, one: Height, other: Height, clearance: Len
 }
 
 // Even the least clearance is more than rounding can take off the model's top.
-fn travel_height_over(top: F64, floor: Microns, clearance: Length) -> Microns {
-  claim to_millimeters(result) > top and result > floor
-  claim clears(result, top, clearance)
+fn travel_height_over(model_top: F64, top: Height?, floor: Microns, clearance: Length) -> Microns {
+  spec highest = max(model_top, top else model_top)
 
-  max(to_microns(top), floor) + Distance(to_microns(clearance))
+  claim to_millimeters(result) > highest and result > floor
+  claim clears(result, highest, clearance)
+
+  (rounded, gap) = (units.higher_of(model_top, top), Distance(units.typed_to_microns(clearance)))
+  height = Microns(max(rounded, floor) + gap)
+  proof clears_when_rounded(height, highest, rounded, clearance, gap)
+  height
+}
+
+proof fn clears_when_rounded(
+  height: Microns,
+  top: F64,
+  rounded: Microns,
+  clearance: Length,
+  gap: Distance,
+) {
+  require units.is_near(top, rounded), is_rounded(clearance, gap), height >= rounded + gap
+
+  claim to_millimeters(height) > top and clears(height, top, clearance)
 }
 
 // The default for a tiny cutter can't be finer than the G-code's last digit.
-pub fn spacing(chosen: Length?, fallback: F64) -> Length { chosen else max(fallback, 0.001) }
+pub fn spacing(chosen: Length?, fallback: F64) -> Distance {
+  typed_or(chosen, max(fallback, 0.001))
+}
 
 // Some positions that follow each other, with their heights. The passes among them share one grid.
 pub type Stretch {

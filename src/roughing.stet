@@ -6,7 +6,10 @@ import ./moves { Stop }
 import ./parking
 import ./plan { Choices, Height, Length, Plan, default_clearance, spacing }
 import ./raster { Span }
-import ./units { Distance, Microns, is_rounded_as_typed, to_microns, to_millimeters }
+import ./units {
+  Distance, Microns, is_rounded, is_rounded_as_typed, to_microns, to_millimeters, typed_or,
+  typed_to_microns,
+}
 
 pub type Allowance = F64 where 0.0 <= it <= units.max_millimeters, "must be from 0 to 10000"
 
@@ -19,6 +22,7 @@ pub type Roughing {
   pub readonly top: Microns,
   pub readonly layer_depth: Distance,
   pub readonly skin: Microns,
+  pub readonly margin: Microns,
   pub readonly travel_height: Int,  // A skin can take this past the range of Microns.
   pub readonly park: Stop?,
 }
@@ -42,7 +46,7 @@ pub fn check_widths(choices: Choices, leave: Allowance) {
 
 // The diameter of the wider cutter.
 fn widened(diameter: Length, leave: Allowance) -> F64 {
-  diameter + 2.0 * to_millimeters(to_microns(leave))
+  diameter + 2.0 * to_millimeters(typed_to_microns(leave))
 }
 
 pub fn Roughing.new(take model: Model, choices: Choices, layering: Layering) -> Roughing {
@@ -62,40 +66,42 @@ pub fn Roughing.new(take model: Model, choices: Choices, layering: Layering) -> 
     to_millimeters(park.z) > layering.top and to_millimeters(park.z) > model.bounds.high.z
   }
 
-  // The roughing has the top, the layer and the skin that the user chose.
+  // The roughing has the top, the layer, the skin and the margin that the user chose.
   claim if succeeds {
     is_rounded_as_typed(layering.top, result.top)
       and is_rounded_as_typed(layering.leave, result.skin)
+      and is_rounded_as_typed(layering.margin else 0.0, result.margin)
       and if layering.layer is some(layer) { is_rounded_as_typed(layer, result.layer_depth) }
   }
 
   // Its rectangle is the model's with the margin on every side, and is within the limits.
   claim if succeeds {
-    surrounds(result.wide_plan.raster.x, model.bounds.low.x, model.bounds.high.x, layering.margin)
+    surrounds(result.wide_plan.raster.x, model.bounds.low.x, model.bounds.high.x, result.margin)
   }
 
   claim if succeeds {
-    surrounds(result.wide_plan.raster.y, model.bounds.low.y, model.bounds.high.y, layering.margin)
+    surrounds(result.wide_plan.raster.y, model.bounds.low.y, model.bounds.high.y, result.margin)
   }
 
   diameter = choices.diameter
-  (top, skin) = (to_microns(layering.top), to_microns(layering.leave))
-  if top <= to_microns(choices.floor else model.bounds.low.z) + skin { fail BadOption.low_top }
+  (top, skin) = (typed_to_microns(layering.top), typed_to_microns(layering.leave))
+  if top <= typed_or(choices.floor, model.bounds.low.z) + skin { fail BadOption.low_top }
 
   // The top is already above the floor and its skin. Above the top, there's no skin to park in.
   highest = max(top, to_microns(model.bounds.high.z) + skin)
-  park = parking.stop_above(choices.park, max(layering.top, model.bounds.high.z))
+  park = parking.stop_above(choices.park, model.bounds.high.z, layering.top)
   wide = Choices {
     ..choices,
     diameter: widened(diameter, layering.leave),
-    step: spacing(choices.step, diameter / 20.0),
-    stepover: spacing(choices.stepover, diameter * 0.4),
+    step: to_millimeters(spacing(choices.step, diameter / 20.0)),
+    stepover: to_millimeters(spacing(choices.stepover, diameter * 0.4)),
     park: none,
   }
 
   // Without a margin, the cutter can't go down beside a round or turned model.
   if layering.margin is none and not model.reaches_each_corner() { fail BadOption.no_margin }
-  wide_plan = Plan(model, wide).with_margin(to_microns(layering.margin else 0.0))
+  margin = typed_to_microns(layering.margin else 0.0)
+  wide_plan = Plan(model, wide).with_margin(margin)
   if not (is_in_range(wide_plan.raster.x) and is_in_range(wide_plan.raster.y)) {
     fail BadOption.wide_margin
   }
@@ -104,24 +110,20 @@ pub fn Roughing.new(take model: Model, choices: Choices, layering: Layering) -> 
     wide_plan,
     diameter,
     top,
-    layer_depth: to_microns(spacing(layering.layer, diameter / 2.0)),
+    layer_depth: spacing(layering.layer, diameter / 2.0),
     skin,
-    travel_height: highest + Distance(to_microns(choices.clearance else default_clearance)),
+    margin,
+    travel_height: highest + Distance(typed_or(choices.clearance, default_clearance)),
     park,
   }
 }
 
-fn is_in_range(span: Span) -> Bool {
-  to_millimeters(max(-span.low, span.high)) <= units.max_millimeters
-}
+fn is_in_range(span: Span) -> Bool { max(-span.low, span.high) <= units.max_microns }
 
-// A side of the model and the margin may each move half a micron in rounding.
-spec fn surrounds(span: Span, low: F64, high: F64, margin: Allowance?) -> Bool {
-  extra = (margin else 0.0) * 1000.0
-  (F64(span.low) - (low * 1000.0 - extra)).abs() <= 1.001
-    and (F64(span.high) - (high * 1000.0 + extra)).abs() <= 1.001
-    and -10_000_000 <= span.low
-    and span.high <= 10_000_000
+spec fn surrounds(span: Span, low: F64, high: F64, margin: Int) -> Bool {
+  -10_000_000 <= span.low <= span.low + margin <= span.high - margin <= span.high <= 10_000_000
+    and is_rounded(low, span.low + margin)
+    and is_rounded(high, span.high - margin)
 }
 
 // Returns the roughing of the same model with X and Y swapped.

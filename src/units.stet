@@ -5,14 +5,42 @@ import cpu/simd512
 // How far anything may be from the origin. Rounding errors grow with size, and up to here they stay
 // well under a micron.
 pub const max_millimeters = 10_000.0
+pub const max_microns = 10_000_000
 
 // The range has room for the highest model with the largest clearance above it.
 pub type Microns = Int where -20_000_000 <= it <= 20_000_000
 pub type Packed = i32 where -20_000_000 <= it <= 20_000_000  // the same, for vectors
 pub type Distance = Int where 1 <= it <= 10_000_000
 
-// Rounds to the nearest micron. A half goes away from zero, since the prover can't follow
-// `round_half_even`.
+// Rounds a length that the user typed. The float for a half such as 2.0035 can be just under it, so
+// it's known by being the float that those digits are read as.
+pub fn typed_to_microns(millimeters: F64) -> Microns {
+  require millimeters.abs() <= max_millimeters
+
+  claim is_rounded_as_typed(millimeters, result)
+
+  nearest = to_microns(millimeters)
+  if millimeters.abs() != F64(2 * nearest.abs() + 1) / 2000.0 { return nearest }
+  if millimeters < 0.0 { nearest - 1 } else { nearest + 1 }
+}
+
+// Rounds an option, or else the length that was worked out in its place.
+pub fn typed_or(typed: F64?, fallback: F64) -> Microns {
+  claim is_rounded(typed else fallback, result)
+  claim if typed is some(length) { is_rounded_as_typed(length, result) }
+
+  if typed is some(length) { typed_to_microns(length) } else { to_microns(fallback) }
+}
+
+// Rounds a length and an option, each in its own way, and returns the higher.
+pub fn higher_of(length: F64, typed: F64?) -> Microns {
+  claim is_near(max(length, typed else length), result)
+
+  max(to_microns(length), typed_or(typed, length))
+}
+
+// Rounds any other length to the nearest micron. A half goes away from zero, since the prover can't
+// follow `round_half_even`.
 pub fn to_microns(millimeters: F64) -> Microns {
   claim is_rounded(millimeters, result)
 
@@ -44,8 +72,12 @@ pub spec fn is_rounded(millimeters: F64, microns: Microns) -> Bool {
   millimeters.abs() <= 20_001.0 and (F64(microns) - millimeters * 1000.0).abs() <= 0.500_001
 }
 
-// A typed half, such as 2.0035, is read as the nearest float, and has to go away from zero even if
-// that's just under it.
+// This is a little looser, so that it holds for the higher of two rounded lengths.
+pub spec fn is_near(millimeters: F64, microns: Microns) -> Bool {
+  millimeters.abs() <= 20_001.0 and (F64(microns) - millimeters * 1000.0).abs() <= 0.500_1
+}
+
+// The length isn't the half that's next out from zero, as that would be read if it were typed.
 pub spec fn is_rounded_as_typed(millimeters: F64, microns: Microns) -> Bool {
   is_rounded(millimeters, microns) and millimeters.abs() != F64(2 * microns.abs() + 1) / 2000.0
 }
@@ -71,6 +103,20 @@ test to_microns {
   -1.2346  => -1235
   -0.0625  => -63
   10_000.0 => 10_000_000
+}
+
+test typed_to_microns {
+  2.0035         => 2004
+  -2.0035        => -2004
+  2.003499999999 => 2003
+  0.0005         => 1
+  -0.0004        => 0
+  -9999.9995     => -10_000_000
+}
+
+test "any half that's typed goes away from zero" (microns: Distance) {
+  half = "{text(microns - 1)}5".to_float() else panic("it's a number")
+  expect typed_to_microns(half) == microns and typed_to_microns(-half) == -microns
 }
 
 test text {
