@@ -1,4 +1,3 @@
-import arrays
 import random { Rng }
 import vectors { Vec3, vec2, vec3 }
 import /test/support/blank
@@ -78,7 +77,8 @@ fn Case.path(self) -> List<Stop> {
 // This swaps X and Y in the model itself, which the program never does.
 fn Case.path_along_y(self) -> List<Stop> {
   triangles = @triangles.map(triangle => {
-    [a, b, c] = arrays.map(triangle.corners(), corner => vec3(corner.y, corner.x, corner.z))
+    [a, b, c] = triangle.corners().map(corner => vec3(corner.y, corner.x, corner.z))
+      else panic("it has three")
     Triangle { a, b, c }
   })
 

@@ -90,6 +90,8 @@ pub fn Roughing.new(take model: Model, choices: Choices, layering: Layering) -> 
   // The top is already above the floor and its skin. Above the top, there's no skin to park in.
   highest = max(top, to_microns(model.bounds.high.z) + skin)
   park = parking.stop_above(choices.park, model.bounds.high.z, layering.top)
+
+  // The defaults are rounded here, so that the plan doesn't take one for a typed half.
   wide = Choices {
     ..choices,
     diameter: widened(diameter, layering.leave),

@@ -105,8 +105,8 @@ fi
 "$PROGRAM" plan large.stl -d 3.175 --step 0.025 --stepover 0.05 --park -20,0,40 -o parked.nc
 test "$(tail -n 4 parked.nc | tr '\n' ';')" = 'M5;G0 Z40.000;G0 X-20.000 Y0.000;M2;'
 test "$(sed -n '7p;10,11p;11q' parked.nc | tr '\n' ';')" = 'G0 Z40.000;G0 X0.000 Y0.000;G0 Z4.500;'
-sed '7s/.*/G0 Z4.500/; 11d' parked.nc | grep -vxF -e 'G0 Z40.000' -e 'G0 X-20.000 Y0.000' > unparked.nc
-test "$(cksum < unparked.nc)" = "$sum"
+sed '7s/.*/G0 Z4.500/; 11d' parked.nc > lowered.nc
+test "$(grep -vxF -e 'G0 Z40.000' -e 'G0 X-20.000 Y0.000' lowered.nc | cksum)" = "$sum"
 
 # A roughing goes to a link and a named pipe as a plan does.
 "$PROGRAM" rough ramp.stl -d 3 --top 4 --margin 3 > rough.nc

@@ -1,5 +1,4 @@
 // Generates models, cutters and grids of every size that the limits allow.
-import arrays
 import math { tau }
 import random { Rng }
 import vectors { Vec2, Vec3, vec2, vec3 }
@@ -56,7 +55,7 @@ pub fn any_model(edit rng: Rng, size: F64, most_cells: Size) -> List<Triangle> {
   }
 
   triangles.map(triangle => {
-    [a, b, c] = arrays.map(triangle.corners(), corner => placement.apply(corner))
+    [a, b, c] = triangle.corners().map(corner => placement.apply(corner)) else panic("it has three")
     Triangle { a, b, c }
   })
 }
