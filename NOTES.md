@@ -1,7 +1,9 @@
 # Notes
 
 ## Open questions
-None.
+- Should a foot go by a wall's slope, and not by one step's drop? A shorter `--step` or a deeper
+  `--layer` finds fewer feet. On a 20 mm block whose walls lean by 2 degrees, `rough -d 6` finds
+  them. With `--step 0.1` it finds none, so the walls along X keep up to a stepover of wood again.
 
 ## Rules that must always hold
 1. At a planned position, the cutter is never more than 0.001 mm into my model, nor below the floor.
@@ -34,8 +36,8 @@ None.
 15. The cutter only parks above the model, the floor and any `--top`. A `--park` whose Z isn't above
     them all exits 2, and gets no G-code.
 16. A job never leaves its `--park` sideways below that Z.
-17. G-code never replaces the model that's named or redirected, by `<` or `<>`, nor a file that `--out`
-    names with `.stl` at the end, in any letter case. That exits 1, and leaves the file alone.
+17. G-code never replaces the model that's named or redirected, by `<` or `<>`, nor an `--out` whose
+    name ends in `.stl`, in any letter case. That exits 1, and leaves the file alone.
 
 ## Other rules
 - Rule 1's 0.001 mm is measured straight into the cutter's surface. To keep to it, a model or an
@@ -48,8 +50,8 @@ None.
 - The rectangle, the spacing, the floor, the clearance, the top, the layer, the skin, the margin and
   each height are rounded to the nearest 0.001 mm, with halves going away from zero. The diameter
   isn't rounded.
-- An option is a half if it's typed as one, or differs only past a float's 15 or so digits. A default
-  or a number from the model is rounded as the float that it is, so 2.0035 there gives 2.003.
+- An option is a half if it's typed as one, or differs only past a float's 15 or so digits. A
+  default or a number from the model is rounded as the float that it is, so 2.0035 gives 2.003.
 - `rough` compares `--stepover` with the diameter as I typed them, so the same number for both is
   always allowed. Its other refusals go by the rounded top, floor, skin, rectangle and margin.
 - `--leave` and `--margin` may be anything from 0 up, so one under 0.0005 counts as 0.

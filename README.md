@@ -85,7 +85,8 @@ comes down at full speed to 1 mm above the previous layer, and plunges from ther
 
 Passes run along X, so they'd leave up to a stepover of wood on a wall that runs that way too. After
 its layers, `rough` finds where passes along Y would drop or climb by more than one layer in a step.
-It plunges at the *foot* of each such wall, a layer at a time.
+It plunges at the *foot* of each such wall, a layer at a time. **With a short `--step`, a wall that
+leans may have no foot,** and then keeps that wood.
 
 `plan --top` changes no cut. It only keeps the cutter's travel above what's left of the blank.
 
@@ -127,7 +128,7 @@ include saving to disk, which is about half of the first.
 | The sample above | 20,000 | 0.5 million | 25 ms | 7 MB |
 | The sample, with `--cells 500` | 500,000 | 8 million | 150 ms | 29 MB |
 | A CAD plaque of long, thin triangles | 20,000 | 2 million | 45 ms | 10 MB |
-| The plaque, roughed in 7 layers | 20,000 | 57,000 | 30 ms | 7 MB |
+| The plaque, roughed in 7 layers, with a margin | 20,000 | 62,000 | 40 ms | 8 MB |
 
 The slow case is a model whose triangles don't share their corners exactly, above all under a large
 cutter. With 500,000 of those, half a million positions and a 25 mm cutter take 3 s and 100 MB.
@@ -145,7 +146,8 @@ Three things are **only tested**, for both commands:
   parking are proved as they're planned, and not as they're written in the G-code.
 
 **Your options.** It's proved that the plan has your floor, step and stepover, to the nearest
-0.001 mm. That its heights are for a cutter of your diameter is only tested.
+0.001 mm, with a typed half going away from zero. That its heights are for a cutter of your
+diameter is only tested, and so is which way a half goes in its `--top` and `--clearance`.
 
 **The heights (1 to 3).** It's proved that no position is below the floor. That the cutter rests on
 the model, without gouging it, is **only tested**. These parts of the search for contacts are
@@ -209,9 +211,10 @@ any move, and that the spindle has had five seconds before any cut.
 **Roughing (10 to 12).** It finds its positions and heights with `plan`'s code. A position's *final
 height* is where roughing should leave it, and it's *due* in a layer if that's below the level of
 the layer before. These parts are proved, each by itself:
-- The top, the layer and the skin are those that you give, to the nearest 0.001 mm.
-- The rectangle is the model's with your margin on every side, to within rounding, and is no more
-  than 10 m from the origin.
+- The top, the layer, the skin and the margin are those that you give, to the nearest 0.001 mm, with
+  a typed half going away from zero.
+- The rectangle is the model's with your margin on every side, and is no more than 10 m from the
+  origin. That the search for feet covers the same rectangle is only tested.
 - The travel height is above the blank's top, and above the skin on the model and on the floor.
 - No final height is below the floor plus the skin, and no layer's height is below the final one.
 - Each layer's level is one layer below the last, starting from the top.
@@ -224,15 +227,15 @@ These are **only tested**:
 - That roughing uses your diameter, floor, step, stepover and clearance.
 - That the skin that's left on the model is as thick as you asked.
 - That the G-code follows the proved parts, guards steep drops (5), and goes on to the last layer.
-- The defaults, the refusals, and where the cutter lifts and comes down.
+- The defaults, the refusals, when a margin is required, and where the cutter lifts and comes down.
 - That every foot is found, and cut to its final height if it's due.
 
 On generated models of every size, the G-code's moves are compared with a plain version's. A
 simulated machine also follows them, and keeps track of the wood at each position. It checks each
 cut's depth and each rapid move, and the gauge measures the skin that's left. The sample and the
 plaque are roughed on that machine too, and every final height is checked. Wood between positions is
-only looked at for the job above, on generated blocks, with a plate under them or none. There, roughing has to clear the finishing
-cutter's axis down to one layer above its tip.
+only looked at on generated blocks, with a plate under them or none. There, a 6 mm roughing has to
+clear the axis of a 3 mm finishing cutter, down to one layer above its tip.
 
 **Parking (13 to 16).** Proved, for both `plan` and `rough`:
 - The place that's planned is the one that you give, to the nearest 0.001 mm, and there's none if
