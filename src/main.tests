@@ -573,8 +573,9 @@ test "a block's far wall is left with just its skin" with scenarios {
   plate = solids.plate(solids.rectangle(vec2(0.0, 0.0), vec2(60.0, 60.0)), -20.0)
   block = solids.block(solids.rectangle(vec2(20.0, 20.0), vec2(40.0, 40.0)), -20.0, 0.0)
   with_tool(() => {
-    gcode = run_command("rough - -d 6 --top 0", input: binary_stl(plate + block)).stdout
-    roughed = blank.rough(gcode, model_top: 0.0)
+    result = run_command("rough - -d 6 --top 0", input: binary_stl(plate + block))
+    expect result.exit_code == 0
+    roughed = blank.rough(result.stdout, model_top: 0.0)
     for pass in 9..=16 { expect roughed.wood_at(vec2(2.4 * F64(pass), 43.5)) == -19.5 }
   })
 }
