@@ -140,9 +140,9 @@ travel and clipping are about `plan` alone.
 
 Three things are **only tested**, for both commands:
 - Reading your options from the command line.
-- That your models aren't overwritten (17).
+- That your models aren't overwritten (14).
 - The header, and the lines that open and close a job. That includes each figure in the header, the
-  first plunge, the exact path and the wait (9), and every rapid move. So the heights for travel and
+  first plunge, the exact path and the wait (8), and every rapid move. So the heights for travel and
   parking are proved as they're planned, and not as they're written in the G-code.
 
 **Your options.** It's proved that the plan has your floor, step and stepover, to the nearest
@@ -185,7 +185,7 @@ the writing goes on to the end, and reaches the file, is only tested.
 model by the clearance that you give, less rounding. It's that far above any `--top` too. The
 cutting moves include no rapid ones.
 
-**Damaged files (7 and 8).** Proved, for any text file, and for a binary one that's piped in:
+**Damaged files (7).** Proved, for any text file, and for a binary one that's piped in:
 - A binary file is accepted only at the size that its count of triangles calls for, and then gives
   that many. One that keeps its header but has lost or gained bytes is refused, if it had fewer than
   16 million triangles.
@@ -208,7 +208,7 @@ more is only tested, by a simulated machine that follows the G-code for plans of
 checks their coverage, heights, steep moves, feeds and rapid moves, that the path is exact before
 any move, and that the spindle has had five seconds before any cut.
 
-**Roughing (10 to 12).** It finds its positions and heights with `plan`'s code. A position's *final
+**Roughing (6, 9 and 10).** It finds its positions and heights with `plan`'s code. A position's *final
 height* is where roughing should leave it, and it's *due* in a layer if that's below the level of
 the layer before. These parts are proved, each by itself:
 - The top, the layer, the skin and the margin are those that you give, to the nearest 0.001 mm, with
@@ -237,7 +237,7 @@ plaque are roughed on that machine too, and every final height is checked. Wood 
 only looked at on generated blocks, with a plate under them or none. There, a 6 mm roughing has to
 clear the axis of a 3 mm finishing cutter, down to one layer above its tip.
 
-**Parking (13 to 16).** Proved, for both `plan` and `rough`:
+**Parking (11 to 13).** Proved, for both `plan` and `rough`:
 - The place that's planned is the one that you give, to the nearest 0.001 mm, and there's none if
   you give none. It's above every corner of the model and any `--top`, and above `plan`'s `--floor`.
 - The height that's worked out for a job's start is below neither that place nor the travel height.
@@ -246,11 +246,11 @@ clear the axis of a 3 mm finishing cutter, down to one layer above its tip.
   of one.
 
 That a job really ends with those lines, so that the spindle is told to stop before the cutter parks
-(14), is **only tested**. So are the rules that parking changes no cut (13) and that a job stays high
-until it has left the place (16), and that `rough` accepts any place that's high enough. The
+(12), is **only tested**. So are the rules that parking changes no cut and that a job stays high
+until it has left the place (11), and that `rough` accepts any place that's high enough. The
 simulated machine follows parked jobs on generated models.
 
 **Checked as it runs.** The program stops if a grid's columns or rows are out of order, if a height
 is out of range, or if some pieces of G-code don't start where the last ones ended.
 
-The G-code hasn't been run on a real machine. NOTES.md has the rules and the open questions.
+The G-code hasn't been run on a real machine. NOTES.md has the rules.

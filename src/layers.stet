@@ -41,7 +41,7 @@ spec fn wood_left(layers: [Layer], top: Microns, final: Microns) -> Int {
   if last.is_due(final) { min(wood, last.height(final)) } else { wood }
 }
 
-// Rules 10 to 12 of NOTES.md, for one position, once the layers before `layer` are `done`.
+// Rules 6, 9 and 10 of NOTES.md, for one position, once the layers before `layer` are `done`.
 pub proof fn layers_are_safe(done: [Layer], layer: Layer, top: Microns, final: Microns) {
   spec wood = wood_left(done, top, final)
 

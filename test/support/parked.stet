@@ -1,4 +1,4 @@
-// Says what `--park` may change in a job, by rule 13 of NOTES.md.
+// Says what `--park` may change in a job, by rule 11 of NOTES.md.
 
 // Takes a job that has no `--park`, and returns what it has to be with one, up to its M5.
 pub fn start_of(unparked: Str, park_height: F64) -> Text {
