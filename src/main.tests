@@ -1023,3 +1023,141 @@ test "the help shows how to park" with scenarios {
     expect run_command("{each("plan", "rough")} --help").stdout.contains("--park X,Y,Z")
   })
 }
+
+// A flat, 2 mm square, at Z-5.
+fn square() -> Text { flat.replace("x 4 ", "x 2 ") }
+
+test "a roughing's default step and floor aren't taken for typed halves" with scenarios {
+  expected = """
+    (Roughing passes. Lengths are in mm, and Z is the cutter's tip.)
+    (Cutter: ball end, diameter 10.01)
+    (Spacing: 0.500 between positions, 4.004 between passes)
+    (Moves can clip fine detail by up to 0.033)
+    (Positions: 7, passes: 2, floor: -2.003)
+    (Top: 0.000, layer: 5.005, leave: 0.500)
+    G21 G90 G94 G61; G0 Z5.000; M3 S10000; G4 P5
+    (Layer 1: Z-5.005)
+    G0 X0.000 Y0.000; G0 Z1.000; G1 Z-1.503 F200; G1 F600; G1 X0.500; G1 X1.000; G1 Y0.500
+    G1 Y1.000; G1 X0.500; G1 X0.000; G0 Z5.000
+    M5; M2
+    """
+
+  input = flat.replace("x 4 ", "x 1 ").replace("2 -5", "1 -5").replace("-5", "-2.0035")
+  check_roughing(input, "-d 10.01 --top 0", expected)
+}
+
+test "a plan travels above a floor that's higher than the blank's top" with scenarios {
+  expected = """
+    (Finishing passes. Lengths are in mm, and Z is the cutter's tip.)
+    (Cutter: ball end, diameter 20)
+    (Spacing: 1.000 between positions, 2.000 between passes)
+    (Moves can clip fine detail by up to 0.064)
+    (Positions: 7, passes: 2, floor: 1.000)
+    G21 G90 G94 G61; G0 Z1.501; M3 S10000; G4 P5
+    G0 X0.000 Y0.000; G1 Z1.000 F200; G1 F600; G1 X1.000; G1 X2.000; G1 Y1.000; G1 Y2.000
+    G1 X1.000; G1 X0.000; G0 Z1.501
+    M5; M2
+
+    """
+
+  with_tool(() => {
+    expect run_command("plan - -d 20 --floor 1 --top -1 --clearance 0.5005", input: square())
+      == CommandResult { stdout: expected.replace("; ", "\n") }
+  })
+}
+
+test "a place under a floor that's above the blank is told the floor's height" with scenarios {
+  job = "plan - -d 4 --floor 2 --top 1 --park 0,0,2.0004"
+  check_parking_is_refused(job, square())
+  with_tool(() => {
+    expect run_command(job, input: square()).stderr.contains("above 2.000,")
+  })
+}
+
+test "a place that's too low is reported before a missing margin" with scenarios {
+  check_parking_is_refused("rough - -d 4 --top 0 --park -20,0,0", wedge)
+}
+
+test "a roughing with only feet to cut starts high, and comes down just once" with scenarios {
+  input = """
+    solid m
+    facet normal 0 0 0 outer loop vertex 0 0 0 vertex 0.5 0 0 vertex 0.5 0 0 endloop endfacet
+    facet normal 0 0 0 outer loop vertex 3.5 0 0 vertex 4 0 0 vertex 4 0 0 endloop endfacet
+    endsolid m
+    """
+
+  expected = """
+    (Roughing passes. Lengths are in mm, and Z is the cutter's tip.)
+    (Cutter: ball end, diameter 2)
+    (Spacing: 4.000 between positions, 2.000 between passes)
+    (Moves are too long for this cutter, and can cut right through detail)
+    (Positions: 2, passes: 1, floor: -3.000)
+    (Top: 0.000, layer: 2.000, leave: 0.000)
+    G21 G90 G94 G61; G0 Z40.000; M3 S10000; G4 P5
+    (Walls)
+    G0 X2.000 Y0.000; G0 Z5.000; G0 Z1.000; G1 Z-2.000 F200; G1 F600; G0 Z5.000
+    G0 X2.000 Y0.000; G0 Z-1.000; G1 Z-3.000 F200; G1 F600; G0 Z5.000
+    M5; G0 Z40.000; G0 X9.000 Y9.000; M2
+    """
+
+  options = "-d 2 --top 0 --floor -3 --leave 0 --layer 2 --step 4 --stepover 2 --park 9,9,40"
+  check_roughing(input, options, expected)
+}
+
+test "a roughing travels above the model's skin, but may park below that" with scenarios {
+  expected = """
+    (Roughing passes. Lengths are in mm, and Z is the cutter's tip.)
+    (Cutter: ball end, diameter 2)
+    (Spacing: 2.000 between positions, 0.800 between passes)
+    (Moves are too long for this cutter, and can cut right through detail)
+    (Positions: 5, passes: 1, floor: -6.000)
+    (Top: -3.000, layer: 3.000, leave: 0.500)
+    G21 G90 G94 G61; G0 Z5.500; M3 S10000; G4 P5
+    (Layer 1: Z-6.000)
+    G0 X0.000 Y0.000; G0 Z-2.000; G1 Z-5.125 F200; G1 F600; G1 X2.000 Z-3.625; G1 X4.000 Z-2.125
+    G0 Z5.500
+    M5; G0 Z0.001; G0 X-20.000 Y0.000; M2
+    """
+
+  check_roughing(slope, "-d 2 --top -3 --layer 3 --step 2 --park -20,0,0.001", expected)
+}
+
+test "a wall that leans has no foot if each step drops by less than a layer" with scenarios {
+  input = """
+    solid m
+    facet normal 0 0 0 outer loop vertex 0 0 0 vertex 0 2 -8 vertex 0 0 -8 endloop endfacet
+    facet normal 0 0 0 outer loop vertex 0 0 -8 vertex 0 4 -8 vertex 0 2 -8 endloop endfacet
+    endsolid m
+    """
+
+  expected = """
+    (Roughing passes. Lengths are in mm, and Z is the cutter's tip.)
+    (Cutter: ball end, diameter 2)
+    (Spacing: 0.500 between positions, 2.000 between passes)
+    (Moves can clip fine detail by up to 0.173)
+    (Positions: 9, passes: 3, floor: -8.000)
+    (Top: 0.000, layer: 4.000, leave: 0.000)
+    G21 G90 G94 G61; G0 Z5.000; M3 S10000; G4 P5
+    (Layer 1: Z-4.000)
+    G0 X0.000 Y0.000; G0 Z1.000; G1 Z0.000 F200; G1 F600; G1 Y0.500 Z-0.134; G1 Y1.000 Z-0.877
+    G1 Y1.500; G1 Z-2.877 F200; G1 F600; G1 Y2.000; G1 Z-4.000 F200; G1 F600; G1 Y2.500; G1 Y3.000
+    G1 Y3.500; G1 Y4.000; G0 Z5.000
+    (Layer 2: Z-8.000)
+    G0 X0.000 Y1.500; G0 Z-1.877; G1 Z-2.877 F200; G1 F600; G1 Y2.000; G1 Z-4.877 F200; G1 F600
+    G1 Y2.500; G1 Z-6.877 F200; G1 F600; G1 Y3.000; G1 Z-8.000 F200; G1 F600; G1 Y3.500; G1 Y4.000
+    G0 Z5.000
+    M5; M2
+    """
+
+  check_roughing(input, "-d 2 --top 0 --layer 4 --leave 0 --step 0.5 --stepover 2", expected)
+}
+
+test "an --out that's an STL file is refused before the model is read" with scenarios {
+  with_tool(() => {
+    write_file("cut.stl", square().replace("endsolid m", ""))
+    write_file("other.stl", square())
+    expect run_command("rough cut.stl -d 4 --top 0 -o other.stl")
+      == refusal("the G-code would overwrite an STL file")
+    expect read_file("other.stl") == square()
+  })
+}
