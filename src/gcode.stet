@@ -3,9 +3,9 @@ part proofs/gcode
 
 import ./listing { Columns, Listing }
 import ./moves { Stop }
-import ./plan { Length, Plan, reached }
+import ./plan { Plan, reached }
 import ./spelling
-import ./units
+import ./units { Length }
 
 pub type Speed = Int where it > 0, "must be more than 0"
 

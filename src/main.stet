@@ -9,13 +9,13 @@ import ./geometry { Point }
 import ./mesh { Mesh }
 import ./model { Model }
 import ./parking { Park, ParkTooLow }
-import ./plan { Choices, Height, Length, Plan }
+import ./plan { Choices, Plan }
 import ./relief { Cells }
 import ./rough_gcode
-import ./roughing { Allowance, BadOption, Layering, Roughing, check_widths }
+import ./roughing { BadOption, Layering, Roughing, check_widths }
 import ./rounds
 import ./stl
-import ./units
+import ./units { Allowance, Height, Length }
 
 // Plans roughing and finishing passes for a ball-ended cutter. Lengths are in millimeters.
 type Subcommand =

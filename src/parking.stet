@@ -1,7 +1,6 @@
 // Where to leave the cutter when a job ends.
 import ./moves { Stop }
-import ./plan { Height }
-import ./units { Microns, is_rounded_as_typed, to_millimeters, typed_to_microns }
+import ./units { Height, Microns, is_rounded_as_typed, to_millimeters, typed_to_microns }
 
 // The place for the cutter's tip that the user chose, in millimeters.
 pub data Park { x: Height, y: Height, z: Height }

@@ -5,11 +5,9 @@ import ./moves { Stop }
 import ./parking { Park }
 import ./raster { Direction, Leg, Raster, Span, has_each_leg, links_are_at_the_sides }
 import ./units {
-  Distance, Microns, Packed, is_rounded, is_rounded_as_typed, to_microns, to_millimeters, typed_or,
+  Distance, Height, Length, Microns, Packed, is_rounded, is_rounded_as_typed, to_microns,
+  to_millimeters, typed_or,
 }
-
-pub type Length = F64 where 0.001 <= it <= units.max_millimeters, "must be from 0.001 to 10000"
-pub type Height = F64 where it.abs() <= units.max_millimeters, "must be from -10000 to 10000"
 
 // What the user chose, in millimeters. `Plan.new` has the defaults.
 pub data Choices {

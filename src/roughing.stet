@@ -4,14 +4,12 @@ import ./layers { Layer }
 import ./model { Model }
 import ./moves { Stop }
 import ./parking
-import ./plan { Choices, Height, Length, Plan, default_clearance, spacing }
+import ./plan { Choices, Plan, default_clearance, spacing }
 import ./raster { Span }
 import ./units {
-  Distance, Microns, is_rounded, is_rounded_as_typed, to_microns, to_millimeters, typed_or,
-  typed_to_microns,
+  Allowance, Distance, Height, Length, Microns, is_rounded, is_rounded_as_typed, to_microns,
+  to_millimeters, typed_or, typed_to_microns,
 }
-
-pub type Allowance = F64 where 0.0 <= it <= units.max_millimeters, "must be from 0 to 10000"
 
 // What the user chose besides a plan's choices, in millimeters.
 pub data Layering { top: Height, layer: Length?, leave: Allowance, margin: Allowance? = none }

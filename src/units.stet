@@ -7,6 +7,11 @@ import cpu/simd512
 pub const max_millimeters = 10_000.0
 pub const max_microns = 10_000_000
 
+// What the user may type for an option, in millimeters.
+pub type Length = F64 where 0.001 <= it <= max_millimeters, "must be from 0.001 to 10000"
+pub type Allowance = F64 where 0.0 <= it <= max_millimeters, "must be from 0 to 10000"
+pub type Height = F64 where it.abs() <= max_millimeters, "must be from -10000 to 10000"
+
 // The range has room for the highest model with the largest clearance above it.
 pub type Microns = Int where -20_000_000 <= it <= 20_000_000
 pub type Packed = i32 where -20_000_000 <= it <= 20_000_000  // the same, for vectors
