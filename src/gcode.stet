@@ -3,8 +3,9 @@ part proofs/gcode
 
 import ./listing { Columns, Listing }
 import ./moves { Stop }
-import ./plan { Plan, reached }
+import ./plan { Plan }
 import ./spelling
+import ./toolpath { Toolpath, reached }
 import ./units { Length }
 
 pub type Speed = Int where it > 0, "must be more than 0"
@@ -24,10 +25,12 @@ pub type StretchSize = Int where 1 <= it <= most_positions_per_stretch
 pub type Program { plan: Plan, speeds: Speeds, stretch_size: StretchSize }
 
 pub fn Program.new(take plan: Plan, speeds: Speeds) -> Program {
-  Program { stretch_size: stretch_size(plan.raster.moves_per_pass()), plan, speeds }
+  Program { stretch_size: stretch_size(plan.toolpath.raster.moves_per_pass()), plan, speeds }
 }
 
-pub fn Program.piece_count(self) -> Size { @plan.raster.position_count().ceil_div(@stretch_size) }
+pub fn Program.piece_count(self) -> Size {
+  @plan.toolpath.raster.position_count().ceil_div(@stretch_size)
+}
 
 // Overwrites the start of `buffer` with a piece, growing it if it has to, and returns the piece's
 // size. A buffer that's used again needs no new memory.
@@ -43,8 +46,8 @@ pub fn Program.make_piece(self, index: Size, edit buffer: List<u8>) -> Size {
 
   // Rounding can make a height depend on the grid that it's found in. The next piece has to know
   // just where this one leaves the cutter, so they both find that stop by itself.
-  stops = add_positions(edit listing, @plan, first, end, last: @stop_before(end))
-  if end == @plan.raster.position_count() { listing.add_text(@closing()) }
+  stops = add_positions(edit listing, @plan.toolpath, first, end, last: @stop_before(end))
+  if end == @plan.toolpath.raster.position_count() { listing.add_text(@closing()) }
   prove @cuts(first, end, Route { stops }, listing.text())
 
   size = listing.size
@@ -54,19 +57,20 @@ pub fn Program.make_piece(self, index: Size, edit buffer: List<u8>) -> Size {
 
 // Returns the index of a piece's first position.
 fn Program.piece_start(self, index: Size) -> Size {
-  min(index * @stretch_size, @plan.raster.position_count())
+  min(index * @stretch_size, @plan.toolpath.raster.position_count())
 }
 
 // The opening has already put the cutter at the first position.
 fn Program.stop_before(self, position: Size) -> Stop {
-  claim @plan.raster.is_at(max(position - 1, 0), result.x, result.y) and result.z >= @plan.floor
+  claim @plan.toolpath.raster.is_at(max(position - 1, 0), result.x, result.y)
+    and result.z >= @plan.toolpath.floor
 
-  @plan.stop(max(position - 1, 0))
+  @plan.toolpath.stop(max(position - 1, 0))
 }
 
 fn Program.opening(self, first: Stop) -> Text {
   height = start_height(@plan.travel_height, @plan.park)
-  header("Finishing", @plan.diameter, @plan)
+  header("Finishing", @plan.diameter, @plan.toolpath)
     + start_up(height, @speeds)
     + travel(first, height, @plan.travel_height)
     + plunge(first, @speeds)
@@ -81,8 +85,8 @@ pub fn stretch_size(moves_per_pass: Size) -> StretchSize {
   min(passes, most_positions_per_stretch / moves_per_pass) * moves_per_pass
 }
 
-pub fn header(kind: Str, diameter: Length, plan: Plan) -> Text {
-  raster = plan.raster
+pub fn header(kind: Str, diameter: Length, toolpath: Toolpath) -> Text {
+  raster = toolpath.raster
   clipping = match moves.deepest_clip(diameter, raster.step) {
     some(depth) => "can clip fine detail by up to {units.text(depth)}"
     none => "are too long for this cutter, and can cut right through detail"
@@ -93,7 +97,7 @@ pub fn header(kind: Str, diameter: Length, plan: Plan) -> Text {
     (Cutter: ball end, diameter {diameter})
     (Spacing: {units.text(raster.step)} between positions, {units.text(raster.stepover)} between passes)
     (Moves {clipping})
-    (Positions: {raster.position_count()}, passes: {raster.pass_count()}, floor: {units.text(plan.floor)})
+    (Positions: {raster.position_count()}, passes: {raster.pass_count()}, floor: {units.text(toolpath.floor)})
 
     """
 }
@@ -142,34 +146,35 @@ pub fn plunge(to: Stop, speeds: Speeds) -> Text {
 // Cuts through the positions in `first..end`, and tells the proofs which stops it went through.
 fn add_positions(
   edit listing: Listing,
-  plan: Plan,
+  toolpath: Toolpath,
   first: Size,
   end: Size,
   last: Stop,
 ) -> ProofOnly<List<Stop>> {
-  proved require plan.raster.is_at(end - 1, last.x, last.y) and last.z >= plan.floor
+  proved require toolpath.raster.is_at(end - 1, last.x, last.y) and last.z >= toolpath.floor
 
-  claim result.size == end - first and are_planned(plan, first, result)
+  claim result.size == end - first and are_planned(toolpath, first, result)
   claim listing.has_added(old listing, result, result.size)
   claim first < end and result.last() == last
 
-  stretch = plan.stretch(first, end - 1)
+  stretch = toolpath.stretch(first, end - 1)
   columns = Columns(stretch.xs)
   spec var stops: List<Stop> = []
   for index, part in stretch.parts {
     invariant first + stops.size == reached(stretch.parts, index, first)
-    invariant are_planned(plan, first, stops) and listing.has_added(old listing, stops, stops.size)
+    invariant are_planned(toolpath, first, stops)
+      and listing.has_added(old listing, stops, stops.size)
 
     if part.leg.column_count > 0 {
       row = stretch.row(index)
       listing.add_row(row, columns)
-      proof stops_join(plan, first, old listing, stops, columns.stops(row))
+      proof stops_join(toolpath, first, old listing, stops, columns.stops(row))
       spec stops = stops + columns.stops(row)
     }
 
     link = stretch.link(index)
     listing.add_stops(link)
-    proof stops_join(plan, first, old listing, stops, link)
+    proof stops_join(toolpath, first, old listing, stops, link)
     spec stops = stops + link
   }
 

@@ -5,10 +5,10 @@ import /test/support/machine { Cut }
 import /test/support/parked
 import /test/support/scenes
 import /test/support/shapes { Shape }
+import ./choices { Choices }
 import ./geometry { Bounds, Point, Triangle }
 import ./model { Model }
 import ./parking { Park, ParkTooLow }
-import ./plan { Choices }
 
 const speeds = Speeds { feed: 600, plunge_feed: 200, rpm: 10_000 }
 
@@ -29,13 +29,13 @@ fn shelf() -> Model {
 
 test "the G-code doesn't depend on how the work is split" {
   plan = Plan(shelf(), Choices { diameter: 1.0, step: 0.02, floor: -2.0 })
-  expect plan.raster.position_count() > 4096
+  expect plan.toolpath.raster.position_count() > 4096
   expect written(plan, each(1, 1000, 2049)) == written(plan, most_positions_per_stretch)
 }
 
 test "the header warns of a step that's too long" {
   plan = Plan(shelf(), Choices { diameter: 1.0, step: 1.0 })
-  expect header("Finishing", plan.diameter, plan).contains("can cut right through detail")
+  expect header("Finishing", plan.diameter, plan.toolpath).contains("can cut right through detail")
 }
 
 // This follows the G-code itself, and measures against the model with the gauge.
@@ -101,8 +101,8 @@ test "a plan parks safely with the same cuts, unless the place is too low" (seed
   (floor, top) = (any_height_near(edit rng, model), any_height_near(edit rng, model))
   park = Park { x: -20.0, y: 7.5, z: any_height_near(edit rng, model) }
   highest = max(model.bounds.high.z, max(floor, top))
-  choices = Choices { diameter: 6.0, step: 3.0, stepover: 6.0, floor, top }
-  plan = Plan(model, Choices { ..choices, park }) catch ParkTooLow(_) {
+  choices = Choices { diameter: 6.0, step: 3.0, stepover: 6.0, floor }
+  plan = Plan(model, Choices { ..choices, park }, top) catch ParkTooLow(_) {
     expect park.z < highest + 0.001
     return
   }
@@ -110,7 +110,7 @@ test "a plan parks safely with the same cuts, unless the place is too low" (seed
   size = 1 + rng.below(40)
   gcode = written(plan, stretch_size: size)
   _ = machine.run(gcode, top: highest)
-  unparked = written(Plan(model, choices), stretch_size: size)
+  unparked = written(Plan(model, choices, top), stretch_size: size)
   expect gcode.cut_text("M5\n").0 == parked.start_of(unparked, F64(microns(park.z)) / 1000.0)
 }
 

@@ -4,9 +4,9 @@
 part proofs/listing
 
 import ./moves { Stop }
-import ./plan { Row }
 import ./raster { Direction }
 import ./spelling
+import ./toolpath { Row }
 import ./units { Microns, Packed }
 
 // `at` is where the moves so far have left the cutter. `buffer` has spare room after `size`.

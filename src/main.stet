@@ -4,12 +4,13 @@ import cores
 import file_changes
 import file_details
 import io
+import ./choices { Choices }
 import ./gcode { Program, Speed, Speeds }
 import ./geometry { Point }
 import ./mesh { Mesh }
 import ./model { Model }
 import ./parking { Park, ParkTooLow }
-import ./plan { Choices, Plan }
+import ./plan { Plan }
 import ./relief { Cells }
 import ./rough_gcode
 import ./roughing { BadOption, Layering, Roughing, check_widths }
@@ -172,7 +173,7 @@ fn write_plan(file: cli.FileOrDash, options: PlanOptions) {
   model = read_model(file, out)
   PlanOptions { diameter, step, stepover, floor, clearance, top, park, .. } = options
   PlanOptions { feed, plunge_feed, rpm, .. } = options
-  plan = Plan(model, Choices { diameter, step, stepover, floor, clearance, top, park })
+  plan = Plan(model, Choices { diameter, step, stepover, floor, clearance, park }, top)
   write_gcode(Program(plan, Speeds { feed, plunge_feed, rpm }), out)
 }
 

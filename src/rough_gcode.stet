@@ -6,8 +6,9 @@ import ./gcode { Speeds, StretchSize }
 import ./layers { Layer }
 import ./listing { Listing }
 import ./moves { Stop }
-import ./roughing { Roughing }
+import ./roughing { Roughing, final_stops }
 import ./runs { Runs, Visit }
+import ./toolpath { Toolpath }
 import ./units { Microns }
 
 // How far above the previous layer a rapid move down stops, in microns.
@@ -15,7 +16,7 @@ const approach_gap = 1000
 
 // Passes the G-code to `write`, a piece at a time.
 pub fn write_all<E>(roughing: Roughing, speeds: Speeds, core_count: Size, write: fn([u8]) fails E) {
-  stretch_size = gcode.stretch_size(roughing.wide_plan.raster.moves_per_pass())
+  stretch_size = gcode.stretch_size(roughing.wide_path.raster.moves_per_pass())
   Job { roughing, speeds, stretch_size, core_count }.write_all(write)
 }
 
@@ -38,7 +39,7 @@ fn Job.write_all<E>(self, write: fn([u8]) fails E) {
 
 fn Job.opening(self, height: Int) -> Text {
   Roughing { diameter, top, layer_depth, skin, .. } = @roughing
-  gcode.header("Roughing", diameter, @roughing.wide_plan)
+  gcode.header("Roughing", diameter, @roughing.wide_path)
     + "(Top: {units.text(top)}, layer: {units.text(layer_depth)}, leave: {units.text(skin)})\n"
     + gcode.start_up(height, @speeds)
 }
@@ -50,7 +51,7 @@ fn Job.write_layer<E>(self, layer: Layer, edit height: Int, write: fn([u8]) fail
   var runs = Runs(layer), visits = List<Visit>(), has_begun = false, lowest = Int.max_value()
   title = "(Layer {layer.number}: Z{units.text(layer.level)})\n"
   lift = gcode.rapid_to_height(@roughing.travel_height)
-  @each_stretch(stops => {
+  @each_stretch(@roughing.wide_path, stops => {
     for stop in stops {
       lowest = min(lowest, stop.z)
       visits.clear()
@@ -75,9 +76,8 @@ fn Job.write_layer<E>(self, layer: Layer, edit height: Int, write: fn([u8]) fail
 // A wall along X keeps the wood between it and the nearest pass. Passes along Y would cross that
 // wall, so the cutter plunges wherever they'd meet the foot of one.
 fn Job.write_walls<E>(self, edit height: Int, write: fn([u8]) fails E) {
-  swapped = @roughing.swapped()
   var feet = Feet(@roughing.layer_depth), has_begun = false
-  Job { ..self, roughing: swapped }.each_stretch(stops => {
+  @each_stretch(@roughing.wide_path.swapped(), stops => {
     for stop in stops {
       if feet.add(stop) is some(foot) and @roughing.first_layer().is_due(foot.z) {
         if not has_begun { write("(Walls)\n") }
@@ -102,13 +102,13 @@ fn Job.write_foot<E>(self, foot: Stop, edit height: Int, write: fn([u8]) fails E
 
 // Passes on every position in order, at its final height. Each core finds one stretch at a time.
 // Every layer has to use the same stretches, so that rounding gives it the same heights.
-fn Job.each_stretch<E>(self, handle: fn([Stop]) fails E) {
-  position_count = @roughing.wide_plan.raster.position_count()
+fn Job.each_stretch<E>(self, wide_path: Toolpath, handle: fn([Stop]) fails E) {
+  position_count = wide_path.raster.position_count()
   stretch_count = position_count.ceil_div(@stretch_size)
   for done in 0..stretch_count by @core_count {
     stretches = parallel.filled_by(min(@core_count, stretch_count - done), index => {
       first = (done + index) * @stretch_size
-      @roughing.final_stops(first, min(first + @stretch_size, position_count))
+      final_stops(wide_path, @roughing.skin, first, min(first + @stretch_size, position_count))
     })
 
     for stops in stretches { handle(stops) }

@@ -7,10 +7,11 @@ import /test/support/parked
 import /test/support/plain_roughing
 import /test/support/scenes
 import /test/support/solids
+import ./choices { Choices }
 import ./geometry { Triangle }
 import ./model { Model }
 import ./parking { Park, ParkTooLow }
-import ./plan { Choices, Plan }
+import ./plan { Plan }
 import ./roughing { BadOption, Layering }
 import ./units { to_microns, to_millimeters }
 
@@ -65,11 +66,13 @@ fn Case.plainly_written(self) -> Text {
 
 // Every position, at its final height.
 fn Case.path(self) -> List<Stop> {
-  skin = to_microns(@layering.leave)
-  wide = Choices { ..@choices, diameter: @choices.diameter + to_millimeters(2 * skin) }
-  plan = Plan(Model(@triangles), wide).with_margin(to_microns(@layering.margin else 0.0))
-  List.filled_by(plan.raster.position_count(), index => {
-    stop = plan.stop(index)
+  (model, skin) = (Model(@triangles), to_microns(@layering.leave))
+  margin = to_microns(@layering.margin else 0.0)
+  raster = @choices.raster(model.bounds, margin, default_stepover: @choices.diameter * 0.4)
+  floor = @choices.rounded_floor(model.bounds)
+  wide_path = Toolpath(model, @choices.diameter + to_millimeters(2 * skin), raster, floor)
+  List.filled_by(raster.position_count(), index => {
+    stop = wide_path.stop(index)
     Stop { ..stop, z: stop.z + skin }
   })
 }
@@ -124,7 +127,7 @@ test "a machine clears the waste safely, and leaves just the skin" (seed: u64) {
 fn check_finishing_is_light(triangles: [Triangle], layering: Layering) {
   case = Case { triangles, choices: Choices { diameter: 6.0 }, layering }
   roughed = blank.rough(case.written(stretch_size: 500, core_count: 1), model_top: 0.0)
-  finishing = Plan(Model(triangles), Choices { diameter: 3.0, step: 1.1, stepover: 1.1 })
+  finishing = Plan(Model(triangles), Choices { diameter: 3.0, step: 1.1, stepover: 1.1 }).toolpath
   for index in 0..finishing.raster.position_count() {
     Stop { x, y, z } = finishing.stop(index)
     tip = vec3(to_millimeters(x), to_millimeters(y), to_millimeters(z))

@@ -1,21 +1,22 @@
-// Sets up a roughing. It follows the plan for a cutter that's two skins wider. The real ball has
+// Sets up a roughing. It follows the toolpath of a cutter that's two skins wider. The real ball has
 // the same center as that one, so its tip is one skin higher, and it's a skin away from walls too.
+import ./choices { Choices, default_clearance, spacing }
 import ./layers { Layer }
 import ./model { Model }
 import ./moves { Stop }
 import ./parking
-import ./plan { Choices, Plan, default_clearance, spacing }
 import ./raster { Span }
+import ./toolpath { Toolpath }
 import ./units {
   Allowance, Distance, Height, Length, Microns, is_rounded, is_rounded_as_typed, to_microns,
   to_millimeters, typed_or, typed_to_microns,
 }
 
-// What the user chose besides a plan's choices, in millimeters.
+// What the user chose for a roughing alone, in millimeters.
 pub data Layering { top: Height, layer: Length?, leave: Allowance, margin: Allowance? = none }
 
 pub type Roughing {
-  pub readonly wide_plan: Plan,
+  pub readonly wide_path: Toolpath,
   pub readonly diameter: Length,
   pub readonly top: Microns,
   pub readonly layer_depth: Distance,
@@ -56,7 +57,7 @@ pub fn Roughing.new(take model: Model, choices: Choices, layering: Layering) -> 
     result.travel_height > to_microns(model.bounds.high.z) + result.skin
   }
 
-  claim if succeeds { result.travel_height > result.wide_plan.floor + result.skin }
+  claim if succeeds { result.travel_height > result.wide_path.floor + result.skin }
 
   // It parks where the user chose, and never in the blank or the model.
   claim if succeeds { parking.is_as_chosen(choices.park, result.park) }
@@ -74,40 +75,30 @@ pub fn Roughing.new(take model: Model, choices: Choices, layering: Layering) -> 
 
   // Its rectangle is the model's with the margin on every side, and is within the limits.
   claim if succeeds {
-    surrounds(result.wide_plan.raster.x, model.bounds.low.x, model.bounds.high.x, result.margin)
+    surrounds(result.wide_path.raster.x, model.bounds.low.x, model.bounds.high.x, result.margin)
   }
 
   claim if succeeds {
-    surrounds(result.wide_plan.raster.y, model.bounds.low.y, model.bounds.high.y, result.margin)
+    surrounds(result.wide_path.raster.y, model.bounds.low.y, model.bounds.high.y, result.margin)
   }
 
   diameter = choices.diameter
   (top, skin) = (typed_to_microns(layering.top), typed_to_microns(layering.leave))
-  if top <= typed_or(choices.floor, model.bounds.low.z) + skin { fail BadOption.low_top }
+  floor = choices.rounded_floor(model.bounds)
+  if top <= floor + skin { fail BadOption.low_top }
 
   // The top is already above the floor and its skin. Above the top, there's no skin to park in.
   highest = max(top, to_microns(model.bounds.high.z) + skin)
   park = parking.stop_above(choices.park, model.bounds.high.z, layering.top)
 
-  // The defaults are rounded here, so that the plan doesn't take one for a typed half.
-  wide = Choices {
-    ..choices,
-    diameter: widened(diameter, layering.leave),
-    step: to_millimeters(spacing(choices.step, diameter / 20.0)),
-    stepover: to_millimeters(spacing(choices.stepover, diameter * 0.4)),
-    park: none,
-  }
-
   // Without a margin, the cutter can't go down beside a round or turned model.
   if layering.margin is none and not model.reaches_each_corner() { fail BadOption.no_margin }
   margin = typed_to_microns(layering.margin else 0.0)
-  wide_plan = Plan(model, wide).with_margin(margin)
-  if not (is_in_range(wide_plan.raster.x) and is_in_range(wide_plan.raster.y)) {
-    fail BadOption.wide_margin
-  }
+  raster = choices.raster(model.bounds, margin, default_stepover: diameter * 0.4)
+  if not (is_in_range(raster.x) and is_in_range(raster.y)) { fail BadOption.wide_margin }
 
   Roughing {
-    wide_plan,
+    wide_path: Toolpath(model, widened(diameter, layering.leave), raster, floor),
     diameter,
     top,
     layer_depth: spacing(layering.layer, diameter / 2.0),
@@ -126,11 +117,6 @@ spec fn surrounds(span: Span, low: F64, high: F64, margin: Int) -> Bool {
     and is_rounded(high, span.high - margin)
 }
 
-// Returns the roughing of the same model with X and Y swapped.
-pub fn Roughing.swapped(self) -> Roughing {
-  Roughing { ..self, wide_plan: @wide_plan.swapped(), park: @park.map(Stop.swapped) }
-}
-
 pub fn Roughing.first_layer(self) -> Layer {
   claim result.number == 1 and result.depth == @layer_depth and result.is_under(@top)
 
@@ -140,16 +126,16 @@ pub fn Roughing.first_layer(self) -> Layer {
 // Returns the positions whose indexes are in `first..end`, at their final heights. Rounding can
 // make a height depend on the grid that it's found in, so the last is found by itself, as a plan's
 // is.
-pub fn Roughing.final_stops(self, first: Size, end: Size) -> List<Stop> {
-  require first < end <= @wide_plan.raster.position_count()
+pub fn final_stops(wide_path: Toolpath, skin: Microns, first: Size, end: Size) -> List<Stop> {
+  require first < end <= wide_path.raster.position_count()
 
   // The floor keeps its skin.
-  claim every stop in result { stop.z >= @wide_plan.floor + @skin }
+  claim every stop in result { stop.z >= wide_path.floor + skin }
 
   var stops = List<Stop>()
   stops.reserve_exact(end - first)
-  @wide_plan.stretch(first, end - 1).add_stops_to(edit stops)
-  stops.push(@wide_plan.stop(end - 1))
-  for edit stop in stops { stop.z += @skin }
+  wide_path.stretch(first, end - 1).add_stops_to(edit stops)
+  stops.push(wide_path.stop(end - 1))
+  for edit stop in stops { stop.z += skin }
   stops
 }

@@ -14,17 +14,17 @@ const usual = Layering { top: 2.0, layer: none, leave: 0.5 }
 
 test "the defaults follow the real cutter, and not the wider one" {
   roughing = Roughing(wall(), Choices { diameter: 3.0 }, usual)
-  raster = roughing.wide_plan.raster
+  raster = roughing.wide_path.raster
   expect (raster.step, raster.stepover, roughing.layer_depth) == (150, 1200, 1500)
   expect roughing.first_layer() == Layer { number: 1, level: 500, depth: 1500 }
 
   tiny = Roughing(wall(), Choices { diameter: 0.001 }, usual)
-  expect (tiny.wide_plan.raster.step, tiny.wide_plan.raster.stepover, tiny.layer_depth) == (1, 1, 1)
+  expect (tiny.wide_path.raster.step, tiny.wide_path.raster.stepover, tiny.layer_depth) == (1, 1, 1)
 }
 
 test "the floor, a wall and its top all keep their skin" {
   roughing = Roughing(wall(), Choices { diameter: 2.0, step: 0.1 }, usual)
-  stops = roughing.final_stops(0, 41)
+  stops = final_stops(roughing.wide_path, roughing.skin, 0, 41)
   expect stops[25] == Stop { x: 2500, y: 0, z: -9500 }
   expect stops[28] == Stop { x: 2800, y: 0, z: -100 }
   expect stops[40] == Stop { x: 4000, y: 0, z: 500 }

@@ -1,8 +1,9 @@
 import vectors { vec3 }
+import ./choices { Choices }
 import ./gcode { Speeds }
 import ./geometry { Triangle }
 import ./model { Model }
-import ./plan { Choices, Plan }
+import ./plan { Plan }
 
 test "the pieces are written in order, however many are in a round" {
   ramp = Triangle { a: vec3(0.0, 0.0, 0.0), b: vec3(3.0, 0.0, 1.0), c: vec3(0.0, 3.0, 1.0) }

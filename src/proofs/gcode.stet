@@ -4,10 +4,10 @@ part of gcode
 // Unlike a List, this can be any size.
 pub spec data Route { stops: List<Stop> }
 
-// The stops are the plan's positions from `first` on, in order, and none is below the floor.
-spec fn are_planned(plan: Plan, first: Int, stops: [Stop]) -> Bool {
+// The stops are the toolpath's positions from `first` on, in order, and none is below the floor.
+spec fn are_planned(toolpath: Toolpath, first: Int, stops: [Stop]) -> Bool {
   every n, stop in stops {
-    plan.raster.is_at(first + n, stop.x, stop.y) and stop.z >= plan.floor
+    toolpath.raster.is_at(first + n, stop.x, stop.y) and stop.z >= toolpath.floor
   }
 }
 
@@ -18,9 +18,9 @@ spec fn Program.cuts(self, first: Size, end: Size, route: Route, text: [u8]) -> 
 
   start = @stop_before(first)
   opening = if first == 0 { @opening(start).bytes } else { [] }
-  closing = if end == @plan.raster.position_count() { @closing().bytes } else { [] }
+  closing = if end == @plan.toolpath.raster.position_count() { @closing().bytes } else { [] }
   route.stops.size == end - first
-    and are_planned(@plan, first, route.stops)
+    and are_planned(@plan.toolpath, first, route.stops)
     and route.stops.last() == @stop_before(end)
     and text == opening + spelling.path(start, route.stops, @plunge_ending()) + closing
 }
@@ -37,10 +37,10 @@ pub spec fn Program.is_piece(self, index: Size, text: [u8]) -> Bool {
   }
 }
 
-proof fn stops_join(plan: Plan, first: Int, from: Listing, done: [Stop], more: [Stop]) {
-  require are_planned(plan, first, done), are_planned(plan, first + done.size, more)
+proof fn stops_join(toolpath: Toolpath, first: Int, from: Listing, done: [Stop], more: [Stop]) {
+  require are_planned(toolpath, first, done), are_planned(toolpath, first + done.size, more)
 
-  claim are_planned(plan, first, done + more)
+  claim are_planned(toolpath, first, done + more)
   claim spelling.path(from.at, done + more, from.plunge_ending)
     == spelling.path(from.at, done, from.plunge_ending)
       + spelling.path(done.last() else from.at, more, from.plunge_ending)
@@ -51,7 +51,7 @@ pub proof fn pieces_make_the_plan(program: Program, pieces: [List<u8>]) {
   require pieces.size == program.piece_count()
   require every index, piece in pieces { program.is_piece(index, piece) }
 
-  claim program.reaches(program.plan.raster.position_count(), joined(pieces))
+  claim program.reaches(program.plan.toolpath.raster.position_count(), joined(pieces))
 
   first_pieces_join(program, pieces)
 }
@@ -98,7 +98,7 @@ proof fn routes_join(
   text: [u8],
   more: [u8],
 ) {
-  require 0 < middle < program.plan.raster.position_count()
+  require 0 < middle < program.plan.toolpath.raster.position_count()
   require program.cuts(0, middle, early, text), program.cuts(middle, end, late, more)
 
   claim program.reaches(end, text + more)
