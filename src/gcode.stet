@@ -69,14 +69,16 @@ fn Program.stop_before(self, position: Size) -> Stop {
 }
 
 fn Program.opening(self, first: Stop) -> Text {
-  height = start_height(@plan.travel_height, @plan.park)
+  height = @plan.travel.start_height()
   header("Finishing", @plan.diameter, @plan.toolpath)
     + start_up(height, @speeds)
-    + travel(first, height, @plan.travel_height)
+    + travel(first, height, @plan.travel.height)
     + plunge(first, @speeds)
 }
 
-fn Program.closing(self) -> Text { rapid_to_height(@plan.travel_height) + shut_down(@plan.park) }
+fn Program.closing(self) -> Text {
+  rapid_to_height(@plan.travel.height) + shut_down(@plan.travel.park)
+}
 
 // A stretch is made of whole passes if they fit, so that it fills its grid.
 pub fn stretch_size(moves_per_pass: Size) -> StretchSize {
@@ -100,13 +102,6 @@ pub fn header(kind: Str, diameter: Length, toolpath: Toolpath) -> Text {
     (Positions: {raster.position_count()}, passes: {raster.pass_count()}, floor: {units.text(toolpath.floor)})
 
     """
-}
-
-// The last job may have parked the cutter where this one will, over a clamp.
-pub fn start_height(travel_height: Int, park: Stop?) -> Int {
-  claim result >= travel_height and if park is some(place) { result >= place.z }
-
-  max(travel_height, park?.z else travel_height)
 }
 
 // The cutter could be anywhere at first, so it goes up before it goes sideways. G61 asks for the

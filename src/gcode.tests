@@ -8,7 +8,8 @@ import /test/support/shapes { Shape }
 import ./choices { Choices }
 import ./geometry { Bounds, Point, Triangle }
 import ./model { Model }
-import ./parking { Park, ParkTooLow }
+import ./parking { Park }
+import ./travel { ParkTooLow }
 
 const speeds = Speeds { feed: 600, plunge_feed: 200, rpm: 10_000 }
 

@@ -14,6 +14,8 @@ pub spec fn Bounds.holds(self, point: Point) -> Bool {
 
 pub spec fn Bounds.is_within_limits(self) -> Bool { is_in_range(@low) and is_in_range(@high) }
 
+pub spec fn Bounds.is_in_order(self) -> Bool { @holds(@low) }
+
 // This is false for a NaN too.
 pub inline fn is_in_range(point: Point) -> Bool {
   limit = units.max_millimeters

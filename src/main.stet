@@ -9,13 +9,14 @@ import ./gcode { Program, Speed, Speeds }
 import ./geometry { Point }
 import ./mesh { Mesh }
 import ./model { Model }
-import ./parking { Park, ParkTooLow }
+import ./parking { Park }
 import ./plan { Plan }
 import ./relief { Cells }
 import ./rough_gcode
 import ./roughing { BadOption, Layering, Roughing, check_widths }
 import ./rounds
 import ./stl
+import ./travel { ParkTooLow }
 import ./units { Allowance, Height, Length }
 
 // Plans roughing and finishing passes for a ball-ended cutter. Lengths are in millimeters.

@@ -18,7 +18,9 @@ pub type Mesh {
   pub readonly bounds: Bounds?,
 }
   claim if @bounds is some(box) {
-    box.is_within_limits() and every number in 0..@points.count() { box.holds(@points.at(number)) }
+    box.is_within_limits()
+      and box.is_in_order()
+      and every number in 0..@points.count() { box.holds(@points.at(number)) }
   }
 
 spec fn Storage.count(self) -> Int {
@@ -164,7 +166,9 @@ inline fn hash(point: Point) -> Int {
 
 fn Welder.bounds<T: Float>(self) -> Bounds? {
   claim if result is some(box) {
-    box.is_within_limits() and every stored in @points { box.holds(stored.to_f64()) }
+    box.is_within_limits()
+      and box.is_in_order()
+      and every stored in @points { box.holds(stored.to_f64()) }
   }
 
   start = (try @points.first()).to_f64()

@@ -6,9 +6,9 @@ import ./units { to_microns }
 
 // The triangles are split into meshes, so that each core can work on its own.
 pub type Model { pub readonly meshes: List<Mesh>, pub readonly bounds: Bounds }
-  // Every corner is inside the bounds, and they're within 10 m of the origin.
+  // Every corner is inside the bounds, which are in order and within 10 m of the origin.
   claim every part in @meshes { part.is_inside(@bounds) }
-  claim @bounds.is_within_limits()
+  claim @bounds.is_within_limits() and @bounds.is_in_order()
 
 pub type ModelError = empty | out_of_range(triangle_number: Int)
 
@@ -39,7 +39,9 @@ pub fn Model.of_meshes(take meshes: List<Mesh>) -> Model {
   var bounds: Bounds? = none, triangles_before = 0
   for done, part in meshes {
     invariant if bounds is some(so_far) {
-      so_far.is_within_limits() and every i in 0..done { meshes[i].is_inside(so_far) }
+      so_far.is_within_limits()
+        and so_far.is_in_order()
+        and every i in 0..done { meshes[i].is_inside(so_far) }
     } else {
       done == 0
     }

@@ -24,7 +24,7 @@ type Job { roughing: read Roughing, speeds: Speeds, stretch_size: StretchSize, c
 
 fn Job.write_all<E>(self, write: fn([u8]) fails E) {
   // This is where the cutter is between runs. The first run brings it to the travel height.
-  var height = gcode.start_height(@roughing.travel_height, @roughing.park)
+  var height = @roughing.travel.start_height()
   write(@opening(height))
   var layer = @roughing.first_layer()
   loop {
@@ -34,7 +34,7 @@ fn Job.write_all<E>(self, write: fn([u8]) fails E) {
   }
 
   @write_walls(edit height, write)
-  write(gcode.shut_down(@roughing.park))
+  write(gcode.shut_down(@roughing.travel.park))
 }
 
 fn Job.opening(self, height: Int) -> Text {
@@ -50,7 +50,7 @@ fn Job.write_layer<E>(self, layer: Layer, edit height: Int, write: fn([u8]) fail
   var listing = Listing([], Stop { x: 0, y: 0, z: 0 }, @speeds.feed, @speeds.plunge_feed)
   var runs = Runs(layer), visits = List<Visit>(), has_begun = false, lowest = Int.max_value()
   title = "(Layer {layer.number}: Z{units.text(layer.level)})\n"
-  lift = gcode.rapid_to_height(@roughing.travel_height)
+  lift = gcode.rapid_to_height(@roughing.travel.height)
   @each_stretch(@roughing.wide_path, stops => {
     for stop in stops {
       lowest = min(lowest, stop.z)
@@ -94,7 +94,7 @@ fn Job.write_foot<E>(self, foot: Stop, edit height: Int, write: fn([u8]) fails E
   loop {
     to = Stop { ..foot, z: layer.height(foot.z) }
     write(@approach(to, layer.previous_height(foot.z), edit height))
-    write(gcode.rapid_to_height(@roughing.travel_height))
+    write(gcode.rapid_to_height(@roughing.travel.height))
     if foot.z >= layer.level { break }
     layer = layer.next()
   }
@@ -126,9 +126,9 @@ fn Job.add_visit(self, edit listing: Listing, layer: Layer, visit: Visit, edit h
 
 // Takes the cutter from its `height` to the start of a run. Every run ends at the travel height.
 fn Job.approach(self, to: Stop, previous_height: Microns, edit height: Int) -> Text {
-  crossing = gcode.travel(to, height, @roughing.travel_height)
-  height = @roughing.travel_height
+  crossing = gcode.travel(to, height, @roughing.travel.height)
+  height = @roughing.travel.height
   above = previous_height + approach_gap
-  descent = if above < @roughing.travel_height { gcode.rapid_to_height(above) } else { "" }
+  descent = if above < @roughing.travel.height { gcode.rapid_to_height(above) } else { "" }
   crossing + descent + gcode.plunge(to, @speeds)
 }

@@ -10,9 +10,10 @@ import /test/support/solids
 import ./choices { Choices }
 import ./geometry { Triangle }
 import ./model { Model }
-import ./parking { Park, ParkTooLow }
+import ./parking { Park }
 import ./plan { Plan }
 import ./roughing { BadOption, Layering }
+import ./travel { ParkTooLow }
 import ./units { to_microns, to_millimeters }
 
 type Case { triangles: List<Triangle>, choices: Choices, layering: Layering }
@@ -68,8 +69,8 @@ fn Case.plainly_written(self) -> Text {
 fn Case.path(self) -> List<Stop> {
   (model, skin) = (Model(@triangles), to_microns(@layering.leave))
   margin = to_microns(@layering.margin else 0.0)
-  raster = @choices.raster(model.bounds, margin, default_stepover: @choices.diameter * 0.4)
-  floor = @choices.rounded_floor(model.bounds)
+  raster = @choices.raster(model, margin, default_stepover: @choices.diameter * 0.4)
+  floor = @choices.rounded_floor(model)
   wide_path = Toolpath(model, @choices.diameter + to_millimeters(2 * skin), raster, floor)
   List.filled_by(raster.position_count(), index => {
     stop = wide_path.stop(index)

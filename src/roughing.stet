@@ -1,15 +1,15 @@
 // Sets up a roughing. It follows the toolpath of a cutter that's two skins wider. The real ball has
 // the same center as that one, so its tip is one skin higher, and it's a skin away from walls too.
-import ./choices { Choices, default_clearance, spacing }
+import ./choices { Choices, spacing }
 import ./layers { Layer }
 import ./model { Model }
 import ./moves { Stop }
-import ./parking
 import ./raster { Span }
 import ./toolpath { Toolpath }
+import ./travel { Travel }
 import ./units {
   Allowance, Distance, Height, Length, Microns, is_rounded, is_rounded_as_typed, to_microns,
-  to_millimeters, typed_or, typed_to_microns,
+  to_millimeters, typed_to_microns,
 }
 
 // What the user chose for a roughing alone, in millimeters.
@@ -22,8 +22,7 @@ pub type Roughing {
   pub readonly layer_depth: Distance,
   pub readonly skin: Microns,
   pub readonly margin: Microns,
-  pub readonly travel_height: Int,  // A skin can take this past the range of Microns.
-  pub readonly park: Stop?,
+  pub readonly travel: Travel,
 }
 
 pub table BadOption | message: LogLine {
@@ -52,18 +51,15 @@ pub fn Roughing.new(take model: Model, choices: Choices, layering: Layering) -> 
   require widened(choices.diameter, layering.leave) <= units.max_millimeters
 
   // The cutter travels above the blank, and above the skin on the model and on the floor.
-  claim if succeeds { result.travel_height > result.top }
+  claim if succeeds { result.travel.height > result.top }
   claim if succeeds {
-    result.travel_height > to_microns(model.bounds.high.z) + result.skin
+    result.travel.height > to_microns(model.bounds.high.z) + result.skin
   }
 
-  claim if succeeds { result.travel_height > result.wide_path.floor + result.skin }
+  claim if succeeds { result.travel.height > result.wide_path.floor + result.skin }
 
-  // It parks where the user chose, and never in the blank or the model.
-  claim if succeeds { parking.is_as_chosen(choices.park, result.park) }
-  claim if succeeds and result.park is some(park) {
-    to_millimeters(park.z) > layering.top and to_millimeters(park.z) > model.bounds.high.z
-  }
+  // It keeps its clearance, and parks above the model, the floor and the blank.
+  claim if succeeds { result.travel.stays_clear(model, choices, layering.top) }
 
   // The roughing has the top, the layer, the skin and the margin that the user chose.
   claim if succeeds {
@@ -84,17 +80,15 @@ pub fn Roughing.new(take model: Model, choices: Choices, layering: Layering) -> 
 
   diameter = choices.diameter
   (top, skin) = (typed_to_microns(layering.top), typed_to_microns(layering.leave))
-  floor = choices.rounded_floor(model.bounds)
+  floor = choices.rounded_floor(model)
   if top <= floor + skin { fail BadOption.low_top }
 
-  // The top is already above the floor and its skin. Above the top, there's no skin to park in.
-  highest = max(top, to_microns(model.bounds.high.z) + skin)
-  park = parking.stop_above(choices.park, model.bounds.high.z, layering.top)
+  travel = Travel(model, choices, layering.top, skin)
 
   // Without a margin, the cutter can't go down beside a round or turned model.
   if layering.margin is none and not model.reaches_each_corner() { fail BadOption.no_margin }
   margin = typed_to_microns(layering.margin else 0.0)
-  raster = choices.raster(model.bounds, margin, default_stepover: diameter * 0.4)
+  raster = choices.raster(model, margin, default_stepover: diameter * 0.4)
   if not (is_in_range(raster.x) and is_in_range(raster.y)) { fail BadOption.wide_margin }
 
   Roughing {
@@ -104,8 +98,7 @@ pub fn Roughing.new(take model: Model, choices: Choices, layering: Layering) -> 
     layer_depth: spacing(layering.layer, diameter / 2.0),
     skin,
     margin,
-    travel_height: highest + Distance(typed_or(choices.clearance, default_clearance)),
-    park,
+    travel,
   }
 }
 
@@ -124,8 +117,7 @@ pub fn Roughing.first_layer(self) -> Layer {
 }
 
 // Returns the positions whose indexes are in `first..end`, at their final heights. Rounding can
-// make a height depend on the grid that it's found in, so the last is found by itself, as a plan's
-// is.
+// make a height depend on its grid, so the last is found by itself, as a plan's is.
 pub fn final_stops(wide_path: Toolpath, skin: Microns, first: Size, end: Size) -> List<Stop> {
   require first < end <= wide_path.raster.position_count()
 

@@ -32,8 +32,8 @@ test "the floor, a wall and its top all keep their skin" {
 
 test "the cutter travels above the blank, and above the model's skin" {
   choices = Choices { diameter: 2.0 }
-  expect Roughing(wall(), choices, usual).travel_height == 7000
-  expect Roughing(wall(), choices, Layering { ..usual, top: -3.0 }).travel_height == 5500
+  expect Roughing(wall(), choices, usual).travel.height == 7000
+  expect Roughing(wall(), choices, Layering { ..usual, top: -3.0 }).travel.height == 5500
 }
 
 test "the top has to be above the floor and its skin, once they're rounded" {

@@ -37,13 +37,6 @@ pub fn typed_or(typed: F64?, fallback: F64) -> Microns {
   if typed is some(length) { typed_to_microns(length) } else { to_microns(fallback) }
 }
 
-// Rounds a length and an option, each in its own way, and returns the higher.
-pub fn higher_of(length: F64, typed: F64?) -> Microns {
-  claim is_near(max(length, typed else length), result)
-
-  max(to_microns(length), typed_or(typed, length))
-}
-
 // Rounds any other length to the nearest micron. A half goes away from zero, since the prover can't
 // follow `round_half_even`.
 pub fn to_microns(millimeters: F64) -> Microns {
@@ -77,12 +70,9 @@ pub spec fn is_rounded(millimeters: F64, microns: Microns) -> Bool {
   millimeters.abs() <= 20_001.0 and (F64(microns) - millimeters * 1000.0).abs() <= 0.500_001
 }
 
-// This is a little looser, so that it holds for the higher of two rounded lengths.
-pub spec fn is_near(millimeters: F64, microns: Microns) -> Bool {
-  millimeters.abs() <= 20_001.0 and (F64(microns) - millimeters * 1000.0).abs() <= 0.500_1
-}
-
-// The length isn't the half that's next out from zero, as that would be read if it were typed.
+// The length is rounded to the nearest micron, and a typed half has gone away from zero. So 2.0035
+// gives 2004. It can't give 2003, which the second part rules out: the length isn't the float for
+// `microns` and a half.
 pub spec fn is_rounded_as_typed(millimeters: F64, microns: Microns) -> Bool {
   is_rounded(millimeters, microns) and millimeters.abs() != F64(2 * microns.abs() + 1) / 2000.0
 }
