@@ -5,12 +5,13 @@ import file_changes
 import file_details
 import io
 import ./choices { Choices }
-import ./gcode { Program, Speed, Speeds }
+import ./gcode { Speed, Speeds }
 import ./geometry { Point }
 import ./mesh { Mesh }
 import ./model { Model }
 import ./parking { Park }
 import ./plan { Plan }
+import ./plan_gcode { Program }
 import ./relief { Cells }
 import ./rough_gcode
 import ./roughing { BadOption, Layering, Roughing, check_widths }

@@ -2,13 +2,13 @@
 // so a long roughing takes no more memory than a short one.
 import parallel
 import ./feet { Feet }
-import ./gcode { Speeds, StretchSize }
+import ./gcode { Speeds }
 import ./layers { Layer }
 import ./listing { Listing }
 import ./moves { Stop }
 import ./roughing { Roughing, final_stops }
 import ./runs { Runs, Visit }
-import ./toolpath { Toolpath }
+import ./toolpath { StretchSize, Toolpath }
 import ./units { Microns }
 
 // How far above the previous layer a rapid move down stops, in microns.
@@ -16,7 +16,7 @@ const approach_gap = 1000
 
 // Passes the G-code to `write`, a piece at a time.
 pub fn write_all<E>(roughing: Roughing, speeds: Speeds, core_count: Size, write: fn([u8]) fails E) {
-  stretch_size = gcode.stretch_size(roughing.wide_path.raster.moves_per_pass())
+  stretch_size = roughing.wide_path.stretch_size()
   Job { roughing, speeds, stretch_size, core_count }.write_all(write)
 }
 
@@ -25,7 +25,7 @@ type Job { roughing: read Roughing, speeds: Speeds, stretch_size: StretchSize, c
 fn Job.write_all<E>(self, write: fn([u8]) fails E) {
   // This is where the cutter is between runs. The first run brings it to the travel height.
   var height = @roughing.travel.start_height()
-  write(@opening(height))
+  write(@opening())
   var layer = @roughing.first_layer()
   loop {
     lowest = @write_layer(layer, edit height, write)
@@ -37,11 +37,11 @@ fn Job.write_all<E>(self, write: fn([u8]) fails E) {
   write(gcode.shut_down(@roughing.travel.park))
 }
 
-fn Job.opening(self, height: Int) -> Text {
+fn Job.opening(self) -> Text {
   Roughing { diameter, top, layer_depth, skin, .. } = @roughing
   gcode.header("Roughing", diameter, @roughing.wide_path)
     + "(Top: {units.text(top)}, layer: {units.text(layer_depth)}, leave: {units.text(skin)})\n"
-    + gcode.start_up(height, @speeds)
+    + gcode.start_up(@roughing.travel, @speeds)
 }
 
 // Writes nothing if no position is due. Returns the lowest of all the final heights.
@@ -126,7 +126,12 @@ fn Job.add_visit(self, edit listing: Listing, layer: Layer, visit: Visit, edit h
 
 // Takes the cutter from its `height` to the start of a run. Every run ends at the travel height.
 fn Job.approach(self, to: Stop, previous_height: Microns, edit height: Int) -> Text {
-  crossing = gcode.travel(to, height, @roughing.travel.height)
+  crossing = if height > @roughing.travel.height {
+    gcode.first_crossing(to, @roughing.travel)
+  } else {
+    gcode.rapid_across(to)
+  }
+
   height = @roughing.travel.height
   above = previous_height + approach_gap
   descent = if above < @roughing.travel.height { gcode.rapid_to_height(above) } else { "" }

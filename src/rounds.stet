@@ -1,7 +1,7 @@
 // Makes a program's pieces a round at a time, on all cores. The buffers are used over and over,
 // since a page of new memory costs about as much as the lines that fill it.
 import parallel
-import ./gcode { Program }
+import ./plan_gcode { Program }
 
 type Piece { buffer: List<u8> = [], size: Size = 0 }
 

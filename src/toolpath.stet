@@ -32,6 +32,22 @@ pub fn Toolpath.swapped(self) -> Toolpath {
   Toolpath { ..self, raster, is_swapped: not @is_swapped }
 }
 
+// A job is made and written a stretch at a time, so a long one takes no more memory than a short
+// one.
+const passes_per_stretch = 16
+const fewest_positions_per_stretch = 1 << 13
+pub const most_positions_per_stretch = 1 << 16
+
+pub type StretchSize = Int where 1 <= it <= most_positions_per_stretch
+
+// A stretch is made of whole passes if they fit, so that it fills its grid.
+pub fn Toolpath.stretch_size(self) -> StretchSize {
+  moves_per_pass = @raster.moves_per_pass()
+  if moves_per_pass > most_positions_per_stretch { return most_positions_per_stretch }
+  passes = max(passes_per_stretch, fewest_positions_per_stretch / moves_per_pass)
+  min(passes, most_positions_per_stretch / moves_per_pass) * moves_per_pass
+}
+
 // Some positions that follow each other, with their heights. The passes among them share one grid.
 pub type Stretch {
   pub readonly raster: Raster,

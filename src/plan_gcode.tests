@@ -9,6 +9,7 @@ import ./choices { Choices }
 import ./geometry { Bounds, Point, Triangle }
 import ./model { Model }
 import ./parking { Park }
+import ./toolpath { most_positions_per_stretch }
 import ./travel { ParkTooLow }
 
 const speeds = Speeds { feed: 600, plunge_feed: 200, rpm: 10_000 }
@@ -36,7 +37,8 @@ test "the G-code doesn't depend on how the work is split" {
 
 test "the header warns of a step that's too long" {
   plan = Plan(shelf(), Choices { diameter: 1.0, step: 1.0 })
-  expect header("Finishing", plan.diameter, plan.toolpath).contains("can cut right through detail")
+  expect gcode.header("Finishing", plan.diameter, plan.toolpath)
+    .contains("can cut right through detail")
 }
 
 // This follows the G-code itself, and measures against the model with the gauge.

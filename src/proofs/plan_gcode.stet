@@ -1,5 +1,5 @@
 // What a piece of the G-code has to be, and why the pieces make up the whole plan.
-part of gcode
+part of plan_gcode
 
 // Unlike a List, this can be any size.
 pub spec data Route { stops: List<Stop> }
