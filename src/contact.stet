@@ -4,7 +4,7 @@
 //
 // They're set up in batches, with a face, an edge or a corner in each lane.
 import vectors { Vec3, vec2, vec3 }
-import ./exposure { Lean, Peak, Ridge, full_lean, margin }
+import ./exposure { Lean, Peak, Ridge, full_lean, rounding_slack }
 import ./geometry { Bounds, Point, higher, highest, lower, lowest }
 import ./height_map { Footprints }
 import ./lanes { Lane, Lanes, Points, lane_count, lanes_where, zeros }
@@ -66,14 +66,14 @@ pub inline fn Faces.new(
     faces.footprints.put_box(
       lane,
       is_tried,
-      origin + low.xy() - margin,
-      origin + high.xy() + margin,
+      origin + low.xy() - rounding_slack,
+      origin + high.xy() + rounding_slack,
     )
 
     across = vec2(-longest.y, longest.x)
     (to_second, to_third) = (across.dot(u.xy()), across.dot(v.xy()))
-    from = lower(lower(to_second, to_third), 0.0) - margin * length
-    to = higher(higher(to_second, to_third), 0.0) + margin * length
+    from = lower(lower(to_second, to_third), 0.0) - rounding_slack * length
+    to = higher(higher(to_second, to_third), 0.0) + rounding_slack * length
     faces.footprints.put_strip(lane, origin, across, from, to)
   }
 
@@ -129,11 +129,11 @@ pub inline fn Edges.new(mesh: Mesh, ridges: [Ridge; lane_count], radius: F64) ->
 
     // The footprint is a rectangle that's lined up with the edge. The ball's center is downhill of
     // the point that it touches, and most of all when it doesn't lean.
-    (from, to) = (least[lane] - margin, most[lane] + margin)
+    (from, to) = (least[lane] - rounding_slack, most[lane] + rounding_slack)
     largest_shift = -sine * circle(radius, higher(from, lower(to, 0.0)))
     smallest_shift = -sine * circle(radius, higher(-from, to))
-    behind = lower(largest_shift, smallest_shift) - margin
-    ahead = higher(largest_shift, smallest_shift) + margin + length
+    behind = lower(largest_shift, smallest_shift) - rounding_slack
+    ahead = higher(largest_shift, smallest_shift) + rounding_slack + length
     (along, left) = (direction, vec3(-direction.y, direction.x, 0.0))
     low = start + lowest(along * behind, along * ahead) + lowest(left * from, left * to)
     high = start + highest(along * behind, along * ahead) + highest(left * from, left * to)
@@ -204,7 +204,7 @@ pub inline fn Corners.new(mesh: Mesh, peaks: [Peak; lane_count], radius: F64) ->
   for lane in 0..lane_count {
     at = corners.points.at(lane).xy()
     (low, high) = (at + vec2(left[lane], near[lane]), at + vec2(right[lane], far[lane]))
-    corners.footprints.put_box(lane, is_tried: true, low - margin, high + margin)
+    corners.footprints.put_box(lane, is_tried: true, low - rounding_slack, high + rounding_slack)
   }
 
   corners

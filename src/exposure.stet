@@ -26,7 +26,7 @@ pub data Peak { point: u16, left: Lean, right: Lean, near: Lean, far: Lean }
 
 // Every area is taken to be this much wider on each side, in millimeters. That covers rounding, and
 // the width of any face that's too thin to be tried (see contact.stet).
-pub const margin = 0.0005
+pub const rounding_slack = 0.0005
 
 // An edge with less than this between its ends, as seen from above, has no direction that rounding
 // can be trusted with. Its higher corner holds the cutter up instead.
@@ -53,7 +53,7 @@ pub simd fn ridges(mesh: Mesh, edges: [Edge], radius: F64, floor: F64) -> List<R
       (second_least, second_most) = section.leans(second.at(lane) - start)
       (low, high) = (higher(first_least, second_least), lower(first_most, second_most))
       (least[lane], most[lane]) = (rounded_down(low), rounded_up(high))
-      is_exposed = (low - high) * radius <= 2.0 * margin
+      is_exposed = (low - high) * radius <= 2.0 * rounding_slack
       is_above = higher(start.z, b.z[lane]) > floor
       is_kept[lane] = if is_exposed & is_above & is_long_enough(span) { 1 } else { 0 }
     }

@@ -54,7 +54,7 @@ pub inline fn Footprints.put_strip(
   @to[lane] = if is_slanted { offset + higher(from * scale, to * scale) } else { F64.infinity() }
 }
 
-// The margin keeps the positions that are right on the rectangle's sides.
+// The padding keeps the positions that are right on the rectangle's sides.
 inline fn Footprints.shrink(edit self, lane: Lane, to: Rectangle) {
   claim every other in 0..lane_count {
     every spot: Spot {
@@ -71,11 +71,11 @@ inline fn Footprints.shrink(edit self, lane: Lane, to: Rectangle) {
     }
   }
 
-  margin = 1e-6
+  padding = 1e-6
   (@left[lane], @right[lane]) =
-    (higher(to.left - margin, @left[lane]), lower(to.right + margin, @right[lane]))
+    (higher(to.left - padding, @left[lane]), lower(to.right + padding, @right[lane]))
   (@near[lane], @far[lane]) =
-    (higher(to.near - margin, @near[lane]), lower(to.far + margin, @far[lane]))
+    (higher(to.near - padding, @near[lane]), lower(to.far + padding, @far[lane]))
 }
 
 pub inline fn Footprints.union(self) -> Rectangle {

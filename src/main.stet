@@ -103,7 +103,8 @@ Overwrite is Shown {
 }
 
 // Refuses an output that is the model, or may be another. A piped model is only known by its name.
-fn check_output(file: cli.FileOrDash, out: Path) {
+fn check_output(file: cli.FileOrDash, output: Path?) {
+  out = output else return
   existing = io.stat(out) else return
   is_the_model = if file.path() is some(source) {
     io.is_same_file(source, out)
@@ -118,8 +119,7 @@ fn check_output(file: cli.FileOrDash, out: Path) {
   if out.display().lower_ascii().ends_with(".stl") { fail Overwrite.stl_file }
 }
 
-fn read_model(file: cli.FileOrDash, out: Path?) -> Model {
-  if out is some(target) { check_output(file, target) }
+fn read_model(file: cli.FileOrDash) -> Model {
   meshes = if file.path() is some(source) {
     read_meshes(io.open(source))
   } else if io.open_stdin() is some(redirected) {
@@ -164,7 +164,8 @@ fn write_roughing(file: cli.FileOrDash, options: RoughOptions) {
   check_widths(choices, leave)
 
   out = options.out?.path()
-  roughing = Roughing(read_model(file, out), choices, Layering { top, layer, leave, margin })
+  check_output(file, out)
+  roughing = Roughing(read_model(file), choices, Layering { top, layer, leave, margin })
   io.save_or_print(out, add => {
     rough_gcode.write_all(roughing, Speeds { feed, plunge_feed, rpm }, cores.count(), add)
   })
@@ -172,16 +173,17 @@ fn write_roughing(file: cli.FileOrDash, options: RoughOptions) {
 
 fn write_plan(file: cli.FileOrDash, options: PlanOptions) {
   out = options.out?.path()
-  model = read_model(file, out)
+  check_output(file, out)
+  model = read_model(file)
   PlanOptions { diameter, step, stepover, floor, clearance, top, park, .. } = options
   PlanOptions { feed, plunge_feed, rpm, .. } = options
   plan = Plan(model, Choices { diameter, step, stepover, floor, clearance, park }, top)
-  write_gcode(Program(plan, Speeds { feed, plunge_feed, rpm }), out)
+  save_or_print_plan(Program(plan, Speeds { feed, plunge_feed, rpm }), out)
 }
 
 // Does what `io.save_or_print` does. That can't write while other cores work, so it's only used for
 // what's neither standard output nor an ordinary file.
-fn write_gcode(program: Program, out: Path?) {
+fn save_or_print_plan(program: Program, out: Path?) {
   size = rounds.pieces_per_round(cores.count())
   match out {
     none => io.with_stdout(_ => {
@@ -235,7 +237,7 @@ fn run(subcommand: Subcommand) {
   match subcommand {
     :rough(file, options) => write_roughing(file, options)
     :plan(file, options) => write_plan(file, options)
-    :info(file) => print_info(read_model(file, out: none))
+    :info(file) => print_info(read_model(file))
     :relief(options) => write_relief(options)
   }
 }

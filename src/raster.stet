@@ -1,7 +1,7 @@
 // Lays out the positions: passes along x, back and forth, with a link along y from each to the
-// next. A link has positions as close together as a pass's, since it crosses the model too.
+// next. A link has positions as close together as a pass's, since it may cross the model too.
 //
-// A position is worked out from its index, so any part of a plan can be made without the rest.
+// A position is worked out from its index, so any part of a job can be made without the rest.
 import ./units { Distance, Microns }
 
 pub data Position { x: Microns, y: Microns }
@@ -25,7 +25,7 @@ pub fn Raster.position_count(self) -> Int {
 pub fn Raster.position(self, index: Int) -> Position {
   require 0 <= index < @position_count()
 
-  // The cutter's center stays over the model's rectangle.
+  // The cutter's center stays in the raster's rectangle, which includes any margin.
   claim @x.low <= result.x <= @x.high and @y.low <= result.y <= @y.high
 
   // The last link may be shorter than the others, so the last pass is counted from its own start.
@@ -151,7 +151,7 @@ pub proof fn covers_the_grid(raster: Raster, column: Size, row: Size) {
   prove raster.position(found) == raster.along_pass(row, moves)
 }
 
-// A plan is made from legs, so they have to name the positions that the other proofs are about.
+// A toolpath is made from legs, so they have to name the positions that the other proofs are about.
 pub proof fn legs_match_positions(raster: Raster, first: Size, end: Size, offset: Size) {
   spec leg = raster.leg(first, end)
 
@@ -186,7 +186,7 @@ pub proof fn has_each_leg(raster: Raster, first: Size, end: Size) {
   }
 }
 
-// A plan only lowers the links that are on the model's two sides.
+// A toolpath only lowers the links that are at the raster's lowest or highest x.
 pub proof fn links_are_at_the_sides(raster: Raster, first: Size, end: Size, index: Size) {
   spec leg = raster.leg(first, end)
 

@@ -168,7 +168,7 @@ fn add_links(raster: Raster, first: Size, count: Size, edit links: List<Stop>) {
   }
 }
 
-// The links on one side of the model make a grid with one column.
+// The links on one side of the raster make a grid with one column.
 fn Toolpath.lower_links(self, x: Microns, edit links: [Stop]) {
   claim every i in 0..links.size {
     if links[i].x == x { links[i].z >= @floor } else { links[i].z == (old links)[i].z }
@@ -208,6 +208,9 @@ fn Toolpath.center_heights(self, xs: [F64], ys: [F64]) -> List<F64> {
   claim every center in result { center >= @cutter.floor + @cutter.radius }
 
   if not @is_swapped { return @cutter.center_heights(xs, ys) }
+
+  // The cutter works in the model's axes, where this grid's columns are rows. So its heights come
+  // back a column at a time, and are transposed to give a row for each of `ys`.
   by_column = @cutter.center_heights(xs: ys, ys: xs)
   List.filled_by(by_column.size, i => by_column[i % xs.size * ys.size + i / xs.size])
 }

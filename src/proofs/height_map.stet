@@ -2,7 +2,7 @@
 part of height_map
 
 // Rounding may lose a position that's closer than this to a footprint's side, in millimeters. Every
-// footprint has a margin that's wider.
+// footprint is padded by more than that.
 const slack = 1e-7
 
 spec fn is_well_between(from: F64, at: F64, to: F64) -> Bool {
