@@ -1,9 +1,9 @@
 import random
 import vectors { Vec3, vec2, vec3 }
-import /test/support/gauge
 import /test/support/judge
 import /test/support/plain
 import /test/support/plaque
+import /test/support/resting
 import /test/support/scenes
 import /test/support/shapes { Shape, Sheet }
 import ./geometry { Triangle }
@@ -21,9 +21,7 @@ fn check_heights(triangles: [Triangle], diameter: F64, xs: [F64], ys: [F64]) {
   expect heights.size == positions.size
   for index, at in positions {
     z = heights[index]
-    gap = gauge.gap(triangles, diameter, Vec3.of(at, z))
-    expect gap >= -1e-5
-    expect gap <= 1e-5 or z.is_near(floor, 1e-9)
+    expect resting.fault(triangles, diameter, floor, Vec3.of(at, z), :unrounded) == none
     expect (z - plain.tip_height(triangles, diameter, floor, at)).abs() <= 1e-5
   }
 }

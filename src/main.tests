@@ -8,7 +8,7 @@ import /test/support/blank
 import /test/support/machine
 import /test/support/parked
 import /test/support/solids
-import ./geometry { Triangle }
+import /test/support/stl_files
 
 // A ramp that rises by 1 mm over 2 mm.
 const ramp = """
@@ -331,11 +331,12 @@ test "a download with a block of zeros gets no G-code" with scenarios {
 // The file has two parts, and the first has two blocks.
 test "any run of 99 zeros is refused, at the first zeroed triangle" (seed: u64) with scenarios {
   var rng = random.new(seed)
-  var records = List.filled_by(25, y => stl.encode_records(relief.row(25, y))).join([])
+  var bytes = stl_files.binary(List.filled_by(25, y => relief.row(25, y)).join([]))
+  edit records = bytes[stl.header_size..]
   for _ in 0..=rng.below(3) { records[rng.below(records.size - 98)..][..99].fill(0) }
   first = records.chunks(50).list().find_where(record => record.max() == 0)
     else panic("99 bytes hold a whole triangle")
-  (bytes, expected) = (stl.encode_header(1250) + records, zeros_refusal(first + 1))
+  expected = zeros_refusal(first + 1)
   with_tool(() => {
     write_file("relief.stl", bytes)
     for command in ["info", "plan -d 50"] {
@@ -564,16 +565,12 @@ test "a foot is cut down to the lowest floor, in the deepest layers" with scenar
   })
 }
 
-fn binary_stl(triangles: [Triangle]) -> List<u8> {
-  stl.encode_header(u32(triangles.size)) + stl.encode_records(triangles)
-}
-
 // The nearest pass that reaches the plate is at Y45.6, which would leave 2.6 mm on the wall.
 test "a block's far wall is left with just its skin" with scenarios {
   plate = solids.plate(solids.rectangle(vec2(0.0, 0.0), vec2(60.0, 60.0)), -20.0)
   block = solids.block(solids.rectangle(vec2(20.0, 20.0), vec2(40.0, 40.0)), -20.0, 0.0)
   with_tool(() => {
-    result = run_command("rough - -d 6 --top 0", input: binary_stl(plate + block))
+    result = run_command("rough - -d 6 --top 0", input: stl_files.binary(plate + block))
     expect result.exit_code == 0
     roughed = blank.rough(result.stdout, model_top: 0.0)
     for pass in 9..=16 { expect roughed.wood_at(vec2(2.4 * F64(pass), 43.5)) == -19.5 }
@@ -602,7 +599,7 @@ fn check_margin_is_refused(options: Str, input: [u8]) {
 
 fn disc() -> List<u8> {
   outline = solids.polygon(vec2(50.0, 50.0), radius: 50.0, sides: 120, turn: 0.0)
-  binary_stl(solids.block(outline, bottom: -20.0, top: 0.0))
+  stl_files.binary(solids.block(outline, bottom: -20.0, top: 0.0))
 }
 
 test "a model that misses a corner of its rectangle needs a margin" with scenarios {
@@ -912,7 +909,7 @@ test "a roughing whose first run is at a foot stays high until it's there" with 
   right = solids.plate(solids.rectangle(vec2(3.5, 0.0), vec2(4.0, 0.0)), 0.0)
   job = "rough - -d 2 --top 0 --floor -3 --leave 0 --layer 2 --step 4 --stepover 2 --park 9,9,40"
   with_tool(() => {
-    expect run_command(job, input: binary_stl(left + right)).stdout
+    expect run_command(job, input: stl_files.binary(left + right)).stdout
       .contains("G0 Z40.000\nM3 S10000\nG4 P5\n(Walls)\nG0 X2.000 Y0.000\nG0 Z5.000\nG0 Z1.000\n")
   })
 }

@@ -3,7 +3,8 @@ import vectors { vec3 }
 import /test/support/gauge
 import /test/support/machine { Cut }
 import /test/support/parked
-import /test/support/scenes
+import /test/support/resting
+import /test/support/scenes { any_share }
 import /test/support/shapes { Shape }
 import ./choices { Choices }
 import ./geometry { Bounds, Point, Triangle }
@@ -53,15 +54,10 @@ test "a machine rests at each position, and clips no more than the header says" 
   gcode = written(plan, most_positions_per_stretch)
   cuts = machine.run(gcode, top: model.bounds.high.z)
 
-  stated_floor = machine.stated(gcode, "floor: ")
-  expect stated_floor.is_near(floor else model.bounds.low.z, 0.001)
+  expect machine.stated(gcode, "floor: ").is_near(floor else model.bounds.low.z, 0.001)
   positions = machine.positions(cuts)
   expect F64(positions.size) == machine.stated(gcode, "Positions: ")
-  for tip in positions {
-    gap = gauge.gap(triangles, diameter, tip)
-    expect gap >= -0.001 and tip.z >= stated_floor
-    expect gap <= 0.001 or tip.z == stated_floor
-  }
+  check_resting(gcode, positions, triangles, diameter)
 
   (step, clip) = (machine.stated(gcode, "Spacing: "), machine.stated(gcode, "by up to "))
   for cut in cuts {
@@ -94,7 +90,8 @@ test "a machine keeps every rule, whatever the sizes and however the work is spl
   cuts = machine.run(gcode, top: box.high.z)
   check_coverage(gcode, machine.positions(cuts), box)
   check_moves(gcode, cuts)
-  check_depths(gcode, cuts, triangles, choices.diameter)
+  check_resting(gcode, machine.positions(cuts), triangles, choices.diameter)
+  check_clipping(gcode, cuts, triangles, choices.diameter)
 }
 
 // The machine refuses any rapid move that isn't above `highest`.
@@ -120,10 +117,6 @@ test "a plan parks safely with the same cuts, unless the place is too low" (seed
 fn any_height_near(edit rng: random.Rng, model: Model) -> F64 {
   offset = scenes.any_length(edit rng, 0.0001, 20.0) * if rng.chance(0.7) { 1.0 } else { -1.0 }
   (model.bounds.high.z + offset).clamp(-10_000.0, 10_000.0)
-}
-
-fn any_share(edit rng: random.Rng, size: F64, least: F64, most: F64) -> F64 {
-  (size * scenes.any_length(edit rng, least, most)).clamp(0.001, 10_000.0)
 }
 
 fn microns(millimeters: F64) -> Int {
@@ -158,14 +151,14 @@ fn check_moves(gcode: Str, cuts: [Cut]) {
   }
 }
 
-fn check_depths(gcode: Str, cuts: [Cut], triangles: [Triangle], diameter: F64) {
+fn check_resting(gcode: Str, positions: [Point], triangles: [Triangle], diameter: F64) {
   floor = machine.stated(gcode, "floor: ")
-  for tip in machine.positions(cuts) {
-    gap = gauge.gap(triangles, diameter, tip)
-    expect gap >= -0.001 and tip.z >= floor
-    expect gap <= 0.001 or tip.z == floor
+  for tip in positions {
+    expect resting.fault(triangles, diameter, floor, tip, :in_gcode) == none
   }
+}
 
+fn check_clipping(gcode: Str, cuts: [Cut], triangles: [Triangle], diameter: F64) {
   if gcode.contains("can cut right through detail") { return }
   clip = machine.stated(gcode, "by up to ")
   for cut in cuts {

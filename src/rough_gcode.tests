@@ -5,7 +5,7 @@ import /test/support/gauge
 import /test/support/machine
 import /test/support/parked
 import /test/support/plain_roughing
-import /test/support/scenes
+import /test/support/scenes { any_share }
 import /test/support/solids
 import ./choices { Choices }
 import ./geometry { Triangle }
@@ -42,10 +42,6 @@ fn any_case(edit rng: Rng) -> Case {
   margin = if rng.chance(0.3) { 0.0 } else { any_share(edit rng, size, 0.01, 0.3) }
   layering = Layering { top, layer, leave, margin: min(margin, (10_000.0 - reach).floor()) }
   Case { triangles, choices, layering }
-}
-
-fn any_share(edit rng: Rng, size: F64, least: F64, most: F64) -> F64 {
-  (size * scenes.any_length(edit rng, least, most)).clamp(0.001, 10_000.0)
 }
 
 fn Case.written(self, stretch_size: StretchSize, core_count: Size) -> Text {

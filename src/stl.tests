@@ -1,3 +1,5 @@
+import /test/support/stl_files
+
 const facet = """
   facet normal 0 0 1
     outer loop
@@ -18,6 +20,8 @@ fn triangles_in(file: [u8]) -> List<Triangle> { decode(file).flat_map(Mesh.unwel
 
 fn text_file() -> Text { "solid two facets\n{facet}\n{facet}\nendsolid two facets\n" }
 
+// This spells out the format, so that the reader isn't only tested against the program's own
+// writer.
 fn binary_file() -> List<u8> {
   var file = copy "solid, as some programs write".pad_end(80).bytes
   file.put_le32(2)
@@ -147,17 +151,17 @@ test "a mistake on any line is reported there, however the lines end" {
 test "what's written is read back" (corners: List<(i16, i16, i16)>) {
   points = corners.map(((x, y, z)) => vec3(F64(x), F64(y), F64(z)) / 8.0)
   triangles = points.map(b => Triangle { a: -b, b, c: points[0] })
-  expect triangles_in(encode_header(u32(triangles.size)) + encode_records(triangles)) == triangles
+  expect triangles_in(stl_files.binary(triangles)) == triangles
 }
 
 test "a binary file that fills several meshes is read in order" {
   triangles = List.filled_by(5000, i => Triangle { ..triangle, a: vec3(F64(i), 0.0, 0.0) })
-  expect triangles_in(encode_header(5000) + encode_records(triangles)) == triangles
+  expect triangles_in(stl_files.binary(triangles)) == triangles
 }
 
 // A part has 1,024 triangles here, and a block has 640.
 test "a zeroed triangle is refused at either end of a block, a part or the file" {
-  var file = encode_header(2100) + encode_records(List.filled(2100, triangle))
+  var file = stl_files.binary(List.filled(2100, triangle))
   number = each(1, 2, 640, 641, 1024, 1025, 1664, 1665, 2048, 2049, 2100)
   file[84 + 50 * (number - 1)..][..50].fill(0)
   expect answer(file) == :refused(:zeroed(number))

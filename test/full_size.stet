@@ -10,10 +10,11 @@ import /src/geometry { Point, Triangle }
 import /src/model { Model }
 import /src/stl
 import ./support/blank
-import ./support/gauge
 import ./support/machine
 import ./support/plain
 import ./support/plaque
+import ./support/resting
+import ./support/stl_files
 
 const diameter = 3.175
 
@@ -23,8 +24,7 @@ fn main() {
   check_plan(program, triangle_count: 20_000, position_count: 502_001, every_nth: 1)
   check_roughing(program, top: 0)
 
-  solid = plaque.triangles(2000)
-  io.save("model.stl", stl.encode_header(u32(solid.size)) + stl.encode_records(solid))
+  io.save("model.stl", stl_files.binary(plaque.triangles(2000)))
   check_plan(program, triangle_count: 20_120, position_count: 2_004_001, every_nth: 199)
   check_roughing(program, top: 20)
 }
@@ -77,8 +77,7 @@ fn wrong_positions(triangles: [Triangle], width: F64, floor: F64, stretch: [Poin
   around_stretch = triangles_near(triangles, width, stretch)
   stretch.filter(tip => {
     near = triangles_near(around_stretch, width, [tip])
-    gap = gauge.gap(near, width, tip)
-    is_resting = gap.abs() <= 0.001 or (gap > 0.0 and tip.z == floor)
+    is_resting = resting.fault(near, width, floor, tip, :in_gcode) is none
 
     // The G-code's heights are rounded to the nearest 0.001.
     not (is_resting and (tip.z - plain.tip_height(near, width, floor, tip.xy())).abs() <= 0.00051)

@@ -4,11 +4,11 @@ import /src/cutter { Cutter }
 import /src/geometry { Point }
 import /src/mesh { Mesh }
 import /src/model { Model }
-import ./gauge
 import ./plain
+import ./resting
 import ./scenes { Scene }
 
-pub type Fault = below_floor | gouges | hovers | differs_from_plain
+pub type Fault = not_resting(resting.Fault) | differs_from_plain
 
 // Splits the model into meshes of `mesh_size` triangles, and returns the first tip that's wrong.
 pub fn first_fault(scene: Scene, mesh_size: Size) -> (Fault, Point)? {
@@ -34,11 +34,9 @@ const diameter_tolerance = 1e-8
 
 fn fault_at(scene: Scene, tip: Point) -> Fault? {
   Scene { triangles, diameter, floor, .. } = scene
-  if not tip.z >= floor - 1e-9 { return :below_floor }
-
-  gap = gauge.gap(triangles, diameter, tip)
-  if not gap >= -tolerance { return :gouges }
-  if gap > tolerance and tip.z > floor + 1e-9 { return :hovers }
+  if resting.fault(triangles, diameter, floor, tip, :unrounded) is some(fault) {
+    return :not_resting(fault)
+  }
 
   lowest = plain.tip_height(triangles, diameter - diameter_tolerance, floor, tip.xy())
   highest = plain.tip_height(triangles, diameter + diameter_tolerance, floor, tip.xy())

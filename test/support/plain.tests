@@ -1,6 +1,7 @@
 import random
 import vectors { vec2, vec3 }
 import ./gauge
+import ./resting
 import ./shapes { Shape }
 
 // It rises by 3 in every 4 along x.
@@ -36,8 +37,12 @@ test "the plain version rests on the model or at the floor" (seed: u64, more: Li
   for _ in 0..20 {
     at = shapes.any_position(edit rng)
     z = tip_height(triangles, diameter, floor: -6.0, at)
-    gap = gauge.gap(triangles, diameter, vec3(at.x, at.y, z))
-    expect gap >= -1e-5
-    expect gap <= 1e-5 or z.is_near(-6.0, 1e-9)
+    expect resting.fault(
+      triangles,
+      diameter,
+      floor: -6.0,
+      tip: vec3(at.x, at.y, z),
+      tolerance: :unrounded,
+    ) == none
   }
 }

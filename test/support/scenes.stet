@@ -33,6 +33,11 @@ pub fn any_length(edit rng: Rng, least: F64, most: F64) -> F64 {
   (least * (most / least).pow(rng.float() * 1.2 - 0.1)).clamp(least, most)
 }
 
+// Returns from `least` to `most` times a size, within the limits of an option.
+pub fn any_share(edit rng: Rng, size: F64, least: F64, most: F64) -> F64 {
+  (size * any_length(edit rng, least, most)).clamp(0.001, limit)
+}
+
 // Returns a surface or some loose triangles, at most about `size` across. They're squeezed along
 // some axes, turned, moved anywhere, and perhaps rounded as a binary file's are.
 pub fn any_model(edit rng: Rng, size: F64, most_cells: Size) -> List<Triangle> {
