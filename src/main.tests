@@ -26,6 +26,29 @@ fn refusal(message: Str) -> CommandResult {
   CommandResult { exit_code: 1, stderr: "carve: {message}\n" }
 }
 
+// Tests write G-code compactly, with a semicolon as another way to end a line.
+fn gcode_lines(compact: Str) -> Text { compact.replace("; ", "\n") + "\n" }
+
+fn check_gcode(command: Str, input: [u8], expected: Str) {
+  with_tool(() => {
+    expect run_command(command, input) == CommandResult { stdout: gcode_lines(expected) }
+  })
+}
+
+// The command has to exit 2, name the option and write nothing.
+fn check_bad_option(name: Str, command: Str, input: [u8] = []) {
+  with_tool(() => {
+    write_file("old.nc", "an old job")
+    for out in ["", "-o new.nc", "-o old.nc"] {
+      result = run_command("{command} {out}", input)
+      expect (result.exit_code, result.stdout) == (2, "")
+        and result.stderr.lines()[0].contains(name)
+    }
+
+    expect read_file("new.nc") is none and read_file("old.nc") == "an old job"
+  })
+}
+
 test "info prints a model's size" with scenarios {
   with_tool(() => {
     stdout = "triangles: 2\nfrom: X0.000 Y0.000 Z0.000\nto: X2.000 Y1.000 Z1.000\n"
@@ -46,29 +69,17 @@ test "a model that's missing or damaged is refused" with scenarios {
 }
 
 // On this slope the tip is 0.236 mm above the ramp, until it reaches the top edge.
-const ramp_gcode = """
+const ramp_gcode = gcode_lines("""
   (Finishing passes. Lengths are in mm, and Z is the cutter's tip.)
   (Cutter: ball end, diameter 4)
   (Spacing: 1.000 between positions, 1.000 between passes)
   (Moves can clip fine detail by up to 0.343)
   (Positions: 6, passes: 2, floor: 0.000)
-  G21 G90 G94 G61
-  G0 Z6.000
-  M3 S10000
-  G4 P5
-  G0 X0.000 Y0.000
-  G1 Z0.236 F200
-  G1 F600
-  G1 X1.000 Z0.736
-  G1 X2.000 Z1.000
-  G1 Y1.000
-  G1 X1.000 Z0.736
-  G1 X0.000 Z0.236
-  G0 Z6.000
-  M5
-  M2
-
-  """
+  G21 G90 G94 G61; G0 Z6.000; M3 S10000; G4 P5
+  G0 X0.000 Y0.000; G1 Z0.236 F200; G1 F600; G1 X1.000 Z0.736; G1 X2.000 Z1.000; G1 Y1.000
+  G1 X1.000 Z0.736; G1 X0.000 Z0.236; G0 Z6.000
+  M5; M2
+  """)
 
 const plan_ramp = "plan ramp.stl -d 4 --step 1 --stepover 1"
 
@@ -93,86 +104,48 @@ test "a text file with a byte-order mark gets the same answers" with scenarios {
 }
 
 test "a plan with a steep drop asks for the exact path" with scenarios {
-  with_tool(() => {
-    write_file(
-      "drop.stl",
-      """
-        solid m
-        facet normal 0 0 0 outer loop vertex 0 0 0 vertex 1 0 0 vertex 0 1 0 endloop endfacet
-        facet normal 0 0 0 outer loop vertex 3 0 -4 vertex 3 1 -4 vertex 2 1 -4 endloop endfacet
-        endsolid m
-        """,
-    )
+  input = """
+    solid m
+    facet normal 0 0 0 outer loop vertex 0 0 0 vertex 1 0 0 vertex 0 1 0 endloop endfacet
+    facet normal 0 0 0 outer loop vertex 3 0 -4 vertex 3 1 -4 vertex 2 1 -4 endloop endfacet
+    endsolid m
+    """
 
-    stdout = """
-      (Finishing passes. Lengths are in mm, and Z is the cutter's tip.)
-      (Cutter: ball end, diameter 1)
-      (Spacing: 1.000 between positions, 1.000 between passes)
-      (Moves are too long for this cutter, and can cut right through detail)
-      (Positions: 8, passes: 2, floor: -4.000)
-      G21 G90 G94 G61
-      G0 Z5.000
-      M3 S10000
-      G4 P5
-      G0 X0.000 Y0.000
-      G1 Z0.000 F200
-      G1 F600
-      G1 X1.000
-      G1 X2.000
-      G1 Z-4.000 F200
-      G1 F600
-      G1 X3.000
-      G1 Y1.000
-      G1 X2.000
-      G1 X1.000
-      G1 Z0.000
-      G1 X0.000
-      G0 Z5.000
-      M5
-      M2
+  expected = """
+    (Finishing passes. Lengths are in mm, and Z is the cutter's tip.)
+    (Cutter: ball end, diameter 1)
+    (Spacing: 1.000 between positions, 1.000 between passes)
+    (Moves are too long for this cutter, and can cut right through detail)
+    (Positions: 8, passes: 2, floor: -4.000)
+    G21 G90 G94 G61; G0 Z5.000; M3 S10000; G4 P5
+    G0 X0.000 Y0.000; G1 Z0.000 F200; G1 F600; G1 X1.000; G1 X2.000; G1 Z-4.000 F200; G1 F600
+    G1 X3.000; G1 Y1.000; G1 X2.000; G1 X1.000; G1 Z0.000; G1 X0.000; G0 Z5.000
+    M5; M2
+    """
 
-      """
-
-    expect run_command("plan drop.stl -d 1 --step 1 --stepover 1") == CommandResult { stdout }
-  })
+  check_gcode("plan - -d 1 --step 1 --stepover 1", input, expected)
 }
 
 test "a plan waits five seconds for the spindle" with scenarios {
-  with_tool(() => {
-    input = """
-      \u{feff}solid m
-      facet normal 0 0 0 outer loop vertex 0 0 0 vertex 2 0 0 vertex 0 2 0 endloop endfacet
-      endsolid m
-      """
+  input = """
+    \u{feff}solid m
+    facet normal 0 0 0 outer loop vertex 0 0 0 vertex 2 0 0 vertex 0 2 0 endloop endfacet
+    endsolid m
+    """
 
-    stdout = """
-      (Finishing passes. Lengths are in mm, and Z is the cutter's tip.)
-      (Cutter: ball end, diameter 6)
-      (Spacing: 1.000 between positions, 2.000 between passes)
-      (Moves can clip fine detail by up to 0.218)
-      (Positions: 7, passes: 2, floor: 0.000)
-      G21 G90 G94 G61
-      G0 Z2.000
-      M3 S18000
-      G4 P5
-      G0 X0.000 Y0.000
-      G1 Z0.000 F200
-      G1 F600
-      G1 X1.000
-      G1 X2.000
-      G1 Y1.000
-      G1 Y2.000
-      G1 X1.000
-      G1 X0.000
-      G0 Z2.000
-      M5
-      M2
+  expected = """
+    (Finishing passes. Lengths are in mm, and Z is the cutter's tip.)
+    (Cutter: ball end, diameter 6)
+    (Spacing: 1.000 between positions, 2.000 between passes)
+    (Moves can clip fine detail by up to 0.218)
+    (Positions: 7, passes: 2, floor: 0.000)
+    G21 G90 G94 G61; G0 Z2.000; M3 S18000; G4 P5
+    G0 X0.000 Y0.000; G1 Z0.000 F200; G1 F600; G1 X1.000; G1 X2.000; G1 Y1.000; G1 Y2.000; G1 X1.000
+    G1 X0.000; G0 Z2.000
+    M5; M2
+    """
 
-      """
-
-    expect run_command("plan - -d 6 --step 1 --stepover 2 --rpm 18000 --clearance 2", input)
-      == CommandResult { stdout }
-  })
+  check_gcode("plan - -d 6 --step 1 --stepover 2 --rpm 18000 --clearance 2", input, expected)
 }
 
 test "each option reaches the G-code" with scenarios {
@@ -180,7 +153,9 @@ test "each option reaches the G-code" with scenarios {
     heights = "--step 0.5 --stepover 0.7 --floor 0.5 --clearance 2"
     gcode = run_command("plan ramp.stl -d 4 {heights} --feed 7 --plunge-feed 8 --rpm 9").stdout
     expect gcode.contains("(Spacing: 0.500 between positions, 0.700 between passes)")
-    expect gcode.contains("G0 Z3.000\nM3 S9\nG4 P5\nG0 X0.000 Y0.000\nG1 Z0.500 F8\nG1 F7\n")
+    expect gcode.contains(
+      gcode_lines("G0 Z3.000; M3 S9; G4 P5; G0 X0.000 Y0.000; G1 Z0.500 F8; G1 F7")
+    )
   })
 }
 
@@ -193,34 +168,19 @@ const flat = """
   """
 
 test "a plan travels above the blank's top" with scenarios {
-  with_tool(() => {
-    stdout = """
-      (Finishing passes. Lengths are in mm, and Z is the cutter's tip.)
-      (Cutter: ball end, diameter 4)
-      (Spacing: 2.000 between positions, 2.000 between passes)
-      (Moves are too long for this cutter, and can cut right through detail)
-      (Positions: 6, passes: 2, floor: -5.000)
-      G21 G90 G94 G61
-      G0 Z8.000
-      M3 S10000
-      G4 P5
-      G0 X0.000 Y0.000
-      G1 Z-5.000 F200
-      G1 F600
-      G1 X2.000
-      G1 X4.000
-      G1 Y2.000
-      G1 X2.000
-      G1 X0.000
-      G0 Z8.000
-      M5
-      M2
+  expected = """
+    (Finishing passes. Lengths are in mm, and Z is the cutter's tip.)
+    (Cutter: ball end, diameter 4)
+    (Spacing: 2.000 between positions, 2.000 between passes)
+    (Moves are too long for this cutter, and can cut right through detail)
+    (Positions: 6, passes: 2, floor: -5.000)
+    G21 G90 G94 G61; G0 Z8.000; M3 S10000; G4 P5
+    G0 X0.000 Y0.000; G1 Z-5.000 F200; G1 F600; G1 X2.000; G1 X4.000; G1 Y2.000; G1 X2.000
+    G1 X0.000; G0 Z8.000
+    M5; M2
+    """
 
-      """
-
-    expect run_command("plan - -d 4 --top 3 --step 2 --stepover 2", input: flat)
-      == CommandResult { stdout }
-  })
+  check_gcode("plan - -d 4 --top 3 --step 2 --stepover 2", flat, expected)
 }
 
 test "the blank's top only ever raises a plan's travel height" with scenarios {
@@ -232,11 +192,16 @@ test "the blank's top only ever raises a plan's travel height" with scenarios {
 }
 
 test "an option that's out of range is refused" with scenarios {
-  with_tool(() => {
-    options = each("", "-d 0", "-d nan", "-d 1 --step 0.0001", "-d 1 --floor -1e5", "-d 1 --feed 0")
-    result = run_command("plan ramp.stl {options}")
-    expect (result.exit_code, result.stdout) == (2, "")
-  })
+  (options, name) = each(
+    ("", "--diameter"),
+    ("-d 0", "--diameter"),
+    ("-d nan", "--diameter"),
+    ("-d 1 --step 0.0001", "--step"),
+    ("-d 1 --floor -1e5", "--floor"),
+    ("-d 1 --feed 0", "--feed"),
+  )
+
+  check_bad_option(name, "plan ramp.stl {options}")
 }
 
 test "a refused plan leaves every file as it was" with scenarios {
@@ -376,14 +341,6 @@ const slope = """
   endsolid m
   """
 
-// In `expected`, a semicolon also ends a line.
-fn check_roughing(input: Str, options: Str, expected: Str) {
-  with_tool(() => {
-    stdout = expected.replace("; ", "\n") + "\n"
-    expect run_command("rough - {options}", input) == CommandResult { stdout }
-  })
-}
-
 test "a flat is roughed in layers, down to its skin" with scenarios {
   expected = """
     (Roughing passes. Lengths are in mm, and Z is the cutter's tip.)
@@ -405,7 +362,7 @@ test "a flat is roughed in layers, down to its skin" with scenarios {
     M5; M2
     """
 
-  check_roughing(flat, "-d 4 --top 0 --step 2", expected)
+  check_gcode("rough - -d 4 --top 0 --step 2", flat, expected)
 }
 
 test "a run cuts on over 10 mm of finished wall" with scenarios {
@@ -430,7 +387,7 @@ test "a run cuts on over 10 mm of finished wall" with scenarios {
     M5; M2
     """
 
-  check_roughing(wall, "-d 6 --top 0 --layer 6 --leave 0.8 --step 2.5", expected)
+  check_gcode("rough - -d 6 --top 0 --layer 6 --leave 0.8 --step 2.5", wall, expected)
 }
 
 test "a run ends at a longer wall, and another starts after it" with scenarios {
@@ -457,9 +414,10 @@ test "a run ends at a longer wall, and another starts after it" with scenarios {
     """
 
   speeds = "--feed 900 --plunge-feed 150 --rpm 12000"
-  check_roughing(
-    wall.replace("x 15 ", "x 22.5 ").replace("x 10 ", "x 17.5 "),
-    "-d 4 --top 0 --layer 6 --leave 0 --step 2.5 --clearance 1 {speeds}",
+  input = wall.replace("x 15 ", "x 22.5 ").replace("x 10 ", "x 17.5 ")
+  check_gcode(
+    "rough - -d 4 --top 0 --layer 6 --leave 0 --step 2.5 --clearance 1 {speeds}",
+    input,
     expected,
   )
 }
@@ -481,7 +439,7 @@ test "the blank's top may be below the model's" with scenarios {
     M5; M2
     """
 
-  check_roughing(slope, "-d 2 --top -2 --layer 2 --leave 1 --step 2 --clearance 0.5", expected)
+  check_gcode("rough - -d 2 --top -2 --layer 2 --leave 1 --step 2 --clearance 0.5", slope, expected)
 }
 
 test "a roughing with nothing due still opens and closes" with scenarios {
@@ -496,7 +454,7 @@ test "a roughing with nothing due still opens and closes" with scenarios {
     M5; M2
     """
 
-  check_roughing(flat, "-d 4 --top -4.5 --floor -8 --step 2 --stepover 4", expected)
+  check_gcode("rough - -d 4 --top -4.5 --floor -8 --step 2 --stepover 4", flat, expected)
 }
 
 // A shelf at Z0, with a wall along X at Y1 that goes down to a floor at Z-6.
@@ -534,7 +492,7 @@ test "after its layers, a roughing plunges at each foot of a wall" with scenario
     M5; M2
     """
 
-  check_roughing(ledge, "-d 4 --top 0 --layer 3 --step 2 --stepover 4", expected)
+  check_gcode("rough - -d 4 --top 0 --layer 3 --step 2 --stepover 4", ledge, expected)
 }
 
 test "a drop of just one layer has no foot" with scenarios {
@@ -553,15 +511,15 @@ test "a drop of just one layer has no foot" with scenarios {
     """
 
   options = "-d 2 --top 0 --layer 3 --leave 0 --step 3 --stepover 2"
-  check_roughing(ledge.replace("-6", "-3"), options, expected)
+  check_gcode("rough - {options}", ledge.replace("-6", "-3"), expected)
 }
 
 test "a foot is cut down to the lowest floor, in the deepest layers" with scenarios {
   with_tool(() => {
     job = "rough - -d 4 --top -1 --layer 9998 --leave 0 --step 2 --stepover 4"
-    last_run = "G0 X2.000 Y4.000\nG0 Z-9998.000\nG1 Z-10000.000 F200\nG1 F600\nG0 Z5.000\n"
+    last_run = "G0 X2.000 Y4.000; G0 Z-9998.000; G1 Z-10000.000 F200; G1 F600; G0 Z5.000"
     gcode = run_command(job, input: ledge.replace("-6", "-10000")).stdout
-    expect gcode.ends_with("{last_run}M5\nM2\n")
+    expect gcode.ends_with(gcode_lines("{last_run}; M5; M2"))
   })
 }
 
@@ -585,26 +543,14 @@ const wedge = """
   endsolid m
   """
 
-fn check_margin_is_refused(options: Str, input: [u8]) {
-  with_tool(() => {
-    for out in ["", "-o rough.nc"] {
-      result = run_command("rough - {options} {out}", input)
-      expect (result.exit_code, result.stdout) == (2, "")
-        and result.stderr.lines()[0].contains("--margin")
-    }
-
-    expect read_file("rough.nc") is none
-  })
-}
-
 fn disc() -> List<u8> {
   outline = solids.polygon(vec2(50.0, 50.0), radius: 50.0, sides: 120, turn: 0.0)
   stl_files.binary(solids.block(outline, bottom: -20.0, top: 0.0))
 }
 
 test "a model that misses a corner of its rectangle needs a margin" with scenarios {
-  check_margin_is_refused("-d 4 --top 0", wedge)
-  check_margin_is_refused("-d 6 --top 0", disc())
+  check_bad_option("--margin", "rough - -d 4 --top 0", wedge)
+  check_bad_option("--margin", "rough - -d 6 --top 0", disc())
 }
 
 test "a corner needs a vertex over it, to the nearest micron" with scenarios {
@@ -625,7 +571,7 @@ test "any one corner that's missed by a micron calls for a margin" with scenario
     ("0 2 -5", "0 1.999 -5"),
   )
 
-  check_margin_is_refused("-d 4 --top 0", flat.replace(corner, moved))
+  check_bad_option("--margin", "rough - -d 4 --top 0", flat.replace(corner, moved))
 }
 
 test "a missing margin comes with advice" with scenarios {
@@ -670,7 +616,7 @@ test "a margin widens the rectangle for the layers and the feet" with scenarios 
     """
 
   options = "-d 4 --top 0 --layer 3.5 --leave 0 --step 4 --stepover 4 --margin 3"
-  check_roughing(wedge, options, expected)
+  check_gcode("rough - {options}", wedge, expected)
 }
 
 test "a margin clears the wood where finishing plunges beside a disc" with scenarios {
@@ -700,15 +646,7 @@ test "a roughing's bad option is named, and gets no G-code" with scenarios {
     ("-d 4 --top 0 --step 2 --margin 9996.001", "--margin"),
   )
 
-  with_tool(() => {
-    for out in ["", "-o flat.nc"] {
-      result = run_command("rough - {options} {out}", input: flat)
-      expect (result.exit_code, result.stdout) == (2, "")
-        and result.stderr.lines()[0].contains(name)
-    }
-
-    expect read_file("flat.nc") is none
-  })
+  check_bad_option(name, "rough - {options}", flat)
 }
 
 test "a stepover or a skin that's too wide is refused before the model is read" with scenarios {
@@ -754,8 +692,9 @@ test "whatever fails, no part of a roughing is saved without the rest" with scen
 fn check_parking(job: Str, input: Str, place: Str, lines: Str) {
   with_tool(() => {
     unparked = run_command(job, input).stdout
-    expect unparked.ends_with("M5\nM2\n")
-    stdout = "{parked.start_of(unparked, machine.stated(lines, "G0 Z"))}M5\n{lines}\nM2\n"
+    expect unparked.ends_with(gcode_lines("M5; M2"))
+    stdout =
+      parked.start_of(unparked, machine.stated(lines, "G0 Z")) + gcode_lines("M5; {lines}; M2")
     expect run_command("{job} --park {place}", input) == CommandResult { stdout }
   })
 }
@@ -771,40 +710,23 @@ test "a plan parks once the spindle is told to stop" with scenarios {
     G0 X0.000 Y0.000; G0 Z0.000; G1 Z-5.000 F200; G1 F600; G1 X2.000; G1 X4.000; G1 Y2.000
     G1 X2.000; G1 X0.000; G0 Z0.000
     M5; G0 Z40.000; G0 X-20.000 Y0.000; M2
-
     """
 
-  with_tool(() => {
-    expect run_command("plan - -d 4 --step 2 --stepover 2 --park -20,0,40", input: flat)
-      == CommandResult { stdout: expected.replace("; ", "\n") }
-  })
+  check_gcode("plan - -d 4 --step 2 --stepover 2 --park -20,0,40", flat, expected)
 }
 
 test "both moves are written even if the cutter is there already" with scenarios {
   job = "plan - -d 4 --top 3 --step 2 --stepover 2"
-  check_parking(job, flat, "0,2,8", "G0 Z8.000\nG0 X0.000 Y2.000")
+  check_parking(job, flat, "0,2,8", "G0 Z8.000; G0 X0.000 Y2.000")
 }
 
 test "a place to park is read, limited and rounded like a floor" with scenarios {
   (place, lines) = each(
-    ("-20.0625,-0.0004,10000", "G0 Z10000.000\nG0 X-20.063 Y0.000"),
-    ("-.5,-1e4,+2.0625", "G0 Z2.063\nG0 X-0.500 Y-10000.000"),
+    ("-20.0625,-0.0004,10000", "G0 Z10000.000; G0 X-20.063 Y0.000"),
+    ("-.5,-1e4,+2.0625", "G0 Z2.063; G0 X-0.500 Y-10000.000"),
   )
 
   check_parking("plan - -d 2 --step 4", slope, place, lines)
-}
-
-fn check_parking_is_refused(command: Str, input: Str) {
-  with_tool(() => {
-    write_file("old.nc", "an old job")
-    for out in ["", "-o old.nc"] {
-      result = run_command("{command} {out}", input)
-      expect (result.exit_code, result.stdout) == (2, "")
-        and result.stderr.lines()[0].contains("--park")
-    }
-
-    expect read_file("old.nc") == "an old job"
-  })
 }
 
 test "a place to park that isn't three numbers in range is refused" with scenarios {
@@ -826,7 +748,7 @@ test "a place to park that isn't three numbers in range is refused" with scenari
     "-inf,0,40",
   )
 
-  check_parking_is_refused("{each("plan - -d 4", "rough - -d 4 --top 0")} --park {place}", flat)
+  check_bad_option("--park", "{each("plan - -d 4", "rough - -d 4 --top 0")} --park {place}", flat)
 }
 
 test "a plan only parks above the model, the floor and the blank" with scenarios {
@@ -839,8 +761,8 @@ test "a plan only parks above the model, the floor and the blank" with scenarios
   )
 
   job = "plan - -d 4 {options}"
-  check_parking_is_refused("{job} --park -20,0,{too_low}", flat)
-  check_parking(job, flat, "-20,0,{high_enough}", "G0 Z{high_enough}\nG0 X-20.000 Y0.000")
+  check_bad_option("--park", "{job} --park -20,0,{too_low}", flat)
+  check_parking(job, flat, "-20,0,{high_enough}", "G0 Z{high_enough}; G0 X-20.000 Y0.000")
 }
 
 test "a place that's too low is told how high to be" with scenarios {
@@ -868,12 +790,12 @@ test "a roughing parks after its last layer" with scenarios {
     M5; G0 Z60.000; G0 X100.000 Y-12.500; M2
     """
 
-  check_roughing(slope, "-d 2 --top 0 --layer 3 --step 2 --park 100,-12.5,60", expected)
+  check_gcode("rough - -d 2 --top 0 --layer 3 --step 2 --park 100,-12.5,60", slope, expected)
 }
 
 test "a roughing with nothing due parks too" with scenarios {
   job = "rough - -d 4 --top -4.5 --floor -8 --step 2 --stepover 4"
-  check_parking(job, flat, "0,0,25", "G0 Z25.000\nG0 X0.000 Y0.000")
+  check_parking(job, flat, "0,0,25", "G0 Z25.000; G0 X0.000 Y0.000")
 }
 
 // The slope's top is at Z0.
@@ -882,36 +804,28 @@ test "a roughing only parks above both the blank and the model" with scenarios {
     each(("3", "3.0004", "3.001"), ("0", "0", "0.001"), ("-2", "0", "0.001"))
 
   job = "rough - -d 2 --step 2 --top {top}"
-  check_parking_is_refused("{job} --park -20,0,{too_low}", slope)
-  check_parking(job, slope, "-20,0,{high_enough}", "G0 Z{high_enough}\nG0 X-20.000 Y0.000")
+  check_bad_option("--park", "{job} --park -20,0,{too_low}", slope)
+  check_parking(job, slope, "-20,0,{high_enough}", "G0 Z{high_enough}; G0 X-20.000 Y0.000")
 }
 
 test "a job that starts where the last one parked stays above the clamp" with scenarios {
   (job, start) = each(
-    ("plan - -d 4 --top 0", "G0 X0.000 Y0.000\nG0 Z5.000\nG1 "),
-    ("rough - -d 4 --top 0", "(Layer 1: Z-2.000)\nG0 X0.000 Y0.000\nG0 Z5.000\nG0 Z1.000\nG1 "),
+    ("plan - -d 4 --top 0", "G0 X0.000 Y0.000; G0 Z5.000; G1 Z-5.000 F200"),
+    (
+      "rough - -d 4 --top 0",
+      "(Layer 1: Z-2.000); G0 X0.000 Y0.000; G0 Z5.000; G0 Z1.000; G1 Z-2.000 F200",
+    ),
   )
 
   with_tool(() => {
     expect run_command("{job} --park -20,0,40", input: flat).stdout
-      .contains("G61\nG0 Z40.000\nM3 S10000\nG4 P5\n{start}")
+      .contains(gcode_lines("G61; G0 Z40.000; M3 S10000; G4 P5; {start}"))
   })
 }
 
 test "a roughing with a margin and feet starts high too" with scenarios {
   job = "rough - -d 4 --top 0 --layer 3.5 --leave 0 --step 4 --stepover 4 --margin 3"
-  check_parking(job, wedge, "-20,0,40", "G0 Z40.000\nG0 X-20.000 Y0.000")
-}
-
-// The slot is between the ends of the only pass, but a pass along Y would go down into it.
-test "a roughing whose first run is at a foot stays high until it's there" with scenarios {
-  left = solids.plate(solids.rectangle(vec2(0.0, 0.0), vec2(0.5, 0.0)), 0.0)
-  right = solids.plate(solids.rectangle(vec2(3.5, 0.0), vec2(4.0, 0.0)), 0.0)
-  job = "rough - -d 2 --top 0 --floor -3 --leave 0 --layer 2 --step 4 --stepover 2 --park 9,9,40"
-  with_tool(() => {
-    expect run_command(job, input: stl_files.binary(left + right)).stdout
-      .contains("G0 Z40.000\nM3 S10000\nG4 P5\n(Walls)\nG0 X2.000 Y0.000\nG0 Z5.000\nG0 Z1.000\n")
-  })
+  check_parking(job, wedge, "-20,0,40", "G0 Z40.000; G0 X-20.000 Y0.000")
 }
 
 test "a plan rounds typed halves away from zero" with scenarios {
@@ -925,14 +839,10 @@ test "a plan rounds typed halves away from zero" with scenarios {
     G0 X0.000 Y0.000; G1 Z-2.004 F200; G1 F600; G1 X2.004; G1 X4.000; G1 Y2.000; G1 X2.004
     G1 X0.000; G0 Z2.996
     M5; G0 Z2.000; G0 X-2.004 Y1.001; M2
-
     """
 
-  with_tool(() => {
-    options = "--step 2.0035 --stepover 2 --floor -2.0035 --park -2.0035,1.0005,2"
-    expect run_command("plan - -d 4 {options}", input: flat)
-      == CommandResult { stdout: expected.replace("; ", "\n") }
-  })
+  options = "--step 2.0035 --stepover 2 --floor -2.0035 --park -2.0035,1.0005,2"
+  check_gcode("plan - -d 4 {options}", flat, expected)
 }
 
 test "a roughing rounds typed halves away from zero" with scenarios {
@@ -957,7 +867,7 @@ test "a roughing rounds typed halves away from zero" with scenarios {
     """
 
   options = "--floor -2 --layer 2.0035 --leave 0.5005 --step 2 --stepover 2 --margin 0"
-  check_roughing(input, "-d 4 --top 0 {options}", expected)
+  check_gcode("rough - -d 4 --top 0 {options}", input, expected)
 }
 
 // "%" stands for a length.
@@ -1040,7 +950,7 @@ test "a roughing's default step and floor aren't taken for typed halves" with sc
     """
 
   input = flat.replace("x 4 ", "x 1 ").replace("2 -5", "1 -5").replace("-5", "-2.0035")
-  check_roughing(input, "-d 10.01 --top 0", expected)
+  check_gcode("rough - -d 10.01 --top 0", input, expected)
 }
 
 test "a plan travels above a floor that's higher than the blank's top" with scenarios {
@@ -1054,28 +964,25 @@ test "a plan travels above a floor that's higher than the blank's top" with scen
     G0 X0.000 Y0.000; G1 Z1.000 F200; G1 F600; G1 X1.000; G1 X2.000; G1 Y1.000; G1 Y2.000
     G1 X1.000; G1 X0.000; G0 Z1.501
     M5; M2
-
     """
 
-  with_tool(() => {
-    expect run_command("plan - -d 20 --floor 1 --top -1 --clearance 0.5005", input: square())
-      == CommandResult { stdout: expected.replace("; ", "\n") }
-  })
+  check_gcode("plan - -d 20 --floor 1 --top -1 --clearance 0.5005", square(), expected)
 }
 
 test "a place under a floor that's above the blank is told the floor's height" with scenarios {
   job = "plan - -d 4 --floor 2 --top 1 --park 0,0,2.0004"
-  check_parking_is_refused(job, square())
+  check_bad_option("--park", job, square())
   with_tool(() => {
     expect run_command(job, input: square()).stderr.contains("above 2.000,")
   })
 }
 
 test "a place that's too low is reported before a missing margin" with scenarios {
-  check_parking_is_refused("rough - -d 4 --top 0 --park -20,0,0", wedge)
+  check_bad_option("--park", "rough - -d 4 --top 0 --park -20,0,0", wedge)
 }
 
-test "a roughing with only feet to cut starts high, and comes down just once" with scenarios {
+// The slot is between the ends of the only pass, but a pass along Y would go down into it.
+test "a roughing whose first run is at a foot stays high until it's there" with scenarios {
   input = """
     solid m
     facet normal 0 0 0 outer loop vertex 0 0 0 vertex 0.5 0 0 vertex 0.5 0 0 endloop endfacet
@@ -1098,7 +1005,7 @@ test "a roughing with only feet to cut starts high, and comes down just once" wi
     """
 
   options = "-d 2 --top 0 --floor -3 --leave 0 --layer 2 --step 4 --stepover 2 --park 9,9,40"
-  check_roughing(input, options, expected)
+  check_gcode("rough - {options}", input, expected)
 }
 
 test "a roughing travels above the model's skin, but may park below that" with scenarios {
@@ -1116,7 +1023,7 @@ test "a roughing travels above the model's skin, but may park below that" with s
     M5; G0 Z0.001; G0 X-20.000 Y0.000; M2
     """
 
-  check_roughing(slope, "-d 2 --top -3 --layer 3 --step 2 --park -20,0,0.001", expected)
+  check_gcode("rough - -d 2 --top -3 --layer 3 --step 2 --park -20,0,0.001", slope, expected)
 }
 
 test "a wall that leans has no foot if each step drops by less than a layer" with scenarios {
@@ -1146,7 +1053,7 @@ test "a wall that leans has no foot if each step drops by less than a layer" wit
     M5; M2
     """
 
-  check_roughing(input, "-d 2 --top 0 --layer 4 --leave 0 --step 0.5 --stepover 2", expected)
+  check_gcode("rough - -d 2 --top 0 --layer 4 --leave 0 --step 0.5 --stepover 2", input, expected)
 }
 
 test "an --out that's an STL file is refused before the model is read" with scenarios {
