@@ -2,6 +2,15 @@
 # Runs the built program, $PROGRAM, on real files and pipes. It starts in an empty folder.
 set -eu
 
+# Takes an exit code and the program's arguments. Its messages are left in the file `error`.
+exits_with() {
+  expected=$1
+  shift
+  code=0
+  "$PROGRAM" "$@" 2> error || code=$?
+  test "$code" = "$expected"
+}
+
 cat > ramp.stl <<STL
 solid ramp
 facet normal 0 0 0 outer loop vertex 0 0 0 vertex 2 0 1 vertex 2 1 1 endloop endfacet
@@ -10,9 +19,7 @@ STL
 "$PROGRAM" info ramp.stl > info
 grep -qx 'to: X2.000 Y1.000 Z1.000' info
 
-code=0
-head -n 2 ramp.stl | "$PROGRAM" info - 2> error || code=$?
-test "$code" = 1
+head -n 2 ramp.stl | exits_with 1 info -
 grep -q 'ends before' error
 
 # A pipe gets the same G-code as a file.
@@ -32,9 +39,7 @@ wait $!
 # A model that's redirected may replace old G-code, but not itself.
 "$PROGRAM" plan - -d 2 -o ramp.nc < ramp.stl
 grep -q 'diameter 2)' ramp.nc
-code=0
-"$PROGRAM" plan - -d 2 -o ramp.stl < ramp.stl 2> error || code=$?
-test "$code" = 1
+exits_with 1 plan - -d 2 -o ramp.stl < ramp.stl
 grep -q 'would overwrite the model' error
 grep -q endsolid ramp.stl
 
@@ -43,9 +48,7 @@ cp ramp.stl model
 ln model hard
 ln -s model soft
 keeps_the_model() {
-  code=0
-  "$PROGRAM" "$@" > printed 2> error || code=$?
-  test "$code" = 1
+  exits_with 1 "$@" > printed
   test ! -s printed
   grep -q overwrite error
   for name in model hard soft; do cmp $name ramp.stl; done
@@ -75,9 +78,7 @@ cp large.stl zeroed.stl
 dd if=/dev/zero of=zeroed.stl bs=$((84 + 50 * 20833)) seek=1 count=20 conv=notrunc 2> /dev/null
 echo 'an old plan' > old.nc
 is_refused_for_zeros() {
-  code=0
-  "$PROGRAM" "$@" > printed 2> error || code=$?
-  test "$code" = 1
+  exits_with 1 "$@" > printed
   test ! -s printed
   test "$(cat error)" = 'carve: triangle 20834 is all zeros, so the file may be damaged'
   test "$(cat old.nc)" = 'an old plan'
@@ -96,9 +97,13 @@ test "$(wc -l < start)" -eq 200000
 
 # It stops as soon as its output is lost.
 if [ -c /dev/full ]; then
-  code=0
-  "$PROGRAM" plan huge.stl -d 10000 --step 0.001 --stepover 0.001 > /dev/full 2> error || code=$?
-  test "$code" = 1
+  exits_with 1 plan huge.stl -d 10000 --step 0.001 --stepover 0.001 > /dev/full
+fi
+
+# README.md gives another exit code for these.
+if [ -c /dev/full ]; then
+  exits_with 101 info ramp.stl > /dev/full
+  exits_with 101 --help > /dev/full
 fi
 
 # Parking only raises the start of a long plan, and adds two lines to its end.
@@ -123,7 +128,5 @@ largest='rough huge.stl -d 9999 --top 10000 --margin 0 --layer 0.001 --step 0.00
 grep -qx '(Layer 1: Z9999.999)' start
 test "$(wc -l < start)" -eq 200000
 if [ -c /dev/full ]; then
-  code=0
-  "$PROGRAM" $largest > /dev/full 2> error || code=$?
-  test "$code" = 1
+  exits_with 1 $largest > /dev/full
 fi
