@@ -77,11 +77,8 @@
 - One UTF-8 byte-order mark at the very start of a text file is ignored.
 - A solid's name is the rest of its line. It's refused if it has part of a facet in it: the word
   `endfacet`, or `normal` or `vertex` followed by three numbers.
-- A text file that ends just after a whole solid is accepted, even if it once had more solids.
 - A file with padding at its end is refused, though a text file may end in blank space.
-- `--out` saves the whole G-code or nothing. Apart from rule 14, it replaces any file without
-  asking. That includes a piped model whose name doesn't end in `.stl`, and another model that
-  `--out` reaches by a link whose own name doesn't. A link to nothing doesn't count as existing.
-- `relief` replaces any file, even a model.
+- `--out` saves the whole G-code or nothing. For rule 14, a link to nothing doesn't count as a file
+  that exists, and a name that's free may end in `.stl`.
 - Ctrl-C during `plan --out` or `rough --out` may leave a hidden, partly written file beside the
   output, until the next G-code is saved there.
