@@ -47,6 +47,7 @@ proof fn height_clears(
 
   clears_when_rounded(height, model.bounds.high.z, work.model_top, clearance, gap)
   if (blank_top, work.blank_top) is (some(top), some(rounded)) {
+    // The blank's top is cleared for the same reason as the model's.
     clears_when_rounded(height, top, rounded, clearance, gap)
   }
 }
