@@ -28,7 +28,8 @@ pub fn RunListing.new(travel: Travel, speeds: Speeds) -> RunListing {
 // A section's title is only written if it gets a run.
 pub fn RunListing.start_section(edit self, title: Str) { @title = "({title})\n" }
 
-pub fn RunListing.add(edit self, layer: Layer, visit: Visit) {
+// This runs for every visit, and a call would add about a tenth to a long roughing's time.
+pub inline fn RunListing.add(edit self, layer: Layer, visit: Visit) {
   to = Stop { ..visit.stop, z: layer.height(visit.stop.z) }
   if visit.starts_run {
     @start_run(to, layer.previous_height(visit.stop.z))
